@@ -46,6 +46,22 @@ pub spec fn follows_rule(links: [List<Link>], verdicts: [Verdict]) -> Bool {
   }
 }
 
+// The step at which each statement was settled.
+pub spec data History { steps: List<Int> }
+
+// Each verdict rests on verdicts that were reached at earlier steps, so none justifies itself.
+pub spec fn is_grounded(links: [List<Link>], verdicts: [Verdict], steps: [Int]) -> Bool {
+  verdicts.size == links.size and steps.size == links.size and every n in 0..links.size {
+    steps[n] >= 0
+      and (if verdicts[n] == :stands {
+        every link in links[n] { allows(link, verdicts) and steps[link.source] < steps[n] }
+      })
+      and (if verdicts[n] == :defeated {
+        any link in links[n] { defeats(link, verdicts) and steps[link.source] < steps[n] }
+      })
+  }
+}
+
 // A link, with the statement that has it.
 data Dependent { statement: Size, link: Link }
 
@@ -75,15 +91,31 @@ fn dependents_of(links: [List<Link>]) -> List<List<Dependent>> {
 // once more when its source is settled, so the time is in proportion to the number of links.
 pub fn judge(links: [List<Link>]) -> List<Verdict> {
   require links.all(own => own.all(link => link.source < links.size))
-  tested claim follows_rule(links, result)
+  claim follows_rule(links, result)
+  claim any history: History { is_grounded(links, result, history.steps) }
 
   dependents = dependents_of(links)
   var verdicts = links.map(own => if own.is_empty() { Verdict.stands } else { :in_dispute })
   var met_count = List.filled(links.size, Size(0))  // How many of its first links are met.
   var pending = List<Dependent>()
-  for group in dependents { pending.extend(group) }
+  for source, group in dependents {
+    invariant are_real(links, pending)
+    invariant every n in 0..source {
+      every each in dependents[n] { pending.has(each) }
+    }
 
+    pending.extend(group)
+  }
+
+  spec var steps = List.filled(links.size, 0), step = 1
   while pending.pop() is some(Dependent { statement, link }) {
+    invariant is_grounded(links, verdicts, steps) and met_count.size == links.size
+    invariant every earlier in steps { earlier < step }
+    invariant are_real(links, pending)
+    invariant every n in 0..links.size {
+      if verdicts[n] == :in_dispute { is_watched(n, links[n], met_count[n], verdicts, pending) }
+    }
+
     if verdicts[statement] != :in_dispute { continue }
     if link.effect(verdicts) == :broken {
       verdicts[statement] = :defeated
@@ -94,13 +126,45 @@ pub fn judge(links: [List<Link>]) -> List<Verdict> {
     }
 
     pending.extend(dependents[statement])
+    spec steps[statement] = step
+    spec step += 1
   }
 
+  spec history = History { steps }
+  prove is_grounded(links, verdicts, history.steps)
   verdicts
+}
+
+spec fn are_real(links: [List<Link>], pending: [Dependent]) -> Bool {
+  every each in pending {
+    each.statement < links.size and links[each.statement].has(each.link)
+  }
+}
+
+// Any link that could settle the statement now is waiting to be looked at.
+spec fn is_watched(
+  statement: Size,
+  own: [Link],
+  met_count: Size,
+  verdicts: [Verdict],
+  pending: [Dependent],
+) -> Bool {
+  met_count < own.size
+    and (every at in 0..met_count { allows(own[at], verdicts) })
+    and (if allows(own[met_count], verdicts) {
+      pending.has(Dependent { statement, link: own[met_count] })
+    })
+    and (every link in own {
+      if defeats(link, verdicts) { pending.has(Dependent { statement, link }) }
+    })
 }
 
 // Returns the position of the first link from `start` on that isn't met, or else the size.
 fn skip_met(own: [Link], start: Size, verdicts: [Verdict]) -> Size {
+  proved require start <= own.size and every link in own { link.source < verdicts.size }
+  claim start <= result <= own.size and every at in start..result { allows(own[at], verdicts) }
+  claim if result < own.size { not allows(own[result], verdicts) }
+
   var at = start
   while at < own.size and own[at].effect(verdicts) == :met { at += 1 }
   at
