@@ -93,6 +93,8 @@ pub fn judge(links: [List<Link>]) -> List<Verdict> {
   require links.all(own => own.all(link => link.source < links.size))
   claim follows_rule(links, result)
   claim any history: History { is_grounded(links, result, history.steps) }
+  claim terminates
+  claim never panics
 
   dependents = dependents_of(links)
   var verdicts = links.map(own => if own.is_empty() { Verdict.stands } else { :in_dispute })
@@ -109,6 +111,7 @@ pub fn judge(links: [List<Link>]) -> List<Verdict> {
 
   spec var steps = List.filled(links.size, 0), step = 1
   while pending.pop() is some(Dependent { statement, link }) {
+    decreases (verdicts.count(verdict => verdict == :in_dispute), pending.size)
     invariant is_grounded(links, verdicts, steps) and met_count.size == links.size
     invariant every earlier in steps { earlier < step }
     invariant are_real(links, pending)
