@@ -1,0 +1,112 @@
+fn by_ane(body: Str) -> Paper { read("ane.txt", "Author: Ane\n{body}") }
+
+fn complaints(paper: Paper) -> List<Text> {
+  paper.mistakes.map(mistake => "{mistake.line}: {mistake.message}")
+}
+
+test "a mark is found in the middle of prose, and may span lines" {
+  paper = by_ane(
+    "Kaixo.\nI think \{proposal buy needs cheap,\n sound against lease: we  should\n buy: now.} So."
+  )
+  expect paper.mistakes.is_empty()
+  expect paper.marks == [
+    Mark {
+      name: "buy",
+      file: "ane.txt",
+      line: 3,
+      author: "Ane",
+      kind: :proposal,
+      words: "we should buy: now.",
+      premises: ["cheap", "sound"],
+      targets: ["lease"],
+    },
+  ]
+}
+
+test "names and keywords ignore case, and how an accent was typed" {
+  mark = by_ane("\{Objection In\u{303}aki AGAINST IÑAKI Needs b against c: Ez, Iñaki.}").marks[0]
+  expect mark.name == "iñaki" and mark.targets == ["iñaki", "c"] and mark.premises == ["b"]
+  expect mark.words == "Ez, Iñaki."
+}
+
+test "an escaped brace is plain text, and so is any other backslash" {
+  paper = by_ane(`\{not a mark\} {claim a: See \{3\} in C:\plans [sic].}`)
+  expect paper.mistakes.is_empty()
+  expect paper.marks.map(mark => mark.words) == [`See {3} in C:\plans [sic].`]
+}
+
+test "any line ending will do, and the author may sign at the end" {
+  ending = each("\n", "\r\n", "\r")
+  paper =
+    read("p", "\u{feff}Title{ending}\{claim a: x}{ending}{ending}  AUTHOR:  Jon  Agirre{ending}")
+  expect paper.mistakes.is_empty()
+  expect paper.marks[0].line == 2 and paper.marks[0].author == "Jon Agirre"
+}
+
+test "a paper has exactly one author" {
+  expect complaints(
+    read("p", each("", "Author:", `{claim a: x} Author: Jon`, "\{claim a:\nAuthor: Jon}"))
+  ) == [`1: the paper needs a line such as "Author: Ane Etxeberria"`]
+  expect complaints(by_ane("\{claim a: x}\nAuthor: Jon"))
+    == [`3: a paper has just one "Author:" line`]
+}
+
+test "every mistake is reported at its line, and reading goes on" {
+  paper = by_ane(
+    [
+      `{claim a}`,
+      `{objecton a against b: x}`,
+      `{: x}`,
+      `{claim: x}`,
+      `{objection against b: x}`,
+      `{objection a agaisnt b: x}`,
+      `{claim a needs against b: x}`,
+      `{rebuttal a needs b: x}`,
+      `{claim a:  }`,
+      `objection a against b: x}`,
+      `{claim a: x`,
+      `{claim fine: x}`,
+      `{claim a: x`,
+    ].join("\n")
+  )
+  expect paper.marks.map(mark => mark.name) == ["fine"]
+  expect complaints(paper) == [
+    `2: a mark needs a colon before the author's words`,
+    `3: a mark begins with proposal, claim, objection or rebuttal`,
+    `4: a mark begins with proposal, claim, objection or rebuttal`,
+    `5: this claim needs a name`,
+    `6: this objection needs a name`,
+    `7: expected "needs", "against" or a colon after a, but found "agaisnt"`,
+    `8: expected a name after "needs"`,
+    `9: a has to say what it's against, as in "against NAME"`,
+    `10: a has no words after its colon`,
+    `11: this } closes no mark. For a plain brace, write \}`,
+    `12: this mark isn't closed by a }. For a plain brace, write \{`,
+    `14: this mark isn't closed by a }. For a plain brace, write \{`,
+  ]
+}
+
+table Piece | text: Str {
+  open      | `{`
+  close     | `}`
+  heading   | `{objection a against b:`
+  word      | " eñe "
+  keyword   | " needs "
+  colon     | ":"
+  author    | "Author:"
+  newline   | "\n"
+}
+
+test "every opening brace gives a mark or a mistake" (pieces: List<Piece>) {
+  text = pieces.map(piece => piece.text).join("")
+  paper = by_ane(text)
+  expect paper.marks.size + paper.mistakes.size >= text.count(`{`)
+  if paper.mistakes.is_empty() { expect paper.marks.size == text.count(`}`) }
+}
+
+test "any words come back as they were written" (words: Text) {
+  escaped = words.replace(`{`, `\{`).replace(`}`, `\}`)
+  paper = by_ane("\{claim a: «{escaped}»}")
+  expect paper.mistakes.is_empty()
+  expect unicode.words(paper.marks[0].words) == unicode.words("«{words}»")
+}
