@@ -1,0 +1,62 @@
+// Finds the marks that repeat one another. Without this, a member could revive an objection that
+// has been answered just by writing it again under a new name.
+//
+// Two entries are repeats if they have the same wording and their links lead to the same entries,
+// or to repeats of them. So one merge can lead to others: once two objections are one, so are two
+// identical rebuttals that each named one of them.
+
+// Links are positions in the list of entries.
+pub data Entry { wording: Text, premises: List<Size>, targets: List<Size> }
+
+type Groups { label_of: List<Size>, members: List<List<Size>> }
+
+// Returns a label for each entry. Entries have the same label exactly when they're repeats.
+pub fn label(entries: [Entry]) -> List<Size> {
+  var mentioned_by = List.filled(entries.size, List<Size>())
+  for at, entry in entries {
+    for other in entry.premises + entry.targets { mentioned_by[other].push(at) }
+  }
+
+  var groups = Groups.new(entries.size), seen = Map<Entry, Size>()
+  var due = Set.of(groups.label_of)
+  while not due.is_empty() {
+    for at in replace(edit due, Set()) {
+      // A key that has gone stale holds a label that's no longer used, so it can't match again.
+      first = seen.get_or_insert(groups.relabeled(entries[at]), at)
+      for moved in groups.merge(first, at) { due.extend(mentioned_by[moved]) }
+    }
+  }
+
+  groups.label_of
+}
+
+fn Groups.new(size: Size) -> Groups {
+  Groups {
+    label_of: List.filled_by(size, at => Size(at)),
+    members: List.filled_by(size, at => [Size(at)]),
+  }
+}
+
+fn Groups.relabeled(self, entry: Entry) -> Entry {
+  Entry {
+    wording: entry.wording,
+    premises: @labels(entry.premises),
+    targets: @labels(entry.targets),
+  }
+}
+
+fn Groups.labels(self, positions: [Size]) -> List<Size> {
+  Set.of(positions.map(at => @label_of[at])).keys().sorted()
+}
+
+// Returns the entries whose label changed. They're the smaller group, so none changes often.
+fn Groups.merge(edit self, a: Size, b: Size) -> List<Size> {
+  var kept = @label_of[a], dropped = @label_of[b]
+  if kept == dropped { return [] }
+  if @members[kept].size < @members[dropped].size { swap(edit kept, edit dropped) }
+
+  moved = replace(edit @members[dropped], [])
+  for at in moved { @label_of[at] = kept }
+  @members[kept].extend(moved)
+  moved
+}
