@@ -23,7 +23,15 @@ pub data Mark {
   targets: List<Name>,
 }
 
+// This has every field, so that marks sort the same way whatever order they come in.
+pub fn Mark.sort_key(self) -> (Str, Str, Int, Str, Int, Str, [Name], [Name]) {
+  (@name, @file, @line, @author, Int(@kind), @words, @premises, @targets)
+}
+
 pub data Mistake { file: Text, line: Int, message: Text }
+
+pub Mistake is Ordered
+
 pub data Paper { file: Text, author: Text, marks: List<Mark>, mistakes: List<Mistake> }
 
 // What's wrong with one mark.

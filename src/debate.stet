@@ -1,0 +1,118 @@
+// Joins the marks of all the papers into one debate. The marks are sorted first, so nothing that
+// comes after can depend on the order of the papers.
+import unicode
+import ./paper { Mark, Mistake, Name, Paper }
+import ./repeats
+import ./verdicts { Link, Verdict }
+
+// A mark and its repeats. The first gives the statement its name and its words.
+pub type Statement { pub readonly marks: List<Mark> } where marks.size > 0
+
+pub fn Statement.name(self) -> Str { @marks[0].name }
+pub fn Statement.is_proposal(self) -> Bool { @marks.any(mark => mark.kind == :proposal) }
+
+// The three lists go by the statements' numbers, which are in order of their names.
+pub type Debate {
+  pub readonly statements: List<Statement>,
+  pub readonly links: List<List<Link>>,
+  pub readonly verdicts: List<Verdict>,
+}
+  claim @links.size == @statements.size and verdicts.follows_rule(@links, @verdicts)
+
+pub data Refused { mistakes: List<Mistake> }
+
+pub fn join(papers: [Paper]) -> Debate {
+  // No verdict comes from papers with a mark that couldn't be read.
+  claim if succeeds {
+    every each in papers { each.mistakes.is_empty() }
+  }
+
+  // These come first, since a mark that wasn't read would make its name look unknown too.
+  refuse_any(papers.flat_map(each => each.mistakes))
+
+  var marks = papers.flat_map(each => each.marks).sorted_by(mark => mark.sort_key())
+  marks.dedup()
+
+  var positions = Map<Name, Size>()
+  for at, mark in marks { _ = positions.get_or_insert(mark.name, at) }
+  refuse_any(marks.flat_map(mark => unknown_names(mark, positions)))
+
+  entries = marks.map(mark => entry_for(mark, positions))
+  labels = repeats.label(entries)
+  refuse_any(name_clashes(marks, positions, labels))
+  assemble(marks, entries, labels)
+}
+
+fn refuse_any(take mistakes: List<Mistake>) {
+  claim succeeds == (old mistakes).is_empty()
+
+  if mistakes.is_empty() { return }
+  mistakes.sort()
+  mistakes.dedup()
+  fail Refused { mistakes }
+}
+
+fn mistake_in(mark: Mark, message: Str) -> Mistake {
+  Mistake { file: mark.file, line: mark.line, message }
+}
+
+fn unknown_names(mark: Mark, positions: Map<Name, Size>) -> List<Mistake> {
+  (mark.premises + mark.targets)
+    .filter(name => not positions.has(name))
+    .map(name => mistake_in(mark, "{mark.name} refers to \"{name}\", which no paper marks"))
+}
+
+// Only an objection is recognized under another name. Two claims that both say "it's cheap" may be
+// about different things, so a mark that isn't against anything keeps its name in its wording.
+fn entry_for(mark: Mark, positions: Map<Name, Size>) -> repeats.Entry {
+  words = unicode.name_key(mark.words)
+  repeats.Entry {
+    wording: if mark.targets.is_empty() { "{mark.name}: {words}" } else { words },
+    premises: mark.premises.map(name => positions[name]),
+    targets: mark.targets.map(name => positions[name]),
+  }
+}
+
+// A name may be used again only for a repeat.
+fn name_clashes(marks: [Mark], positions: Map<Name, Size>, labels: [Size]) -> List<Mistake> {
+  var mistakes = List<Mistake>()
+  for at, mark in marks {
+    first = positions[mark.name]
+    if labels[at] == labels[first] { continue }
+
+    place = "{marks[first].file}:{marks[first].line}"
+    mistakes.push(
+      mistake_in(mark, "{mark.name} is also marked at {place}, with other words or links")
+    )
+  }
+
+  mistakes
+}
+
+// Makes one statement for each label, and turns "against" around into links of the target.
+fn assemble(marks: [Mark], entries: [repeats.Entry], labels: [Size]) -> Debate {
+  var statements = List<Statement>(), numbers = Map<Size, Size>()
+  for at, mark in marks {
+    number = numbers.get_or_insert(labels[at], statements.size)
+    if number == statements.size {
+      statements.push(Statement { marks: [mark] })
+    } else {
+      statements[number].marks.push(mark)
+    }
+  }
+
+  var found = List.filled(statements.size, Set<Link>())
+  for at, entry in entries {
+    number = numbers[labels[at]]
+    for premise in entry.premises {
+      _ = found[number].add(Link { role: :premise, source: numbers[labels[premise]] })
+    }
+
+    for target in entry.targets {
+      _ = found[numbers[labels[target]]].add(Link { role: :objection, source: number })
+    }
+  }
+
+  links = found.map(own => own.keys().sorted_by(link => (Int(link.role), link.source)))
+  Debate { statements, verdicts: verdicts.judge(links), links }
+}

@@ -1,0 +1,64 @@
+// Generated debates for tests, with a slow model of the spec that shares nothing with the program.
+import ./paper
+
+pub const count = 8
+pub type Number = Int where 0 <= it < count
+pub type Declared = proposal(Number) | needs(Number, Number) | against(Number, Number)
+
+// Statement n is named "s{n}", and is in paper n % 3.
+pub data Sample { declared: List<Declared> }
+
+pub fn Sample.is_proposal(self, n: Number) -> Bool { @declared.has(:proposal(n)) }
+
+pub fn Sample.premises(self, n: Number) -> List<Number> {
+  all().filter(m => @declared.has(:needs(n, m)))
+}
+
+pub fn Sample.targets(self, n: Number) -> List<Number> {
+  all().filter(m => @declared.has(:against(n, m)))
+}
+
+pub fn Sample.objections(self, n: Number) -> List<Number> {
+  all().filter(m => @declared.has(:against(m, n)))
+}
+
+pub fn all() -> List<Number> { List.filled_by(count, n => Number(n)) }
+
+pub fn Sample.mark(self, n: Number, name: Str) -> Text {
+  var heading = if @is_proposal(n) { "proposal {name}" } else { "claim {name}" }
+  for premise in @premises(n) { heading.add(" needs s{premise}") }
+  for target in @targets(n) { heading.add(" against s{target}") }
+  "\{{heading}: Words of {n}.}\n"
+}
+
+pub fn Sample.papers(self) -> List<paper.Paper> {
+  List.filled_by(3, number => {
+    marks = all().filter(n => n % 3 == number).map(n => @mark(n, "s{n}"))
+    paper.read("p{number}", "Author: Member {number}\n" + marks.join("Some prose. "))
+  })
+}
+
+pub fn Sample.verdicts(self) -> List<Text> {
+  var standing = Set<Number>(), defeated = Set<Number>()
+  for _ in all() {
+    for n in all() {
+      premises = @premises(n)
+      objections = @objections(n)
+      if premises.all(m => standing.has(m)) and objections.all(m => defeated.has(m)) {
+        _ = standing.add(n)
+      }
+
+      if premises.any(m => defeated.has(m)) or objections.any(m => standing.has(m)) {
+        _ = defeated.add(n)
+      }
+    }
+  }
+
+  all().map(n => if standing.has(n) {
+    "stands"
+  } else if defeated.has(n) {
+    "defeated"
+  } else {
+    "in_dispute"
+  })
+}
