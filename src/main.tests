@@ -1,0 +1,120 @@
+// These tests run the real main on a simulated machine.
+import server/scenarios { CommandResult, run_command, start_command, write_file }
+
+const ane = `
+  Author: Ane
+  I say {proposal buy needs cheap: we should buy the press}, as {claim cheap: it's cheap}.
+  `
+
+const jon = `
+  Author: Jon
+  {objection rust against cheap: It's rusty.}
+  `
+
+fn with_papers(scene: fn()) {
+  scenarios.run(main, autostart: false, files: [("ane", ane), ("jon", jon)], scene)
+}
+
+test "prints each statement with its verdict, its words and its author" with scenarios {
+  with_papers(() => {
+    expect run_command(each("ane jon", "jon ane", "jon ane jon")) == CommandResult {
+      stdout: """
+        AGENDA
+
+        ane: Ane, 2 marks
+        jon: Jon, 1 mark
+        Statements: 1 standing, 2 defeated, 0 in dispute
+
+
+        PROPOSALS
+        ---------
+
+        buy (proposal): defeated
+          “we should buy the press”
+          — Ane, ane:2
+          Needs: cheap (defeated)
+
+
+        OTHER STATEMENTS: DEFEATED
+        --------------------------
+
+        cheap (claim): defeated
+          “it's cheap”
+          — Ane, ane:2
+          Objections: rust (standing)
+
+
+        OTHER STATEMENTS: STANDING
+        --------------------------
+
+        rust (objection): standing
+          “It's rusty.”
+          — Jon, jon:2
+          Against: cheap
+
+        """,
+    }
+  })
+}
+
+test "whoever repeats an objection is named beside it" with scenarios {
+  with_papers(() => {
+    write_file("miren", "Author: Miren\n\{objection rusty against cheap: It's rusty.}")
+    expect run_command("ane jon miren").stdout.contains("Also put as rusty by Miren, miren:2\n")
+  })
+}
+
+test "a long quotation is wrapped, and keeps every word" with scenarios {
+  with_papers(() => {
+    write_file("long", "Author: Ane\n\{claim a: {"baserriñoa ".repeat(9)}bai}")
+    expect run_command("long").stdout
+      .contains("  “{"baserriñoa ".repeat(6)}baserriñoa\n   baserriñoa baserriñoa bai”\n")
+  })
+}
+
+test "a paper can't send commands to the terminal" with scenarios {
+  with_papers(() => {
+    write_file(
+      "evil",
+      "Author: \u{1b}[8m\n\{claim a\u{1b}[8m {each("", "needs \u{1b}[8m")}: \u{1b}[8m}",
+    )
+    ran = run_command("evil")
+    printed = ran.stdout + ran.stderr
+    expect printed.contains("\u{fffd}[8m") and not printed.contains("\u{1b}")
+  })
+}
+
+test "a mistake in a paper gives no agenda" with scenarios {
+  with_papers(() => {
+    expect run_command("jon") == CommandResult {
+      exit_code: 1,
+      stderr: "jon:2: rust refers to \"cheap\", which no paper marks\nmargin: no agenda, because of 1 mistake\n",
+    }
+  })
+}
+
+test "a paper that can't be read gives no agenda" with scenarios {
+  with_papers(() => {
+    expect run_command("ane x")
+      == CommandResult { exit_code: 2, stderr: "margin: \"x\": no such file or folder\n" }
+
+    write_file("latin", concat(["Author: I", [0xf1], "aki"]))
+    ran = run_command("ane latin")
+    expect ran.exit_code == 2 and ran.stdout.is_empty() and ran.stderr.contains("UTF-8")
+  })
+}
+
+test "the command line needs a paper, and the help shows the marks" with scenarios {
+  with_papers(() => {
+    expect run_command("").exit_code == 2
+    expect run_command("--help").stdout.contains(`{objection rust against cheap:`)
+  })
+}
+
+test "a reader that goes away ends the command quietly" with scenarios {
+  with_papers(() => {
+    process = start_command("ane")
+    process.close_output()
+    expect process.wait_for_exit(1m) == 141
+  })
+}
