@@ -15,7 +15,7 @@ fn with_papers(scene: fn()) {
   scenarios.run(main, autostart: false, files: [("ane", ane), ("jon", jon)], scene)
 }
 
-test "prints each statement with its verdict, its words and its author" with scenarios {
+test "an unanswered challenge is put on the agenda, in its author's words" with scenarios {
   with_papers(() => {
     expect run_command(each("ane jon", "jon ane", "jon ane jon")) == CommandResult {
       stdout: """
@@ -33,24 +33,25 @@ test "prints each statement with its verdict, its words and its author" with sce
           “we should buy the press”
           — Ane, ane:2
           Needs: cheap (defeated)
+          Unanswered challenges: rust (to its premise cheap)
+          Held up by: item 1
 
 
-        OTHER STATEMENTS: DEFEATED
-        --------------------------
+        OPEN DISAGREEMENTS
+        ------------------
 
-        cheap (claim): defeated
-          “it's cheap”
-          — Ane, ane:2
-          Objections: rust (standing)
+        1. Unanswered challenge to cheap
+           Holds up: buy
 
+           cheap (claim): defeated
+             “it's cheap”
+             — Ane, ane:2
+             Objections: rust (standing)
 
-        OTHER STATEMENTS: STANDING
-        --------------------------
-
-        rust (objection): standing
-          “It's rusty.”
-          — Jon, jon:2
-          Against: cheap
+           rust (objection): standing
+             “It's rusty.”
+             — Jon, jon:2
+             Against: cheap
 
         """,
     }

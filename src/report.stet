@@ -2,6 +2,7 @@
 import printf
 import unicode
 import unicode/wrapping
+import ./agenda { Item, Outlook }
 import ./debate { Debate }
 import ./paper { Mark, Paper }
 import ./verdicts { Role, Verdict }
@@ -15,10 +16,14 @@ pub fn write(papers: [Paper], joined: Debate) -> Text {
   page.line(0, "AGENDA")
   page.summary(papers, joined)
 
+  planned = agenda.plan(joined)
   page.heading("PROPOSALS")
-  for number, statement in joined.statements {
-    if statement.is_proposal() { page.statement(0, joined, number) }
-  }
+  if planned.outlooks.is_empty() { page.line(0, "None is marked.") }
+  for outlook in planned.outlooks { page.proposal(joined, outlook) }
+
+  page.heading("OPEN DISAGREEMENTS")
+  if planned.items.is_empty() { page.line(0, "None.") }
+  for at, item in planned.items { page.item(joined, at + 1, item) }
 
   page.other_statements(joined)
   page.text
@@ -38,6 +43,51 @@ fn Page.summary(edit self, papers: [Paper], joined: Debate) {
   @line(0, "Statements: {counts.join(", ")}")
 }
 
+fn Page.proposal(edit self, joined: Debate, outlook: Outlook) {
+  @statement(0, joined, outlook.proposal)
+  challenges = outlook.challenges.map(challenge => {
+    name = joined.statements[challenge.objection].name()
+    if challenge.target == outlook.proposal { return "{name}" }
+    "{name} (to its premise {joined.statements[challenge.target].name()})"
+  })
+
+  if challenges.is_empty() { @line(2, "No unanswered challenge.") }
+  @list(2, "Unanswered challenges", challenges)
+  @list(2, "Held up by", outlook.items.map(at => "item {at + 1}"))
+}
+
+fn Page.item(edit self, joined: Debate, item_number: Int, item: Item) {
+  @text.add("\n")
+  @line(0, "{item_number}. {title(joined, item.topic)}", hang: 3)
+  @list(3, "Holds up", names(joined, item.holds_up))
+  match item.topic {
+    :deadlock(members) => for member in members { @statement(3, joined, member) }
+    :unanswered(target, objections) => {
+      @statement(3, joined, target)
+      for objection in objections {
+        // One objection can be in many items, and its links would swamp them.
+        if @is_quoted[objection] {
+          @quote(3, joined, objection)
+        } else {
+          @statement(3, joined, objection)
+        }
+      }
+    }
+  }
+}
+
+fn title(joined: Debate, topic: agenda.Topic) -> Text {
+  match topic {
+    :unanswered(target, _) => "Unanswered challenge to {joined.statements[target].name()}"
+    :deadlock([only]) => "Deadlock: {joined.statements[only].name()} depends on itself"
+    :deadlock(members) => "Deadlock: {names(joined, members).join(", ")}"
+  }
+}
+
+fn names(joined: Debate, numbers: [Size]) -> List<Text> {
+  numbers.map(number => "{joined.statements[number].name()}")
+}
+
 fn Page.other_statements(edit self, joined: Debate) {
   for verdict in [Verdict.in_dispute, :defeated, :stands] {
     var has_heading = false
@@ -53,7 +103,7 @@ fn Page.other_statements(edit self, joined: Debate) {
   }
 }
 
-fn Page.statement(edit self, indent: Size, joined: Debate, number: Size) {
+fn Page.quote(edit self, indent: Size, joined: Debate, number: Size) {
   statement = joined.statements[number]
   first = statement.marks[0]
   kind = if statement.is_proposal() { "proposal" } else { first.kind.name }
@@ -62,12 +112,17 @@ fn Page.statement(edit self, indent: Size, joined: Debate, number: Size) {
   @line(indent + 2, "“{first.words}”", hang: 1)
   @line(indent + 2, "— {source_of(first)}")
   @is_quoted[number] = true
+}
 
-  for repeat in statement.marks[1..] {
+// Quotes a statement, and gives the links that its verdict comes from.
+fn Page.statement(edit self, indent: Size, joined: Debate, number: Size) {
+  @quote(indent, joined, number)
+  marks = joined.statements[number].marks
+  for repeat in marks[1..] {
     @line(indent + 2, "Also put as {repeat.name} by {source_of(repeat)}")
   }
 
-  @list(indent + 2, "Against", Set.of(first.targets).keys().sorted())
+  @list(indent + 2, "Against", Set.of(marks[0].targets).keys().sorted())
   @list(indent + 2, "Needs", linked(joined, number, :premise))
   @list(indent + 2, "Objections", linked(joined, number, :objection))
 }
