@@ -1,0 +1,28 @@
+#!/bin/sh
+# Runs the built program, $PROGRAM, on the example papers, as README.md does.
+set -eu
+cp -R "$(dirname "$0")/../example" .
+
+"$PROGRAM" example/*.txt > agenda
+grep -qx 'buy-press (proposal): in dispute' agenda
+grep -qx 'mend-roof (proposal): standing' agenda
+grep -qx 'rent-press (proposal): defeated' agenda
+grep -qx '1. Unanswered challenge to available' agenda
+grep -qx '2. Deadlock: demand, glut' agenda
+
+"$PROGRAM" example/miren.txt example/jon.txt example/ane.txt example/jon.txt | cmp - agenda
+
+# An answer from outside breaks the deadlock.
+cat > iker.txt <<'END'
+Author: Iker Olano
+{rebuttal orders against glut: We hold signed orders for 70,000 litres.}
+END
+"$PROGRAM" example/*.txt iker.txt | grep -qx 'buy-press (proposal): standing'
+
+# An agenda that's lost isn't passed off as written.
+if [ -w /dev/full ]; then
+  code=0
+  "$PROGRAM" example/*.txt > /dev/full 2> errors || code=$?
+  [ "$code" = 3 ]
+  grep -q 'the agenda is incomplete' errors
+fi

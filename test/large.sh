@@ -1,0 +1,38 @@
+#!/bin/sh
+# Runs the built program, $PROGRAM, on debates of about 100,000 marks, in shapes that would make a
+# careless algorithm recurse too deeply or take hours.
+set -eu
+
+# Takes an awk program that prints the marks, and the counts that the agenda should give.
+check() {
+  { echo 'Author: Ane'; awk -v n=100000 "BEGIN { $1 }"; } > paper
+  "$PROGRAM" paper > agenda
+  grep -qx "Statements: $2" agenda || { echo "expected $2, but got: $(head -5 agenda)"; exit 1; }
+}
+
+# A chain of objections, each answered by the next.
+check 'print "{proposal s0: Buy.}"
+  for (i = 1; i < n; i++) print "{objection s" i " against s" i - 1 ": No.}"' \
+  '50000 standing, 50000 defeated, 0 in dispute'
+
+# One deadlock that everything is in.
+check 'for (i = 0; i < n; i++) print "{claim s" i " against s" (i + 1) % n ": No.}"
+  print "{proposal p needs s0: Buy.}"' \
+  '0 standing, 0 defeated, 100001 in dispute'
+
+# A proposal that needs everything, and one objection to all of that.
+check 'printf "{proposal p needs"; for (i = 0; i < n; i++) printf " s" i; print ": Buy.}"
+  printf "{objection o against"; for (i = 0; i < n; i++) printf " s" i; print ": No.}"
+  for (i = 0; i < n; i++) print "{claim s" i ": Yes.}"' \
+  '1 standing, 100001 defeated, 0 in dispute'
+
+# A chain and its repeat under other names, where each merge waits for the one before.
+check 'print "{proposal a0: Buy.} {objection b1 against a0: No.} {objection a1 against a0: No.}"
+  for (i = 2; i < n / 2; i++) {
+    print "{objection a" i " against a" i - 1 ": No.} {objection b" i " against b" i - 1 ": No.}"
+  }' \
+  '25000 standing, 25000 defeated, 0 in dispute'
+
+# Many proposals, each with an objection of its own.
+check 'for (i = 0; i < n / 2; i++) print "{proposal p" i ": Buy.} {objection o" i " against p" i ": No.}"' \
+  '50000 standing, 50000 defeated, 0 in dispute'
