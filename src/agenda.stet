@@ -71,6 +71,7 @@ fn find_items(joined: Debate, unmet: [List<Link>], proposals: [Size]) -> List<It
 
   waits_on = Graph.of_lists(unmet.map(own => own.map(link => Int(link.source))))
   for proposal in proposals {
+    // allow(slow-guard): the list that it checks has one item.
     for reached in waits_on.reachable([proposal]) {
       if item_at[reached] is some(at) { items[at].holds_up.push(proposal) }
     }

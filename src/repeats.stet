@@ -10,6 +10,10 @@ pub data Entry { wording: Text, premises: List<Size>, targets: List<Size> }
 
 type Groups { label_of: List<Size>, members: List<List<Size>> }
 
+// The entries to look at, with the fewest links first. Otherwise one with many links would be
+// looked at again after each of a long run of merges.
+type Queue { waiting: Heap<(Size, Size)> = Heap(), is_waiting: List<Bool> }
+
 // Returns a label for each entry. Entries have the same label exactly when they're repeats.
 pub fn label(entries: [Entry]) -> List<Size> {
   var mentioned_by = List.filled(entries.size, List<Size>())
@@ -18,16 +22,28 @@ pub fn label(entries: [Entry]) -> List<Size> {
   }
 
   var groups = Groups.new(entries.size), seen = Map<Entry, Size>()
-  var due = Set.of(groups.label_of)
-  while not due.is_empty() {
-    for at in replace(edit due, Set()) {
-      // A key that has gone stale holds a label that's no longer used, so it can't match again.
-      first = seen.get_or_insert(groups.relabeled(entries[at]), at)
-      for moved in groups.merge(first, at) { due.extend(mentioned_by[moved]) }
+  var due = Queue { is_waiting: List.filled(entries.size, false) }
+  for at, entry in entries { due.add(at, entry) }
+  while due.next() is some(at) {
+    // A key that has gone stale holds a label that's no longer used, so it can't match again.
+    first = seen.get_or_insert(groups.relabeled(entries[at]), at)
+    for moved in groups.merge(first, at) {
+      for other in mentioned_by[moved] { due.add(other, entries[other]) }
     }
   }
 
   groups.label_of
+}
+
+fn Queue.add(edit self, at: Size, entry: Entry) {
+  if replace(edit @is_waiting[at], true) { return }
+  @waiting.push((Size(entry.premises.size + entry.targets.size), at), (a, b) => a < b)
+}
+
+fn Queue.next(edit self) -> Size? {
+  (_, at) = try @waiting.pop((a, b) => a < b)
+  @is_waiting[at] = false
+  at
 }
 
 fn Groups.new(size: Size) -> Groups {

@@ -33,6 +33,14 @@ check 'print "{proposal a0: Buy.} {objection b1 against a0: No.} {objection a1 a
   }' \
   '25000 standing, 25000 defeated, 0 in dispute'
 
+# The same, with one objection that names them all.
+check 'print "{proposal a0: Buy.} {objection b1 against a0: No.} {objection a1 against a0: No.}"
+  for (i = 2; i < n / 2; i++) {
+    print "{objection a" i " against a" i - 1 ": No.} {objection b" i " against b" i - 1 ": No.}"
+  }
+  printf "{objection a against"; for (i = 1; i < n / 2; i++) printf " a" i " b" i; print ": Hush.}"' \
+  '2 standing, 49999 defeated, 0 in dispute'
+
 # Many proposals, each with an objection of its own.
 check 'for (i = 0; i < n / 2; i++) print "{proposal p" i ": Buy.} {objection o" i " against p" i ": No.}"' \
   '50000 standing, 50000 defeated, 0 in dispute'
