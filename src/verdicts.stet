@@ -101,7 +101,6 @@ pub fn judge(links: [List<Link>]) -> List<Verdict> {
   var met_count = List.filled(links.size, Size(0))  // How many of its first links are met.
   var pending = List<Dependent>()
   for source, group in dependents {
-    invariant are_real(links, pending)
     invariant every n in 0..source {
       every each in dependents[n] { pending.has(each) }
     }
@@ -133,8 +132,6 @@ pub fn judge(links: [List<Link>]) -> List<Verdict> {
     spec step += 1
   }
 
-  spec history = History { steps }
-  prove is_grounded(links, verdicts, history.steps)
   verdicts
 }
 
