@@ -1,5 +1,5 @@
 import ./paper
-import ./samples { Number, Sample }
+import ./samples { Number, Sample, beyond }
 
 // The statements are named a, b, c…, so their numbers are 0, 1, 2…
 fn plan_for(marks: [Str]) -> Agenda {
@@ -34,16 +34,6 @@ test "a deadlock is one item, without what only waits on it" {
 test "a proposal that rests on itself is held up, though nobody objects" {
   agenda = plan_for([`{proposal a needs b: A} {claim b needs a: B}`])
   expect agenda.outlooks == [Outlook { proposal: 0, challenges: [], items: [0] }]
-}
-
-// Everything that's one or more steps from `start`, the slow way.
-fn beyond(start: Number, step: fn(Number) -> List<Number>) -> Set<Number> {
-  var found = Set.of(step(start))
-  for _ in samples.all() {
-    for n in found.keys() { found.extend(step(n)) }
-  }
-
-  found
 }
 
 test "a proposal's challenges are all the undefeated objections under it" (sample: Sample) {

@@ -1,3 +1,4 @@
+import ./meetings { Echo, Meeting }
 import ./samples { Number, Sample }
 
 fn agenda_of(papers: [Paper]) -> Text { write(papers, debate.join(papers)) }
@@ -58,4 +59,44 @@ test "the agenda is the same whatever the order of the papers" (sample: Sample, 
   papers = sample.papers()
   reordered = order.map(at => papers[at % 3]) + papers.reversed()
   expect agenda_of(reordered) == agenda_of(papers)
+}
+
+// The agenda's paragraphs, each on one line.
+fn paragraphs(text: Str) -> List<Text> {
+  text.split_text("\n\n").map(paragraph => paragraph.words().list().join(" "))
+}
+
+fn expect_model_agenda(meeting: Meeting) {
+  printed = paragraphs(agenda_of(meeting.papers()))
+  expected = meeting.agenda()
+  for at, paragraph in expected { expect printed.get(at) == paragraph }
+  expect printed.size == expected.size
+}
+
+test "every word of the agenda is the model's, with repeats" (sample: Sample, echoes: List<Echo>) {
+  expect_model_agenda(Meeting.new(sample, echoes))
+}
+
+// Most drawn samples have a few links, or so many that all is in dispute. These are in between,
+// where a proposal can be held up by several items.
+test "every word of the agenda is the model's, in a tangled debate" (
+  seed: u64,
+  echoes: List<Echo>,
+) {
+  expect_model_agenda(Meeting.new(samples.tangled(seed), echoes))
+}
+
+test "a repeat whose name sorts first is quoted in its own author's spelling" {
+  text = agenda_of([
+    paper.read("ane", "Author: Ane\n\{proposal buy: Buy.} \{objection rust against buy: Rusty.}"),
+    paper.read("jon", "Author: Jon\n\n\{rebuttal again against buy: RUSTY.}"),
+  ])
+  expect text.ends_with("""
+       again (rebuttal): standing
+         “RUSTY.”
+         — Jon, jon:3
+         Also put as rust by Ane, ane:2
+         Against: buy
+
+    """)
 }

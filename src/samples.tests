@@ -1,4 +1,5 @@
 // Generated debates for tests, with a slow model of the spec that shares nothing with the program.
+import random
 import ./paper
 
 pub const count = 8
@@ -7,6 +8,18 @@ pub type Declared = proposal(Number) | needs(Number, Number) | against(Number, N
 
 // Statement n is named "s{n}", and is in paper n % 3.
 pub data Sample { declared: List<Declared> }
+
+// Up to four proposals, and one or two links for each statement.
+pub fn tangled(seed: u64) -> Sample {
+  var generator = random.new(seed), declared = List<Declared>()
+  for _ in 0..4 { declared.push(:proposal(Number(generator.below(count)))) }
+  for _ in 0..count + generator.below(count) {
+    (n, m) = (Number(generator.below(count)), Number(generator.below(count)))
+    declared.push(if generator.below(2) == 0 { :needs(n, m) } else { :against(n, m) })
+  }
+
+  Sample { declared }
+}
 
 pub fn Sample.is_proposal(self, n: Number) -> Bool { @declared.has(:proposal(n)) }
 
@@ -61,4 +74,14 @@ pub fn Sample.verdicts(self) -> List<Text> {
   } else {
     "in_dispute"
   })
+}
+
+// Everything that's one or more steps from `start`, the slow way.
+pub fn beyond(start: Number, step: fn(Number) -> List<Number>) -> Set<Number> {
+  var found = Set.of(step(start))
+  for _ in all() {
+    for n in found.keys() { found.extend(step(n)) }
+  }
+
+  found
 }
