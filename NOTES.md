@@ -21,7 +21,8 @@
 7. Members are quoted in their own words, under their own names.
 
 ## Other rules
-- A name may be marked twice only for a repeat. With other words or links, it's a mistake.
+- A name may be marked twice only for a repeat. With other words or links, it's a mistake. It's one
+  too if the two marks' links would only be the same once the marks were taken to be repeats.
 - Repeats are compared without regard to case or spacing. They make one statement, which takes the
   name that sorts first and credits every author. It's quoted from the first mark of that name, by
   file and line. An answer to any of them answers them all.

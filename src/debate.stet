@@ -1,8 +1,7 @@
 // Joins the marks of all the papers into one debate. The marks are sorted first, so nothing that
 // comes after can depend on the order of the papers.
-import unicode
+import ./grouping
 import ./paper { Mark, Mistake, Name, Paper }
-import ./repeats
 import ./verdicts { Link, Verdict }
 
 // A mark and its repeats. The first gives the statement its name and its words.
@@ -37,10 +36,9 @@ pub fn join(papers: [Paper]) -> Debate {
   for at, mark in marks { _ = positions.get_or_insert(mark.name, at) }
   refuse_any(marks.flat_map(mark => unknown_names(mark, positions)))
 
-  entries = marks.map(mark => entry_for(mark, positions))
-  labels = repeats.label(entries)
+  labels = grouping.label(marks, positions)
   refuse_any(name_clashes(marks, positions, labels))
-  assemble(marks, entries, labels)
+  assemble(marks, positions, labels)
 }
 
 fn refuse_any(take mistakes: List<Mistake>) {
@@ -62,17 +60,6 @@ fn unknown_names(mark: Mark, positions: Map<Name, Size>) -> List<Mistake> {
     .map(name => mistake_in(mark, "{mark.name} refers to \"{name}\", which no paper marks"))
 }
 
-// Only an objection is recognized under another name. Two claims that both say "it's cheap" may be
-// about different things, so a mark that isn't against anything keeps its name in its wording.
-fn entry_for(mark: Mark, positions: Map<Name, Size>) -> repeats.Entry {
-  words = unicode.name_key(mark.words)
-  repeats.Entry {
-    wording: if mark.targets.is_empty() { "{mark.name}: {words}" } else { words },
-    premises: mark.premises.map(name => positions[name]),
-    targets: mark.targets.map(name => positions[name]),
-  }
-}
-
 // A name may be used again only for a repeat.
 fn name_clashes(marks: [Mark], positions: Map<Name, Size>, labels: [Size]) -> List<Mistake> {
   var mistakes = List<Mistake>()
@@ -90,7 +77,7 @@ fn name_clashes(marks: [Mark], positions: Map<Name, Size>, labels: [Size]) -> Li
 }
 
 // Makes one statement for each label, and turns "against" around into links of the target.
-fn assemble(marks: [Mark], entries: [repeats.Entry], labels: [Size]) -> Debate {
+fn assemble(marks: [Mark], positions: Map<Name, Size>, labels: [Size]) -> Debate {
   var statements = List<Statement>(), numbers = Map<Size, Size>()
   for at, mark in marks {
     number = numbers.get_or_insert(labels[at], statements.size)
@@ -102,14 +89,14 @@ fn assemble(marks: [Mark], entries: [repeats.Entry], labels: [Size]) -> Debate {
   }
 
   var found = List.filled(statements.size, Set<Link>())
-  for at, entry in entries {
+  for at, mark in marks {
     number = numbers[labels[at]]
-    for premise in entry.premises {
-      _ = found[number].add(Link { role: :premise, source: numbers[labels[premise]] })
+    for premise in mark.premises {
+      _ = found[number].add(Link { role: :premise, source: numbers[labels[positions[premise]]] })
     }
 
-    for target in entry.targets {
-      _ = found[numbers[labels[target]]].add(Link { role: :objection, source: number })
+    for target in mark.targets {
+      _ = found[numbers[labels[positions[target]]]].add(Link { role: :objection, source: number })
     }
   }
 

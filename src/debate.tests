@@ -59,6 +59,25 @@ test "a name can't mean two things" {
     == "p2:2: rust is also marked at p1:2, with other words or links"
 }
 
+test "a repeat can't take over another statement's name, whichever paper sorts first" {
+  quarrels = `
+    {objection a against b: No.} {objection b against a: Yes.} {rebuttal r against a: Wrong.}
+    {objection x against y: No.} {proposal y against x: Yes.}
+    `
+  repeat = `{objection x against b: No.}`
+  expect outcome([quarrels]) == "a defeated, b stands, r stands, x in_dispute, y in_dispute"
+  expect outcome([quarrels, repeat]) == "p1:2: x is also marked at p0:3, with other words or links"
+  expect outcome([repeat, quarrels]) == "p1:3: x is also marked at p0:2, with other words or links"
+}
+
+test "a repeat may keep its name, and link to another name of the same statement" {
+  again =
+    `{objection again against cheap: It's rusty.} {rebuttal paint against again: That's paint.}`
+  rest = "{proposal} {objection} {rebuttal}"
+  expect outcome(each([again, rest], [rest, again]))
+    == "again defeated, buy stands, cheap stands, paint stands, rust defeated"
+}
+
 test "a mark that can't be read stops everything" {
   expect outcome([proposal, `{objection rust against cheap}`, rebuttal])
     == "p1:2: a mark needs a colon before the author's words"

@@ -5,8 +5,11 @@
 // or to repeats of them. So one merge can lead to others: once two objections are one, so are two
 // identical rebuttals that each named one of them.
 
+// A `name` stands for all of its premises, and joins their group once they're in one.
+pub type Wording = objection(words: Text) | claim(name: Text, words: Text) | name
+
 // Links are positions in the list of entries.
-pub data Entry { wording: Text, premises: List<Size>, targets: List<Size> }
+pub data Entry { wording: Wording, premises: List<Size>, targets: List<Size> }
 
 type Groups { label_of: List<Size>, members: List<List<Size>> }
 
@@ -25,14 +28,20 @@ pub fn label(entries: [Entry]) -> List<Size> {
   var due = Queue { is_waiting: List.filled(entries.size, false) }
   for at, entry in entries { due.add(at, entry) }
   while due.next() is some(at) {
-    // A key that has gone stale holds a label that's no longer used, so it can't match again.
-    first = seen.get_or_insert(groups.relabeled(entries[at]), at)
+    first = find_match(edit seen, groups.relabeled(entries[at]), at)
     for moved in groups.merge(first, at) {
       for other in mentioned_by[moved] { due.add(other, entries[other]) }
     }
   }
 
   groups.label_of
+}
+
+// Returns an entry whose group `at` belongs in, which may be itself.
+fn find_match(edit seen: Map<Entry, Size>, key: Entry, at: Size) -> Size {
+  // A key that has gone stale holds a label that's no longer used, so it can't match again.
+  if key.wording is not :name { return seen.get_or_insert(key, at) }
+  if key.premises is [only] { only } else { at }
 }
 
 fn Queue.add(edit self, at: Size, entry: Entry) {
@@ -62,7 +71,10 @@ fn Groups.relabeled(self, entry: Entry) -> Entry {
 }
 
 fn Groups.labels(self, positions: [Size]) -> List<Size> {
-  Set.of(positions.map(at => @label_of[at])).keys().sorted()
+  var found = positions.map(at => @label_of[at])
+  found.sort()
+  found.dedup()
+  found
 }
 
 // Returns the entries whose label changed. They're the smaller group, so none changes often.

@@ -1,5 +1,5 @@
-fn says(wording: Str, targets: List<Size> = [], premises: List<Size> = []) -> Entry {
-  Entry { wording, premises, targets }
+fn says(words: Str, targets: List<Size> = [], premises: List<Size> = []) -> Entry {
+  Entry { wording: :objection(words), premises, targets }
 }
 
 // Gives each entry the position of its first repeat, so that two labelings can be compared.
@@ -48,7 +48,7 @@ test "matches the slow way" (changes: List<Change>) {
   var entries = List.filled(8, says("a"))
   for change in changes {
     match change {
-      :reword(at) => entries[at].wording = "b"
+      :reword(at) => entries[at].wording = :objection("b")
       :need(at, other) => entries[at].premises.push(other)
       :oppose(at, other) => entries[at].targets.push(other)
     }

@@ -44,3 +44,8 @@ check 'print "{proposal a0: Buy.} {objection b1 against a0: No.} {objection a1 a
 # Many proposals, each with an objection of its own.
 check 'for (i = 0; i < n / 2; i++) print "{proposal p" i ": Buy.} {objection o" i " against p" i ": No.}"' \
   '50000 standing, 50000 defeated, 0 in dispute'
+
+# One objection that's put again and again under its own name, and answered as often.
+check 'print "{proposal p: Buy.}"
+  for (i = 0; i < n / 2; i++) print "{objection o against p: No.} {rebuttal r" i " against o: " i "}"' \
+  '50001 standing, 1 defeated, 0 in dispute'
