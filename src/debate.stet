@@ -32,13 +32,20 @@ pub fn join(papers: [Paper]) -> Debate {
   var marks = papers.flat_map(each => each.marks).sorted_by(mark => mark.sort_key())
   marks.dedup()
 
-  var positions = Map<Name, Size>()
-  for at, mark in marks { _ = positions.get_or_insert(mark.name, at) }
+  positions = first_positions(marks)
   refuse_any(marks.flat_map(mark => unknown_names(mark, positions)))
 
   labels = grouping.label(marks, positions)
   refuse_any(name_clashes(marks, positions, labels))
   assemble(marks, positions, labels)
+}
+
+fn first_positions(marks: [Mark]) -> Map<Name, Size> {
+  claim grouping.is_index(marks, result)
+
+  var positions = Map<Name, Size>()
+  for at, mark in marks { _ = positions.get_or_insert(mark.name, at) }
+  positions
 }
 
 fn refuse_any(take mistakes: List<Mistake>) {

@@ -1,13 +1,101 @@
 // Decides which marks are repeats. Marks link to names, and a name may be marked several times. If
 // it stood for just one of those marks, a repeat could take over another statement's name, and so
 // make that statement look like a repeat too. So such a name has an entry of its own in `repeats`.
+part proofs/grouping
+
 import unicode
 import ./paper { Mark, Name }
-import ./repeats { Entry }
+import ./repeats { Entry, Labeling, are_alike, is_complete, is_forced, together }
 
-// Returns a label for each mark. `positions` has one mark for each name.
+// A way to sort marks into groups. What follows defines a repeat, and shares nothing with the code.
+pub spec data Grouping { labels: SpecMap<Mark, Size> }
+
+pub spec fn Grouping.joins(self, a: Mark, b: Mark) -> Bool { @labels.get(a) == @labels.get(b) }
+
+pub spec fn names_match(marks: [Mark], grouping: Grouping, x: Name, y: Name) -> Bool {
+  x == y or every a in marks {
+    every b in marks {
+      if a.name == x and b.name == y { grouping.joins(a, b) }
+    }
+  }
+}
+
+pub spec fn lists_match(marks: [Mark], grouping: Grouping, xs: [Name], ys: [Name]) -> Bool {
+  (every x in xs {
+    any y in ys { names_match(marks, grouping, x, y) }
+  })
+    and (every y in ys {
+      any x in xs { names_match(marks, grouping, x, y) }
+    })
+}
+
+// To a proof, this is none if there's no room for it.
+pub fn caseless(words: Str) -> Text? { unicode.name_key(words) }
+
+// They have the same words, and the same name unless they're against something.
+pub spec fn words_match(a: Mark, b: Mark) -> Bool {
+  caseless(a.words) == caseless(b.words)
+    and (a.name == b.name or (a.targets.size > 0 and b.targets.size > 0))
+}
+
+pub spec fn marks_match(marks: [Mark], grouping: Grouping, a: Mark, b: Mark) -> Bool {
+  words_match(a, b)
+    and lists_match(marks, grouping, a.premises, b.premises)
+    and lists_match(marks, grouping, a.targets, b.targets)
+}
+
+pub spec fn joins_all_matches(marks: [Mark], grouping: Grouping) -> Bool {
+  every a in marks {
+    every b in marks {
+      if marks_match(marks, grouping, a, b) { grouping.joins(a, b) }
+    }
+  }
+}
+
+// Two marks are repeats if there's no way to join all that match and still keep these apart. So
+// they never count as repeats just on the assumption that they are.
+pub spec fn are_repeats(marks: [Mark], a: Mark, b: Mark) -> Bool {
+  every grouping: Grouping {
+    if joins_all_matches(marks, grouping) { grouping.joins(a, b) }
+  }
+}
+
+pub spec fn are_marked(marks: [Mark], names: [Name]) -> Bool {
+  every name in names {
+    any mark in marks { mark.name == name }
+  }
+}
+
+pub spec fn links_are_known(marks: [Mark]) -> Bool {
+  every mark in marks {
+    are_marked(marks, mark.premises) and are_marked(marks, mark.targets)
+  }
+}
+
+// `positions` has one mark for each name, and no other names.
+pub spec fn is_index(marks: [Mark], positions: Map<Name, Size>) -> Bool {
+  (every mark in marks { positions.has(mark.name) }) and every name: Name {
+    if positions.get(name) is some(at) { at < marks.size and marks[at].name == name }
+  }
+}
+
+// Two marks have the same label exactly when they're repeats.
+pub spec fn is_labeling(marks: [Mark], labels: [Size]) -> Bool {
+  labels.size == marks.size and every a in 0..marks.size {
+    every b in 0..marks.size {
+      (labels[a] == labels[b]) == are_repeats(marks, marks[a], marks[b])
+    }
+  }
+}
+
 pub fn label(marks: [Mark], positions: Map<Name, Size>) -> List<Size> {
-  var labels = repeats.label(entries_for(marks, positions, find_names(marks, positions)))
+  proved require is_index(marks, positions)
+  claim is_labeling(marks, result)
+
+  names = find_names(marks, positions)
+  entries = entries_for(marks, positions, names)
+  var labels = repeats.label(entries)
+  proof labels_are_exact(marks, entries, places_of(marks, positions, names.entry_at), labels)
   labels.truncate(marks.size)
   labels
 }
@@ -17,9 +105,17 @@ pub fn label(marks: [Mark], positions: Map<Name, Size>) -> List<Size> {
 data Names { entry_at: List<Size>, shared: List<List<Size>> }
 
 fn find_names(marks: [Mark], positions: Map<Name, Size>) -> Names {
+  proved require is_index(marks, positions)
+  claim result.entry_at.size == marks.size
+  claim are_places(marks, places_of(marks, positions, result.entry_at), result.shared)
+
+  spec firsts = marks.map(mark => positions.get(mark.name) else Size(0))
   var entry_at = List.filled_by(marks.size, at => Size(at)), shared = List<List<Size>>()
   for at, mark in marks {
+    invariant are_found(firsts, at, entry_at, shared)
+
     first = positions[mark.name]
+    prove first == firsts[at] and firsts[first] == first
     if first == at { continue }
     if entry_at[first] == first {
       entry_at[first] = Size(marks.size + shared.size)
@@ -29,23 +125,42 @@ fn find_names(marks: [Mark], positions: Map<Name, Size>) -> Names {
     }
   }
 
+  proof all_found(marks, positions, firsts, entry_at, shared)
   Names { entry_at, shared }
 }
 
 fn entries_for(marks: [Mark], positions: Map<Name, Size>, names: Names) -> List<Entry> {
+  spec places = places_of(marks, positions, names.entry_at)
+  proved require is_index(marks, positions), are_places(marks, places, names.shared)
+  claim describes(marks, result, places)
+
   var entries = marks.map(mark => Entry {
     wording: wording_of(mark),
-    premises: mark.premises.map(name => names.entry_at[positions[name]]),
-    targets: mark.targets.map(name => names.entry_at[positions[name]]),
+    premises: look_up(mark.premises, positions, names.entry_at),
+    targets: look_up(mark.targets, positions, names.entry_at),
   })
+
+  prove every at, mark in marks { is_entry(marks, places, mark, entries[at]) } by {
+    look_up_leads(marks, positions, names.entry_at, mark.premises, entries[at].premises)
+    look_up_leads(marks, positions, names.entry_at, mark.targets, entries[at].targets)
+  }
 
   entries.append(names.shared.map(premises => Entry { wording: :name, premises, targets: [] }))
   entries
 }
 
+fn look_up(links: [Name], positions: Map<Name, Size>, entry_at: [Size]) -> List<Size> {
+  claim are_looked_up(links, positions, entry_at, result)
+
+  links.map(name => entry_at[positions[name]])
+}
+
 // Only an objection is recognized under another name. Two claims that both say "it's cheap" may be
 // about different things, so a mark that isn't against anything keeps its name in its wording.
 fn wording_of(mark: Mark) -> repeats.Wording {
+  claim is_wording(mark, result)
+
   words = unicode.name_key(mark.words)
+  prove caseless(mark.words) == words
   if mark.targets.is_empty() { :claim(mark.name, words) } else { :objection(words) }
 }
