@@ -1,8 +1,10 @@
 // Joins the marks of all the papers into one debate. The marks are sorted first, so nothing that
 // comes after can depend on the order of the papers.
-import ./grouping
+part proofs/debate
+
+import ./grouping { are_repeats, links_are_known }
 import ./paper { Mark, Mistake, Name, Paper }
-import ./verdicts { Link, Verdict }
+import ./verdicts { History, Link, Verdict }
 
 // A mark and its repeats. The first gives the statement its name and its words.
 pub type Statement { pub readonly marks: List<Mark> } where marks.size > 0
@@ -15,8 +17,78 @@ pub type Debate {
   pub readonly statements: List<Statement>,
   pub readonly links: List<List<Link>>,
   pub readonly verdicts: List<Verdict>,
+  pub readonly marks: ProofOnly<List<Mark>>,
 }
+  // Each mark is in the statement of its name, and the statements hold nothing else.
+  claim are_filed(@marks, @statements)
+  // Two marks share a statement exactly when they're repeats.
+  claim joins_just_repeats(@marks, @statements)
+  // No link is lost, made up or turned around.
+  claim links_are_known(@marks) and are_declared(@marks, @statements, @links)
+  // The verdicts follow the rule, and none rests on itself.
   claim @links.size == @statements.size and verdicts.follows_rule(@links, @verdicts)
+  claim any history: History { verdicts.is_grounded(@links, @verdicts, history.steps) }
+
+// The first statement that has a mark of this name. It's -1 if there's none.
+pub spec fn number_of(statements: [Statement], name: Name) -> Int {
+  opaque
+
+  statements.find_where(statement => statement.marks.any(mark => mark.name == name)) else -1
+}
+
+pub spec fn Debate.verdict_on(self, name: Name) -> Verdict? {
+  @verdicts.get(number_of(@statements, name))
+}
+
+pub spec fn are_filed(marks: [Mark], statements: [Statement]) -> Bool {
+  (every mark in marks {
+    n = number_of(statements, mark.name)
+    0 <= n < statements.size and statements[n].marks.has(mark)
+  })
+    and every n, statement in statements {
+      every mark in statement.marks { marks.has(mark) and number_of(statements, mark.name) == n }
+    }
+}
+
+pub spec fn joins_just_repeats(marks: [Mark], statements: [Statement]) -> Bool {
+  every a in marks {
+    every b in marks {
+      (number_of(statements, a.name) == number_of(statements, b.name)) == are_repeats(marks, a, b)
+    }
+  }
+}
+
+// The mark says that statement n has this link.
+pub spec fn declares(mark: Mark, statements: [Statement], n: Int, link: Link) -> Bool {
+  own = number_of(statements, mark.name)
+  match link.role {
+    :premise => own == n
+      and any name in mark.premises { number_of(statements, name) == link.source }
+    :objection => own == link.source
+      and any name in mark.targets { number_of(statements, name) == n }
+  }
+}
+
+pub spec fn are_declared(marks: [Mark], statements: [Statement], links: [List<Link>]) -> Bool {
+  every n in 0..links.size {
+    every link: Link {
+      links[n].has(link) == any mark in marks { declares(mark, statements, n, link) }
+    }
+  }
+}
+
+// A name is only marked again for a repeat.
+pub spec fn names_are_clear(marks: [Mark]) -> Bool {
+  every a in marks {
+    every b in marks {
+      if a.name == b.name { are_repeats(marks, a, b) }
+    }
+  }
+}
+
+pub spec fn is_in_papers(mark: Mark, papers: [Paper]) -> Bool {
+  any each in papers { each.marks.has(mark) }
+}
 
 pub data Refused { mistakes: List<Mistake> }
 
@@ -26,18 +98,44 @@ pub fn join(papers: [Paper]) -> Debate {
     every each in papers { each.mistakes.is_empty() }
   }
 
+  // The debate has all the papers' marks, and no others.
+  claim if succeeds {
+    every mark: Mark { result.marks.has(mark) == is_in_papers(mark, papers) }
+  }
+
+  // Papers that can be read are refused just for a name that's unknown, or that means two things.
+  claim if every each in papers { each.mistakes.is_empty() } {
+    succeeds == (links_are_known(sorted_marks(papers)) and names_are_clear(sorted_marks(papers)))
+  }
+
   // These come first, since a mark that wasn't read would make its name look unknown too.
   refuse_any(papers.flat_map(each => each.mistakes))
+  join_marks(sorted_marks(papers))
+}
 
-  var marks = papers.flat_map(each => each.marks).sorted_by(mark => mark.sort_key())
+pub fn sorted_marks(papers: [Paper]) -> List<Mark> {
+  claim every mark: Mark { result.has(mark) == is_in_papers(mark, papers) }
+
+  var marks = papers.flat_map(each => each.marks)
+  marks.sort_by(mark => mark.sort_key())
   marks.dedup()
+  marks
+}
+
+fn join_marks(marks: [Mark]) -> Debate {
+  claim succeeds == (links_are_known(marks) and names_are_clear(marks))
+  claim if succeeds { result.marks == marks }
 
   positions = first_positions(marks)
-  refuse_any(marks.flat_map(mark => unknown_names(mark, positions)))
+  refuse_any(unknown_names(marks, positions))
 
   labels = grouping.label(marks, positions)
   refuse_any(name_clashes(marks, positions, labels))
-  assemble(marks, positions, labels)
+
+  (statements, numbers) = make_statements(marks, labels)
+  proof numbers_go_by_name(marks, statements, numbers)
+  links = make_links(marks, positions, statements, numbers)
+  Debate { statements, verdicts: verdicts.judge(links), links, marks: proof_only(marks) }
 }
 
 fn first_positions(marks: [Mark]) -> Map<Name, Size> {
@@ -61,16 +159,40 @@ fn mistake_in(mark: Mark, message: Str) -> Mistake {
   Mistake { file: mark.file, line: mark.line, message }
 }
 
-fn unknown_names(mark: Mark, positions: Map<Name, Size>) -> List<Mistake> {
-  (mark.premises + mark.targets)
-    .filter(name => not positions.has(name))
-    .map(name => mistake_in(mark, "{mark.name} refers to \"{name}\", which no paper marks"))
+fn unknown_names(marks: [Mark], positions: Map<Name, Size>) -> List<Mistake> {
+  proved require grouping.is_index(marks, positions)
+  claim result.is_empty() == links_are_known(marks)
+
+  var mistakes = List<Mistake>()
+  for at, mark in marks {
+    invariant mistakes.is_empty() == every earlier in marks[..at] {
+      grouping.are_marked(marks, earlier.premises) and grouping.are_marked(marks, earlier.targets)
+    }
+
+    unknown = (mark.premises + mark.targets).filter(name => not positions.has(name))
+    prove unknown.is_empty()
+      == (grouping.are_marked(marks, mark.premises) and grouping.are_marked(marks, mark.targets))
+    mistakes.append(
+      unknown.map(
+        name => mistake_in(mark, "{mark.name} refers to \"{name}\", which no paper marks")
+      )
+    )
+  }
+
+  mistakes
 }
 
 // A name may be used again only for a repeat.
 fn name_clashes(marks: [Mark], positions: Map<Name, Size>, labels: [Size]) -> List<Mistake> {
+  proved require grouping.is_index(marks, positions), labels.size == marks.size
+  claim result.is_empty() == goes_by_name(marks, labels)
+
   var mistakes = List<Mistake>()
   for at, mark in marks {
+    invariant mistakes.is_empty() == every earlier in 0..at {
+      positions.get(marks[earlier].name) is some(named) and labels[earlier] == labels[named]
+    }
+
     first = positions[mark.name]
     if labels[at] == labels[first] { continue }
 
@@ -83,30 +205,87 @@ fn name_clashes(marks: [Mark], positions: Map<Name, Size>, labels: [Size]) -> Li
   mistakes
 }
 
-// Makes one statement for each label, and turns "against" around into links of the target.
-fn assemble(marks: [Mark], positions: Map<Name, Size>, labels: [Size]) -> Debate {
-  var statements = List<Statement>(), numbers = Map<Size, Size>()
+// Makes one statement for each label, and returns each mark's statement too.
+fn make_statements(marks: [Mark], labels: [Size]) -> (List<Statement>, List<Size>) {
+  proved require labels.size == marks.size
+  claim are_numbered(marks, result.0, result.1)
+  claim every a in 0..marks.size {
+    every b in 0..marks.size { (result.1[a] == result.1[b]) == (labels[a] == labels[b]) }
+  }
+
+  var statements = List<Statement>(), numbers = List<Size>(), by_label = Map<Size, Size>()
+  spec var label_of = List<Size>()
   for at, mark in marks {
-    number = numbers.get_or_insert(labels[at], statements.size)
+    invariant are_numbered(marks[..at], statements, numbers), label_of.size == statements.size
+    invariant every earlier in 0..at { by_label.get(labels[earlier]) == numbers[earlier] }
+    invariant every label, n in by_label { n < statements.size and label_of[n] == label }
+
+    number = by_label.get_or_insert(labels[at], statements.size)
     if number == statements.size {
       statements.push(Statement { marks: [mark] })
+      spec label_of = label_of + [labels[at]]
     } else {
       statements[number].marks.push(mark)
     }
+
+    numbers.push(number)
   }
 
-  var found = List.filled(statements.size, Set<Link>())
+  (statements, numbers)
+}
+
+// Turns "against" around into links of the target.
+fn make_links(
+  marks: [Mark],
+  positions: Map<Name, Size>,
+  statements: [Statement],
+  numbers: [Size],
+) -> List<List<Link>> {
+  proved require grouping.is_index(marks, positions), numbers.size == marks.size
+  proved require every at, mark in marks { numbers[at] == number_of(statements, mark.name) }
+  claim result.size == statements.size and are_declared(marks, statements, result)
+
+  var found = List.filled(statements.size, List<Link>())
   for at, mark in marks {
-    number = numbers[labels[at]]
-    for premise in mark.premises {
-      _ = found[number].add(Link { role: :premise, source: numbers[labels[positions[premise]]] })
-    }
+    invariant found.size == statements.size and are_declared(marks[..at], statements, found)
 
-    for target in mark.targets {
-      _ = found[numbers[labels[positions[target]]]].add(Link { role: :objection, source: number })
+    premises = mark.premises.map(name => numbers[positions[name]])
+    targets = mark.targets.map(name => numbers[positions[name]])
+    prove every n, name in mark.premises { premises[n] == number_of(statements, name) }
+    prove every n, name in mark.targets { targets[n] == number_of(statements, name) }
+    spec before = found
+    add_links(edit found, numbers[at], premises, targets)
+    prove every n in 0..found.size {
+      every link: Link {
+        found[n].has(link) == (before[n].has(link) or declares(mark, statements, n, link))
+      }
     }
   }
 
-  links = found.map(own => own.keys().sorted_by(link => (Int(link.role), link.source)))
-  Debate { statements, verdicts: verdicts.judge(links), links }
+  found.map(own => in_order(own))
+}
+
+fn add_links(edit found: List<List<Link>>, number: Size, premises: [Size], targets: [Size]) {
+  claim found.size == old found.size and every n in 0..found.size {
+    every link: Link {
+      found[n].has(link)
+        == ((old found)[n].has(link) or match link.role {
+          :premise => n == number and premises.has(link.source)
+          :objection => link.source == number and targets.has(Size(n))
+        })
+    }
+  }
+
+  for source in premises { found[number].push(Link { role: :premise, source }) }
+  for target in targets {
+    found[target].push(Link { role: :objection, source: number })
+  }
+}
+
+fn in_order(links: [Link]) -> List<Link> {
+  claim every link: Link { result.has(link) == links.has(link) }
+
+  var sorted = links.sorted_by(link => (Int(link.role), link.source))
+  sorted.dedup()
+  sorted
 }

@@ -92,7 +92,8 @@ test "the verdicts on written papers match the model's" (sample: Sample) {
 test "the order of the papers changes nothing" (sample: Sample, seed: u64) {
   var papers = sample.papers(), generator = random.new(seed)
   generator.shuffle(edit papers)
-  expect join(papers) == join(sample.papers())
+  (a, b) = (join(papers), join(sample.papers()))
+  expect a.statements == b.statements and a.links == b.links and a.verdicts == b.verdicts
 }
 
 test "repeating objections changes no verdict" (
