@@ -20,7 +20,7 @@ pub type Debate {
   pub readonly marks: ProofOnly<List<Mark>>,
 }
   // Each mark is in the statement of its name, and the statements hold nothing else.
-  claim are_filed(@marks, @statements)
+  claim are_filed(@marks, @statements) and Size.of(@marks.size) is not none
   // Two marks share a statement exactly when they're repeats.
   claim joins_just_repeats(@marks, @statements)
   // No link is lost, made up or turned around.

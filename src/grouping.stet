@@ -29,13 +29,15 @@ pub spec fn lists_match(marks: [Mark], grouping: Grouping, xs: [Name], ys: [Name
     })
 }
 
-// To a proof, this is none if there's no room for it.
-pub fn caseless(words: Str) -> Text? { unicode.name_key(words) }
+// This is none only if there's no room for it, and then `label` doesn't return.
+pub spec fn caseless(mark: Mark) -> Text? {
+  if not (unicode.name_key(mark.words) returns _) { return none }
+  unicode.name_key(mark.words)
+}
 
 // They have the same words, and the same name unless they're against something.
 pub spec fn words_match(a: Mark, b: Mark) -> Bool {
-  caseless(a.words) == caseless(b.words)
-    and (a.name == b.name or (a.targets.size > 0 and b.targets.size > 0))
+  caseless(a) == caseless(b) and (a.name == b.name or (a.targets.size > 0 and b.targets.size > 0))
 }
 
 pub spec fn marks_match(marks: [Mark], grouping: Grouping, a: Mark, b: Mark) -> Bool {
@@ -161,6 +163,6 @@ fn wording_of(mark: Mark) -> repeats.Wording {
   claim is_wording(mark, result)
 
   words = unicode.name_key(mark.words)
-  prove caseless(mark.words) == words
+  prove caseless(mark) == words
   if mark.targets.is_empty() { :claim(mark.name, words) } else { :objection(words) }
 }

@@ -1,4 +1,11 @@
-// What members can rely on, proved from the claims of `judge`.
+// What members can rely on, proved from the claims of `judge` and of a Debate.
+part proofs/guarantees
+
+import ./debate { Debate, is_in_papers, number_of }
+import ./grouping {
+  Grouping, are_marked, joins_all_matches, lists_match, marks_match, names_match, words_match,
+}
+import ./paper { Mark, Name, Paper }
 import ./verdicts { History, Link, Verdict, defeats, follows_rule, is_closed, is_grounded, judge }
 
 // Statement n of `a` is statement `place[n]` of `b`, and has the same links there, in any order and
@@ -28,90 +35,6 @@ pub proof fn order_and_repeats_change_nothing(a: [List<Link>], b: [List<Link>], 
   if judge(a) returns in_a and judge(b) returns in_b { rulings_agree(a, b, place, in_a, in_b) }
 }
 
-proof fn rulings_agree(
-  a: [List<Link>],
-  b: [List<Link>],
-  place: [Size],
-  in_a: [Verdict],
-  in_b: [Verdict],
-) {
-  require is_same_debate(a, b, place), follows_rule(a, in_a), follows_rule(b, in_b)
-  require any history: History { is_grounded(a, in_a, history.steps) }
-  require any history: History { is_grounded(b, in_b, history.steps) }
-  claim every n in 0..a.size { in_a[n] == in_b[place[n]] }
-
-  prove every history: History {
-    if is_grounded(a, in_a, history.steps) {
-      every n in 0..a.size { in_a[n] == :in_dispute or in_a[n] == in_b[place[n]] }
-    }
-  } by {
-    prove every n in 0..a.size { in_a[n] == :in_dispute or in_a[n] == in_b[place[n]] } by {
-      carries_forward(a, b, place, in_a, in_b, history.steps, n)
-    }
-  }
-
-  prove every history: History {
-    if is_grounded(b, in_b, history.steps) {
-      every n in 0..a.size { in_b[place[n]] == :in_dispute or in_a[n] == in_b[place[n]] }
-    }
-  } by {
-    prove every n in 0..a.size { in_b[place[n]] == :in_dispute or in_a[n] == in_b[place[n]] } by {
-      carries_back(a, b, place, in_a, in_b, history.steps, n)
-    }
-  }
-}
-
-// Whatever is settled in `a` is settled the same way in `b`, by induction on its step.
-proof fn carries_forward(
-  a: [List<Link>],
-  b: [List<Link>],
-  place: [Size],
-  in_a: [Verdict],
-  in_b: [Verdict],
-  steps: [Int],
-  n: Int,
-) {
-  require is_same_debate(a, b, place),
-    is_grounded(a, in_a, steps),
-    follows_rule(b, in_b),
-    0 <= n < a.size
-  claim in_a[n] == :in_dispute or in_a[n] == in_b[place[n]]
-  decreases steps[n]
-
-  prove every link in a[n] {
-    if steps[link.source] < steps[n] {
-      in_a[link.source] == :in_dispute or in_a[link.source] == in_b[place[link.source]]
-    }
-  } by {
-    carries_forward(a, b, place, in_a, in_b, steps, link.source)
-  }
-}
-
-proof fn carries_back(
-  a: [List<Link>],
-  b: [List<Link>],
-  place: [Size],
-  in_a: [Verdict],
-  in_b: [Verdict],
-  steps: [Int],
-  n: Int,
-) {
-  require is_same_debate(a, b, place),
-    follows_rule(a, in_a),
-    is_grounded(b, in_b, steps),
-    0 <= n < a.size
-  claim in_b[place[n]] == :in_dispute or in_a[n] == in_b[place[n]]
-  decreases steps[place[n]]
-
-  prove every link in a[n] {
-    if steps[place[link.source]] < steps[place[n]] {
-      in_b[place[link.source]] == :in_dispute or in_a[link.source] == in_b[place[link.source]]
-    }
-  } by {
-    carries_back(a, b, place, in_a, in_b, steps, link.source)
-  }
-}
-
 // Two statements that object to each other are both left in dispute, unless some other link defeats
 // one of them.
 pub proof fn mutual_objections_stay_in_dispute(links: [List<Link>], a: Size, b: Size) {
@@ -123,3 +46,71 @@ pub proof fn mutual_objections_stay_in_dispute(links: [List<Link>], a: Size, b: 
 }
 
 pub spec fn objection_by(source: Size) -> Link { Link { role: :objection, source } }
+
+// Both lists name the same statements of the debate, by any of their names.
+pub spec fn name_the_same(joined: Debate, xs: [Name], ys: [Name]) -> Bool {
+  (every x in xs {
+    any y in ys { is_one_statement(joined, x, y) }
+  })
+    and (every y in ys {
+      any x in xs { is_one_statement(joined, x, y) }
+    })
+}
+
+pub spec fn is_one_statement(joined: Debate, x: Name, y: Name) -> Bool {
+  number_of(joined.statements, x) == number_of(joined.statements, y)
+}
+
+pub spec fn say_the_same(joined: Debate, a: Mark, b: Mark) -> Bool {
+  words_match(a, b)
+    and name_the_same(joined, a.premises, b.premises)
+    and name_the_same(joined, a.targets, b.targets)
+}
+
+// An objection is never hidden behind one that says something else, and a repeat is never missed.
+pub proof fn merged_marks_say_the_same(joined: Debate, a: Mark, b: Mark) {
+  require joined.marks.has(a), joined.marks.has(b)
+  claim is_one_statement(joined, a.name, b.name) == say_the_same(joined, a, b)
+
+  if say_the_same(joined, a, b) { repeat_is_merged(joined, a, b) }
+  prove every mark in joined.marks { say_the_same(joined, mark, mark) }
+  if is_one_statement(joined, a.name, b.name) { merged_only_if_same(joined, joined, a, b) }
+}
+
+// `marks` has those of `before`, and any repeats of them, by anyone and under any names.
+pub spec fn only_adds_repeats(before: Debate, marks: [Mark]) -> Bool {
+  (every mark in before.marks { marks.has(mark) }) and every mark in marks {
+    any original in before.marks { say_the_same(before, original, mark) }
+  }
+}
+
+pub proof fn repeats_change_no_verdict(before: Debate, after: Debate) {
+  require only_adds_repeats(before, after.marks)
+  claim every mark in before.marks { after.verdict_on(mark.name) == before.verdict_on(mark.name) }
+
+  same_statements(before, after)
+  place = places_in(before, after)
+  same_links(before, after, place)
+  rulings_agree(before.links, after.links, place, before.verdicts, after.verdicts)
+}
+
+// The mark has a name that no other has, or else is a copy, name and all, of one in the debate.
+pub spec fn is_plainly_named(mark: Mark, before: Debate, marks: [Mark]) -> Bool {
+  (every other in marks { other == mark or other.name != mark.name })
+    or any original in before.marks { is_copy(original, mark) }
+}
+
+pub spec fn is_copy(a: Mark, b: Mark) -> Bool {
+  a.name == b.name and words_match(a, b) and a.premises == b.premises and a.targets == b.targets
+}
+
+// Nor can a repeat stop the agenda, if it has a new name or is a copy. These are the conditions on
+// which `join` succeeds.
+pub proof fn repeats_are_accepted(before: Debate, marks: [Mark]) {
+  require only_adds_repeats(before, marks)
+  require every mark in marks { is_plainly_named(mark, before, marks) }
+  claim grouping.links_are_known(marks) and debate.names_are_clear(marks)
+
+  repeats_link_to_known(before, marks)
+  names_stay_clear(before, marks)
+}

@@ -109,9 +109,8 @@ proof fn look_up_leads(
 
 spec fn is_wording(mark: Mark, wording: repeats.Wording) -> Bool {
   match wording {
-    :objection(words) => mark.targets.size > 0 and caseless(mark.words) == words
-    :claim(name, words) =>
-      mark.targets.size == 0 and name == mark.name and caseless(mark.words) == words
+    :objection(words) => mark.targets.size > 0 and caseless(mark) == words
+    :claim(name, words) => mark.targets.size == 0 and name == mark.name and caseless(mark) == words
     :name => false
   }
 }

@@ -1,0 +1,432 @@
+// The lemmas behind the guarantees.
+part of guarantees
+
+proof fn rulings_agree(
+  a: [List<Link>],
+  b: [List<Link>],
+  place: [Size],
+  in_a: [Verdict],
+  in_b: [Verdict],
+) {
+  require is_same_debate(a, b, place), follows_rule(a, in_a), follows_rule(b, in_b)
+  require any history: History { is_grounded(a, in_a, history.steps) }
+  require any history: History { is_grounded(b, in_b, history.steps) }
+  claim every n in 0..a.size { in_a[n] == in_b[place[n]] }
+
+  prove every history: History {
+    if is_grounded(a, in_a, history.steps) {
+      every n in 0..a.size { in_a[n] == :in_dispute or in_a[n] == in_b[place[n]] }
+    }
+  } by {
+    prove every n in 0..a.size { in_a[n] == :in_dispute or in_a[n] == in_b[place[n]] } by {
+      carries_forward(a, b, place, in_a, in_b, history.steps, n)
+    }
+  }
+
+  prove every history: History {
+    if is_grounded(b, in_b, history.steps) {
+      every n in 0..a.size { in_b[place[n]] == :in_dispute or in_a[n] == in_b[place[n]] }
+    }
+  } by {
+    prove every n in 0..a.size { in_b[place[n]] == :in_dispute or in_a[n] == in_b[place[n]] } by {
+      carries_back(a, b, place, in_a, in_b, history.steps, n)
+    }
+  }
+}
+
+// Whatever is settled in `a` is settled the same way in `b`, by induction on its step.
+proof fn carries_forward(
+  a: [List<Link>],
+  b: [List<Link>],
+  place: [Size],
+  in_a: [Verdict],
+  in_b: [Verdict],
+  steps: [Int],
+  n: Int,
+) {
+  require is_same_debate(a, b, place),
+    is_grounded(a, in_a, steps),
+    follows_rule(b, in_b),
+    0 <= n < a.size
+  claim in_a[n] == :in_dispute or in_a[n] == in_b[place[n]]
+  decreases steps[n]
+
+  prove every link in a[n] {
+    if steps[link.source] < steps[n] {
+      in_a[link.source] == :in_dispute or in_a[link.source] == in_b[place[link.source]]
+    }
+  } by {
+    carries_forward(a, b, place, in_a, in_b, steps, link.source)
+  }
+}
+
+proof fn carries_back(
+  a: [List<Link>],
+  b: [List<Link>],
+  place: [Size],
+  in_a: [Verdict],
+  in_b: [Verdict],
+  steps: [Int],
+  n: Int,
+) {
+  require is_same_debate(a, b, place),
+    follows_rule(a, in_a),
+    is_grounded(b, in_b, steps),
+    0 <= n < a.size
+  claim in_b[place[n]] == :in_dispute or in_a[n] == in_b[place[n]]
+  decreases steps[place[n]]
+
+  prove every link in a[n] {
+    if steps[place[link.source]] < steps[place[n]] {
+      in_b[place[link.source]] == :in_dispute or in_a[link.source] == in_b[place[link.source]]
+    }
+  } by {
+    carries_back(a, b, place, in_a, in_b, steps, link.source)
+  }
+}
+
+proof fn repeat_is_merged(joined: Debate, a: Mark, b: Mark) {
+  require joined.marks.has(a), joined.marks.has(b), say_the_same(joined, a, b)
+  claim is_one_statement(joined, a.name, b.name)
+
+  prove every groups: Grouping {
+    if joins_all_matches(joined.marks, groups) { groups.joins(a, b) }
+  } by {
+    prove every x: Name {
+      every y: Name {
+        if is_one_statement(joined, x, y) { names_match(joined.marks, groups, x, y) }
+      }
+    }
+
+    prove marks_match(joined.marks, groups, a, b)
+  }
+}
+
+spec fn links_to_known(marks: [Mark], mark: Mark) -> Bool {
+  are_marked(marks, mark.premises) and are_marked(marks, mark.targets)
+}
+
+proof fn repeats_link_to_known(before: Debate, marks: [Mark]) {
+  require every mark in marks {
+    any original in before.marks { say_the_same(before, original, mark) }
+  }
+
+  claim every mark in marks { links_to_known(before.marks, mark) }
+
+  prove every name: Name {
+    (number_of(before.statements, name) >= 0) == any mark in before.marks { mark.name == name }
+  } by {
+    unfold number_of(before.statements, name)
+  }
+}
+
+// If a grouping only joins marks of one statement, what matches in it says the same in the debate.
+proof fn matches_say_the_same(
+  joined: Debate,
+  known: [Mark],
+  marks: [Mark],
+  groups: Grouping,
+  a: Mark,
+  b: Mark,
+) {
+  require every mark in known { marks.has(mark) }
+  require every c in known {
+    every d in known {
+      if groups.joins(c, d) { is_one_statement(joined, c.name, d.name) }
+    }
+  }
+
+  require links_to_known(known, a), links_to_known(known, b), marks_match(marks, groups, a, b)
+  claim say_the_same(joined, a, b)
+}
+
+proof fn same_through(joined: Debate, a: Mark, b: Mark, c: Mark) {
+  require say_the_same(joined, a, b)
+  claim say_the_same(joined, b, a)
+  claim say_the_same(joined, c, a) == say_the_same(joined, c, b)
+}
+
+// The position of the first mark that this one repeats.
+spec fn first_repeated(before: Debate, mark: Mark) -> Size {
+  opaque
+
+  Size.of(before.marks.find_where(each => say_the_same(before, each, mark)) else 0) else Size(0)
+}
+
+proof fn repeat_the_same(before: Debate, a: Mark, b: Mark) {
+  require any original in before.marks { say_the_same(before, original, a) }
+  require any original in before.marks { say_the_same(before, original, b) }
+  claim (first_repeated(before, a) == first_repeated(before, b)) == say_the_same(before, a, b)
+
+  unfold first_repeated(before, a)
+  unfold first_repeated(before, b)
+  if before.marks.find_where(each => say_the_same(before, each, a)) is some(i)
+      and before.marks.find_where(each => say_the_same(before, each, b)) is some(j) {
+    if say_the_same(before, a, b) {
+      same_through(before, a, b, before.marks[i])
+      same_through(before, a, b, before.marks[j])
+    } else {
+      same_through(before, before.marks[i], a, a)
+      same_through(before, before.marks[j], b, a)
+    }
+  }
+}
+
+// Grouping the marks by what they repeat joins all that match, so no others are merged.
+proof fn merged_only_if_same(before: Debate, after: Debate, a: Mark, b: Mark) {
+  require only_adds_repeats(before, after.marks), after.marks.has(a), after.marks.has(b)
+  require is_one_statement(after, a.name, b.name)
+  claim say_the_same(before, a, b)
+
+  groups = grouping.grouped_by(after.marks, mark => first_repeated(before, mark))
+  prove every c in after.marks {
+    every d in after.marks { groups.joins(c, d) == say_the_same(before, c, d) }
+  } by {
+    repeat_the_same(before, c, d)
+  }
+
+  prove every c in before.marks {
+    every d in before.marks {
+      if groups.joins(c, d) { is_one_statement(before, c.name, d.name) }
+    }
+  } by {
+    repeat_is_merged(before, c, d)
+  }
+
+  repeats_link_to_known(before, after.marks)
+  prove every c in after.marks {
+    every d in after.marks {
+      if marks_match(after.marks, groups, c, d) { groups.joins(c, d) }
+    }
+  } by {
+    matches_say_the_same(before, before.marks, after.marks, groups, c, d)
+  }
+
+  prove joins_all_matches(after.marks, groups)
+}
+
+// More marks never split a statement.
+proof fn stay_merged(before: Debate, after: Debate, a: Mark, b: Mark) {
+  require every mark in before.marks { after.marks.has(mark) }
+  require before.marks.has(a), before.marks.has(b), is_one_statement(before, a.name, b.name)
+  claim is_one_statement(after, a.name, b.name)
+
+  groups = grouping.grouped_by(before.marks, mark => place_of(after, mark))
+  prove every c in before.marks {
+    every d in before.marks {
+      groups.joins(c, d) == is_one_statement(after, c.name, d.name)
+    }
+  }
+
+  prove every c in before.marks {
+    every d in before.marks {
+      if marks_match(before.marks, groups, c, d) { groups.joins(c, d) }
+    }
+  } by {
+    matches_say_the_same(after, before.marks, before.marks, groups, c, d)
+    repeat_is_merged(after, c, d)
+  }
+
+  prove joins_all_matches(before.marks, groups)
+}
+
+spec fn place_of(joined: Debate, mark: Mark) -> Size {
+  Size.of(number_of(joined.statements, mark.name)) else Size(0)
+}
+
+spec fn have_same_statements(before: Debate, after: Debate) -> Bool {
+  every a in before.marks {
+    after.marks.has(a) and every b in before.marks {
+      is_one_statement(before, a.name, b.name) == is_one_statement(after, a.name, b.name)
+    }
+  }
+}
+
+proof fn same_statements(before: Debate, after: Debate) {
+  require only_adds_repeats(before, after.marks)
+  claim have_same_statements(before, after)
+
+  prove every a in before.marks {
+    every b in before.marks {
+      is_one_statement(before, a.name, b.name) == is_one_statement(after, a.name, b.name)
+    }
+  } by {
+    if is_one_statement(before, a.name, b.name) {
+      stay_merged(before, after, a, b)
+    } else {
+      merged_only_if_same(before, after, a, b)
+      repeat_is_merged(before, a, b)
+    }
+  }
+}
+
+spec fn are_placed(before: Debate, after: Debate, place: [Size]) -> Bool {
+  place.size == before.statements.size and every mark in before.marks {
+    place.get(number_of(before.statements, mark.name)) is some(n)
+      and n == number_of(after.statements, mark.name)
+  }
+}
+
+spec fn places_in(before: Debate, after: Debate) -> [Size] {
+  claim if have_same_statements(before, after) { are_placed(before, after, result) }
+
+  before.statements.map(statement => place_of(after, statement.marks[0]))
+}
+
+proof fn same_links(before: Debate, after: Debate, place: [Size]) {
+  require only_adds_repeats(before, after.marks),
+    have_same_statements(before, after),
+    are_placed(before, after, place)
+  claim is_same_debate(before.links, after.links, place)
+
+  links_are_closed(before)
+  links_are_closed(after)
+  prove every n in 0..place.size { place[n] < after.links.size } by {
+    prove before.marks.has(before.statements[n].marks[0])
+  }
+
+  prove every n in 0..place.size {
+    every link in before.links[n] {
+      any other in after.links[place[n]] { corresponds(link, other, place) }
+    }
+  } by {
+    link_is_kept(before, after, place, n, link)
+  }
+
+  prove every n in 0..place.size {
+    every other in after.links[place[n]] {
+      any link in before.links[n] { corresponds(link, other, place) }
+    }
+  } by {
+    link_is_old(before, after, place, n, other)
+  }
+}
+
+proof fn links_are_closed(joined: Debate) { claim is_closed(joined.links) }
+
+proof fn link_is_kept(before: Debate, after: Debate, place: [Size], n: Int, link: Link) {
+  require every mark in before.marks { after.marks.has(mark) }
+  require are_placed(before, after, place), 0 <= n < place.size, place[n] < after.links.size
+  require before.links[n].has(link), link.source < place.size
+  claim after.links[place[n]].has(Link { role: link.role, source: place[link.source] })
+
+  prove every mark in before.marks {
+    if debate.declares(mark, before.statements, n, link) {
+      debate.declares(mark, after.statements, place[n], Link {
+        role: link.role,
+        source: place[link.source],
+      })
+    }
+  }
+}
+
+proof fn link_is_old(before: Debate, after: Debate, place: [Size], n: Int, other: Link) {
+  require only_adds_repeats(before, after.marks),
+    have_same_statements(before, after),
+    are_placed(before, after, place)
+  require 0 <= n < place.size, place[n] < after.links.size, after.links[place[n]].has(other)
+  claim any link in before.links[n] { corresponds(link, other, place) }
+
+  repeats_link_to_known(before, after.marks)
+  prove before.marks.has(before.statements[n].marks[0])
+  prove every each in before.marks {
+    if number_of(after.statements, each.name) == place[n] {
+      number_of(before.statements, each.name) == n
+    }
+  }
+
+  if after.marks.first_where(each => debate.declares(each, after.statements, place[n], other))
+      is some(mark) {
+    if before.marks.first_where(each => say_the_same(before, each, mark)) is some(original) {
+      still_the_same(before, after, original.premises, mark.premises)
+      still_the_same(before, after, original.targets, mark.targets)
+      repeat_is_merged(after, original, mark)
+      prove debate.declares(original, after.statements, place[n], other)
+      has_its_links(before, original)
+    }
+  }
+}
+
+proof fn still_the_same(before: Debate, after: Debate, xs: [Name], ys: [Name]) {
+  require have_same_statements(before, after), name_the_same(before, xs, ys)
+  require are_marked(before.marks, xs), are_marked(before.marks, ys)
+  claim name_the_same(after, xs, ys)
+}
+
+spec fn has_link(joined: Debate, name: Name, role: verdicts.Role, source: Name) -> Bool {
+  joined.links.get(number_of(joined.statements, name)) is some(own)
+    and Size.of(number_of(joined.statements, source)) is some(number)
+    and own.has(Link { role, source: number })
+}
+
+proof fn has_its_links(joined: Debate, mark: Mark) {
+  require joined.marks.has(mark)
+  claim every name in mark.premises { has_link(joined, mark.name, :premise, name) }
+  claim every name in mark.targets { has_link(joined, name, :objection, mark.name) }
+}
+
+proof fn names_stay_clear(before: Debate, marks: [Mark]) {
+  require every mark in before.marks { marks.has(mark) }
+  require every mark in marks { is_plainly_named(mark, before, marks) }
+  claim debate.names_are_clear(marks)
+
+  prove every groups: Grouping {
+    if joins_all_matches(marks, groups) {
+      every a in marks {
+        every b in marks {
+          if a.name == b.name { groups.joins(a, b) }
+        }
+      }
+    }
+  } by {
+    prove every a in marks {
+      every b in marks {
+        if is_copy(a, b) { marks_match(marks, groups, a, b) }
+      }
+    }
+
+    prove every a in before.marks {
+      every b in marks {
+        if a.name == b.name {
+          any c in before.marks { c.name == b.name and groups.joins(c, b) }
+        }
+      }
+    }
+
+    prove every a in before.marks {
+      every b in before.marks {
+        if names_match(before.marks, groups, a.name, b.name) {
+          names_match(marks, groups, a.name, b.name)
+        }
+      }
+    }
+
+    prove every a in before.marks {
+      every b in before.marks {
+        if marks_match(before.marks, groups, a, b) { marks_match(marks, groups, a, b) }
+      }
+    } by {
+      lists_still_match(before.marks, marks, groups, a.premises, b.premises)
+      lists_still_match(before.marks, marks, groups, a.targets, b.targets)
+    }
+
+    prove joins_all_matches(before.marks, groups)
+  }
+}
+
+proof fn lists_still_match(known: [Mark], marks: [Mark], groups: Grouping, xs: [Name], ys: [Name]) {
+  require every a in known {
+    every b in known {
+      if names_match(known, groups, a.name, b.name) { names_match(marks, groups, a.name, b.name) }
+    }
+  }
+
+  require are_marked(known, xs), are_marked(known, ys), lists_match(known, groups, xs, ys)
+  claim lists_match(marks, groups, xs, ys)
+
+  prove every x in xs {
+    every y in ys {
+      if names_match(known, groups, x, y) { names_match(marks, groups, x, y) }
+    }
+  }
+}
