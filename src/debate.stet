@@ -105,8 +105,13 @@ pub fn join(papers: [Paper]) -> Debate {
 
   // Papers that can be read are refused just for a name that's unknown, or that means two things.
   claim if every each in papers { each.mistakes.is_empty() } {
-    succeeds == (links_are_known(sorted_marks(papers)) and names_are_clear(sorted_marks(papers)))
+    if sorted_marks(papers) returns marks {
+      succeeds == (links_are_known(marks) and names_are_clear(marks))
+    }
   }
+
+  // Nothing else about the papers counts.
+  claim if succeeds { identical(result, join_marks(sorted_marks(papers))) }
 
   // These come first, since a mark that wasn't read would make its name look unknown too.
   refuse_any(papers.flat_map(each => each.mistakes))
@@ -115,11 +120,23 @@ pub fn join(papers: [Paper]) -> Debate {
 
 pub fn sorted_marks(papers: [Paper]) -> List<Mark> {
   claim every mark: Mark { result.has(mark) == is_in_papers(mark, papers) }
+  claim result.strictly_sorted((a, b) => precedes(a, b))
 
   var marks = papers.flat_map(each => each.marks)
   marks.sort_by(mark => mark.sort_key())
+  prove every b in 0..marks.size {
+    every a in 0..b { not (marks[b].sort_key() < marks[a].sort_key()) }
+  }
+
+  proof only_copies_tie(marks)
   marks.dedup()
   marks
+}
+
+pub spec fn precedes(a: Mark, b: Mark) -> Bool {
+  opaque
+
+  a.sort_key() < b.sort_key()
 }
 
 fn join_marks(marks: [Mark]) -> Debate {

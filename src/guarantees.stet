@@ -6,6 +6,7 @@ import ./grouping {
   Grouping, are_marked, joins_all_matches, lists_match, marks_match, names_match, words_match,
 }
 import ./paper { Mark, Name, Paper }
+import ./report
 import ./verdicts { History, Link, Verdict, defeats, follows_rule, is_closed, is_grounded, judge }
 
 // Statement n of `a` is statement `place[n]` of `b`, and has the same links there, in any order and
@@ -113,4 +114,65 @@ pub proof fn repeats_are_accepted(before: Debate, marks: [Mark]) {
 
   repeats_link_to_known(before, marks)
   names_stay_clear(before, marks)
+}
+
+pub spec fn objects_to(joined: Debate, objection: Mark, mark: Mark) -> Bool {
+  any name in objection.targets { is_one_statement(joined, name, mark.name) }
+}
+
+// The spec's rule, on the marks as members wrote them.
+pub proof fn marks_follow_the_rule(joined: Debate, mark: Mark) {
+  require joined.marks.has(mark)
+  claim joined.verdict_on(mark.name) is not none
+  claim (joined.verdict_on(mark.name) == :stands)
+    == ((every name in mark.premises { joined.verdict_on(name) == :stands })
+      and every other in joined.marks {
+        if objects_to(joined, other, mark) { joined.verdict_on(other.name) == :defeated }
+      })
+
+  claim (joined.verdict_on(mark.name) == :defeated)
+    == ((any name in mark.premises { joined.verdict_on(name) == :defeated })
+      or any other in joined.marks {
+        objects_to(joined, other, mark) and joined.verdict_on(other.name) == :stands
+      })
+
+  has_just_its_links(joined, mark)
+}
+
+// Something other than `rival` defeats the mark.
+pub spec fn is_answered_from_outside(joined: Debate, mark: Mark, rival: Mark) -> Bool {
+  (any name in mark.premises { joined.verdict_on(name) == :defeated })
+    or any other in joined.marks {
+      objects_to(joined, other, mark)
+        and joined.verdict_on(other.name) == :stands
+        and not is_one_statement(joined, other.name, rival.name)
+    }
+}
+
+pub proof fn neither_side_wins_unaided(joined: Debate, a: Mark, b: Mark) {
+  require joined.marks.has(a),
+    joined.marks.has(b),
+    objects_to(joined, a, b),
+    objects_to(joined, b, a)
+  require not is_answered_from_outside(joined, a, b), not is_answered_from_outside(joined, b, a)
+  claim joined.verdict_on(a.name) == :in_dispute and joined.verdict_on(b.name) == :in_dispute
+
+  only_rival_defeats(joined, a, b)
+  only_rival_defeats(joined, b, a)
+}
+
+// The same papers, in any order and any number of times, give the same text or are refused alike.
+pub proof fn order_of_papers_changes_nothing(a: [Paper], b: [Paper]) {
+  require every each in a { b.has(each) }
+  require every each in b { a.has(each) }
+  claim not (debate.join(a) succeeds and debate.join(b) fails _)
+  claim if debate.join(a) returns of_a and debate.join(b) returns of_b {
+    if report.write(a, of_a) returns text_a and report.write(b, of_b) returns text_b {
+      text_a == text_b
+    }
+  }
+
+  same_marks(a, b)
+  same_debate(a, b)
+  same_listing(a, b)
 }

@@ -12,9 +12,32 @@ const page_width = 80
 type Page { text: Text = "", is_quoted: List<Bool> }
 
 pub fn write(papers: [Paper], joined: Debate) -> Text {
+  claim list_papers(papers) returns _ and result == lay_out(list_papers(papers), joined)
+
+  lay_out(list_papers(papers), joined)
+}
+
+pub fn list_papers(papers: [Paper]) -> List<Text> {
+  claim result.strictly_sorted((a, b) => a < b)
+  claim every each in papers { result.has(describe(each)) }
+  claim every entry in result {
+    any each in papers { describe(each) == entry }
+  }
+
+  var listed = papers.map(each => describe(each))
+  listed.sort()
+  listed.dedup()
+  listed
+}
+
+fn describe(each: Paper) -> Text {
+  "{each.file}: {each.author}, {each.marks.size.with_noun("mark", "marks")}"
+}
+
+fn lay_out(listed: [Text], joined: Debate) -> Text {
   var page = Page { is_quoted: List.filled(joined.statements.size, false) }
   page.line(0, "AGENDA")
-  page.summary(papers, joined)
+  page.summary(listed, joined)
 
   planned = agenda.plan(joined)
   page.heading("PROPOSALS")
@@ -29,11 +52,7 @@ pub fn write(papers: [Paper], joined: Debate) -> Text {
   page.text
 }
 
-fn Page.summary(edit self, papers: [Paper], joined: Debate) {
-  var listed =
-    papers.map(each => "{each.file}: {each.author}, {each.marks.size.with_noun("mark", "marks")}")
-  listed.sort()
-  listed.dedup()
+fn Page.summary(edit self, listed: [Text], joined: Debate) {
   @text.add("\n")
   for entry in listed { @line(0, entry) }
 

@@ -1,4 +1,4 @@
-// What the steps of `join` tell one another about the marks' numbers.
+// What the steps of `join` tell one another about the marks' numbers and order.
 part of debate
 
 spec fn goes_by_name(marks: [Mark], labels: [Size]) -> Bool {
@@ -26,4 +26,29 @@ proof fn numbers_go_by_name(marks: [Mark], statements: [Statement], numbers: [Si
   }
 
   claim are_filed(marks, statements)
+}
+
+proof fn only_copies_tie(marks: [Mark]) {
+  require every b in 0..marks.size {
+    every a in 0..b { not (marks[b].sort_key() < marks[a].sort_key()) }
+  }
+
+  claim every b in 0..marks.size {
+    every a in 0..b { not precedes(marks[b], marks[a]) }
+  } by {
+    unfold precedes(marks[b], marks[a])
+  }
+
+  claim every a in marks {
+    every b in marks { precedes(a, b) or precedes(b, a) or a == b }
+  } by {
+    key_has_every_field(a, b)
+  }
+}
+
+proof fn key_has_every_field(a: Mark, b: Mark) {
+  claim precedes(a, b) or precedes(b, a) or a == b
+
+  unfold precedes(a, b)
+  unfold precedes(b, a)
 }

@@ -430,3 +430,79 @@ proof fn lists_still_match(known: [Mark], marks: [Mark], groups: Grouping, xs: [
     }
   }
 }
+
+spec fn links_of(joined: Debate, mark: Mark) -> [Link] {
+  joined.links.get(number_of(joined.statements, mark.name)) else []
+}
+
+spec fn is_link_of(joined: Debate, mark: Mark, link: Link) -> Bool {
+  match link.role {
+    :premise => any name in mark.premises { number_of(joined.statements, name) == link.source }
+    :objection => any other in joined.marks {
+      objects_to(joined, other, mark) and number_of(joined.statements, other.name) == link.source
+    }
+  }
+}
+
+proof fn has_just_its_links(joined: Debate, mark: Mark) {
+  require joined.marks.has(mark)
+  claim every name in mark.premises { has_link(joined, mark.name, :premise, name) }
+  claim every other in joined.marks {
+    if objects_to(joined, other, mark) { has_link(joined, mark.name, :objection, other.name) }
+  } by {
+    has_its_links(joined, other)
+  }
+
+  claim every link in links_of(joined, mark) { is_link_of(joined, mark, link) } by {
+    n = number_of(joined.statements, mark.name)
+    if joined.marks.first_where(each => debate.declares(each, joined.statements, n, link))
+        is some(twin) {
+      merged_marks_say_the_same(joined, twin, mark)
+    }
+  }
+
+  has_its_links(joined, mark)
+}
+
+proof fn only_rival_defeats(joined: Debate, mark: Mark, rival: Mark) {
+  require joined.marks.has(mark), joined.marks.has(rival), objects_to(joined, rival, mark)
+  require not is_answered_from_outside(joined, mark, rival)
+  claim has_link(joined, mark.name, :objection, rival.name)
+  claim every link in links_of(joined, mark) {
+    if defeats(link, joined.verdicts) { link == objection_by(place_of(joined, rival)) }
+  }
+
+  has_just_its_links(joined, mark)
+}
+
+proof fn same_marks(a: [Paper], b: [Paper]) {
+  require every each in a { b.has(each) }
+  require every each in b { a.has(each) }
+  claim if debate.sorted_marks(a) returns in_a and debate.sorted_marks(b) returns in_b {
+    identical(in_a, in_b)
+  }
+
+  if debate.sorted_marks(a) returns in_a and debate.sorted_marks(b) returns in_b {
+    same_members_sorted(in_a, in_b, (x, y) => debate.precedes(x, y))
+  }
+}
+
+proof fn same_debate(a: [Paper], b: [Paper]) {
+  require every each in a { b.has(each) }
+  require every each in b { a.has(each) }
+  claim if debate.join(a) returns of_a and debate.join(b) returns of_b { identical(of_a, of_b) }
+
+  same_marks(a, b)
+}
+
+proof fn same_listing(a: [Paper], b: [Paper]) {
+  require every each in a { b.has(each) }
+  require every each in b { a.has(each) }
+  claim if report.list_papers(a) returns in_a and report.list_papers(b) returns in_b {
+    identical(in_a, in_b)
+  }
+
+  if report.list_papers(a) returns in_a and report.list_papers(b) returns in_b {
+    same_members_sorted(in_a, in_b, (x, y) => x < y)
+  }
+}
