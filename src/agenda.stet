@@ -71,6 +71,54 @@ pub spec fn are_challenges(joined: Debate, proposal: Size, challenges: [Challeng
   }
 }
 
+pub spec fn is_about(topic: Topic, n: Size) -> Bool {
+  match topic {
+    :unanswered(target, _) => target == n
+    :deadlock(members) => members.has(n)
+  }
+}
+
+pub spec fn is_held_up(joined: Debate, proposal: Size, topic: Topic) -> Bool {
+  is_proposal(joined, proposal)
+    and any n: Size { is_about(topic, n) and leads_to(joined, :unmet, proposal, n) }
+}
+
+pub spec fn is_unanswered(joined: Debate, objection: Size, target: Int) -> Bool {
+  is_objection(joined, objection, target) and joined.verdicts.get(objection) == :stands
+}
+
+pub spec fn is_in_circle(joined: Debate, n: Size) -> Bool {
+  joined.verdicts.get(n) == :in_dispute and joined.links.get(n) is some(own) and any link in own {
+    is_followed(joined, :disputed, link) and leads_to(joined, :disputed, link.source, n)
+  }
+}
+
+// That a deadlock's members all wait on one another is only tested.
+pub spec fn is_open(joined: Debate, topic: Topic) -> Bool {
+  match topic {
+    :unanswered(target, objections) => objections.size > 0
+      and every n: Size { objections.has(n) == is_unanswered(joined, n, target) }
+    :deadlock(members) => members.size > 0
+      and every n in members { joined.verdicts.get(n) == :in_dispute }
+  }
+}
+
+pub spec fn is_right(joined: Debate, item: Item) -> Bool {
+  is_open(joined, item.topic)
+    and every n: Size { item.holds_up.has(n) == is_held_up(joined, n, item.topic) }
+}
+
+pub spec fn lists(items: [Item], at: Size, proposal: Size) -> Bool {
+  at < items.size and items[at].holds_up.has(proposal)
+}
+
+pub spec fn needs_item(joined: Debate, n: Size) -> Bool {
+  is_in_circle(joined, n)
+    or ((any objection: Size { is_unanswered(joined, objection, n) }) and any proposal: Size {
+      is_proposal(joined, proposal) and leads_to(joined, :unmet, proposal, n)
+    })
+}
+
 pub fn plan(joined: Debate) -> Agenda {
   // Every proposal is listed, with all its unanswered challenges and no others.
   claim every n: Size {
@@ -81,12 +129,39 @@ pub fn plan(joined: Debate) -> Agenda {
     are_challenges(joined, outlook.proposal, outlook.challenges)
   }
 
+  // Each item is an open disagreement, and lists just the proposals that wait on it.
+  claim every item in result.items { is_right(joined, item) }
+
+  // A proposal refers to just the items that list it, and has one unless it stands.
+  claim every outlook in result.outlooks {
+    every at: Size {
+      outlook.items.has(at) == lists(result.items, at, outlook.proposal)
+    }
+  }
+
+  claim every outlook in result.outlooks {
+    outlook.items.is_empty() == (joined.verdicts.get(outlook.proposal) == :stands)
+  }
+
+  // No circle is left out, and nor is a standing objection that holds up a proposal.
+  claim every n: Size {
+    if needs_item(joined, n) {
+      any item in result.items { is_about(item.topic, n) }
+    }
+  }
+
   unmet = unmet_links(joined)
   proposals = find_proposals(joined)
   items = find_items(joined, unmet, proposals)
 
   unmet_premises = premises_in(unmet)
   held_by = items_by_proposal(items, joined.statements.size)
+  prove every n in proposals {
+    if held_by[n].size > 0 {
+      lists(items, held_by[n][0], n) and joined.verdicts.get(n) != :stands
+    }
+  }
+
   outlooks = proposals.map(proposal => Outlook {
     proposal,
     challenges: challenges_to(joined, unmet, unmet_premises, proposal),
@@ -111,12 +186,33 @@ fn find_proposals(joined: Debate) -> List<Size> {
 }
 
 fn items_by_proposal(items: [Item], statement_count: Size) -> List<List<Size>> {
+  claim result.size == statement_count and every n in 0..statement_count {
+    every at: Size { result[n].has(at) == lists(items, at, n) }
+  }
+
   var held_by = List.filled(statement_count, List<Size>())
-  for at, item in items {
-    for proposal in item.holds_up { held_by[proposal].push(at) }
+  for done, item in items {
+    invariant held_by.size == statement_count and every n in 0..statement_count {
+      every at: Size { held_by[n].has(at) == (at < done and lists(items, at, n)) }
+    }
+
+    add_to_each(edit held_by, item.holds_up, done)
   }
 
   held_by
+}
+
+// Adds `number` to each chosen row, just once however often that's chosen.
+fn add_to_each(edit rows: List<List<Size>>, chosen: [Size], number: Size) {
+  claim rows.size == old rows.size and every at in 0..rows.size {
+    every n: Size {
+      rows[at].has(n) == ((old rows)[at].has(n) or (n == number and chosen.has(at)))
+    }
+  }
+
+  for at in chosen {
+    if rows[at].last() != number { rows[at].push(number) }
+  }
 }
 
 // A premise that stands has no challenge anywhere under it, so only unmet links are followed.
@@ -187,37 +283,120 @@ fn sources(links: [Link], role: verdicts.Role) -> List<Size> {
 // Lists every deadlock, and each unanswered objection that holds up a proposal. Those that hold up
 // the most proposals come first.
 fn find_items(joined: Debate, unmet: [List<Link>], proposals: [Size]) -> List<Item> {
-  topics = unanswered_objections(joined) + deadlocks(joined)
-  var items = topics.map(topic => Item { topic, holds_up: [] })
-
-  // A search that reaches one member of a deadlock reaches them all, so the first stands for it.
-  var item_at = List<Size?>.filled(unmet.size, none)
-  for at, topic in topics {
-    item_at[
-      match topic {
-        :unanswered(target, _) => target
-        :deadlock(members) => members[0]
-      }
-    ] = at
-  }
-
-  waits_on = Graph.of_lists(unmet.map(own => own.map(link => Int(link.source))))
-  for proposal in proposals {
-    // allow(slow-guard): the list that it checks has one item.
-    for reached in waits_on.reachable([proposal]) {
-      if item_at[reached] is some(at) { items[at].holds_up.push(proposal) }
+  proved require are_followed(joined, :unmet, unmet)
+  proved require every n: Size { proposals.has(n) == is_proposal(joined, n) }
+  claim every item in result { is_right(joined, item) }
+  claim every n: Size {
+    if needs_item(joined, n) {
+      any item in result { is_about(item.topic, n) }
     }
   }
 
+  claim every n in proposals {
+    (joined.verdicts.get(n) != :stands) == any item in result { item.holds_up.has(n) }
+  }
+
+  topics = find_topics(joined)
+  var items = make_items(joined, unmet, proposals, topics)
+  spec all = items
   items.retain(item => item.topic is :deadlock(_) or not item.holds_up.is_empty())
   items.sort_by(item => -item.holds_up.size)
+  proof enough_are_kept(joined, topics, all, items)
   items
 }
 
+// Makes an item of each topic, with the proposals that wait on it.
+fn make_items(
+  joined: Debate,
+  unmet: [List<Link>],
+  proposals: [Size],
+  topics: [Topic],
+) -> List<Item> {
+  proved require are_followed(joined, :unmet, unmet), are_topics(joined, topics)
+  proved require every n: Size { proposals.has(n) == is_proposal(joined, n) }
+  claim result.size == topics.size
+    and every at, item in result { item.topic == topics[at] and is_right(joined, item) }
+
+  topic_of = index_topics(topics, joined.statements.size)
+  waits_on = graph_of(unmet)
+  var holds_up = List.filled(topics.size, List<Size>())
+  for done, proposal in proposals {
+    invariant holds_up.size == topics.size and every at in 0..topics.size {
+      every n: Size {
+        holds_up[at].has(n) == (proposals[..done].has(n) and is_held_up(joined, n, topics[at]))
+      }
+    }
+
+    // allow(slow-guard): the list that it checks has one item.
+    reached = waits_on.reachable([proposal])
+    proof all_are_reached(joined, unmet, waits_on, proposal, reached)
+    found = reached.filter_map(n => topic_of[n])
+    proof topics_are_reached(joined, topics, topic_of, proposal, reached, found)
+    add_to_each(edit holds_up, found, proposal)
+  }
+
+  List.filled_by(topics.size, at => Item { topic: topics[at], holds_up: holds_up[at] })
+}
+
+fn graph_of(links: [List<Link>]) -> Graph {
+  claim is_graph_of(links, result)
+
+  var edges = List<(Int, Int)>()
+  for n, own in links {
+    invariant every from in 0..n {
+      every link in links[from] { edges.has((from, Int(link.source))) }
+    }
+
+    invariant every edge in edges {
+      0 <= edge.0 < n and any link in links[edge.0] { link.source == edge.1 }
+    }
+
+    edges.append(own.map(link => (Int(n), Int(link.source))))
+  }
+
+  Graph.from_edges(links.size, edges) else panic("a graph has room for 2^30 statements and links")
+}
+
+// For each statement, the position of the topic that's about it.
+fn index_topics(topics: [Topic], statement_count: Size) -> List<Size?> {
+  proved require are_apart(topics)
+  claim result.size == statement_count and is_index(topics, topics.size, result)
+
+  var topic_of = List<Size?>.filled(statement_count, none)
+  for at, topic in topics {
+    invariant topic_of.size == statement_count and is_index(topics, at, topic_of)
+
+    spec before = topic_of
+    match topic {
+      :unanswered(target, _) => topic_of[target] = at
+      :deadlock(members) => for member in members { topic_of[member] = at }
+    }
+
+    prove every n in 0..statement_count {
+      if is_about(topic, n) { topic_of[n] == at } else { topic_of[n] == before[n] }
+    }
+  }
+
+  topic_of
+}
+
+fn find_topics(joined: Debate) -> List<Topic> {
+  claim are_topics(joined, result) and cover_all(joined, result)
+
+  (unanswered, deadlocked) = (unanswered_objections(joined), deadlocks(joined))
+  proof topics_add_up(joined, unanswered, deadlocked)
+  unanswered + deadlocked
+}
+
 fn unanswered_objections(joined: Debate) -> List<Topic> {
+  claim are_unanswered(joined, joined.links.size, result)
+
   var topics = List<Topic>()
   for target, own in joined.links {
+    invariant are_unanswered(joined, target, topics)
+
     objections = sources(own, :objection).filter(n => joined.verdicts[n] == :stands)
+    prove every n: Size { objections.has(n) == is_unanswered(joined, n, target) }
     if not objections.is_empty() { topics.push(:unanswered(target, objections)) }
   }
 
@@ -226,16 +405,42 @@ fn unanswered_objections(joined: Debate) -> List<Topic> {
 
 // A statement that's only in dispute because it waits on a deadlock isn't part of it.
 fn deadlocks(joined: Debate) -> List<Topic> {
-  open = Graph.of(joined.links, (edit edges, own) => {
-    for link in own {
-      if link.effect(joined.verdicts) == :open { edges.add(link.source) }
-    }
+  claim are_deadlocks(joined, result)
+
+  open = joined.links.map(own => own.filter(link => link.effect(joined.verdicts) == :open))
+  labels = label_components(open)
+  circling = List.filled_by(open.size, n => Size(n)).filter(n => {
+    joined.verdicts[n] == :in_dispute and open[n].any(link => labels[link.source] == labels[n])
   })
 
-  components = open.strongly_connected_components()
-  components.to_lists()
-    .map(members => members.map(n => Size(n)).sorted())
-    .filter(members => open.is_on_cycle(components, members[0]))
-    .sorted()
-    .map(members => Topic.deadlock(members))
+  topics = group_deadlocks(circling, labels)
+  prove are_followed(joined, :disputed, open)
+  prove every n: Size { circling.has(n) == is_circling(joined, labels, n) }
+  proof deadlocks_are_found(joined, labels, circling, topics)
+  topics
+}
+
+// The library's search isn't proved, so this checks what the proofs need of it: that no link leads
+// to a higher label. A circle then has just one.
+fn label_components(links: [List<Link>]) -> List<u32> {
+  claim result.size == links.size and every n in 0..links.size {
+    every link in links[n] {
+      link.source < links.size and result[link.source] <= result[n]
+    }
+  }
+
+  labels = graph_of(links).strongly_connected_components().labels
+  for n, own in links {
+    if own.any(link => labels[link.source] > labels[n]) { panic("the components are out of order") }
+  }
+
+  labels
+}
+
+fn group_deadlocks(circling: [Size], labels: [u32]) -> List<Topic> {
+  proved require every n in circling { n < labels.size }
+  claim divide_up(circling, result)
+
+  groups = circling.group_by(n => labels[n])
+  groups.values().map(members => Topic.deadlock(members))
 }
