@@ -24,6 +24,19 @@ Options is cli.Cli { papers as "PAPER" }
 
 fn read_paper(file: cli.File) -> Paper { paper.read(file.text(), io.read_text(file.path())) }
 
+fn read_papers(files: [cli.File]) -> List<Paper> {
+  // A file that can't be read is never skipped.
+  claim if succeeds { result.size == files.size }
+
+  files.map(file => read_paper(file))
+}
+
+fn print_agenda(papers: [Paper], joined: debate.Debate) {
+  claim if succeeds { io.printed() == report.write(papers, joined).bytes }
+
+  io.with_stdout(add => add(report.write(papers, joined)))
+}
+
 fn print_mistakes(mistakes: [Mistake]) {
   for mistake in mistakes {
     io.print_error(printf.replace_control_chars("{mistake.file}:{mistake.line}: {mistake.message}"))
@@ -33,17 +46,25 @@ fn print_mistakes(mistakes: [Mistake]) {
 }
 
 fn main() -> u8 {
-  options = cli.read<Options>("margin") catch e { return cli.report(e) }
-  papers = options.papers.map(file => read_paper(file)) catch e {
-    return io.report(2, "margin: {e}")
+  // The agenda is that of all the papers, and is only printed if they could be joined.
+  claim before print_agenda(listed, shown) {
+    (last read_papers returned all and all == listed)
+      and any debate.join(given) returned made { given == listed and identical(made, shown) }
   }
+
+  claim if result == 0 and read_papers called {
+    print_agenda never failed and print_agenda.calls.size == 1
+  }
+
+  options = cli.read<Options>("margin") catch e { return cli.report(e) }
+  papers = read_papers(options.papers) catch e { return io.report(2, "margin: {e}") }
 
   joined = debate.join(papers) catch refused {
     print_mistakes(refused.mistakes)
     return 1
   }
 
-  io.with_stdout(add => add(report.write(papers, joined))) catch e {
+  print_agenda(papers, joined) catch e {
     return io.report(3, "margin: the agenda is incomplete: {e}")
   }
 

@@ -48,10 +48,16 @@ const author_label = "author:"
 
 // Reads all that it can, so that an author learns of every mistake at once.
 pub fn read(file: Str, contents: Str) -> Paper {
+  // Each mark is credited to this file and its one author, and no paper passes without one.
+  claim every mark in result.marks { mark.file == file and mark.author == result.author }
+  claim result.file == file and (result.author.size > 0 or result.mistakes.size > 0)
+
   text = contents.trim_prefix("\u{feff}").replace("\r\n", "\n").replace("\r", "\n")
   var paper = Paper { file, author: "", marks: [], mistakes: [] }
   var scanner = scan.new(text), line = 1, opening: Char? = none
   loop {
+    invariant paper.file == file and every mark in paper.marks { mark.file == file }
+
     run = next_run(edit scanner)
     last_line = line + run.text.count("\n")
     if opening != '{' {

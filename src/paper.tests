@@ -110,3 +110,73 @@ test "any words come back as they were written" (words: Text) {
   expect paper.mistakes.is_empty()
   expect unicode.words(paper.marks[0].words) == unicode.words("«{words}»")
 }
+
+table Gap  | text: Str | lines: Int {
+  space    | " "       | 0
+  tab      | "\t"      | 0
+  no_break | "\u{a0}"  | 0
+  unix     | " \n"     | 1
+  windows  | "\r\n"    | 1
+  old_mac  | "\r"      | 1
+}
+
+table Word  | typed: Str    | meant: Str {
+  plain     | "Ez"          | "Ez"
+  colon     | "at 9:30,"    | "at 9:30,"
+  braces    | `\{sic\}`     | `{sic}`
+  keyword   | "against"     | "against"
+  signature | "Author: Jon" | "Author: Jon"
+}
+
+type Label = a | b | c
+data Clause { is_against: Bool, first: Label, more: List<(Bool, Label)> }
+data Draft { kind: Kind, name: Label, clauses: List<Clause>, words: List<Word>, gap: Gap }
+
+fn Draft.typed(self) -> Text {
+  var parts: List<Text> = [@kind.name, @name.name.upper_ascii()]
+  for clause in @clauses {
+    more = clause.more.map(((has_comma, label)) => (if has_comma { "," } else { " " }) + label.name)
+    parts.push(if clause.is_against { "Against" } else { "needs" })
+    parts.push(clause.first.name + more.join(""))
+  }
+
+  parts.push(":Bai")
+  parts.extend(@words.map(word => "{word.typed}"))
+  "\{{parts.join(@gap.text)}}"
+}
+
+fn Draft.linked(self, is_against: Bool) -> List<Text> {
+  @clauses.filter(clause => clause.is_against == is_against).flat_map(clause => {
+    var names: List<Text> = [clause.first.name]
+    for (_, label) in clause.more { names.push(label.name) }
+    names
+  })
+}
+
+test "marks come back with their links, words and lines, however they're spaced" (
+  drafts: List<Draft>,
+) {
+  var text = "", line = 2, expected = List<Mark>()
+  for draft in drafts {
+    text.add("So {draft.typed()}.{draft.gap.text}")
+    targets = draft.linked(is_against: true)
+    if draft.kind is :proposal | :claim or targets.size > 0 {
+      expected.push(Mark {
+        name: draft.name.name,
+        file: "ane.txt",
+        line,
+        author: "Ane",
+        kind: draft.kind,
+        words: "Bai" + draft.words.map(word => " {word.meant}").join(""),
+        premises: draft.linked(is_against: false),
+        targets,
+      })
+    }
+
+    line += draft.gap.lines * (3 + 2 * draft.clauses.size + draft.words.size)
+  }
+
+  paper = by_ane(text)
+  expect paper.marks == expected
+  expect paper.mistakes.size == drafts.size - expected.size
+}

@@ -100,3 +100,19 @@ test "a repeat whose name sorts first is quoted in its own author's spelling" {
 
     """)
 }
+
+table Letter | text: Str {
+  plain      | "a"
+  accented   | "ñ"
+  hyphen     | "-"
+  wide       | "語"
+}
+
+type Length = Int where 1 <= it <= 90
+
+test "wrapping a quotation never drops or cuts a word" (drawn: List<(Letter, Length)>) {
+  words = "Bai" + drawn.map(((letter, length)) => " {letter.text.repeat(length)}").join("")
+  text = agenda_for("\{claim a: {words}}")
+  expect paragraphs(text).last() == "a (claim): standing “{words}” — Ane, p:2"
+  expect text.lines().all(row => unicode.display_width(row) <= 80 or row.words().count() == 1)
+}
