@@ -7,6 +7,9 @@
 - **What counts as repeating an objection?** Here it's the same words, against the same statements,
   with the same premises, whoever writes it and under whatever name. An objection that's reworded, or
   that has other links, is a new one and needs its own answer.
+- **Is a circle of objections, copied under new names, a repeat?** Here it's a new circle, since its
+  links lead to other statements. So an answer to the first doesn't answer the copy, and reusing a
+  name to tie the two together is refused.
 - **What is an unanswered challenge?** Here it's an objection that isn't defeated, to a proposal or to
   any premise under it. So a reply that's itself in dispute doesn't yet count as an answer.
 

@@ -49,20 +49,42 @@ A statement **stands** when all its premises stand and all objections to it are 
 
 ## How far to trust it
 
-Proved, for any set of links between statements (src/verdicts.stet and src/guarantees.stet):
+The proofs start at the marks that were read from the papers, and end at the lists that the agenda
+is printed from.
 
-- The verdicts follow exactly the rule above, and working them out always ends.
-- No verdict rests on itself. Two statements that object to each other both stay in dispute, unless
-  another objection or a defeated premise defeats one of them.
-- The verdicts don't change if the statements or their links are reordered, if a link is given twice,
-  or if a statement is copied along with its premises and the objections to it.
+**Proved,** for any papers:
 
-The rest is only tested, on examples and against slow models on generated debates:
+- Every mark that was read is in the statement of its name, and the links between statements are
+  exactly those that the marks declare. Papers are refused exactly when reading one found a mistake,
+  a name is unknown, or a name is marked again for something that isn't a repeat (src/debate.stet).
+- The verdicts follow exactly the rule above, and none rests on itself. Two statements that object to
+  each other both stay in dispute, unless another objection or a defeated premise defeats one of them
+  (src/guarantees.stet, as are the next three).
+- Two marks are one statement exactly when they have the same words and link to the same statements,
+  and also have the same name if they aren't against anything.
+- Adding repeats changes no verdict, whoever writes them and under whatever names. A repeat isn't
+  refused if its name is new, or if it copies both the name and the links of its original.
+- The same papers, in any order and any number of times, give the same agenda to the letter, or are
+  refused each time.
+- Every proposal is listed, with exactly the undefeated objections to it or to a premise under it
+  (src/agenda.stet, as is the next).
+- Every statement in a circle of dispute is in an item, and so is every standing objection that holds
+  up a proposal. An item lists exactly the proposals that wait on it, and they refer back to it. A
+  proposal is held up by some item exactly when it doesn't stand.
+- Every mark is credited to its own paper's file and author (src/paper.stet).
+- No agenda is printed for papers that were refused (src/main.stet).
 
-- Reading the marks, reporting mistakes, and turning names into links.
-- Recognizing a repeated objection by its words.
-- Finding each proposal's challenges, and the items of the agenda.
-- That the printed agenda has the right verdicts, words and authors, and is the same for any order of
-  the papers.
+**Checked on every run:** the proof about circles needs one fact from a library's search, which
+isn't proved. The program checks that fact, and would panic if it were false.
+
+**Only tested,** on examples and against slow models on generated papers:
+
+- Reading the files, and finding the marks, their words, the author and the mistakes in the text.
+- Which spellings count as the same word or name. The proofs leave that to Stet's Unicode library.
+- That a deadlock has no member too many, the order of the agenda's lists, and that none has an entry
+  twice.
+- Turning those lists into text, including who is quoted and credited for a repeat. Every word is
+  compared with the model in src/meetings.tests.
+- That the program ends and doesn't panic. That's proved only of working out the verdicts.
 
 The scripts in test/ run the built program on the example, and on debates of 100,000 marks.
