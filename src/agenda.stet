@@ -191,13 +191,7 @@ fn items_by_proposal(items: [Item], statement_count: Size) -> List<List<Size>> {
   }
 
   var held_by = List.filled(statement_count, List<Size>())
-  for done, item in items {
-    invariant held_by.size == statement_count and every n in 0..statement_count {
-      every at: Size { held_by[n].has(at) == (at < done and lists(items, at, n)) }
-    }
-
-    add_to_each(edit held_by, item.holds_up, done)
-  }
+  for done, item in items { add_to_each(edit held_by, item.holds_up, done) }
 
   held_by
 }
@@ -258,15 +252,8 @@ fn objections_to(targets: [Size], unmet: [List<Link>]) -> List<Challenge> {
   }
 
   var challenges = List<Challenge>()
-  for at, target in targets {
-    invariant every each: Challenge {
-      challenges.has(each) == (targets[..at].has(each.target) and is_listed(unmet, each))
-    }
-
+  for target in targets {
     found = sources(unmet[target], :objection).map(objection => Challenge { objection, target })
-    prove every each: Challenge {
-      found.has(each) == (each.target == target and is_listed(unmet, each))
-    }
 
     challenges.append(found)
   }
@@ -364,8 +351,6 @@ fn index_topics(topics: [Topic], statement_count: Size) -> List<Size?> {
 
   var topic_of = List<Size?>.filled(statement_count, none)
   for at, topic in topics {
-    invariant topic_of.size == statement_count and is_index(topics, at, topic_of)
-
     spec before = topic_of
     match topic {
       :unanswered(target, _) => topic_of[target] = at
@@ -393,8 +378,6 @@ fn unanswered_objections(joined: Debate) -> List<Topic> {
 
   var topics = List<Topic>()
   for target, own in joined.links {
-    invariant are_unanswered(joined, target, topics)
-
     objections = sources(own, :objection).filter(n => joined.verdicts[n] == :stands)
     prove every n: Size { objections.has(n) == is_unanswered(joined, n, target) }
     if not objections.is_empty() { topics.push(:unanswered(target, objections)) }

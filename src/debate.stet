@@ -187,8 +187,6 @@ fn unknown_names(marks: [Mark], positions: Map<Name, Size>) -> List<Mistake> {
     }
 
     unknown = (mark.premises + mark.targets).filter(name => not positions.has(name))
-    prove unknown.is_empty()
-      == (grouping.are_marked(marks, mark.premises) and grouping.are_marked(marks, mark.targets))
     mistakes.append(
       unknown.map(
         name => mistake_in(mark, "{mark.name} refers to \"{name}\", which no paper marks")
@@ -268,15 +266,7 @@ fn make_links(
 
     premises = mark.premises.map(name => numbers[positions[name]])
     targets = mark.targets.map(name => numbers[positions[name]])
-    prove every n, name in mark.premises { premises[n] == number_of(statements, name) }
-    prove every n, name in mark.targets { targets[n] == number_of(statements, name) }
-    spec before = found
     add_links(edit found, numbers[at], premises, targets)
-    prove every n in 0..found.size {
-      every link: Link {
-        found[n].has(link) == (before[n].has(link) or declares(mark, statements, n, link))
-      }
-    }
   }
 
   found.map(own => in_order(own))

@@ -117,7 +117,6 @@ fn find_names(marks: [Mark], positions: Map<Name, Size>) -> Names {
     invariant are_found(firsts, at, entry_at, shared)
 
     first = positions[mark.name]
-    prove first == firsts[at] and firsts[first] == first
     if first == at { continue }
     if entry_at[first] == first {
       entry_at[first] = Size(marks.size + shared.size)
@@ -142,11 +141,6 @@ fn entries_for(marks: [Mark], positions: Map<Name, Size>, names: Names) -> List<
     targets: look_up(mark.targets, positions, names.entry_at),
   })
 
-  prove every at, mark in marks { is_entry(marks, places, mark, entries[at]) } by {
-    look_up_leads(marks, positions, names.entry_at, mark.premises, entries[at].premises)
-    look_up_leads(marks, positions, names.entry_at, mark.targets, entries[at].targets)
-  }
-
   entries.append(names.shared.map(premises => Entry { wording: :name, premises, targets: [] }))
   entries
 }
@@ -163,6 +157,5 @@ fn wording_of(mark: Mark) -> repeats.Wording {
   claim is_wording(mark, result)
 
   words = unicode.name_key(mark.words)
-  prove caseless(mark) == words
   if mark.targets.is_empty() { :claim(mark.name, words) } else { :objection(words) }
 }

@@ -173,6 +173,5 @@ pub proof fn order_of_papers_changes_nothing(a: [Paper], b: [Paper]) {
   }
 
   same_marks(a, b)
-  same_debate(a, b)
   same_listing(a, b)
 }

@@ -105,9 +105,8 @@ pub fn label(entries: [Entry]) -> List<Size> {
 
   spec var keys = entries.map(entry => entry)  // Each entry as it was last looked at.
   while due.next() is some(at) {
-    invariant groups.label_of.size == entries.size == due.is_waiting.size == keys.size
-    invariant is_forced(entries, groups.label_of)
-    invariant are_filed(entries, groups.label_of, seen)
+    // Each merge so far was forced, and an entry that isn't waiting is where its key puts it.
+    invariant is_forced(entries, groups.label_of) and are_filed(entries, groups.label_of, seen)
     invariant are_handled(entries, groups.label_of, seen, keys, due.is_waiting)
 
     spec (before, seen_before, was_due) = (groups.label_of, seen, due.is_waiting)
@@ -116,18 +115,11 @@ pub fn label(entries: [Entry]) -> List<Size> {
     proof match_is_forced(entries, before, seen_before, seen, key, at, first)
     moved = groups.merge(first, at)
     due.add_mentions(moved, mentioned_by, entries)
-    prove is_forced(entries, groups.label_of)
-    proof stay_filed(entries, before, groups.label_of, seen)
     spec keys[at] = key
     prove every n in 0..entries.size {
       if not due.is_waiting[n] { is_key(groups.label_of, entries[n], keys[n]) }
     } by {
-      prove is_key(before, entries[n], keys[n])
       key_stays(before, groups.label_of, entries[n], keys[n])
-    }
-
-    prove every n in 0..entries.size {
-      if not due.is_waiting[n] { is_matched(groups.label_of, seen, keys[n], n) }
     }
   }
 

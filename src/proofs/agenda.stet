@@ -119,12 +119,10 @@ proof fn all_are_reached(
     every to: u32 { edges.has_edge(n, to) == is_step(joined, :unmet, n, to) }
   }
 
-  prove is_search(joined, :unmet, start, found)
   prove every at in 0..reached.size { leads_to(joined, :unmet, start, reached[at]) } by {
     search_leads_to(joined, :unmet, start, found, at)
   }
 
-  prove verdicts.is_closed(joined.links)
   prove every n in reached {
     every link in unmet[n] {
       edges.has_edge(n, u32(link.source)) and reached.has(u32(link.source))
@@ -257,10 +255,6 @@ spec fn never_rise(joined: Debate, labels: [u32]) -> Bool {
 proof fn one_step_back(joined: Debate, topics: [Topic], from: Size, to: Size) {
   require is_step(joined, :unmet, from, to), leads_to_topic(joined, topics, to)
   claim leads_to_topic(joined, topics, from)
-
-  prove every n: Size {
-    if leads_to(joined, :unmet, to, n) { leads_to(joined, :unmet, from, n) }
-  }
 }
 
 // What's in dispute waits on something in dispute, and the labels can't fall for ever.
@@ -273,12 +267,9 @@ proof fn dispute_has_a_cause(joined: Debate, labels: [u32], topics: [Topic], n: 
   claim leads_to_topic(joined, topics, n)
   decreases labels[n]
 
-  prove leads_to(joined, :unmet, n, n) and verdicts.is_closed(joined.links)
-
   if not is_circling(joined, labels, n)
       and joined.links[n].first_where(each => is_followed(joined, :disputed, each)) is some(link) {
     dispute_has_a_cause(joined, labels, topics, link.source)
-    one_step_back(joined, topics, n, link.source)
   }
 }
 
@@ -312,8 +303,6 @@ proof fn defeat_has_a_cause(joined: Debate, steps: [Int], topics: [Topic], n: Si
   claim leads_to_topic(joined, topics, n)
   decreases steps[n]
 
-  prove leads_to(joined, :unmet, n, n)
-
   if joined.links[n].first_where(
     each => verdicts.defeats(each, joined.verdicts) and steps[each.source] < steps[n]
   ) is some(link) {
@@ -333,10 +322,6 @@ proof fn topics_add_up(joined: Debate, unanswered: [Topic], deadlocked: [Topic])
 
   prove every n: Size {
     if mention(unanswered, n) { joined.verdicts.get(n) == :defeated }
-  }
-
-  prove every n: Size {
-    mention(unanswered + deadlocked, n) == (mention(unanswered, n) or mention(deadlocked, n))
   }
 
   prove every history: verdicts.History {

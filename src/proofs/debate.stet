@@ -21,9 +21,7 @@ spec fn are_numbered(marks: [Mark], statements: [Statement], numbers: [Size]) ->
 
 proof fn numbers_go_by_name(marks: [Mark], statements: [Statement], numbers: [Size]) {
   require are_numbered(marks, statements, numbers), goes_by_name(marks, numbers)
-  claim every at, mark in marks { numbers[at] == number_of(statements, mark.name) } by {
-    unfold number_of(statements, mark.name)
-  }
+  claim every at, mark in marks { numbers[at] == number_of(statements, mark.name) }
 
   claim are_filed(marks, statements)
 }
@@ -35,20 +33,9 @@ proof fn only_copies_tie(marks: [Mark]) {
 
   claim every b in 0..marks.size {
     every a in 0..b { not precedes(marks[b], marks[a]) }
-  } by {
-    unfold precedes(marks[b], marks[a])
   }
 
   claim every a in marks {
     every b in marks { precedes(a, b) or precedes(b, a) or a == b }
-  } by {
-    key_has_every_field(a, b)
   }
-}
-
-proof fn key_has_every_field(a: Mark, b: Mark) {
-  claim precedes(a, b) or precedes(b, a) or a == b
-
-  unfold precedes(a, b)
-  unfold precedes(b, a)
 }

@@ -66,13 +66,6 @@ proof fn all_found(
     are_found(firsts, marks.size, entry_at, shared)
   require every at, mark in marks { positions.get(mark.name) == firsts[at] }
   claim are_places(marks, places_of(marks, positions, entry_at), shared)
-
-  places = places_of(marks, positions, entry_at)
-  prove every at in 0..marks.size {
-    places[at] == entry_at[firsts[at]] and marks[firsts[at]].name == marks[at].name
-  }
-
-  prove tell_names_apart(marks, places)
 }
 
 spec fn are_looked_up(
@@ -94,17 +87,6 @@ spec fn leads_to(marks: [Mark], places: [Size], name: Name, link: Size) -> Bool 
 spec fn all_lead_to(marks: [Mark], places: [Size], names: [Name], links: [Size]) -> Bool {
   links.size == names.size
     and every n in 0..names.size { leads_to(marks, places, names[n], links[n]) }
-}
-
-proof fn look_up_leads(
-  marks: [Mark],
-  positions: Map<Name, Size>,
-  entry_at: [Size],
-  names: [Name],
-  links: [Size],
-) {
-  require is_index(marks, positions), are_looked_up(names, positions, entry_at, links)
-  claim all_lead_to(marks, places_of(marks, positions, entry_at), names, links)
 }
 
 spec fn is_wording(mark: Mark, wording: repeats.Wording) -> Bool {
@@ -165,11 +147,8 @@ proof fn labels_are_exact(marks: [Mark], entries: [Entry], places: [Size], label
     same_links(marks, places, marks[a].targets, entries[a].targets, entries[b].targets)
     among_themselves(marks, entries, places, labels, marks[a].premises, entries[a].premises)
     among_themselves(marks, entries, places, labels, marks[a].targets, entries[a].targets)
-    prove are_alike(labels, entries[a], entries[b])
   }
 
-  prove every at, mark in marks { found.labels.get(mark) == labels[at] }
-  prove agree(marks, labels, found)
   no_match_is_missed(marks, entries, places, labels, found)
   prove every a in 0..marks.size {
     every b in 0..marks.size {
@@ -181,7 +160,6 @@ proof fn labels_are_exact(marks: [Mark], entries: [Entry], places: [Size], label
     } by {
       labeling = labeling_for(marks, entries, other)
       labeling_is_complete(marks, entries, places, other, labeling.labels)
-      prove repeats.refines(labels, labeling.labels)
     }
   }
 }
@@ -225,28 +203,12 @@ proof fn no_match_is_missed(
     } {
       together(labels, places[a], a)
     }
-  } by {
-    if places[a] != a {
-      prove every one in entries[places[a]].premises {
-        repeats.all_with(labels, entries[places[a]].premises, one)
-      }
-    }
   }
 
   prove every a in 0..marks.size {
     every b in 0..marks.size {
       if names_match(marks, grouping, marks[a].name, marks[b].name) {
         together(labels, places[a], places[b])
-      }
-    }
-  } by {
-    if marks[a].name != marks[b].name {
-      prove every c in 0..marks.size {
-        if places[c] == places[a] { labels[c] == labels[b] }
-      }
-
-      prove every c in 0..marks.size {
-        if places[c] == places[b] { labels[c] == labels[a] }
       }
     }
   }
@@ -276,7 +238,6 @@ proof fn no_match_is_missed(
       entries[a].targets,
       entries[b].targets,
     )
-    prove are_alike(labels, entries[a], entries[b])
   }
 }
 
@@ -302,12 +263,6 @@ proof fn links_follow_names(
 
   claim repeats.are_among(labels, from_xs, from_ys), repeats.are_among(labels, from_ys, from_xs)
   claim (xs.size == 0) == (ys.size == 0)
-
-  prove every i in 0..xs.size {
-    every j in 0..ys.size {
-      if names_match(marks, grouping, xs[i], ys[j]) { together(labels, from_xs[i], from_ys[j]) }
-    }
-  }
 }
 
 // The position of the first mark in this one's group.
@@ -372,18 +327,6 @@ proof fn labeling_is_complete(
   claim is_complete(entries, labels)
 
   prove every a in 0..marks.size {
-    labels[places[a]] == labels[a] or labels[places[a]] == places[a] >= marks.size
-  }
-
-  prove every a in 0..marks.size {
-    every b in 0..marks.size {
-      if together(labels, places[a], places[b]) {
-        names_match(marks, grouping, marks[a].name, marks[b].name)
-      }
-    }
-  }
-
-  prove every a in 0..marks.size {
     every b in 0..marks.size {
       if are_alike(labels, entries[a], entries[b]) { labels[a] == labels[b] }
     }
@@ -408,7 +351,6 @@ proof fn labeling_is_complete(
       entries[a].targets,
       entries[b].targets,
     )
-    prove marks_match(marks, grouping, marks[a], marks[b])
   }
 }
 
@@ -434,10 +376,4 @@ proof fn names_follow_links(
     }
 
   claim lists_match(marks, grouping, xs, ys)
-
-  prove every i in 0..xs.size {
-    every j in 0..ys.size {
-      if together(labels, from_xs[i], from_ys[j]) { names_match(marks, grouping, xs[i], ys[j]) }
-    }
-  }
 }

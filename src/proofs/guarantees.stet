@@ -112,12 +112,6 @@ proof fn repeats_link_to_known(before: Debate, marks: [Mark]) {
   }
 
   claim every mark in marks { links_to_known(before.marks, mark) }
-
-  prove every name: Name {
-    (number_of(before.statements, name) >= 0) == any mark in before.marks { mark.name == name }
-  } by {
-    unfold number_of(before.statements, name)
-  }
 }
 
 // If a grouping only joins marks of one statement, what matches in it says the same in the debate.
@@ -158,8 +152,6 @@ proof fn repeat_the_same(before: Debate, a: Mark, b: Mark) {
   require any original in before.marks { say_the_same(before, original, b) }
   claim (first_repeated(before, a) == first_repeated(before, b)) == say_the_same(before, a, b)
 
-  unfold first_repeated(before, a)
-  unfold first_repeated(before, b)
   if before.marks.find_where(each => say_the_same(before, each, a)) is some(i)
       and before.marks.find_where(each => say_the_same(before, each, b)) is some(j) {
     if say_the_same(before, a, b) {
@@ -280,10 +272,8 @@ proof fn same_links(before: Debate, after: Debate, place: [Size]) {
   claim is_same_debate(before.links, after.links, place)
 
   links_are_closed(before)
-  links_are_closed(after)
-  prove every n in 0..place.size { place[n] < after.links.size } by {
-    prove before.marks.has(before.statements[n].marks[0])
-  }
+  links_are_closed(after)  // `is_same_debate` asks this of both.
+  prove every n in 0..place.size { place[n] < after.links.size }
 
   prove every n in 0..place.size {
     every link in before.links[n] {
@@ -407,6 +397,8 @@ proof fn names_stay_clear(before: Debate, marks: [Mark]) {
       }
     } by {
       lists_still_match(before.marks, marks, groups, a.premises, b.premises)
+
+      // The same goes for what they're against.
       lists_still_match(before.marks, marks, groups, a.targets, b.targets)
     }
 
@@ -423,12 +415,6 @@ proof fn lists_still_match(known: [Mark], marks: [Mark], groups: Grouping, xs: [
 
   require are_marked(known, xs), are_marked(known, ys), lists_match(known, groups, xs, ys)
   claim lists_match(marks, groups, xs, ys)
-
-  prove every x in xs {
-    every y in ys {
-      if names_match(known, groups, x, y) { names_match(marks, groups, x, y) }
-    }
-  }
 }
 
 spec fn links_of(joined: Debate, mark: Mark) -> [Link] {
@@ -485,14 +471,6 @@ proof fn same_marks(a: [Paper], b: [Paper]) {
   if debate.sorted_marks(a) returns in_a and debate.sorted_marks(b) returns in_b {
     same_members_sorted(in_a, in_b, (x, y) => debate.precedes(x, y))
   }
-}
-
-proof fn same_debate(a: [Paper], b: [Paper]) {
-  require every each in a { b.has(each) }
-  require every each in b { a.has(each) }
-  claim if debate.join(a) returns of_a and debate.join(b) returns of_b { identical(of_a, of_b) }
-
-  same_marks(a, b)
 }
 
 proof fn same_listing(a: [Paper], b: [Paper]) {

@@ -70,12 +70,6 @@ spec fn are_handled(
   }
 }
 
-proof fn key_is_alike(labels: [Size], entry: Entry, key: Entry) {
-  require every own in labels { own < labels.size and labels[own] == own }
-  require is_key(labels, entry, key)
-  claim are_alike(labels, key, entry)
-}
-
 proof fn alike_through(labels: [Size], key: Entry, a: Entry, b: Entry) {
   require are_alike(labels, key, a), are_alike(labels, key, b)
   claim are_alike(labels, a, b)
@@ -84,17 +78,6 @@ proof fn alike_through(labels: [Size], key: Entry, a: Entry, b: Entry) {
 proof fn stay_alike(fine: [Size], coarse: [Size], a: Entry, b: Entry) {
   require refines(fine, coarse), are_alike(fine, a, b)
   claim are_alike(coarse, a, b)
-}
-
-proof fn stay_filed(entries: [Entry], fine: [Size], coarse: [Size], seen: Map<Entry, Size>) {
-  require refines(fine, coarse), are_filed(entries, fine, seen)
-  claim are_filed(entries, coarse, seen)
-
-  prove every key: Entry {
-    if seen.get(key) is some(at) { at < entries.size and are_alike(coarse, key, entries[at]) }
-  } by {
-    if seen.get(key) is some(filed) { stay_alike(fine, coarse, key, entries[filed]) }
-  }
 }
 
 proof fn key_stays(before: [Size], after: [Size], entry: Entry, key: Entry) {
@@ -122,19 +105,12 @@ proof fn match_is_forced(
     if is_complete(entries, other.labels) { together(other.labels, at, first) }
   }
 
-  key_is_alike(labels, entries[at], key)
   prove every other: Labeling {
     if is_complete(entries, other.labels) { together(other.labels, at, first) }
   } by {
-    prove refines(labels, other.labels)
     if key.wording is not :name {
       alike_through(labels, key, entries[at], entries[first])
       stay_alike(labels, other.labels, entries[at], entries[first])
-    } else {
-      if key.premises.size == 1 {
-        prove all_with(labels, entries[at].premises, first)
-        prove all_with(other.labels, entries[at].premises, entries[at].premises[0])
-      }
     }
   }
 }
@@ -143,16 +119,11 @@ proof fn same_labels(labels: [Size], a: [Size], b: [Size], of_a: [Size], of_b: [
   require are_among(labels, a, b), are_among(labels, b, a)
   require are_labels(labels, a, of_a), are_labels(labels, b, of_b)
   claim of_a == of_b
-
-  same_members_sorted(of_a, of_b, (x, y) => x < y)
 }
 
 proof fn one_label(labels: [Size], links: [Size], found: [Size], one: Size) {
   require are_labels(labels, links, found), all_with(labels, links, one)
   claim found.size == 1 and found[0] == labels[one]
-
-  prove found.has(labels[links[0]])
-  prove if found.size > 1 { found[0] < found[1] }
 }
 
 proof fn all_handled(entries: [Entry], labels: [Size], seen: Map<Entry, Size>, keys: [Entry]) {
