@@ -71,7 +71,7 @@ is printed from.
 - Every statement in a circle of dispute is in an item, and so is every standing objection that holds
   up a proposal. An item lists exactly the proposals that wait on it, and they refer back to it. A
   proposal is held up by some item exactly when it doesn't stand.
-- Every mark is credited to its own paper's file and author (src/paper.stet).
+- Every mark that's read carries its own paper's file and author (src/paper.stet).
 - No agenda is printed for papers that were refused (src/main.stet).
 
 **Checked on every run:** the proof about circles needs one fact from a library's search, which

@@ -52,6 +52,7 @@ fn main() -> u8 {
       and any debate.join(given) returned made { given == listed and identical(made, shown) }
   }
 
+  claim never uses Stdout except [print_agenda, cli.read, cli.report]
   claim if result == 0 and read_papers called {
     print_agenda never failed and print_agenda.calls.size == 1
   }
