@@ -39,6 +39,17 @@ test "an answered objection can't be revived under a new name" {
     == "again defeated, buy stands, cheap stands, paint stands, rust defeated"
 }
 
+test "an answered objection can't be revived by how it's typed" {
+  again = each(
+    `{objection again against cheap: It’s rusty.}`,
+    `{objection again against cheap: It's rusty}`,
+    "\{objection again against cheap: It's rus\u{ad}ty.}",
+    "\{objection again against cheap\u{200e}: It's rusty.}",
+  )
+  expect outcome([proposal, objection, rebuttal, again])
+    == "again defeated, buy stands, cheap stands, paint stands, rust defeated"
+}
+
 test "the same words about different things are different statements" {
   expect outcome([
     `{claim a: It's cheap.} {claim b: It's cheap.}`,
