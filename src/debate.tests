@@ -1,4 +1,5 @@
 import random
+import unicode
 import ./samples { Sample }
 
 fn papers_of(texts: [Str]) -> List<Paper> {
@@ -119,4 +120,65 @@ test "repeating objections changes no verdict" (
 
   found = verdicts_by_name(sample.papers() + [paper.read("echo", text)])
   for n, verdict in sample.verdicts() { expect found["s{n}"] == verdict }
+}
+
+// Each row is one word, as three members might type it. Some rows differ only by a sign that
+// changes the meaning.
+table Word  | typed: List<Text> {
+  rusty     | ["rusty", "RUSTY", "Rusty"]
+  question  | ["rusty?", "RUSTY?", "Rusty?"]
+  it_is     | ["it's", "it’s", "it‘s"]
+  its       | ["its", "Its", "ITS"]
+  so_called | [`"new"`, "“new”", "«new»"]
+  new       | ["new", "New", "NEW"]
+  used      | ["second-hand", "second\u{2010}hand", "second\u{2011}hand"]
+  dash      | ["-", "–", "—"]
+  pause     | ["well...no", "well…no", "Well…No"]
+  year      | ["año", "an\u{303}o", "AÑO"]
+  plain_n   | ["ano", "Ano", "ANO"]
+  whole     | ["15", "15", "15"]
+  decimal   | ["1.5", "1.5", "1.5"]
+  fraction  | [".15", ".15", ".15"]
+  negative  | ["-15", "−15", "–15"]
+  power     | ["1⁵", "1⁵", "1⁵"]
+}
+
+const endings: List<Text> = ["", ".", "!", ",", ";", ":", "...", "…", " !", "。"]
+
+// Any of the characters that Unicode says aren't shown.
+fn draw_invisible(edit generator: random.Rng) -> Char {
+  ranges = unicode.property_ranges("Default_Ignorable_Code_Point") else panic("it's a property")
+  at = 2 * generator.below(ranges.size / 2)
+  Char.of(u32(ranges[at] + generator.below(ranges[at + 1] - ranges[at] + 1)))
+    else panic("no surrogate has that property")
+}
+
+fn draw_objection(name: Str, words: [Word], edit generator: random.Rng) -> Text {
+  typed = words.map(word => word.typed[generator.below(3)]).join(" ")
+  var mark = "\{"
+  for c in "objection {name} against cheap: {typed}{endings[generator.below(endings.size)]}".chars {
+    mark.push_char(c)
+    if generator.below(8) == 0 { mark.push_char(draw_invisible(edit generator)) }
+  }
+
+  mark + "}"
+}
+
+test "an answer carries over exactly when the words are the same, however they're typed" (
+  before: List<Word>,
+  after: List<Word>,
+  word: Word,
+  seed: u64,
+) {
+  var generator = random.new(seed)
+  original = draw_objection("rust", before + [word] + after, edit generator)
+  for other in Word.all {
+    again = draw_objection("again", before + [other] + after, edit generator)
+    expect outcome([proposal, original, rebuttal, again])
+      == if other == word {
+        "again defeated, buy stands, cheap stands, paint stands, rust defeated"
+      } else {
+        "again stands, buy defeated, cheap defeated, paint stands, rust defeated"
+      }
+  }
 }
