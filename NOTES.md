@@ -26,15 +26,17 @@
 ## Other rules
 - A name may be marked twice only for a repeat. With other words or links, it's a mistake. It's one
   too if the two marks' links would only be the same once the marks were taken to be repeats.
-- Repeats are compared without regard to case or spacing. They make one statement, which takes the
-  name that sorts first and credits every author. It's quoted from the first mark of that name, by
-  file and line. An answer to any of them answers them all.
+- Words are compared without regard to case, the space between them, invisible characters, the style
+  of quotation marks, dashes and ellipses, or a closing `.` `,` `;` `:` or `!`. Other punctuation and
+  accents count.
+- Repeats make one statement, which takes the name that sorts first and credits every author. It's
+  quoted from the first mark of that name, by file and line. An answer to any of them answers them all.
 - Two marks that aren't against anything stay separate if their names differ, even with the same words.
 - Every deadlock is an item of the agenda, including a circle of premises. A standing objection is an
   item only if it holds up a proposal. Otherwise it's listed with the other statements.
 - Items that hold up the most proposals come first. In a tie, unanswered challenges come before
   deadlocks. Statements are in order of their names. A proposal's challenges come nearest first.
 - A quotation keeps its words, but is wrapped afresh. Control characters are shown as U+FFFD.
-- `needs` and `against` can't be names. Names are printed in lower case.
+- `needs` and `against` can't be names. Names are printed in lower case, without invisible characters.
 - A member may object to their own statement, and a paper may have no marks.
 - Unknown or clashing names are only reported once every mark can be read.

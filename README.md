@@ -80,7 +80,8 @@ isn't proved. The program checks that fact, and would panic if it were false.
 **Only tested,** on examples and against slow models on generated papers:
 
 - Reading the files, and finding the marks, their words, the author and the mistakes in the text.
-- Which spellings count as the same word or name. The proofs leave that to Stet's Unicode library.
+- Which spellings count as the same word or name. The proofs take that from src/spelling.stet and
+  Stet's Unicode library.
 - That a deadlock has no member too many, the order of the agenda's lists, and that none has an entry
   twice.
 - Turning those lists into text, including who is quoted and credited for a repeat. Every word is

@@ -3,9 +3,9 @@
 // make that statement look like a repeat too. So such a name has an entry of its own in `repeats`.
 part proofs/grouping
 
-import unicode
 import ./paper { Mark, Name }
 import ./repeats { Entry, Labeling, are_alike, is_complete, is_forced, together }
+import ./spelling
 
 // A way to sort marks into groups. What follows defines a repeat, and shares nothing with the code.
 pub spec data Grouping { labels: SpecMap<Mark, Size> }
@@ -30,14 +30,14 @@ pub spec fn lists_match(marks: [Mark], grouping: Grouping, xs: [Name], ys: [Name
 }
 
 // This is none only if there's no room for it, and then `label` doesn't return.
-pub spec fn caseless(mark: Mark) -> Text? {
-  if not (unicode.name_key(mark.words) returns _) { return none }
-  unicode.name_key(mark.words)
+pub spec fn words_key(mark: Mark) -> Text? {
+  if not (spelling.key(mark.words) returns _) { return none }
+  spelling.key(mark.words)
 }
 
 // They have the same words, and the same name unless they're against something.
 pub spec fn words_match(a: Mark, b: Mark) -> Bool {
-  caseless(a) == caseless(b) and (a.name == b.name or (a.targets.size > 0 and b.targets.size > 0))
+  words_key(a) == words_key(b) and (a.name == b.name or (a.targets.size > 0 and b.targets.size > 0))
 }
 
 pub spec fn marks_match(marks: [Mark], grouping: Grouping, a: Mark, b: Mark) -> Bool {
@@ -156,6 +156,6 @@ fn look_up(links: [Name], positions: Map<Name, Size>, entry_at: [Size]) -> List<
 fn wording_of(mark: Mark) -> repeats.Wording {
   claim is_wording(mark, result)
 
-  words = unicode.name_key(mark.words)
+  words = spelling.key(mark.words)
   if mark.targets.is_empty() { :claim(mark.name, words) } else { :objection(words) }
 }

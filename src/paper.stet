@@ -6,10 +6,11 @@
 // prose.
 import scan
 import unicode
+import ./spelling { single_spaced, visible }
 
 pub type Kind = proposal | claim | objection | rebuttal
 
-// A name as it's compared, which is without regard to case.
+// A name as it's compared, which is without regard to case or invisible characters.
 pub type Name = Text
 
 pub data Mark {
@@ -126,7 +127,7 @@ fn Paper.add_mark(edit self, inside: Str, line: Int) {
 }
 
 fn read_heading(text: Str) -> Heading {
-  words = unicode.words(text.replace(",", " ")).map(word => unicode.name_key(word))
+  words = unicode.words(visible(text).replace(",", " ")).map(word => unicode.name_key(word))
   kind = Kind.from_name(words.first() else "")
     else fail BadMark { message: "a mark begins with proposal, claim, objection or rebuttal" }
   if words.size < 2 or is_keyword(words[1]) {
@@ -160,5 +161,3 @@ fn read_heading(text: Str) -> Heading {
 }
 
 fn is_keyword(word: Str) -> Bool { word == "needs" or word == "against" }
-
-fn single_spaced(text: Str) -> Text { unicode.words(text).join(" ") }

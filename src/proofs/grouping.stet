@@ -91,8 +91,8 @@ spec fn all_lead_to(marks: [Mark], places: [Size], names: [Name], links: [Size])
 
 spec fn is_wording(mark: Mark, wording: repeats.Wording) -> Bool {
   match wording {
-    :objection(words) => mark.targets.size > 0 and caseless(mark) == words
-    :claim(name, words) => mark.targets.size == 0 and name == mark.name and caseless(mark) == words
+    :objection(words) => mark.targets.size > 0 and words_key(mark) == words
+    :claim(name, words) => mark.targets.size == 0 and name == mark.name and words_key(mark) == words
     :name => false
   }
 }

@@ -1,0 +1,36 @@
+// Decides which ways of typing count as the same. Members write in different programs, which curl
+// quotation marks and slip in characters that nobody sees.
+import unicode
+
+// What may close a sentence without changing what it says. A question mark does change it.
+const closing = ascii_set(" .,;:!")
+
+pub fn single_spaced(text: Str) -> Text { unicode.words(text).join(" ") }
+
+// Leaves out soft hyphens, byte-order marks, direction marks and the like.
+pub fn visible(text: Str) -> Text {
+  var shown = ""
+  for c in text.chars {
+    if not unicode.is_default_ignorable(c) { shown.push_char(c) }
+  }
+
+  shown
+}
+
+// Two quotations have the same words if they have the same key. Punctuation inside a sentence
+// counts, since 1.5 isn't 15.
+pub fn key(words: Str) -> Text {
+  var plain = ""
+  for c in visible(words).chars {
+    match c {
+      '‘' | '’' => plain.push('\'')
+      '“' | '”' | '«' | '»' => plain.push('"')
+      '\u{2010}'..='\u{2015}' | '−' => plain.push('-')  // Hyphens, dashes and the minus sign.
+      '…' => plain.add("...")
+      '。' => plain.push('.')
+      else => plain.push_char(c)
+    }
+  }
+
+  unicode.name_key(single_spaced(plain).trim_end_chars(closing))
+}
