@@ -51,6 +51,12 @@ test "a paper has exactly one author" {
     == [`3: a paper has just one "Author:" line`]
 }
 
+test "a second author isn't overlooked" {
+  first = each("Author: Ane\n\u{feff}", "Author: Ane\n\{claim a: x}\u{2028}", "Author:\nAne\n")
+  paper = read("p", "{first}Author: Jon\n\{claim b: y}")
+  expect complaints(paper).any(complaint => complaint.ends_with(`just one "Author:" line`))
+}
+
 test "every mistake is reported at its line, and reading goes on" {
   paper = by_ane(
     [
