@@ -186,3 +186,53 @@ test "marks come back with their links, words and lines, however they're spaced"
   expect paper.marks == expected
   expect paper.mistakes.size == drafts.size - expected.size
 }
+
+table Break | text: Str {
+  unix      | "\n"
+  windows   | "\r\n"
+  old_mac   | "\r"
+  tab       | "\u{b}"
+  page      | "\u{c}"
+  next_line | "\u{85}"
+  line      | "\u{2028}"
+  paragraph | "\u{2029}"
+}
+
+table Padding | text: Str {
+  nothing     | ""
+  space       | " "
+  no_break    | "\u{a0}"
+  byte_order  | "\u{feff}"
+  zero_width  | " \u{200b} "
+  direction   | "\u{200e}"
+}
+
+type Signer = ane | jon | nobody
+type Row = prose | mark | signed(Signer, before: Padding, after: Padding)
+
+fn Row.typed(self) -> Text {
+  match self {
+    :prose => "The author: Miren."
+    :mark => `{claim a: x}`
+    :signed(:nobody, before, after) => "{before.text}Author:{after.text}"
+    :signed(signer, before, after) => "{before.text}Author{after.text}: {signer.name}"
+  }
+}
+
+test "a paper is accepted exactly when a reader would see one Author line, with a name" (
+  drawn: List<(Row, Break)>,
+) {
+  // Each beginning of the paper is tried, since a long one nearly always has several authors.
+  var text = "", signers = List<Signer>()
+  for (row, ending) in drawn {
+    text.add(row.typed() + ending.text)
+    if row is :signed(signer, _, _) { signers.push(signer) }
+
+    paper = read("p", text)
+    if signers is [only] and only != :nobody {
+      expect paper.mistakes.is_empty() and paper.author == only.name
+    } else {
+      expect not paper.mistakes.is_empty()
+    }
+  }
+}
