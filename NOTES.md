@@ -38,5 +38,8 @@
   deadlocks. Statements are in order of their names. A proposal's challenges come nearest first.
 - A quotation keeps its words, but is wrapped afresh. Control characters are shown as U+FFFD.
 - `needs` and `against` can't be names. Names are printed in lower case, without invisible characters.
+- An `Author:` line begins a line, outside any mark, in any case and with any spacing. A blank one
+  counts as the paper's one line. A word processor's line or page break begins a line too, but line
+  numbers don't count it.
 - A member may object to their own statement, and a paper may have no marks.
 - Unknown or clashing names are only reported once every mark can be read.

@@ -6,7 +6,7 @@
 // prose.
 import scan
 import unicode
-import ./spelling { single_spaced, visible }
+import ./spelling { looks_blank, single_spaced, visible }
 
 pub type Kind = proposal | claim | objection | rebuttal
 
@@ -44,8 +44,10 @@ data Heading { kind: Kind, name: Name, premises: List<Name> = [], targets: List<
 // Some text that has no braces apart from escaped ones, and the brace that ends it, if any.
 data Run { text: Text, ending: Char? }
 
+// An "Author:" line.
+data Signature { line: Int, name: Text }
+
 const special = ascii_set(`{}\`)
-const author_label = "author:"
 
 // Reads all that it can, so that an author learns of every mistake at once.
 pub fn read(file: Str, contents: Str) -> Paper {
@@ -53,16 +55,17 @@ pub fn read(file: Str, contents: Str) -> Paper {
   claim every mark in result.marks { mark.file == file and mark.author == result.author }
   claim result.file == file and (result.author.size > 0 or result.mistakes.size > 0)
 
-  text = contents.trim_prefix("\u{feff}").replace("\r\n", "\n").replace("\r", "\n")
+  text = contents.replace("\r\n", "\n").replace("\r", "\n")
   var paper = Paper { file, author: "", marks: [], mistakes: [] }
   var scanner = scan.new(text), line = 1, opening: Char? = none
+  var signatures = List<Signature>()
   loop {
     invariant paper.file == file and every mark in paper.marks { mark.file == file }
 
     run = next_run(edit scanner)
     last_line = line + run.text.count("\n")
     if opening != '{' {
-      paper.read_prose(run.text, line, starts_line: opening is none)
+      signatures.append(find_signatures(run.text, line, starts_line: opening is none))
       if run.ending == '}' {
         paper.report(last_line, `this } closes no mark. For a plain brace, write \}`)
       }
@@ -77,10 +80,7 @@ pub fn read(file: Str, contents: Str) -> Paper {
     line = last_line
   }
 
-  if paper.author.is_empty() {
-    paper.report(1, `the paper needs a line such as "Author: Ane Etxeberria"`)
-  }
-
+  paper.sign(signatures)
   for edit mark in paper.marks { mark.author = paper.author }
   paper
 }
@@ -99,18 +99,36 @@ fn Paper.report(edit self, line: Int, message: Str) {
   @mistakes.push(Mistake { file: @file, line, message })
 }
 
-// Looks for the author. A second one is refused, or words could be put in the wrong mouth.
-fn Paper.read_prose(edit self, prose: Str, first_line: Int, starts_line: Bool) {
+fn find_signatures(prose: Str, first_line: Int, starts_line: Bool) -> List<Signature> {
+  var found = List<Signature>()
   for index, line in prose.lines() {
-    if index == 0 and not starts_line { continue }
-    text = unicode.trim(line)
-    if not text.first_bytes(author_label.size).equals_no_case_ascii(author_label) { continue }
-
-    if @author.is_empty() {
-      @author = single_spaced(text[author_label.size..])
-    } else {
-      @report(first_line + index, `a paper has just one "Author:" line`)
+    for at, row in unicode.split_where(line, c => is_soft_break(c)) {
+      if index == 0 and at == 0 and not starts_line { continue }
+      (label, some(name)) = row.cut(':') else continue
+      if unicode.name_key(visible(label)) == "author" {
+        found.push(Signature { line: first_line + index, name: single_spaced(name) })
+      }
     }
+  }
+
+  found
+}
+
+// These begin a new line for a reader, though line numbers don't count them.
+fn is_soft_break(c: Char) -> Bool { c is '\u{b}' | '\u{c}' | '\u{85}' | '\u{2028}' | '\u{2029}' }
+
+// A second "Author:" line is refused, or words could be put in the wrong mouth.
+fn Paper.sign(edit self, signatures: [Signature]) {
+  claim @mistakes.size > 0 or (signatures is [only] and @author == only.name and @author.size > 0)
+
+  if signatures.first() is some(first) and not looks_blank(first.name) {
+    @author = first.name
+  } else {
+    @report(1, `the paper needs a line such as "Author: Ane Etxeberria"`)
+  }
+
+  for at in 1..signatures.size {
+    @report(signatures[at].line, `a paper has just one "Author:" line`)
   }
 }
 
@@ -119,7 +137,7 @@ fn Paper.add_mark(edit self, inside: Str, line: Int) {
   written = after else fail BadMark { message: "a mark needs a colon before the author's words" }
   Heading { kind, name, premises, targets } = read_heading(before)
   words = single_spaced(written)
-  if words.is_empty() {
+  if looks_blank(words) {
     fail BadMark { message: "{name} has no words after its colon" }
   }
 

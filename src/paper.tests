@@ -57,6 +57,10 @@ test "a second author isn't overlooked" {
   expect complaints(paper).any(complaint => complaint.ends_with(`just one "Author:" line`))
 }
 
+test "words that can't be seen are no words" {
+  expect complaints(by_ane("\{claim a: \u{200b} \u{ad}}")) == ["2: a has no words after its colon"]
+}
+
 test "every mistake is reported at its line, and reading goes on" {
   paper = by_ane(
     [

@@ -17,6 +17,12 @@ pub fn visible(text: Str) -> Text {
   shown
 }
 
+pub fn looks_blank(text: Str) -> Bool {
+  claim if text.is_empty() { result }
+
+  text.chars.all(c => c.is_space() or unicode.is_default_ignorable(c))
+}
+
 // Two quotations have the same words if they have the same key. Punctuation inside a sentence
 // counts, since 1.5 isn't 15.
 pub fn key(words: Str) -> Text {
