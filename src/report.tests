@@ -101,6 +101,21 @@ test "a repeat whose name sorts first is quoted in its own author's spelling" {
     """)
 }
 
+test "a proposal stays its proposer's when it's repeated as an objection" {
+  text = agenda_of([
+    paper.read("ane", "Author: Ane\n\{claim buy: Buy.} \{proposal lease against buy: Lease it.}"),
+    paper.read("jon", "Author: Jon\n\{objection agree against buy: lease it}"),
+  ])
+  expect text.contains("""
+    lease (proposal): standing
+      “Lease it.”
+      — Ane, ane:2
+      Also put as agree by Jon, jon:2
+      Against: buy
+    """)
+  expect text.contains("Objections: lease (standing)")
+}
+
 table Letter | text: Str {
   plain      | "a"
   accented   | "ñ"
