@@ -6,10 +6,20 @@ import ./grouping { are_repeats, links_are_known }
 import ./paper { Mark, Mistake, Name, Paper }
 import ./verdicts { History, Link, Verdict }
 
-// A mark and its repeats. The first gives the statement its name and its words.
+// A mark and its repeats.
 pub type Statement { pub readonly marks: List<Mark> } where marks.size > 0
 
-pub fn Statement.name(self) -> Str { @marks[0].name }
+// The mark that gives the statement its name, kind, words and author.
+pub fn Statement.lead(self) -> read Mark {
+  // A proposal is only ever credited to a member who proposed it.
+  claim @marks.has(result) and every mark in @marks {
+    if mark.kind == :proposal { result.kind == :proposal }
+  }
+
+  @marks[0]
+}
+
+pub fn Statement.name(self) -> Str { @lead().name }
 pub fn Statement.is_proposal(self) -> Bool { @marks.any(mark => mark.kind == :proposal) }
 
 // The three lists go by the statements' numbers, which are in order of their names.

@@ -87,14 +87,24 @@ pub fn Meeting.papers(self) -> List<paper.Paper> {
   })
 }
 
+// The one that's quoted comes first.
 fn Meeting.marks(self, n: Number) -> List<Written> {
-  @written
+  var marks = @written
     .filter(each => each.number == n)
     .sorted_by(each => (each.name[..], each.member, each.line))
+  if marks.find_where(each => each.kind == "proposal") is some(at) {
+    proposal = marks.remove(at)
+    marks.insert(0, proposal)
+  }
+
+  marks
 }
 
 fn Meeting.name(self, n: Number) -> Text { @marks(n)[0].name }
-fn Meeting.by_name(self, numbers: [Number]) -> List<Number> { numbers.sorted_by(n => @name(n)) }
+
+fn Meeting.by_name(self, numbers: [Number]) -> List<Number> {
+  numbers.sorted_by(n => @marks(n).map(each => each.name).sorted())
+}
 
 fn Meeting.is_proposal(self, n: Number) -> Bool {
   @written.any(each => each.number == n and each.kind == "proposal")
@@ -106,8 +116,7 @@ fn labeled(label: Str, entries: [Text]) -> Text {
 
 fn Meeting.quotation(self, n: Number) -> Text {
   first = @marks(n)[0]
-  kind = if @is_proposal(n) { "proposal" } else { first.kind }
-  "{first.name} ({kind}): {@verdicts[n]} “{first.words}” — {first.source()}"
+  "{first.name} ({first.kind}): {@verdicts[n]} “{first.words}” — {first.source()}"
 }
 
 fn Meeting.in_full(self, n: Number) -> Text {

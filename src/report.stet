@@ -123,25 +123,25 @@ fn Page.other_statements(edit self, joined: Debate) {
 }
 
 fn Page.quote(edit self, indent: Size, joined: Debate, number: Size) {
-  statement = joined.statements[number]
-  first = statement.marks[0]
-  kind = if statement.is_proposal() { "proposal" } else { first.kind.name }
+  lead = joined.statements[number].lead()
   @text.add("\n")
-  @line(indent, "{first.name} ({kind}): {adjective(joined.verdicts[number])}")
-  @line(indent + 2, "“{first.words}”", hang: 1)
-  @line(indent + 2, "— {source_of(first)}")
+  @line(indent, "{lead.name} ({lead.kind.name}): {adjective(joined.verdicts[number])}")
+  @line(indent + 2, "“{lead.words}”", hang: 1)
+  @line(indent + 2, "— {source_of(lead)}")
   @is_quoted[number] = true
 }
 
 // Quotes a statement, and gives the links that its verdict comes from.
 fn Page.statement(edit self, indent: Size, joined: Debate, number: Size) {
   @quote(indent, joined, number)
-  marks = joined.statements[number].marks
-  for repeat in marks[1..] {
+  statement = joined.statements[number]
+  lead = statement.lead()
+  for repeat in statement.marks {
+    if repeat == lead { continue }
     @line(indent + 2, "Also put as {repeat.name} by {source_of(repeat)}")
   }
 
-  @list(indent + 2, "Against", Set.of(marks[0].targets).keys().sorted())
+  @list(indent + 2, "Against", Set.of(lead.targets).keys().sorted())
   @list(indent + 2, "Needs", linked(joined, number, :premise))
   @list(indent + 2, "Objections", linked(joined, number, :objection))
 }
