@@ -29,13 +29,15 @@
 - Words are compared without regard to case, the space between them, invisible characters, the style
   of quotation marks, dashes and ellipses, or a closing `.` `,` `;` `:` or `!`. Other punctuation and
   accents count.
-- Repeats make one statement, which takes the name that sorts first and credits every author. It's
-  quoted from the first mark of that name, by file and line. An answer to any of them answers them all.
+- Repeats make one statement, which credits every author. An answer to any of them answers them all.
+  It's named and quoted from its first mark, by name, file and line, or from its first proposal if it
+  has one. Its `Against:` line has the names that this mark used, which may be those of repeats.
 - Two marks that aren't against anything stay separate if their names differ, even with the same words.
 - Every deadlock is an item of the agenda, including a circle of premises. A standing objection is an
   item only if it holds up a proposal. Otherwise it's listed with the other statements.
 - Items that hold up the most proposals come first. In a tie, unanswered challenges come before
-  deadlocks. Statements are in order of their names. A proposal's challenges come nearest first.
+  deadlocks. Statements are in order of their names, and one with several goes by the name that sorts
+  first. A proposal's challenges come nearest first.
 - A quotation keeps its words, but is wrapped afresh. Control characters are shown as U+FFFD.
 - `needs` and `against` can't be names. Names are printed in lower case, without invisible characters.
 - An `Author:` line begins a line, outside any mark, in any case and with any spacing. A blank one

@@ -8,21 +8,30 @@ import ./verdicts { History, Link, Verdict }
 
 // A mark and its repeats.
 pub type Statement { pub readonly marks: List<Mark> } where marks.size > 0
-
-// The mark that gives the statement its name, kind, words and author.
-pub fn Statement.lead(self) -> read Mark {
   // A proposal is only ever credited to a member who proposed it.
-  claim @marks.has(result) and every mark in @marks {
-    if mark.kind == :proposal { result.kind == :proposal }
+  claim every mark in @marks {
+    if mark.kind == :proposal { @marks[0].kind == :proposal }
   }
 
-  @marks[0]
+fn Statement.add(edit self, repeat: Mark) {
+  claim every mark: Mark {
+    @marks.has(mark) == (mark == repeat or (old @marks).has(mark))
+  }
+
+  if repeat.kind == :proposal and not @is_proposal() {
+    @marks.insert(0, repeat)
+  } else {
+    @marks.push(repeat)
+  }
 }
 
-pub fn Statement.name(self) -> Str { @lead().name }
-pub fn Statement.is_proposal(self) -> Bool { @marks.any(mark => mark.kind == :proposal) }
+// The mark that gives the statement its name, kind, words and author.
+pub fn Statement.lead(self) -> read Mark { @marks[0] }
 
-// The three lists go by the statements' numbers, which are in order of their names.
+pub fn Statement.name(self) -> Str { @lead().name }
+pub fn Statement.is_proposal(self) -> Bool { @lead().kind == :proposal }
+
+// The three lists go by the statements' numbers, which are in order of their first names.
 pub type Debate {
   pub readonly statements: List<Statement>,
   pub readonly links: List<List<Link>>,
@@ -250,7 +259,7 @@ fn make_statements(marks: [Mark], labels: [Size]) -> (List<Statement>, List<Size
       statements.push(Statement { marks: [mark] })
       spec label_of = label_of + [labels[at]]
     } else {
-      statements[number].marks.push(mark)
+      statements[number].add(mark)
     }
 
     numbers.push(number)

@@ -135,13 +135,11 @@ fn Page.quote(edit self, indent: Size, joined: Debate, number: Size) {
 fn Page.statement(edit self, indent: Size, joined: Debate, number: Size) {
   @quote(indent, joined, number)
   statement = joined.statements[number]
-  lead = statement.lead()
-  for repeat in statement.marks {
-    if repeat == lead { continue }
+  for repeat in statement.marks[1..] {
     @line(indent + 2, "Also put as {repeat.name} by {source_of(repeat)}")
   }
 
-  @list(indent + 2, "Against", Set.of(lead.targets).keys().sorted())
+  @list(indent + 2, "Against", Set.of(statement.lead().targets).keys().sorted())
   @list(indent + 2, "Needs", linked(joined, number, :premise))
   @list(indent + 2, "Objections", linked(joined, number, :objection))
 }
