@@ -25,8 +25,10 @@ Options is cli.Cli { papers as "PAPER" }
 fn read_paper(file: cli.File) -> Paper { paper.read(file.text(), io.read_text(file.path())) }
 
 fn read_papers(files: [cli.File]) -> List<Paper> {
-  // A file that can't be read is never skipped.
-  claim if succeeds { result.size == files.size }
+  // No file is skipped, even one that can't be read.
+  claim if succeeds {
+    result.size == files.size and every at, file in files { result[at].file == file.text() }
+  }
 
   files.map(file => read_paper(file))
 }
@@ -52,10 +54,16 @@ fn main() -> u8 {
       and any debate.join(given) returned made { given == listed and identical(made, shown) }
   }
 
-  claim never uses Stdout except [print_agenda, cli.read, cli.report]
-  claim if result == 0 and read_papers called {
-    print_agenda never failed and print_agenda.calls.size == 1
+  claim before read_papers(files) {
+    last cli.read<Options> returned given and identical(files, given.papers)
   }
+
+  claim never uses Stdout except [print_agenda, cli.read, cli.report]
+
+  // Apart from --help, it only exits with 0 once the agenda is written.
+  claim result != 0
+    or (cli.report called and read_papers never called)
+    or (print_agenda never failed and print_agenda.calls.size == 1)
 
   options = cli.read<Options>("margin") catch e { return cli.report(e) }
   papers = read_papers(options.papers) catch e { return io.report(2, "margin: {e}") }
