@@ -58,6 +58,23 @@ test "an unanswered challenge is put on the agenda, in its author's words" with 
   })
 }
 
+const examples = embed "../example/"
+
+const unusual = "\u{feff}Ohar \\\{bat\\}\u{2028}AUTHOR : Iñaki\r\n"
+  + "\{Objection Rust against sound: There is rust all along the frame…}\r"
+  + "\{rebuttal orders needs sound, mend-roof against glut: «Signed» or\u{ad}ders, 9:30.}"
+
+// A thorough run damages these files, and fails if that makes the program panic.
+test "papers that use every part of the format are read" with scenarios {
+  with_papers(() => {
+    for (name, contents) in examples { write_file(name, contents) }
+    write_file("inaki.txt", unusual)
+    ran = run_command("ane.txt jon.txt miren.txt inaki.txt")
+    expect ran.exit_code == 0 and ran.stdout.contains("buy-press (proposal): standing\n")
+    expect ran.stdout.contains("Also put as rust by Jon Agirre, jon.txt:4\n")
+  })
+}
+
 test "whoever repeats an objection is named beside it" with scenarios {
   with_papers(() => {
     write_file("miren", "Author: Miren\n\{objection rusty against cheap: It's rusty.}")
