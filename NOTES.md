@@ -1,15 +1,25 @@
 # Notes
 
 ## Open questions about the spec
+- **What counts as repeating an objection?** Here it's the same words, against the same statements,
+  with the same premises, whoever writes it and under whatever name. An objection that's reworded, or
+  that has other links, is a new one and needs its own answer. So each of these can bring down a
+  proposal again, though a member might call it a repeat:
+  - The same words against fewer or more statements: `against buy`, after `against buy, cheap`.
+  - The same objection with a copy of its premise under a new name.
+  - A whole circle of objections, copied under new names.
+
+  The alternative is to count the same words against any one statement as a repeat. An answer would
+  then also defeat an objection with premises or targets that its author never saw.
+- **Should a repeat ever stop the agenda?** Here it does if it reuses a name within a circle, and links
+  to other names than its original did. Accepting all of those could join two separate quarrels.
+- **Are two proposals with the same words, against the same statement, one proposal?** Here they are,
+  since each is also an objection. So if `press` and `van` both say "Buy it" against `save`, they're
+  listed once, and an objection to the van defeats the press. The alternative is to keep proposals
+  apart by name, but then an answered one could be put again to revive its objection.
 - **When is a claim defeated?** The spec only says when one stands. Here it's defeated when an
   objection to it stands, or when a premise that it needs is defeated.
 - **Do claims that only need each other stand?** Here they don't. They stay in dispute.
-- **What counts as repeating an objection?** Here it's the same words, against the same statements,
-  with the same premises, whoever writes it and under whatever name. An objection that's reworded, or
-  that has other links, is a new one and needs its own answer.
-- **Is a circle of objections, copied under new names, a repeat?** Here it's a new circle, since its
-  links lead to other statements. So an answer to the first doesn't answer the copy, and reusing a
-  name to tie the two together is refused.
 - **What is an unanswered challenge?** Here it's an objection that isn't defeated, to a proposal or to
   any premise under it. So a reply that's itself in dispute doesn't yet count as an answer.
 
@@ -39,9 +49,10 @@
   deadlocks. Statements are in order of their names, and one with several goes by the name that sorts
   first. A proposal's challenges come nearest first.
 - A quotation keeps its words, but is wrapped afresh. Control characters are shown as U+FFFD.
+- A file that's named twice counts once, but `a.txt` and `./a.txt` are two papers that repeat each other.
 - `needs` and `against` can't be names. Names are printed in lower case, without invisible characters.
 - An `Author:` line begins a line, outside any mark, in any case and with any spacing. A blank one
   counts as the paper's one line. A word processor's line or page break begins a line too, but line
-  numbers don't count it.
+  numbers don't count it. In the middle of a line it's prose, so keep each paper in a file of its own.
 - A member may object to their own statement, and a paper may have no marks.
 - Unknown or clashing names are only reported once every mark can be read.

@@ -24,7 +24,8 @@ disagreements, and then every other statement. An item looks like this:
 
 It exits with 0 once the agenda is written, whatever the verdicts. It exits with 1 if the papers have
 mistakes, which it lists by file and line, with 2 for a wrong command line or a file that can't be
-read, and with 3 if the agenda couldn't be written.
+read, and with 3 if the agenda couldn't be written. A closed pipe, as with `| head`, ends it quietly
+with 141.
 
 ## Marking a paper
 
@@ -62,17 +63,21 @@ is printed from.
   (src/guarantees.stet, as are the next three).
 - Two marks are one statement exactly when they have the same words and link to the same statements,
   and also have the same name if they aren't against anything.
-- Adding repeats changes no verdict, whoever writes them and under whatever names. A repeat isn't
-  refused if its name is new, or if it copies both the name and the links of its original.
-- The same papers, in any order and any number of times, give the same agenda to the letter, or are
-  refused each time.
-- Every proposal is listed, with exactly the undefeated objections to it or to a premise under it
-  (src/agenda.stet, as is the next).
+- Adding repeats in that sense changes no verdict, whoever writes them and whatever they're named. The
+  same words with other links aren't a repeat, and can change one: NOTES.md has the cases. A repeat
+  isn't refused if its name is new, or if it copies both the name and the links of its original.
+- The same papers, under the same file names, in any order and any number of times, give the same
+  agenda to the letter, or are refused each time.
+- Every proposal is listed, as one with its repeats, and with exactly the undefeated objections to it
+  or to a premise under it (src/agenda.stet, as is the next).
 - Every statement in a circle of dispute is in an item, and so is every standing objection that holds
   up a proposal. An item lists exactly the proposals that wait on it, and they refer back to it. A
   proposal is held up by some item exactly when it doesn't stand.
 - Every mark that's read carries its own paper's file and author (src/paper.stet).
-- No agenda is printed for papers that were refused (src/main.stet).
+- If any mark of a statement is a proposal, so is the mark that leads it (src/debate.stet). That the
+  agenda quotes and credits that mark is only tested.
+- An agenda is only printed from one paper for each file on the command line, and not if they were
+  refused. Apart from `--help`, it exits with 0 only once the agenda is written (src/main.stet).
 
 **Checked on every run:** the proof about circles needs one fact from a library's search, which
 isn't proved. The program checks that fact, and would panic if it were false.
@@ -88,4 +93,6 @@ isn't proved. The program checks that fact, and would panic if it were false.
   compared with the model in src/meetings.tests.
 - That the program ends and doesn't panic. That's proved only of working out the verdicts.
 
-The scripts in test/ run the built program on the example, and on debates of 100,000 marks.
+The scripts in test/ run the built program on the example, and on debates of 100,000 marks. Each
+proposal's grounds are searched separately, so it's slower if thousands share them: a chain of 20,000
+defeated proposals, each needing the last, takes about 4 seconds, and twice as many take four times that.

@@ -59,6 +59,41 @@ test "the same words about different things are different statements" {
   ]) == "a stands, b defeated, not-a defeated, not-b stands, yes-a stands"
 }
 
+// The next five show what's built where NOTES.md has a question for the owner.
+test "the same words against fewer statements are a new objection" {
+  answered =
+    `{objection rust against buy, cheap: It's rusty.} {rebuttal paint against rust: Paint.}`
+  expect outcome([proposal, answered, `{objection again against buy: It's rusty.}`])
+    == "again stands, buy defeated, cheap stands, paint stands, rust defeated"
+}
+
+test "an objection that's copied with its premise, under new names, is a new one" {
+  answered = `{objection a needs b against buy: A.} {claim b: B.} {rebuttal r against b: R.}`
+  expect outcome([proposal, answered, `{objection x needs y against buy: A.} {claim y: B.}`])
+    == "a defeated, b defeated, buy defeated, cheap stands, r stands, x stands, y stands"
+}
+
+test "a circle that's copied under new names is a new one" {
+  answered =
+    `{objection a against buy, b: A.} {objection b against a: B.} {rebuttal r against a: R.}`
+  copied = `{objection x against buy, y: A.} {objection y against x: B.}`
+  expect outcome([proposal, answered, copied])
+    == "a defeated, b stands, buy in_dispute, cheap stands, r stands, x in_dispute, y in_dispute"
+}
+
+test "a name can't be reused if its links only match by going round a circle" {
+  circle = `{objection a against a: A.} {objection b against a: A.}`
+  expect outcome([circle, `{objection a against b: A.}`])
+    == "p1:2: a is also marked at p0:2, with other words or links"
+}
+
+test "two proposals with the same words, against the same statement, share their objections" {
+  expect outcome([
+    `{claim save: Save.} {proposal press against save: Buy it.}`,
+    `{proposal van against save: Buy it.} {objection driver against van: Nobody drives.}`,
+  ]) == "driver stands, press defeated, save stands, van defeated"
+}
+
 test "a link to nothing is refused" {
   expect outcome([`{objection a needs b against c, c: x}`])
     == "p0:2: a refers to \"b\", which no paper marks\np0:2: a refers to \"c\", which no paper marks"
