@@ -59,26 +59,39 @@ test "the same words about different things are different statements" {
   ]) == "a stands, b defeated, not-a defeated, not-b stands, yes-a stands"
 }
 
-// The next five show what's built where NOTES.md has a question for the owner.
-test "the same words against fewer statements are a new objection" {
-  answered =
-    `{objection rust against buy, cheap: It's rusty.} {rebuttal paint against rust: Paint.}`
-  expect outcome([proposal, answered, `{objection again against buy: It's rusty.}`])
-    == "again stands, buy defeated, cheap stands, paint stands, rust defeated"
+// The line for a mark that has the words of `other`, and shares `target` with it.
+fn nearly(mark: Str, other: Str, target: Str) -> Text {
+  "{mark} has the same words as {other}, and both are against {target}; "
+    + "repeat its links exactly, or reword it"
 }
 
-test "an objection that's copied with its premise, under new names, is a new one" {
+test "the same words against fewer or more statements are refused" {
+  (original, again) = each(("buy, cheap", "buy"), ("buy", "cheap, buy"))
+  expect outcome([
+    proposal,
+    "\{objection rust against {original}: It's rusty.} {rebuttal}",
+    "\{objection again against {again}: It's rusty.}",
+  ]) == nearly("p1:2: rust", "again at p2:2", "buy")
+}
+
+test "an objection that's copied with its premise, under new names, is refused" {
   answered = `{objection a needs b against buy: A.} {claim b: B.} {rebuttal r against b: R.}`
-  expect outcome([proposal, answered, `{objection x needs y against buy: A.} {claim y: B.}`])
-    == "a defeated, b defeated, buy defeated, cheap stands, r stands, x stands, y stands"
+  expect outcome([proposal, answered, `{claim x needs y against buy: a} {claim y: B.}`])
+    == nearly("p2:2: x", "a at p1:2", "buy")
 }
 
-test "a circle that's copied under new names is a new one" {
+test "a circle that's copied under new names is refused" {
   answered =
     `{objection a against buy, b: A.} {objection b against a: B.} {rebuttal r against a: R.}`
   copied = `{objection x against buy, y: A.} {objection y against x: B.}`
-  expect outcome([proposal, answered, copied])
-    == "a defeated, b stands, buy in_dispute, cheap stands, r stands, x in_dispute, y in_dispute"
+  expect outcome([proposal, answered, copied]) == nearly("p2:2: x", "a at p1:2", "buy")
+}
+
+test "a near repeat is refused whichever of a statement's names it's against" {
+  objections = `{objection again against cheap: It's rusty.} {objection stain against buy: Stain.}`
+  wider = `{rebuttal wider against stain, again: That's paint.}`
+  expect outcome([proposal, objection, rebuttal, objections, wider])
+    == nearly("p4:2: wider", "paint at p2:2", "again")
 }
 
 test "a name can't be reused if its links only match by going round a circle" {
