@@ -2,7 +2,7 @@
 // comes after can depend on the order of the papers.
 part proofs/debate
 
-import ./grouping { are_repeats, links_are_known }
+import ./grouping { are_repeats, links_are_known, words_key }
 import ./paper { Mark, Mistake, Name, Paper }
 import ./verdicts { History, Link, Verdict }
 
@@ -42,6 +42,8 @@ pub type Debate {
   claim are_filed(@marks, @statements) and Size.of(@marks.size) is not none
   // Two marks share a statement exactly when they're repeats.
   claim joins_just_repeats(@marks, @statements)
+  // No statement faces the same words twice, so an answer to them can't be got round.
+  claim faces_words_once(@marks, @statements)
   // No link is lost, made up or turned around.
   claim links_are_known(@marks) and are_declared(@marks, @statements, @links)
   // The verdicts follow the rule, and none rests on itself.
@@ -73,6 +75,22 @@ pub spec fn joins_just_repeats(marks: [Mark], statements: [Statement]) -> Bool {
   every a in marks {
     every b in marks {
       (number_of(statements, a.name) == number_of(statements, b.name)) == are_repeats(marks, a, b)
+    }
+  }
+}
+
+pub spec fn share_a_target(statements: [Statement], a: Mark, b: Mark) -> Bool {
+  any x in a.targets {
+    any y in b.targets { number_of(statements, x) == number_of(statements, y) }
+  }
+}
+
+pub spec fn faces_words_once(marks: [Mark], statements: [Statement]) -> Bool {
+  every a in marks {
+    every b in marks {
+      if words_key(a) == words_key(b) and share_a_target(statements, a, b) {
+        number_of(statements, a.name) == number_of(statements, b.name)
+      }
     }
   }
 }

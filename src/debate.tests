@@ -170,6 +170,32 @@ test "repeating objections changes no verdict" (
   for n, verdict in sample.verdicts() { expect found["s{n}"] == verdict }
 }
 
+test "the same words, against a statement that faces them, are a repeat or are refused" (
+  seed: u64,
+  premises: List<samples.Number>,
+  targets: List<samples.Number>,
+) {
+  sample = samples.tangled(seed)
+  for n in samples.all() {
+    shared_target = sample.targets(n).first() else continue
+    for (needed, opposed) in [
+      (premises, sample.targets(n)),
+      (sample.premises(n), targets + [shared_target]),
+    ] {
+      links = needed.map(m => " needs s{m}") + opposed.map(m => " against s{m}")
+      again = paper.read("echo", "Author: Echo\n\{claim again{links.join("")}: Words of {n}.}")
+      is_repeat = Set.of(needed) == Set.of(sample.premises(n))
+        and Set.of(opposed) == Set.of(sample.targets(n))
+      if is_repeat {
+        found = verdicts_by_name(sample.papers() + [again])
+        for m, verdict in sample.verdicts() { expect found["s{m}"] == verdict }
+      } else {
+        expect verdicts_by_name(sample.papers() + [again]) fails Refused { mistakes: [_] }
+      }
+    }
+  }
+}
+
 // Each row is one word, as three members might type it. Some rows differ only by a sign that
 // changes the meaning.
 table Word  | typed: List<Text> {
