@@ -1,16 +1,6 @@
 # Notes
 
 ## Open questions about the spec
-- **What counts as repeating an objection?** Here it's the same words, against the same statements,
-  with the same premises, whoever writes it and under whatever name. An objection that's reworded, or
-  that has other links, is a new one and needs its own answer. So each of these can bring down a
-  proposal again, though a member might call it a repeat:
-  - The same words against fewer or more statements: `against buy`, after `against buy, cheap`.
-  - The same objection with a copy of its premise under a new name.
-  - A whole circle of objections, copied under new names.
-
-  The alternative is to count the same words against any one statement as a repeat. An answer would
-  then also defeat an objection with premises or targets that its author never saw.
 - **Should a repeat ever stop the agenda?** Here it does if it reuses a name within a circle, and links
   to other names than its original did. Accepting all of those could join two separate quarrels.
 - **Are two proposals with the same words, against the same statement, one proposal?** Here they are,
@@ -27,13 +17,16 @@
 1. A claim stands exactly when all its premises stand and all objections to it are defeated.
 2. Nothing is decided by going in a circle: mutual objections with no outside answer stay in dispute.
 3. The order of the papers never changes the agenda.
-4. Repeating an objection never changes a verdict.
+4. Putting the same words again, against a statement that already faces them, never changes a
+   verdict. It counts as a repeat, or the papers are refused.
 5. No objection gets lost. A mark that can't be read, or that points at nothing, stops the agenda.
 6. Every proposal that doesn't stand is shown with its unanswered challenges, and with the
    disagreements that hold it up.
 7. Members are quoted in their own words, under their own names.
 
 ## Other rules
+- A repeat has the same words, against the same statements, with the same premises, whoever writes it
+  and under whatever name or kind. A statement is the same under any of its names.
 - A name may be marked twice only for a repeat. With other words or links, it's a mistake. It's one
   too if the two marks' links would only be the same once the marks were taken to be repeats.
 - Words are compared without regard to case, the space between them, invisible characters, the style
@@ -55,4 +48,8 @@
   counts as the paper's one line. A word processor's line or page break begins a line too, but line
   numbers don't count it. In the middle of a line it's prose, so keep each paper in a file of its own.
 - A member may object to their own statement, and a paper may have no marks.
-- Unknown or clashing names are only reported once every mark can be read.
+- Unknown or clashing names are only reported once every mark can be read, and near repeats once no
+  name is unknown or clashes.
+- A mark gets one line if it nearly repeats the first mark, by name, file and line, to put its words
+  against one of its targets. The line names the first such target, as this mark wrote it. So the
+  line may fall on the mark that was written earlier.

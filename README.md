@@ -48,6 +48,25 @@ A paper is a UTF-8 text file, in any language. It has one `Author:` line, and ma
 A statement **stands** when all its premises stand and all objections to it are defeated. It's
 **defeated** when a premise is defeated or an objection stands. Otherwise it's **in dispute**.
 
+## Repeats
+
+An objection with the same words and the same links as another is a repeat, whatever it's named. The
+two make one statement, and an answer to either answers both. The same words against wholly different
+statements are separate objections.
+
+**Two marks with the same words, against at least one statement in common, must be repeats.**
+Otherwise the papers are refused, since nobody can tell whether an old answer covers the new links:
+
+    {objection rust against buy, rent: It's rusty.}
+    {objection again against buy: It's rusty.}
+
+To put that right, give both marks the same `needs` and `against`, or reword one. One mark for each
+target will often do: here, `rust against buy` and `rust2 against rent`, which makes `again` a repeat
+of `rust`. If you need the same premise, name it, and don't copy it under a new name.
+
+Only words are compared, and not their meaning. An objection in other words is a new one, and needs
+its own answer.
+
 ## How far to trust it
 
 The proofs start at the marks that were read from the papers, and end at the lists that the agenda

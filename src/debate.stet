@@ -4,6 +4,7 @@ part proofs/debate
 
 import ./grouping { are_repeats, links_are_known, words_key }
 import ./paper { Mark, Mistake, Name, Paper }
+import ./spelling
 import ./verdicts { History, Link, Verdict }
 
 // A mark and its repeats.
@@ -185,6 +186,7 @@ fn join_marks(marks: [Mark]) -> Debate {
 
   labels = grouping.label(marks, positions)
   refuse_any(name_clashes(marks, positions, labels))
+  refuse_any(near_repeats(marks, positions, labels))
 
   (statements, numbers) = make_statements(marks, labels)
   proof numbers_go_by_name(marks, statements, numbers)
@@ -248,13 +250,43 @@ fn name_clashes(marks: [Mark], positions: Map<Name, Size>, labels: [Size]) -> Li
     first = positions[mark.name]
     if labels[at] == labels[first] { continue }
 
-    place = "{marks[first].file}:{marks[first].line}"
+    place = marks[first].place()
     mistakes.push(
       mistake_in(mark, "{mark.name} is also marked at {place}, with other words or links")
     )
   }
 
   mistakes
+}
+
+// Nobody can tell whether an answer to some words also covers them with other links. Each mark is
+// only compared with the first to put its words against a statement, so that many don't take long.
+fn near_repeats(marks: [Mark], positions: Map<Name, Size>, labels: [Size]) -> List<Mistake> {
+  wordings = number_wordings(marks)
+  var firsts = Map<(Size, Size), Size>(), mistakes = List<Mistake>()
+  for at, mark in marks {
+    others =
+      mark.targets.map(name => firsts.get_or_insert((wordings[at], labels[positions[name]]), at))
+    if others.find_where(other => labels[other] != labels[at]) is some(link) {
+      mistakes.push(near_repeat(mark, marks[others[link]], mark.targets[link]))
+    }
+  }
+
+  mistakes
+}
+
+fn near_repeat(mark: Mark, other: Mark, target: Name) -> Mistake {
+  mistake_in(
+    mark,
+    "{mark.name} has the same words as {other.name} at {other.place()}, "
+      + "and both are against {target}; repeat its links exactly, or reword it",
+  )
+}
+
+// Marks get the same number if they have the same words.
+fn number_wordings(marks: [Mark]) -> List<Size> {
+  var numbers = Map<Text, Size>()
+  marks.map(mark => numbers.get_or_insert(spelling.key(mark.words), numbers.size))
 }
 
 // Makes one statement for each label, and returns each mark's statement too.

@@ -94,6 +94,16 @@ test "a near repeat is refused whichever of a statement's names it's against" {
     == nearly("p4:2: wider", "paint at p2:2", "again")
 }
 
+test "a mark gets one line, however many marks it nearly repeats" {
+  expect outcome([
+    `{claim p: P.} {claim q: Q.} {claim r: R.}`,
+    `{objection a against p: No.}`,
+    `{objection b against q: No.}`,
+    `{objection c against q, p, r: No.}`,
+    `{objection d against r: No.}`,
+  ]) == nearly("p3:2: c", "b at p2:2", "q") + "\n" + nearly("p4:2: d", "c at p3:2", "r")
+}
+
 test "a name can't be reused if its links only match by going round a circle" {
   circle = `{objection a against a: A.} {objection b against a: A.}`
   expect outcome([circle, `{objection a against b: A.}`])

@@ -111,6 +111,154 @@ test "a mistake in a paper gives no agenda" with scenarios {
   })
 }
 
+// Runs on the marks of Ane, Jon and perhaps Miren, and expects the same in the opposite order.
+fn run_on(papers: [List<Text>]) -> CommandResult {
+  var files = List<Text>()
+  for at, marks in papers {
+    author = ["Ane", "Jon", "Miren"][at]
+    files.push("{author.lower_ascii()}.txt")
+    write_file(files[at], "Author: {author}\n{marks.join("\n")}\n")
+  }
+
+  ran = run_command(files.join(" "))
+  expect run_command(files.reversed().join(" ")) == ran
+  ran
+}
+
+fn refused_for(mistake: Str) -> CommandResult {
+  CommandResult { exit_code: 1, stderr: "{mistake}\nmargin: no agenda, because of 1 mistake\n" }
+}
+
+fn near_repeat(mark: Str, other: Str, target: Str) -> CommandResult {
+  refused_for(
+    "{mark} has the same words as {other}, and both are against {target}; "
+      + "repeat its links exactly, or reword it"
+  )
+}
+
+const buy = `{proposal buy: Buy the press.}`
+const rent = `{proposal rent: Rent the press.}`
+const rust = `{objection rust against buy: It's rusty.}`
+const again = `{objection again against buy: It's rusty.}`
+const paint = `{rebuttal paint against rust: That is old paint.}`
+
+test "a mark that's nearly a repeat gives no agenda" with scenarios {
+  with_papers(() => {
+    fewer_targets =
+      run_on([[buy, rent, paint], [`{objection rust against buy, rent: It's rusty.}`], [again]])
+    expect fewer_targets == near_repeat("jon.txt:2: rust", "again at miren.txt:2", "buy")
+
+    copied_premise = run_on([
+      [buy, `{objection wrong against survey: That survey was of another press.}`],
+      [
+        `{claim survey: The survey found rust.}`,
+        `{objection rust needs survey against buy: It's rusty.}`,
+      ],
+      [
+        `{claim survey2: The survey found rust.}`,
+        `{claim again needs survey2 against buy: it’s rusty}`,
+      ],
+    ])
+    expect copied_premise == near_repeat("jon.txt:3: rust", "again at miren.txt:3", "buy")
+
+    copied_circle = run_on([
+      [
+        buy,
+        `{objection demand against glut: It will sell.}`,
+        `{rebuttal orders against glut: We hold signed orders.}`,
+      ],
+      [`{objection glut against demand, buy: It won't sell.}`],
+      [
+        `{objection glut2 against demand2, buy: It won't sell.}`,
+        `{objection demand2 against glut2: It will sell.}`,
+      ],
+    ])
+    expect copied_circle == near_repeat("miren.txt:2: glut2", "glut at jon.txt:2", "buy")
+
+    renamed_target = run_on([
+      [buy, paint],
+      [rust, `{objection stain against buy: It's stained.}`],
+      [again, `{rebuttal coat against again, stain: That is old paint.}`],
+    ])
+    expect renamed_target == near_repeat("ane.txt:3: paint", "coat at miren.txt:3", "rust")
+  })
+}
+
+test "with one mark for each target, each objection needs its own answer" with scenarios {
+  with_papers(() => {
+    split = run_on([
+      [buy, rent, paint],
+      [rust],
+      [`{objection rusty against buy: It's rusty.}`, `{objection rust2 against rent: It's rusty.}`],
+    ])
+    expect split == CommandResult {
+      stdout: """
+        AGENDA
+
+        ane.txt: Ane, 3 marks
+        jon.txt: Jon, 1 mark
+        miren.txt: Miren, 2 marks
+        Statements: 3 standing, 2 defeated, 0 in dispute
+
+
+        PROPOSALS
+        ---------
+
+        buy (proposal): standing
+          “Buy the press.”
+          — Ane, ane.txt:2
+          Objections: rust (defeated)
+          No unanswered challenge.
+
+        rent (proposal): defeated
+          “Rent the press.”
+          — Ane, ane.txt:3
+          Objections: rust2 (standing)
+          Unanswered challenges: rust2
+          Held up by: item 1
+
+
+        OPEN DISAGREEMENTS
+        ------------------
+
+        1. Unanswered challenge to rent
+           Holds up: rent
+
+           rent (proposal): defeated
+             “Rent the press.”
+             — Ane, ane.txt:3
+             Objections: rust2 (standing)
+
+           rust2 (objection): standing
+             “It's rusty.”
+             — Miren, miren.txt:3
+             Against: rent
+
+
+        OTHER STATEMENTS: DEFEATED
+        --------------------------
+
+        rust (objection): defeated
+          “It's rusty.”
+          — Jon, jon.txt:2
+          Also put as rusty by Miren, miren.txt:2
+          Against: buy
+          Objections: paint (standing)
+
+
+        OTHER STATEMENTS: STANDING
+        --------------------------
+
+        paint (rebuttal): standing
+          “That is old paint.”
+          — Ane, ane.txt:4
+          Against: rust
+
+        """,
+    }
+  })
+}
+
 test "a paper that can't be read gives no agenda" with scenarios {
   with_papers(() => {
     expect run_command("ane x")

@@ -29,6 +29,8 @@ pub fn Mark.sort_key(self) -> (Str, Str, Int, Str, Int, Str, [Name], [Name]) {
   (@name, @file, @line, @author, Int(@kind), @words, @premises, @targets)
 }
 
+pub fn Mark.place(self) -> Text { "{@file}:{@line}" }
+
 pub data Mistake { file: Text, line: Int, message: Text }
 
 pub Mistake is Ordered

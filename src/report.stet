@@ -144,7 +144,7 @@ fn Page.statement(edit self, indent: Size, joined: Debate, number: Size) {
   @list(indent + 2, "Objections", linked(joined, number, :objection))
 }
 
-fn source_of(mark: Mark) -> Text { "{mark.author}, {mark.file}:{mark.line}" }
+fn source_of(mark: Mark) -> Text { "{mark.author}, {mark.place()}" }
 
 fn linked(joined: Debate, number: Size, role: Role) -> List<Text> {
   joined.links[number].filter(link => link.role == role).map(link => {

@@ -3,11 +3,23 @@
 # careless algorithm recurse too deeply or take hours.
 set -eu
 
+write_paper() { { echo 'Author: Ane'; awk -v n=100000 "BEGIN { $1 }"; } > paper; }
+
 # Takes an awk program that prints the marks, and the counts that the agenda should give.
 check() {
-  { echo 'Author: Ane'; awk -v n=100000 "BEGIN { $1 }"; } > paper
+  write_paper "$1"
   "$PROGRAM" paper > agenda
   grep -qx "Statements: $2" agenda || { echo "expected $2, but got: $(head -5 agenda)"; exit 1; }
+}
+
+# Takes such a program, how many mistakes there should be, and how each of their lines ends.
+check_refused() {
+  write_paper "$1"
+  code=0
+  "$PROGRAM" paper > agenda 2> errors || code=$?
+  [ "$code" = 1 ] && [ ! -s agenda ] && [ "$(grep -c "$3\$" errors)" = "$2" ] &&
+    [ "$(wc -l < errors)" -eq $(($2 + 1)) ] ||
+    { echo "expected $2 mistakes, but got exit $code and: $(tail -2 errors)"; exit 1; }
 }
 
 # A chain of objections, each answered by the next.
@@ -49,3 +61,13 @@ check 'for (i = 0; i < n / 2; i++) print "{proposal p" i ": Buy.} {objection o" 
 check 'print "{proposal p: Buy.}"
   for (i = 0; i < n / 2; i++) print "{objection o against p: No.} {rebuttal r" i " against o: " i "}"' \
   '50001 standing, 1 defeated, 0 in dispute'
+
+# Objections that all nearly repeat one another, over two statements.
+check_refused 'print "{proposal p: Buy.} {proposal q: Rent.}"
+  for (i = 0; i < n / 2; i++) print "{claim s" i ": Yes.} {objection o" i " against p, q, s" i ": No.}"' \
+  49999 'repeat its links exactly, or reword it'
+
+# One objection to everything, which is nearly repeated for each of its targets.
+check_refused 'printf "{objection a against"; for (i = 0; i < n / 2; i++) printf " s" i; print ": No.}"
+  for (i = 0; i < n / 2; i++) print "{claim s" i ": Yes.} {objection o" i " against s" i ": No.}"' \
+  50000 'repeat its links exactly, or reword it'
