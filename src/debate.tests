@@ -110,11 +110,16 @@ test "a name can't be reused if its links only match by going round a circle" {
     == "p1:2: a is also marked at p0:2, with other words or links"
 }
 
-test "two proposals with the same words, against the same statement, share their objections" {
+// The line for a proposal that would become one statement with `other`.
+fn merging(mark: Str, other: Str) -> Text {
+  "{mark} would become one proposal with {other}; use one name, or reword one"
+}
+
+test "two proposals with the same words, against the same statement, are refused" {
   expect outcome([
     `{claim save: Save.} {proposal press against save: Buy it.}`,
     `{proposal van against save: Buy it.} {objection driver against van: Nobody drives.}`,
-  ]) == "driver stands, press defeated, save stands, van defeated"
+  ]) == merging("p1:2: van", "press at p0:2")
 }
 
 test "a link to nothing is refused" {
