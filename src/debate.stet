@@ -45,6 +45,8 @@ pub type Debate {
   claim joins_just_repeats(@marks, @statements)
   // No statement faces the same words twice, so an answer to them can't be got round.
   claim faces_words_once(@marks, @statements)
+  // No proposal is hidden behind another.
+  claim keeps_proposals_apart(@marks, @statements)
   // No link is lost, made up or turned around.
   claim links_are_known(@marks) and are_declared(@marks, @statements, @links)
   // The verdicts follow the rule, and none rests on itself.
@@ -92,6 +94,18 @@ pub spec fn faces_words_once(marks: [Mark], statements: [Statement]) -> Bool {
       if words_key(a) == words_key(b) and share_a_target(statements, a, b) {
         number_of(statements, a.name) == number_of(statements, b.name)
       }
+    }
+  }
+}
+
+pub spec fn are_two_proposals(a: Mark, b: Mark) -> Bool {
+  a.kind == :proposal and b.kind == :proposal and a.name != b.name
+}
+
+pub spec fn keeps_proposals_apart(marks: [Mark], statements: [Statement]) -> Bool {
+  every a in marks {
+    every b in marks {
+      if are_two_proposals(a, b) { number_of(statements, a.name) != number_of(statements, b.name) }
     }
   }
 }

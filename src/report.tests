@@ -116,6 +116,24 @@ test "a proposal stays its proposer's when it's repeated as an objection" {
   expect text.contains("Objections: lease (standing)")
 }
 
+type Choice = Int where 0 <= it < 3
+
+test "every proposal is listed under its own name, unless two would be one" (
+  drawn: List<(paper.Kind, Choice)>,
+) {
+  marks = drawn.map(((kind, n)) => "\{{kind.name} n{n} against save: Buy it.}")
+  text = "\{claim save: Save.} {marks.join(" ")}"
+  proposed = Set.of(drawn.filter(each => each.0 == :proposal).map(each => each.1))
+  if proposed.size > 1 {
+    expect agenda_for(text) fails debate.Refused { .. }
+  } else {
+    printed = agenda_for(text)
+    for n in 0..3 {
+      expect printed.contains("\nn{n} (proposal): standing\n") == proposed.has(n)
+    }
+  }
+}
+
 table Letter | text: Str {
   plain      | "a"
   accented   | "ñ"
