@@ -3,10 +3,6 @@
 ## Open questions about the spec
 - **Should a repeat ever stop the agenda?** Here it does if it reuses a name within a circle, and links
   to other names than its original did. Accepting all of those could join two separate quarrels.
-- **Are two proposals with the same words, against the same statement, one proposal?** Here they are,
-  since each is also an objection. So if `press` and `van` both say "Buy it" against `save`, they're
-  listed once, and an objection to the van defeats the press. The alternative is to keep proposals
-  apart by name, but then an answered one could be put again to revive its objection.
 - **When is a claim defeated?** The spec only says when one stands. Here it's defeated when an
   objection to it stands, or when a premise that it needs is defeated.
 - **Do claims that only need each other stand?** Here they don't. They stay in dispute.
@@ -23,6 +19,7 @@
 6. Every proposal that doesn't stand is shown with its unanswered challenges, and with the
    disagreements that hold it up.
 7. Members are quoted in their own words, under their own names.
+8. Two proposals with different names are never listed as one.
 
 ## Other rules
 - A repeat has the same words, against the same statements, with the same premises, whoever writes it
@@ -48,8 +45,9 @@
   counts as the paper's one line. A word processor's line or page break begins a line too, but line
   numbers don't count it. In the middle of a line it's prose, so keep each paper in a file of its own.
 - A member may object to their own statement, and a paper may have no marks.
-- Unknown or clashing names are only reported once every mark can be read, and near repeats once no
-  name is unknown or clashes.
+- Unknown or clashing names are only reported once every mark can be read. Near repeats, and proposals
+  that would become one, are reported together once no name is unknown or clashes.
 - A mark gets one line if it nearly repeats the first mark, by name, file and line, to put its words
   against one of its targets. The line names the first such target, as this mark wrote it. So the
   line may fall on the mark that was written earlier.
+- In the same way, a proposal gets one line if its name isn't that of its statement's first proposal.

@@ -64,6 +64,16 @@ To put that right, give both marks the same `needs` and `against`, or reword one
 target will often do: here, `rust against buy` and `rust2 against rent`, which makes `again` a repeat
 of `rust`. If you need the same premise, name it, and don't copy it under a new name.
 
+**Two `proposal` marks with different names can't be repeats.** The papers are refused, since an
+objection to either proposal would defeat both:
+
+    {proposal press against save: Buy it.}
+    {proposal van against save: Buy it.}
+
+If they're one proposal, give them one name. If not, reword one, as in "Buy the van." A proposal may be
+repeated under its own name, or under any name as another kind of mark. Proposals that aren't against
+anything stay apart, whatever their words.
+
 Only words are compared, and not their meaning. An objection in other words is a new one, and needs
 its own answer.
 

@@ -105,7 +105,9 @@ pub spec fn are_two_proposals(a: Mark, b: Mark) -> Bool {
 pub spec fn keeps_proposals_apart(marks: [Mark], statements: [Statement]) -> Bool {
   every a in marks {
     every b in marks {
-      if are_two_proposals(a, b) { number_of(statements, a.name) != number_of(statements, b.name) }
+      if are_two_proposals(a, b) {
+        number_of(statements, a.name) != number_of(statements, b.name)
+      }
     }
   }
 }
@@ -200,7 +202,7 @@ fn join_marks(marks: [Mark]) -> Debate {
 
   labels = grouping.label(marks, positions)
   refuse_any(name_clashes(marks, positions, labels))
-  refuse_any(near_repeats(marks, positions, labels))
+  refuse_any(near_repeats(marks, positions, labels) + merged_proposals(marks, labels))
 
   (statements, numbers) = make_statements(marks, labels)
   proof numbers_go_by_name(marks, statements, numbers)
@@ -301,6 +303,27 @@ fn near_repeat(mark: Mark, other: Mark, target: Name) -> Mistake {
 fn number_wordings(marks: [Mark]) -> List<Size> {
   var numbers = Map<Text, Size>()
   marks.map(mark => numbers.get_or_insert(spelling.key(mark.words), numbers.size))
+}
+
+// If two proposals were one statement, an objection to either would defeat both.
+fn merged_proposals(marks: [Mark], labels: [Size]) -> List<Mistake> {
+  var firsts = Map<Size, Size>(), mistakes = List<Mistake>()
+  for at, mark in marks {
+    if mark.kind != :proposal { continue }
+
+    first = marks[firsts.get_or_insert(labels[at], at)]
+    if first.name != mark.name { mistakes.push(merged_proposal(mark, first)) }
+  }
+
+  mistakes
+}
+
+fn merged_proposal(mark: Mark, other: Mark) -> Mistake {
+  mistake_in(
+    mark,
+    "{mark.name} would become one proposal with {other.name} at {other.place()}; "
+      + "use one name, or reword one",
+  )
 }
 
 // Makes one statement for each label, and returns each mark's statement too.

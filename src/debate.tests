@@ -122,6 +122,29 @@ test "two proposals with the same words, against the same statement, are refused
   ]) == merging("p1:2: van", "press at p0:2")
 }
 
+test "a mark can get a line for each of the two mistakes" {
+  expect outcome([
+    `{claim p: P.} {claim q: Q.} {objection a against p: Buy it.}`,
+    `{proposal b against p, q: Buy it.}`,
+    `{proposal c against q, p: Buy it.}`,
+  ]).lines()
+    == [
+      nearly("p1:2: b", "a at p0:2", "p"),
+      nearly("p2:2: c", "a at p0:2", "p"),
+      merging("p2:2: c", "b at p1:2"),
+    ]
+}
+
+test "those two wait until every mark is read, and no name is unknown or clashes" {
+  both = `{proposal a against buy: A.} {proposal b against buy: A.} {claim c against buy, a: A.}`
+  (other, mistake) = each(
+    (`{claim d}`, "a mark needs a colon before the author's words"),
+    (`{claim d needs e: D.}`, `d refers to "e", which no paper marks`),
+    (`{claim cheap: It's dear.}`, "cheap is also marked at p0:2, with other words or links"),
+  )
+  expect outcome([proposal, both, other]) == "p2:2: {mistake}"
+}
+
 test "a link to nothing is refused" {
   expect outcome([`{objection a needs b against c, c: x}`])
     == "p0:2: a refers to \"b\", which no paper marks\np0:2: a refers to \"c\", which no paper marks"
@@ -179,6 +202,12 @@ test "repeating objections changes no verdict" (
   for at, (n, is_renamed) in repeated {
     if sample.targets(n).is_empty() { continue }
     text.add(sample.mark(n, if is_renamed { "echo{at}" } else { "s{n}" }))
+  }
+
+  // A proposal can only take a new name as another kind of mark.
+  if text.contains("proposal echo") {
+    expect join(sample.papers() + [paper.read("echo", text)]) fails Refused { .. }
+    text = text.replace("proposal echo", "claim echo")
   }
 
   found = verdicts_by_name(sample.papers() + [paper.read("echo", text)])

@@ -259,6 +259,79 @@ test "with one mark for each target, each objection needs its own answer" with s
   })
 }
 
+const save = `{claim save: Keep our savings.}`
+const press = `{proposal press against save: Buy it.}`
+
+test "two proposals that would become one give no agenda" with scenarios {
+  with_papers(() => {
+    ran = run_on([
+      [save, press],
+      [`{proposal van against save: Buy it.}`, `{objection old against van: The van is too old.}`],
+    ])
+    expect ran == refused_for(
+      "jon.txt:2: van would become one proposal with press at ane.txt:3; "
+        + "use one name, or reword one"
+    )
+  })
+}
+
+test "a proposal may be repeated under its own name, or as another kind of mark" with scenarios {
+  with_papers(() => {
+    repeated = run_on([
+      [save, press, `{proposal van: Buy it.}`],
+      [press, `{proposal truck: Buy it.}`],
+      [`{objection agree against save: Buy it.}`],
+    ])
+    expect repeated == CommandResult {
+      stdout: """
+        AGENDA
+
+        ane.txt: Ane, 3 marks
+        jon.txt: Jon, 2 marks
+        miren.txt: Miren, 1 mark
+        Statements: 3 standing, 1 defeated, 0 in dispute
+
+
+        PROPOSALS
+        ---------
+
+        press (proposal): standing
+          “Buy it.”
+          — Ane, ane.txt:3
+          Also put as agree by Miren, miren.txt:2
+          Also put as press by Jon, jon.txt:2
+          Against: save
+          No unanswered challenge.
+
+        truck (proposal): standing
+          “Buy it.”
+          — Jon, jon.txt:3
+          No unanswered challenge.
+
+        van (proposal): standing
+          “Buy it.”
+          — Ane, ane.txt:4
+          No unanswered challenge.
+
+
+        OPEN DISAGREEMENTS
+        ------------------
+        None.
+
+
+        OTHER STATEMENTS: DEFEATED
+        --------------------------
+
+        save (claim): defeated
+          “Keep our savings.”
+          — Ane, ane.txt:2
+          Objections: press (standing)
+
+        """,
+    }
+  })
+}
+
 test "a paper that can't be read gives no agenda" with scenarios {
   with_papers(() => {
     expect run_command("ane x")

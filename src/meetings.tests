@@ -53,7 +53,7 @@ pub fn Meeting.new(sample: Sample, echoes: [Echo]) -> Meeting {
 
 fn Meeting.add(edit self, echo: Echo) {
   n = echo.original
-  written = Written {
+  var written = Written {
     number: n,
     member: echo.member,
     line: 2 + @written.count(each => each.member == echo.member),
@@ -67,6 +67,11 @@ fn Meeting.add(edit self, echo: Echo) {
     targets: @sample.targets(n).map(m => @link_name(m, echo.naming)),
     words: if echo.is_shouted { "WORDS OF {n}." } else { "Words of {n}." },
   }
+
+  // A second name for a proposal would be refused, so that repeat is put as a claim.
+  is_proposed_otherwise =
+    @written.any(each => each.number == n and each.kind == "proposal" and each.name != written.name)
+  if written.kind == "proposal" and is_proposed_otherwise { written.kind = "claim" }
 
   @written.push(written)
 }

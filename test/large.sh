@@ -71,3 +71,8 @@ check_refused 'print "{proposal p: Buy.} {proposal q: Rent.}"
 check_refused 'printf "{objection a against"; for (i = 0; i < n / 2; i++) printf " s" i; print ": No.}"
   for (i = 0; i < n / 2; i++) print "{claim s" i ": Yes.} {objection o" i " against s" i ": No.}"' \
   50000 'repeat its links exactly, or reword it'
+
+# Proposals that would all become one.
+check_refused 'print "{claim save: Save.}"
+  for (i = 0; i < n; i++) print "{proposal p" i " against save: Buy it.}"' \
+  99999 'use one name, or reword one'
