@@ -1,0 +1,114 @@
+// Compares the refusals for near repeats and merged proposals with a slow model of README.md, which
+// tries every pair of marks and shares nothing with the program.
+import random
+import ./debate
+import ./paper
+
+// Mark n is named "s{n}", and has paper "p{n}" to itself.
+data Draft { kind: Text, words: Text, premises: List<Int>, targets: List<Int> }
+
+const count = 7
+
+fn draw_links(edit generator: random.Rng, size: Int) -> List<Int> {
+  List.filled_by(size, _ => Int(generator.below(count)))
+}
+
+// Some marks start as copies of others, so that statements often have several names.
+fn draw_drafts(edit generator: random.Rng) -> List<Draft> {
+  var drafts = List<Draft>()
+  for n in 0..count {
+    var draft = Draft {
+      kind: if generator.below(3) == 0 { "proposal" } else { "claim" },
+      words: "Words {generator.below(3)}.",
+      premises: draw_links(edit generator, generator.below(4) / 3),
+      targets: draw_links(edit generator, generator.below(3)),
+    }
+
+    if n > 0 and generator.below(4) == 0 {
+      draft = Draft { ..drafts[generator.below(n)], kind: draft.kind }
+    }
+
+    drafts.push(draft)
+  }
+
+  generator.shuffle(edit drafts)
+  drafts
+}
+
+fn Draft.paper(self, n: Int) -> paper.Paper {
+  links = @premises.map(m => " needs s{m}") + @targets.map(m => " against s{m}")
+  paper.read("p{n}", "Author: Ane\n\{{@kind} s{n}{links.join("")}: {@words}}")
+}
+
+// Gives the same number to marks that are repeats.
+fn statements_of(drafts: [Draft]) -> List<Int> {
+  var numbers = List.filled_by(count, n => Int(n))
+  for _ in drafts {
+    for i, a in drafts {
+      for j, b in drafts {
+        if a.words == b.words
+            and a.targets.size > 0
+            and Set.of(a.premises.map(m => numbers[m])) == Set.of(b.premises.map(m => numbers[m]))
+            and Set.of(a.targets.map(m => numbers[m])) == Set.of(b.targets.map(m => numbers[m])) {
+          numbers = numbers.map(each => if each == numbers[j] { numbers[i] } else { each })
+        }
+      }
+    }
+  }
+
+  numbers
+}
+
+// Every line that would be true of the marks, of the two kinds.
+fn true_lines(drafts: [Draft]) -> (List<Text>, List<Text>) {
+  numbers = statements_of(drafts)
+  var near = List<Text>(), merged = List<Text>()
+  for i, a in drafts {
+    for j, b in drafts {
+      for target in a.targets.filter(m => b.targets.any(k => numbers[k] == numbers[m])) {
+        if a.words == b.words and numbers[i] != numbers[j] {
+          near.push(
+            "p{i}:2: s{i} has the same words as s{j} at p{j}:2, and both are against s{target}; "
+              + "repeat its links exactly, or reword it"
+          )
+        }
+      }
+
+      if i != j and a.kind == "proposal" and b.kind == "proposal" and numbers[i] == numbers[j] {
+        merged.push(
+          "p{i}:2: s{i} would become one proposal with s{j} at p{j}:2; use one name, or reword one"
+        )
+      }
+    }
+  }
+
+  (near, merged)
+}
+
+fn reported_lines(papers: [paper.Paper]) -> List<Text> {
+  _ = debate.join(papers) catch e {
+    return e.mistakes.map(each => "{each.file}:{each.line}: {each.message}")
+  }
+
+  []
+}
+
+test "each kind of mistake is reported exactly if it's there, in true lines, once for a mark" (
+  seed: u64,
+) {
+  var generator = random.new(seed)
+  drafts = draw_drafts(edit generator)
+  var papers = List.filled_by(count, n => drafts[n].paper(n))
+  reported = reported_lines(papers)
+
+  (near, merged) = true_lines(drafts)
+  expect reported.all(line => near.has(line) or merged.has(line))
+  for possible in [near, merged] {
+    of_kind = reported.filter(line => possible.has(line))
+    expect of_kind.is_empty() == possible.is_empty()
+    for n in 0..count { expect of_kind.count(line => line.starts_with("p{n}:")) <= 1 }
+  }
+
+  generator.shuffle(edit papers)
+  expect reported_lines(papers) == reported
+}
