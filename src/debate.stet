@@ -140,6 +140,44 @@ pub spec fn names_are_clear(marks: [Mark]) -> Bool {
   }
 }
 
+pub spec fn are_synonyms(marks: [Mark], x: Name, y: Name) -> Bool {
+  any a in marks {
+    any b in marks { a.name == x and b.name == y and are_repeats(marks, a, b) }
+  }
+}
+
+pub spec fn are_against_the_same(marks: [Mark], a: Mark, b: Mark) -> Bool {
+  any x in a.targets {
+    any y in b.targets { are_synonyms(marks, x, y) }
+  }
+}
+
+// Two marks with the same words, against a statement in common, are repeats.
+pub spec fn has_no_near_repeats(marks: [Mark]) -> Bool {
+  every a in marks {
+    every b in marks {
+      if words_key(a) == words_key(b) and are_against_the_same(marks, a, b) {
+        are_repeats(marks, a, b)
+      }
+    }
+  }
+}
+
+pub spec fn merges_no_proposals(marks: [Mark]) -> Bool {
+  every a in marks {
+    every b in marks {
+      if are_two_proposals(a, b) { not are_repeats(marks, a, b) }
+    }
+  }
+}
+
+pub spec fn can_be_joined(marks: [Mark]) -> Bool {
+  links_are_known(marks)
+    and names_are_clear(marks)
+    and has_no_near_repeats(marks)
+    and merges_no_proposals(marks)
+}
+
 pub spec fn is_in_papers(mark: Mark, papers: [Paper]) -> Bool {
   any each in papers { each.marks.has(mark) }
 }
@@ -157,11 +195,10 @@ pub fn join(papers: [Paper]) -> Debate {
     every mark: Mark { result.marks.has(mark) == is_in_papers(mark, papers) }
   }
 
-  // Papers that can be read are refused just for a name that's unknown, or that means two things.
+  // Papers that can be read are refused just for a name that's unknown or means two things, for a
+  // near repeat, or for two proposals that would become one.
   claim if every each in papers { each.mistakes.is_empty() } {
-    if sorted_marks(papers) returns marks {
-      succeeds == (links_are_known(marks) and names_are_clear(marks))
-    }
+    if sorted_marks(papers) returns marks { succeeds == can_be_joined(marks) }
   }
 
   // Nothing else about the papers counts.
@@ -194,7 +231,7 @@ pub spec fn precedes(a: Mark, b: Mark) -> Bool {
 }
 
 fn join_marks(marks: [Mark]) -> Debate {
-  claim succeeds == (links_are_known(marks) and names_are_clear(marks))
+  claim succeeds == can_be_joined(marks)
   claim if succeeds { result.marks == marks }
 
   positions = first_positions(marks)
@@ -206,6 +243,7 @@ fn join_marks(marks: [Mark]) -> Debate {
 
   (statements, numbers) = make_statements(marks, labels)
   proof numbers_go_by_name(marks, statements, numbers)
+  proof synonyms_share_a_number(marks, statements)
   links = make_links(marks, positions, statements, numbers)
   Debate { statements, verdicts: verdicts.judge(links), links, marks: proof_only(marks) }
 }
@@ -278,17 +316,54 @@ fn name_clashes(marks: [Mark], positions: Map<Name, Size>, labels: [Size]) -> Li
 // Nobody can tell whether an answer to some words also covers them with other links. Each mark is
 // only compared with the first to put its words against a statement, so that many don't take long.
 fn near_repeats(marks: [Mark], positions: Map<Name, Size>, labels: [Size]) -> List<Mistake> {
+  proved require grouping.is_index(marks, positions), grouping.is_labeling(marks, labels)
+  proved require goes_by_name(marks, labels), links_are_known(marks)
+  claim result.is_empty() == has_no_near_repeats(marks)
+
   wordings = number_wordings(marks)
-  var firsts = Map<(Size, Size), Size>(), mistakes = List<Mistake>()
+  firsts = first_against(marks, positions, labels, wordings)
+  var mistakes = List<Mistake>()
   for at, mark in marks {
-    others =
-      mark.targets.map(name => firsts.get_or_insert((wordings[at], labels[positions[name]]), at))
+    invariant mistakes.is_empty() == follow_firsts(marks, positions, labels, wordings, firsts, at)
+
+    others = mark.targets.map(name => firsts[(wordings[at], labels[positions[name]])])
     if others.find_where(other => labels[other] != labels[at]) is some(link) {
       mistakes.push(near_repeat(mark, marks[others[link]], mark.targets[link]))
     }
   }
 
+  proof firsts_are_enough(marks, positions, labels, wordings, firsts)
   mistakes
+}
+
+// Goes from a wording and a statement's label to the first mark that put the one against the other.
+fn first_against(
+  marks: [Mark],
+  positions: Map<Name, Size>,
+  labels: [Size],
+  wordings: [Size],
+) -> Map<(Size, Size), Size> {
+  proved require wordings.size == marks.size
+  claim are_noted(marks, positions, labels, wordings, result, marks.size)
+  claim are_true(marks, positions, labels, wordings, result)
+
+  var firsts = Map<(Size, Size), Size>()
+  for at, mark in marks {
+    invariant are_noted(marks, positions, labels, wordings, firsts, at)
+    invariant are_true(marks, positions, labels, wordings, firsts)
+
+    for link, name in mark.targets {
+      invariant are_noted(marks, positions, labels, wordings, firsts, at)
+      invariant are_true(marks, positions, labels, wordings, firsts)
+      invariant every earlier in mark.targets[..link] {
+        firsts.has((wordings[at], label_named(positions, labels, earlier)))
+      }
+
+      _ = firsts.get_or_insert((wordings[at], labels[positions[name]]), at)
+    }
+  }
+
+  firsts
 }
 
 fn near_repeat(mark: Mark, other: Mark, target: Name) -> Mistake {
@@ -301,14 +376,42 @@ fn near_repeat(mark: Mark, other: Mark, target: Name) -> Mistake {
 
 // Marks get the same number if they have the same words.
 fn number_wordings(marks: [Mark]) -> List<Size> {
-  var numbers = Map<Text, Size>()
-  marks.map(mark => numbers.get_or_insert(spelling.key(mark.words), numbers.size))
+  claim are_wordings(marks, result)
+
+  var firsts = Map<Text, Size>(), wordings = List<Size>()
+  for at, mark in marks {
+    invariant wordings.size == at and every n in 0..at {
+      words_key(marks[n]) is some(words) and firsts.get(words) == wordings[n]
+    }
+
+    invariant every words, n in firsts { n < at and words_key(marks[n]) == words }
+
+    wordings.push(firsts.get_or_insert(spelling.key(mark.words), at))
+  }
+
+  wordings
 }
 
 // If two proposals were one statement, an objection to either would defeat both.
 fn merged_proposals(marks: [Mark], labels: [Size]) -> List<Mistake> {
+  proved require grouping.is_labeling(marks, labels)
+  claim result.is_empty() == merges_no_proposals(marks)
+
   var firsts = Map<Size, Size>(), mistakes = List<Mistake>()
   for at, mark in marks {
+    invariant every label: Size {
+      if firsts.get(label) is some(n) {
+        n < at and labels[n] == label and marks[n].kind == :proposal
+      }
+    }
+
+    invariant every n in 0..at { marks[n].kind != :proposal or firsts.has(labels[n]) }
+    invariant mistakes.is_empty() == every a in 0..at {
+      every b in 0..at {
+        labels[a] != labels[b] or not are_two_proposals(marks[a], marks[b])
+      }
+    }
+
     if mark.kind != :proposal { continue }
 
     first = marks[firsts.get_or_insert(labels[at], at)]

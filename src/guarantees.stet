@@ -1,9 +1,10 @@
 // What members can rely on, proved from the claims of `judge` and of a Debate.
 part proofs/guarantees
 
-import ./debate { Debate, is_in_papers, number_of }
+import ./debate { Debate, are_two_proposals, is_in_papers, number_of }
 import ./grouping {
-  Grouping, are_marked, joins_all_matches, lists_match, marks_match, names_match, words_match,
+  Grouping, are_marked, are_repeats, joins_all_matches, lists_match, marks_match, names_match,
+  words_key, words_match,
 }
 import ./paper { Mark, Name, Paper }
 import ./report
@@ -75,7 +76,7 @@ pub proof fn merged_marks_say_the_same(joined: Debate, a: Mark, b: Mark) {
 
   if say_the_same(joined, a, b) { repeat_is_merged(joined, a, b) }
   prove every mark in joined.marks { say_the_same(joined, mark, mark) }
-  if is_one_statement(joined, a.name, b.name) { merged_only_if_same(joined, joined, a, b) }
+  if is_one_statement(joined, a.name, b.name) { merged_only_if_same(joined, joined.marks, a, b) }
 }
 
 // `marks` has those of `before`, and any repeats of them, by anyone and under any names.
@@ -105,15 +106,19 @@ pub spec fn is_copy(a: Mark, b: Mark) -> Bool {
   a.name == b.name and words_match(a, b) and a.premises == b.premises and a.targets == b.targets
 }
 
-// Nor can a repeat stop the agenda, if it has a new name or is a copy. These are the conditions on
-// which `join` succeeds.
+// Nor can a repeat stop the agenda, if it has a new name or is a copy, unless it gives a proposal a
+// second name. `can_be_joined` is the condition on which `join` succeeds.
 pub proof fn repeats_are_accepted(before: Debate, marks: [Mark]) {
   require only_adds_repeats(before, marks)
   require every mark in marks { is_plainly_named(mark, before, marks) }
-  claim grouping.links_are_known(marks) and debate.names_are_clear(marks)
+  claim debate.can_be_joined(marks) == every a in marks {
+    every b in marks { not (are_two_proposals(a, b) and say_the_same(before, a, b)) }
+  }
 
   repeats_link_to_known(before, marks)
   names_stay_clear(before, marks)
+  repeats_are_as_before(before, marks)
+  repeats_are_never_near(before, marks)
 }
 
 pub spec fn objects_to(joined: Debate, objection: Mark, mark: Mark) -> Bool {

@@ -165,14 +165,14 @@ proof fn repeat_the_same(before: Debate, a: Mark, b: Mark) {
 }
 
 // Grouping the marks by what they repeat joins all that match, so no others are merged.
-proof fn merged_only_if_same(before: Debate, after: Debate, a: Mark, b: Mark) {
-  require only_adds_repeats(before, after.marks), after.marks.has(a), after.marks.has(b)
-  require is_one_statement(after, a.name, b.name)
+proof fn merged_only_if_same(before: Debate, marks: [Mark], a: Mark, b: Mark) {
+  require only_adds_repeats(before, marks), marks.has(a), marks.has(b)
+  require are_repeats(marks, a, b)
   claim say_the_same(before, a, b)
 
-  groups = grouping.grouped_by(after.marks, mark => first_repeated(before, mark))
-  prove every c in after.marks {
-    every d in after.marks { groups.joins(c, d) == say_the_same(before, c, d) }
+  groups = grouping.grouped_by(marks, mark => first_repeated(before, mark))
+  prove every c in marks {
+    every d in marks { groups.joins(c, d) == say_the_same(before, c, d) }
   } by {
     repeat_the_same(before, c, d)
   }
@@ -185,16 +185,16 @@ proof fn merged_only_if_same(before: Debate, after: Debate, a: Mark, b: Mark) {
     repeat_is_merged(before, c, d)
   }
 
-  repeats_link_to_known(before, after.marks)
-  prove every c in after.marks {
-    every d in after.marks {
-      if marks_match(after.marks, groups, c, d) { groups.joins(c, d) }
+  repeats_link_to_known(before, marks)
+  prove every c in marks {
+    every d in marks {
+      if marks_match(marks, groups, c, d) { groups.joins(c, d) }
     }
   } by {
-    matches_say_the_same(before, before.marks, after.marks, groups, c, d)
+    matches_say_the_same(before, before.marks, marks, groups, c, d)
   }
 
-  prove joins_all_matches(after.marks, groups)
+  prove joins_all_matches(marks, groups)
 }
 
 // More marks never split a statement.
@@ -246,7 +246,7 @@ proof fn same_statements(before: Debate, after: Debate) {
     if is_one_statement(before, a.name, b.name) {
       stay_merged(before, after, a, b)
     } else {
-      merged_only_if_same(before, after, a, b)
+      merged_only_if_same(before, after.marks, a, b)
       repeat_is_merged(before, a, b)
     }
   }
@@ -375,34 +375,134 @@ proof fn names_stay_clear(before: Debate, marks: [Mark]) {
       }
     }
 
-    prove every a in before.marks {
-      every b in marks {
-        if a.name == b.name {
-          any c in before.marks { c.name == b.name and groups.joins(c, b) }
-        }
+    prove keeps_names(before.marks, marks, groups)
+    still_joins_all_matches(before.marks, marks, groups)
+  }
+}
+
+// Each name of `known` means no more in `marks`, since a mark that reuses it joins one that had it.
+spec fn keeps_names(known: [Mark], marks: [Mark], groups: Grouping) -> Bool {
+  every a in known {
+    every b in marks {
+      if a.name == b.name {
+        any c in known { c.name == b.name and groups.joins(c, b) }
+      }
+    }
+  }
+}
+
+proof fn still_joins_all_matches(known: [Mark], marks: [Mark], groups: Grouping) {
+  require every mark in known { marks.has(mark) }
+  require grouping.links_are_known(known), joins_all_matches(marks, groups)
+  require keeps_names(known, marks, groups)
+  claim joins_all_matches(known, groups)
+
+  prove every a in known {
+    every b in known {
+      if names_match(known, groups, a.name, b.name) { names_match(marks, groups, a.name, b.name) }
+    }
+  }
+
+  prove every a in known {
+    every b in known {
+      if marks_match(known, groups, a, b) { marks_match(marks, groups, a, b) }
+    }
+  } by {
+    lists_still_match(known, marks, groups, a.premises, b.premises)
+
+    // The same goes for what they're against.
+    lists_still_match(known, marks, groups, a.targets, b.targets)
+  }
+}
+
+proof fn same_is_still_merged(before: Debate, marks: [Mark], a: Mark, b: Mark) {
+  require every mark in before.marks { marks.has(mark) }
+  require debate.names_are_clear(marks), marks.has(a), marks.has(b)
+  require links_to_known(before.marks, a),
+    links_to_known(before.marks, b),
+    say_the_same(before, a, b)
+  claim are_repeats(marks, a, b)
+
+  prove every groups: Grouping {
+    if joins_all_matches(marks, groups) { groups.joins(a, b) }
+  } by {
+    prove every c in marks {
+      every d in marks {
+        if c.name == d.name { groups.joins(c, d) }
       }
     }
 
-    prove every a in before.marks {
-      every b in before.marks {
-        if names_match(before.marks, groups, a.name, b.name) {
-          names_match(marks, groups, a.name, b.name)
-        }
+    still_joins_all_matches(before.marks, marks, groups)
+    prove every c in before.marks {
+      every d in before.marks {
+        if is_one_statement(before, c.name, d.name) { names_match(marks, groups, c.name, d.name) }
       }
     }
 
-    prove every a in before.marks {
-      every b in before.marks {
-        if marks_match(before.marks, groups, a, b) { marks_match(marks, groups, a, b) }
-      }
-    } by {
-      lists_still_match(before.marks, marks, groups, a.premises, b.premises)
+    prove marks_match(marks, groups, a, b)
+  }
+}
 
-      // The same goes for what they're against.
-      lists_still_match(before.marks, marks, groups, a.targets, b.targets)
+spec fn repeat_as_before(before: Debate, marks: [Mark]) -> Bool {
+  every a in marks {
+    every b in marks { are_repeats(marks, a, b) == say_the_same(before, a, b) }
+  }
+}
+
+proof fn repeats_are_as_before(before: Debate, marks: [Mark]) {
+  require only_adds_repeats(before, marks), debate.names_are_clear(marks)
+  claim repeat_as_before(before, marks)
+
+  repeats_link_to_known(before, marks)
+  prove every a in marks {
+    every b in marks { are_repeats(marks, a, b) == say_the_same(before, a, b) }
+  } by {
+    if are_repeats(marks, a, b) { merged_only_if_same(before, marks, a, b) }
+    if say_the_same(before, a, b) { same_is_still_merged(before, marks, a, b) }
+  }
+}
+
+// If two repeats were near repeats of each other, their originals would have been too.
+proof fn repeats_are_never_near(before: Debate, marks: [Mark]) {
+  require only_adds_repeats(before, marks), debate.names_are_clear(marks)
+  require repeat_as_before(before, marks)
+  claim debate.has_no_near_repeats(marks)
+
+  repeats_link_to_known(before, marks)
+  prove every a in before.marks {
+    every b in before.marks {
+      if debate.are_synonyms(marks, a.name, b.name) { is_one_statement(before, a.name, b.name) }
     }
+  } by {
+    prove are_repeats(marks, a, b)
+    repeat_is_merged(before, a, b)
+  }
 
-    prove joins_all_matches(before.marks, groups)
+  prove every a in marks {
+    every b in marks {
+      if words_key(a) == words_key(b) and debate.are_against_the_same(marks, a, b) {
+        say_the_same(before, a, b)
+      }
+    }
+  } by {
+    same_through_originals(before, a, b)
+  }
+}
+
+proof fn same_through_originals(before: Debate, a: Mark, b: Mark) {
+  require any original in before.marks { say_the_same(before, original, a) }
+  require any original in before.marks { say_the_same(before, original, b) }
+  require words_key(a) == words_key(b), debate.share_a_target(before.statements, a, b)
+  claim say_the_same(before, a, b)
+
+  if before.marks.first_where(each => say_the_same(before, each, a)) is some(c)
+      and before.marks.first_where(each => say_the_same(before, each, b)) is some(d) {
+    prove debate.share_a_target(before.statements, c, d)
+    merged_marks_say_the_same(before, c, d)
+    same_through(before, d, b, c)
+    same_through(before, c, a, b)
+    same_through(before, c, b, b)
+    same_through(before, b, a, a)
   }
 }
 
