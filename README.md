@@ -86,15 +86,20 @@ is printed from.
 
 - Every mark that was read is in the statement of its name, and the links between statements are
   exactly those that the marks declare. Papers are refused exactly when reading one found a mistake,
-  a name is unknown, or a name is marked again for something that isn't a repeat (src/debate.stet).
+  a name is unknown, a name is marked again for something that isn't a repeat, or one of the two
+  rules under "Repeats" is broken (src/debate.stet, as is the next).
+- Marks with the same words, against a statement in common, are always one statement. Two proposals
+  with different names never are.
 - The verdicts follow exactly the rule above, and none rests on itself. Two statements that object to
   each other both stay in dispute, unless another objection or a defeated premise defeats one of them
-  (src/guarantees.stet, as are the next three).
+  (src/guarantees.stet, as are the next four).
 - Two marks are one statement exactly when they have the same words and link to the same statements,
   and also have the same name if they aren't against anything.
-- Adding repeats in that sense changes no verdict, whoever writes them and whatever they're named. The
-  same words with other links aren't a repeat, and can change one: NOTES.md has the cases. A repeat
-  isn't refused if its name is new, or if it copies both the name and the links of its original.
+- Adding repeats in that sense changes no verdict, whoever writes them and whatever they're named. If
+  a repeat's name is new, or it copies both the name and the links of its original, it's only refused
+  for giving a proposal a second name.
+- Putting the same words again, against a statement that already faces them, changes no verdict,
+  whatever other links the new marks have. Either they're repeats, or the papers are refused.
 - The same papers, under the same file names, in any order and any number of times, give the same
   agenda to the letter, or are refused each time.
 - Every proposal is listed, as one with its repeats, and with exactly the undefeated objections to it
@@ -116,12 +121,15 @@ isn't proved. The program checks that fact, and would panic if it were false.
 - Reading the files, and finding the marks, their words, the author and the mistakes in the text.
 - Which spellings count as the same word or name. The proofs take that from src/spelling.stet and
   Stet's Unicode library.
+- What the lines about mistakes say, that a mark gets at most one for each rule under "Repeats", and
+  that the order of the papers doesn't change them.
 - That a deadlock has no member too many, the order of the agenda's lists, and that none has an entry
   twice.
 - Turning those lists into text, including who is quoted and credited for a repeat. Every word is
   compared with the model in src/meetings.tests.
 - That the program ends and doesn't panic. That's proved only of working out the verdicts.
 
-The scripts in test/ run the built program on the example, and on debates of 100,000 marks. Each
-proposal's grounds are searched separately, so it's slower if thousands share them: a chain of 20,000
-defeated proposals, each needing the last, takes about 4 seconds, and twice as many take four times that.
+The scripts in test/ run the built program on the example, and on debates of 100,000 marks, some of
+which are refused. Each proposal's grounds are searched separately, so it's slower if thousands share
+them: a chain of 20,000 defeated proposals, each needing the last, takes about 4 seconds, and twice as
+many take four times that.

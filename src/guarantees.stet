@@ -1,5 +1,5 @@
 // What members can rely on, proved from the claims of `judge` and of a Debate.
-part proofs/guarantees
+part proofs/aliases, proofs/guarantees
 
 import ./debate { Debate, are_two_proposals, is_in_papers, number_of }
 import ./grouping {
@@ -91,9 +91,37 @@ pub proof fn repeats_change_no_verdict(before: Debate, after: Debate) {
   claim every mark in before.marks { after.verdict_on(mark.name) == before.verdict_on(mark.name) }
 
   same_statements(before, after)
-  place = places_in(before, after)
-  same_links(before, after, place)
-  rulings_agree(before.links, after.links, place, before.verdicts, after.verdicts)
+  repeats_link_to_known(before, after.marks)
+  prove every original in before.marks {
+    every mark in after.marks {
+      if say_the_same(before, original, mark) { is_one_statement(after, original.name, mark.name) }
+    }
+  } by {
+    still_the_same(before, after, original.premises, mark.premises)
+    still_the_same(before, after, original.targets, mark.targets)
+    repeat_is_merged(after, original, mark)
+  }
+
+  same_verdicts(before, after)
+}
+
+// `after` has the marks of `before`. Any others put some words again, against a statement that
+// already faced them, and may have any kind, name, premises and other targets.
+pub spec fn only_puts_words_again(before: Debate, after: Debate) -> Bool {
+  (every mark in before.marks { after.marks.has(mark) }) and every mark in after.marks {
+    before.marks.has(mark) or any original in before.marks {
+      words_key(original) == words_key(mark)
+        and debate.share_a_target(after.statements, original, mark)
+    }
+  }
+}
+
+// If such papers aren't refused, no answered objection has come back.
+pub proof fn the_same_words_change_no_verdict(before: Debate, after: Debate) {
+  require only_puts_words_again(before, after)
+  claim every mark in before.marks { after.verdict_on(mark.name) == before.verdict_on(mark.name) }
+
+  same_verdicts(before, after)
 }
 
 // The mark has a name that no other has, or else is a copy, name and all, of one in the debate.

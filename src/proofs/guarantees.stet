@@ -235,7 +235,7 @@ spec fn have_same_statements(before: Debate, after: Debate) -> Bool {
 }
 
 proof fn same_statements(before: Debate, after: Debate) {
-  require only_adds_repeats(before, after.marks)
+  require every mark in before.marks { after.marks.has(mark) }
   claim have_same_statements(before, after)
 
   prove every a in before.marks {
@@ -243,13 +243,25 @@ proof fn same_statements(before: Debate, after: Debate) {
       is_one_statement(before, a.name, b.name) == is_one_statement(after, a.name, b.name)
     }
   } by {
-    if is_one_statement(before, a.name, b.name) {
-      stay_merged(before, after, a, b)
-    } else {
-      merged_only_if_same(before, after.marks, a, b)
-      repeat_is_merged(before, a, b)
-    }
+    if is_one_statement(before, a.name, b.name) { stay_merged(before, after, a, b) }
+    if is_one_statement(after, a.name, b.name) { stay_apart(before, after, a, b) }
   }
+}
+
+spec fn adds_no_statement(before: Debate, after: Debate) -> Bool {
+  (every mark in before.marks { after.marks.has(mark) }) and every mark in after.marks {
+    any original in before.marks { is_one_statement(after, original.name, mark.name) }
+  }
+}
+
+proof fn same_verdicts(before: Debate, after: Debate) {
+  require adds_no_statement(before, after)
+  claim every mark in before.marks { after.verdict_on(mark.name) == before.verdict_on(mark.name) }
+
+  same_statements(before, after)
+  place = places_in(before, after)
+  same_links(before, after, place)
+  rulings_agree(before.links, after.links, place, before.verdicts, after.verdicts)
 }
 
 spec fn are_placed(before: Debate, after: Debate, place: [Size]) -> Bool {
@@ -266,7 +278,7 @@ spec fn places_in(before: Debate, after: Debate) -> [Size] {
 }
 
 proof fn same_links(before: Debate, after: Debate, place: [Size]) {
-  require only_adds_repeats(before, after.marks),
+  require adds_no_statement(before, after),
     have_same_statements(before, after),
     are_placed(before, after, place)
   claim is_same_debate(before.links, after.links, place)
@@ -311,13 +323,12 @@ proof fn link_is_kept(before: Debate, after: Debate, place: [Size], n: Int, link
 }
 
 proof fn link_is_old(before: Debate, after: Debate, place: [Size], n: Int, other: Link) {
-  require only_adds_repeats(before, after.marks),
+  require adds_no_statement(before, after),
     have_same_statements(before, after),
     are_placed(before, after, place)
   require 0 <= n < place.size, place[n] < after.links.size, after.links[place[n]].has(other)
   claim any link in before.links[n] { corresponds(link, other, place) }
 
-  repeats_link_to_known(before, after.marks)
   prove before.marks.has(before.statements[n].marks[0])
   prove every each in before.marks {
     if number_of(after.statements, each.name) == place[n] {
@@ -327,10 +338,9 @@ proof fn link_is_old(before: Debate, after: Debate, place: [Size], n: Int, other
 
   if after.marks.first_where(each => debate.declares(each, after.statements, place[n], other))
       is some(mark) {
-    if before.marks.first_where(each => say_the_same(before, each, mark)) is some(original) {
-      still_the_same(before, after, original.premises, mark.premises)
-      still_the_same(before, after, original.targets, mark.targets)
-      repeat_is_merged(after, original, mark)
+    if before.marks.first_where(each => is_one_statement(after, each.name, mark.name))
+        is some(original) {
+      merged_marks_say_the_same(after, original, mark)
       prove debate.declares(original, after.statements, place[n], other)
       has_its_links(before, original)
     }
