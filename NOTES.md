@@ -1,13 +1,7 @@
 # Notes
 
 ## Open questions about the spec
-- **Should a repeat ever stop the agenda?** Here it does if it reuses a name within a circle, and links
-  to other names than its original did. Accepting all of those could join two separate quarrels.
-- **When is a claim defeated?** The spec only says when one stands. Here it's defeated when an
-  objection to it stands, or when a premise that it needs is defeated.
-- **Do claims that only need each other stand?** Here they don't. They stay in dispute.
-- **What is an unanswered challenge?** Here it's an objection that isn't defeated, to a proposal or to
-  any premise under it. So a reply that's itself in dispute doesn't yet count as an answer.
+None.
 
 ## Rules that must always hold
 1. A claim stands exactly when all its premises stand and all objections to it are defeated.
@@ -22,10 +16,15 @@
 8. Two proposals with different names are never listed as one.
 
 ## Other rules
+- A claim is defeated when an objection to it stands, or when a premise that it needs is defeated.
+- Claims that only need each other don't stand. They stay in dispute.
+- An unanswered challenge is an objection that isn't defeated, to a proposal or to any premise under
+  it. So a reply that's itself in dispute doesn't yet count as an answer.
 - A repeat has the same words, against the same statements, with the same premises, whoever writes it
   and under whatever name or kind. A statement is the same under any of its names.
 - A name may be marked twice only for a repeat. With other words or links, it's a mistake. It's one
-  too if the two marks' links would only be the same once the marks were taken to be repeats.
+  too if the two marks' links would only be the same once the marks were taken to be repeats. So a
+  name that's reused within a circle, with links to other names than before, may stop the agenda.
 - Words are compared without regard to case, the space between them, invisible characters, the style
   of quotation marks, dashes and ellipses, or a closing `.` `,` `;` `:` or `!`. Other punctuation and
   accents count.
