@@ -349,12 +349,8 @@ fn first_against(
 
   var firsts = Map<(Size, Size), Size>()
   for at, mark in marks {
-    invariant are_noted(marks, positions, labels, wordings, firsts, at)
-    invariant are_true(marks, positions, labels, wordings, firsts)
-
     for link, name in mark.targets {
       invariant are_noted(marks, positions, labels, wordings, firsts, at)
-      invariant are_true(marks, positions, labels, wordings, firsts)
       invariant every earlier in mark.targets[..link] {
         firsts.has((wordings[at], label_named(positions, labels, earlier)))
       }

@@ -126,7 +126,6 @@ fn find_names(marks: [Mark], positions: Map<Name, Size>) -> Names {
     }
   }
 
-  proof all_found(marks, positions, firsts, entry_at, shared)
   Names { entry_at, shared }
 }
 

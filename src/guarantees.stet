@@ -98,6 +98,8 @@ pub proof fn repeats_change_no_verdict(before: Debate, after: Debate) {
     }
   } by {
     still_the_same(before, after, original.premises, mark.premises)
+
+    // The same goes for what they're against.
     still_the_same(before, after, original.targets, mark.targets)
     repeat_is_merged(after, original, mark)
   }

@@ -192,12 +192,6 @@ proof fn name_is_traced(before: Debate, marks: [Mark], aliases: Aliases, mark: M
   } by {
     traced_to_original(before, aliases, original, other)
   }
-
-  prove if not aliases.numbers.has(mark.name) {
-    traced_to(before, aliases, mark) == before.statements.size
-  } by {
-    unfold traced_to(before, aliases, mark)
-  }
 }
 
 proof fn lists_agree(marks: [Mark], groups: Grouping, aliases: Aliases, xs: [Name], ys: [Name]) {
@@ -238,6 +232,8 @@ proof fn all_traced(before: Debate, marks: [Mark], aliases: Aliases, a: Mark, b:
     }
   } by {
     lists_agree(marks, groups, aliases, c.premises, d.premises)
+
+    // The same goes for what they're against.
     lists_agree(marks, groups, aliases, c.targets, d.targets)
     traced_alike(before, aliases, c, d)
   }

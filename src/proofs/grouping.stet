@@ -54,20 +54,6 @@ spec fn are_places(marks: [Mark], places: [Size], shared: [List<Size>]) -> Bool 
     })
 }
 
-proof fn all_found(
-  marks: [Mark],
-  positions: Map<Name, Size>,
-  firsts: [Size],
-  entry_at: [Size],
-  shared: [List<Size>],
-) {
-  require is_index(marks, positions),
-    firsts.size == marks.size,
-    are_found(firsts, marks.size, entry_at, shared)
-  require every at, mark in marks { positions.get(mark.name) == firsts[at] }
-  claim are_places(marks, places_of(marks, positions, entry_at), shared)
-}
-
 spec fn are_looked_up(
   names: [Name],
   positions: Map<Name, Size>,

@@ -92,12 +92,6 @@ proof fn repeat_is_merged(joined: Debate, a: Mark, b: Mark) {
   prove every groups: Grouping {
     if joins_all_matches(joined.marks, groups) { groups.joins(a, b) }
   } by {
-    prove every x: Name {
-      every y: Name {
-        if is_one_statement(joined, x, y) { names_match(joined.marks, groups, x, y) }
-      }
-    }
-
     prove marks_match(joined.marks, groups, a, b)
   }
 }
@@ -193,8 +187,6 @@ proof fn merged_only_if_same(before: Debate, marks: [Mark], a: Mark, b: Mark) {
   } by {
     matches_say_the_same(before, before.marks, marks, groups, c, d)
   }
-
-  prove joins_all_matches(marks, groups)
 }
 
 // More marks never split a statement.
@@ -218,8 +210,6 @@ proof fn stay_merged(before: Debate, after: Debate, a: Mark, b: Mark) {
     matches_say_the_same(after, before.marks, before.marks, groups, c, d)
     repeat_is_merged(after, c, d)
   }
-
-  prove joins_all_matches(before.marks, groups)
 }
 
 spec fn place_of(joined: Debate, mark: Mark) -> Size {
@@ -409,18 +399,11 @@ proof fn still_joins_all_matches(known: [Mark], marks: [Mark], groups: Grouping)
 
   prove every a in known {
     every b in known {
-      if names_match(known, groups, a.name, b.name) { names_match(marks, groups, a.name, b.name) }
-    }
-  }
-
-  prove every a in known {
-    every b in known {
       if marks_match(known, groups, a, b) { marks_match(marks, groups, a, b) }
     }
   } by {
+    // A match is of their premises, and of what they're against.
     lists_still_match(known, marks, groups, a.premises, b.premises)
-
-    // The same goes for what they're against.
     lists_still_match(known, marks, groups, a.targets, b.targets)
   }
 }
