@@ -20,8 +20,6 @@ None.
 - Claims that only need each other don't stand. They stay in dispute.
 - An unanswered challenge is an objection that isn't defeated, to a proposal or to any premise under
   it. So a reply that's itself in dispute doesn't yet count as an answer.
-- A repeat has the same words, against the same statements, with the same premises, whoever writes it
-  and under whatever name or kind. A statement is the same under any of its names.
 - A name may be marked twice only for a repeat. With other words or links, it's a mistake. It's one
   too if the two marks' links would only be the same once the marks were taken to be repeats. So a
   name that's reused within a circle, with links to other names than before, may stop the agenda.

@@ -50,9 +50,9 @@ A statement **stands** when all its premises stand and all objections to it are 
 
 ## Repeats
 
-An objection with the same words and the same links as another is a repeat, whatever it's named. The
-two make one statement, and an answer to either answers both. The same words against wholly different
-statements are separate objections.
+An objection with the same words and the same links as another is a repeat, whatever its name, kind or
+author. The two make one statement, which can be linked to by either name, and an answer to either
+answers both. The same words against wholly different statements are separate objections.
 
 **Two marks with the same words, against at least one statement in common, must be repeats.**
 Otherwise the papers are refused, since nobody can tell whether an old answer covers the new links:
@@ -62,7 +62,8 @@ Otherwise the papers are refused, since nobody can tell whether an old answer co
 
 To put that right, give both marks the same `needs` and `against`, or reword one. One mark for each
 target will often do: here, `rust against buy` and `rust2 against rent`, which makes `again` a repeat
-of `rust`. If you need the same premise, name it, and don't copy it under a new name.
+of `rust`. Each of those then needs its own answer. If you need the same premise, name it, and don't
+copy it under a new name.
 
 **Two `proposal` marks with different names can't be repeats.** The papers are refused, since an
 objection to either proposal would defeat both:

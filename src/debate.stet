@@ -345,7 +345,7 @@ fn first_against(
 ) -> Map<(Size, Size), Size> {
   proved require wordings.size == marks.size
   claim are_noted(marks, positions, labels, wordings, result, marks.size)
-  claim are_true(marks, positions, labels, wordings, result)
+  claim are_witnessed(marks, positions, labels, wordings, result)
 
   var firsts = Map<(Size, Size), Size>()
   for at, mark in marks {

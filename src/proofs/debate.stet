@@ -23,6 +23,7 @@ spec fn label_named(positions: Map<Name, Size>, labels: [Size], name: Name) -> S
   labels.get(positions.get(name) else Size(0)) else Size(0)
 }
 
+// `firsts` has an entry for each target of the first `done` marks.
 spec fn are_noted(
   marks: [Mark],
   positions: Map<Name, Size>,
@@ -39,7 +40,8 @@ spec fn are_noted(
     })
 }
 
-spec fn are_true(
+// Each entry of `firsts` is a mark that does put that wording against that statement.
+spec fn are_witnessed(
   marks: [Mark],
   positions: Map<Name, Size>,
   labels: [Size],
@@ -55,6 +57,7 @@ spec fn are_true(
   }
 }
 
+// The first `done` marks repeat the entry for each of their targets.
 spec fn follow_firsts(
   marks: [Mark],
   positions: Map<Name, Size>,
@@ -81,7 +84,7 @@ proof fn firsts_are_enough(
   require grouping.is_index(marks, positions), grouping.is_labeling(marks, labels)
   require goes_by_name(marks, labels), links_are_known(marks), are_wordings(marks, wordings)
   require are_noted(marks, positions, labels, wordings, firsts, marks.size)
-  require are_true(marks, positions, labels, wordings, firsts)
+  require are_witnessed(marks, positions, labels, wordings, firsts)
   claim follow_firsts(marks, positions, labels, wordings, firsts, marks.size)
     == has_no_near_repeats(marks)
 
