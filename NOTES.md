@@ -1,19 +1,26 @@
 # Notes
 
 ## Open questions about the spec
-None.
+- The changes are "ordered and named as in this agenda". That's taken to mean in order of their names,
+  as within each of the agenda's lists. Should those that aren't proposals follow its sections instead?
 
 ## Rules that must always hold
-1. A claim stands exactly when all its premises stand and all objections to it are defeated.
+1. A claim that isn't withdrawn stands exactly when all its premises stand and all objections to it
+   are defeated. In all these rules, a withdrawn statement counts as defeated for the others.
 2. Nothing is decided by going in a circle: mutual objections with no outside answer stay in dispute.
 3. The order of the papers never changes the agenda.
 4. Putting the same words again, against a statement that already faces them, never changes a
    verdict. It counts as a repeat, or the papers are refused.
 5. No objection gets lost. A mark that can't be read, or that points at nothing, stops the agenda.
 6. Every proposal that doesn't stand is shown with its unanswered challenges, and with the
-   disagreements that hold it up.
+   disagreements that hold it up, unless it's withdrawn. Nothing is challenged or held up through a
+   withdrawn statement.
 7. Members are quoted in their own words, under their own names.
 8. Two proposals with different names are never listed as one.
+9. A statement is withdrawn exactly when everyone who put it has withdrawn it. Nobody can withdraw
+   another's objection, even by repeating it first.
+10. The changes are exactly the differences between the two rounds' verdicts, and `--new` alters nothing
+    else in the agenda.
 
 ## Other rules
 - A claim is defeated when an objection to it stands, or when a premise that it needs is defeated.
@@ -32,9 +39,11 @@ None.
 - Two marks that aren't against anything stay separate if their names differ, even with the same words.
 - Every deadlock is an item of the agenda, including a circle of premises. A standing objection is an
   item only if it holds up a proposal. Otherwise it's listed with the other statements.
-- Items that hold up the most proposals come first. In a tie, unanswered challenges come before
-  deadlocks. Statements are in order of their names, and one with several goes by the name that sorts
-  first. A proposal's challenges come nearest first.
+- A withdrawn statement is an item only if a proposal needs it, at any depth, with nothing else
+  withdrawn on the way. The proposal itself mustn't be withdrawn either.
+- Items that hold up the most proposals come first. In a tie, unanswered challenges come first, then
+  withdrawn premises, then deadlocks. Statements are in order of their names, and one with several goes
+  by the name that sorts first. A proposal's challenges come nearest first.
 - A quotation keeps its words, but is wrapped afresh. Control characters are shown as U+FFFD.
 - A file that's named twice counts once, but `a.txt` and `./a.txt` are two papers that repeat each other.
 - `needs` and `against` can't be names. Names are printed in lower case, without invisible characters.
@@ -42,9 +51,16 @@ None.
   counts as the paper's one line. A word processor's line or page break begins a line too, but line
   numbers don't count it. In the middle of a line it's prose, so keep each paper in a file of its own.
 - A member may object to their own statement, and a paper may have no marks.
-- Unknown or clashing names are only reported once every mark can be read. Near repeats, and proposals
-  that would become one, are reported together once no name is unknown or clashes.
+- Unknown or clashing names are only reported once every mark can be read. Near repeats, proposals
+  that would become one, and withdrawals that aren't allowed are reported together once no name is
+  unknown or clashes.
 - A mark gets one line if it nearly repeats the first mark, by name, file and line, to put its words
   against one of its targets. The line names the first such target, as this mark wrote it. So the
   line may fall on the mark that was written earlier.
 - In the same way, a proposal gets one line if its name isn't that of its statement's first proposal.
+- A withdrawal gets one line for each statement that it may not withdraw, under the first name that it
+  used for it. If several members have yet to withdraw it, the line names the first that it credits.
+- Withdrawals on one line of a paper are listed in order of their words, and exact copies there once.
+- A file may be the only one after `--new` and also come before it. Then nothing has changed.
+- With `--new`, mistakes in all the papers together come first. Only if there are none are the earlier
+  papers tried alone.
