@@ -245,7 +245,13 @@ fn join_marks(marks: [Mark]) -> Debate {
   proof numbers_go_by_name(marks, statements, numbers)
   proof synonyms_share_a_number(marks, statements)
   links = make_links(marks, positions, statements, numbers)
-  Debate { statements, verdicts: verdicts.judge(links), links, marks: proof_only(marks) }
+  is_withdrawn = List.filled(links.size, false)
+  Debate {
+    statements,
+    verdicts: verdicts.judge(links, is_withdrawn),
+    links,
+    marks: proof_only(marks),
+  }
 }
 
 fn first_positions(marks: [Mark]) -> Map<Name, Size> {

@@ -28,23 +28,45 @@ pub spec fn corresponds(link: Link, other: Link, place: [Size]) -> Bool {
   link.role == other.role and link.source < place.size and place[link.source] == other.source
 }
 
-pub proof fn order_and_repeats_change_nothing(a: [List<Link>], b: [List<Link>], place: [Size]) {
-  require is_same_debate(a, b, place)
-  claim if judge(a) returns in_a and judge(b) returns in_b {
+pub proof fn order_and_repeats_change_nothing(
+  a: [List<Link>],
+  b: [List<Link>],
+  place: [Size],
+  withdrawn_in_a: [Bool],
+  withdrawn_in_b: [Bool],
+) {
+  require is_same_debate(a, b, place), withdrawn_in_a.size == a.size, withdrawn_in_b.size == b.size
+  require every n in 0..a.size { withdrawn_in_a[n] == withdrawn_in_b[place[n]] }
+  claim if judge(a, withdrawn_in_a) returns in_a and judge(b, withdrawn_in_b) returns in_b {
     every n in 0..a.size { in_a[n] == in_b[place[n]] }
   }
 
-  if judge(a) returns in_a and judge(b) returns in_b { rulings_agree(a, b, place, in_a, in_b) }
+  if judge(a, withdrawn_in_a) returns in_a and judge(b, withdrawn_in_b) returns in_b {
+    rulings_agree(a, b, place, in_a, in_b)
+  }
 }
 
-// Two statements that object to each other are both left in dispute, unless some other link defeats
-// one of them.
-pub proof fn mutual_objections_stay_in_dispute(links: [List<Link>], a: Size, b: Size) {
+// Two statements that object to each other are both left in dispute, unless one of them is
+// withdrawn, or defeated by some other link.
+pub proof fn mutual_objections_stay_in_dispute(
+  links: [List<Link>],
+  is_withdrawn: [Bool],
+  a: Size,
+  b: Size,
+) {
   require is_closed(links), a < links.size, b < links.size
+  require is_withdrawn.size == links.size, not is_withdrawn[a], not is_withdrawn[b]
   require links[a].has(objection_by(b)), links[b].has(objection_by(a))
-  require every link in links[a] { link == objection_by(b) or not defeats(link, judge(links)) }
-  require every link in links[b] { link == objection_by(a) or not defeats(link, judge(links)) }
-  claim judge(links)[a] == :in_dispute and judge(links)[b] == :in_dispute
+  require every link in links[a] {
+    link == objection_by(b) or not defeats(link, judge(links, is_withdrawn))
+  }
+
+  require every link in links[b] {
+    link == objection_by(a) or not defeats(link, judge(links, is_withdrawn))
+  }
+
+  claim judge(links, is_withdrawn)[a] == :in_dispute
+    and judge(links, is_withdrawn)[b] == :in_dispute
 }
 
 pub spec fn objection_by(source: Size) -> Link { Link { role: :objection, source } }

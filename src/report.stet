@@ -56,9 +56,9 @@ fn Page.summary(edit self, listed: [Text], joined: Debate) {
   @text.add("\n")
   for entry in listed { @line(0, entry) }
 
-  counts = Verdict.all.map(
-    verdict => "{joined.verdicts.count(each => each == verdict)} {adjective(verdict)}"
-  )
+  counted = Verdict.all.filter(verdict => verdict != :withdrawn or joined.verdicts.has(:withdrawn))
+  counts =
+    counted.map(verdict => "{joined.verdicts.count(each => each == verdict)} {adjective(verdict)}")
   @line(0, "Statements: {counts.join(", ")}")
 }
 
@@ -156,6 +156,7 @@ table adjective(verdict: Verdict) -> Str {
   :stands     => "standing"
   :defeated   => "defeated"
   :in_dispute => "in dispute"
+  :withdrawn  => "withdrawn"
 }
 
 fn Page.heading(edit self, title: Str) { @text.add("\n\n{title}\n{"-".repeat(title.size)}\n") }

@@ -1,7 +1,7 @@
-// Works out which statements stand, from the links between them alone. Statements are numbered
-// from 0, and `links[n]` lists what statement n depends on.
+// Works out which statements stand, from the links between them and which are withdrawn. Statements
+// are numbered from 0, and `links[n]` lists what statement n depends on.
 
-pub type Verdict = stands | defeated | in_dispute
+pub type Verdict = stands | defeated | in_dispute | withdrawn
 pub type Role = premise | objection
 
 // Says that the statement `source` is a premise of, or an objection to, the one that has this link.
@@ -11,11 +11,11 @@ pub data Link { role: Role, source: Size }
 pub type Effect = met | broken | open
 
 pub table effect_of(role: Role, source: Verdict) -> Effect {
-  _          | :in_dispute => :open
-  :premise   | :stands     => :met
-  :premise   | :defeated   => :broken
-  :objection | :stands     => :broken
-  :objection | :defeated   => :met
+  _          | :in_dispute             => :open
+  :premise   | :stands                 => :met
+  :premise   | :defeated or :withdrawn => :broken
+  :objection | :stands                 => :broken
+  :objection | :defeated or :withdrawn => :met
 }
 
 pub fn Link.effect(self, verdicts: [Verdict]) -> Effect { effect_of(@role, verdicts[@source]) }
@@ -26,23 +26,37 @@ pub spec fn is_closed(links: [List<Link>]) -> Bool {
   }
 }
 
+pub spec fn counts_as_defeated(verdict: Verdict?) -> Bool {
+  verdict == :defeated or verdict == :withdrawn
+}
+
 // The next two are the rule in the spec's words, so they don't share `effect_of` with the code.
 pub spec fn allows(link: Link, verdicts: [Verdict]) -> Bool {
   link.source < verdicts.size
-    and verdicts[link.source] == if link.role == :premise { Verdict.stands } else { :defeated }
+    and if link.role == :premise {
+      verdicts[link.source] == :stands
+    } else {
+      counts_as_defeated(verdicts[link.source])
+    }
 }
 
 pub spec fn defeats(link: Link, verdicts: [Verdict]) -> Bool {
   link.source < verdicts.size
-    and verdicts[link.source] == if link.role == :premise { Verdict.defeated } else { :stands }
+    and if link.role == :premise {
+      counts_as_defeated(verdicts[link.source])
+    } else {
+      verdicts[link.source] == :stands
+    }
 }
 
-// A statement stands exactly when its premises stand and the objections to it are defeated. It's
-// defeated exactly when a premise is defeated or an objection stands.
+// Unless it's withdrawn, a statement stands exactly when its premises stand and the objections to
+// it are defeated. It's defeated exactly when a premise is defeated or an objection stands.
 pub spec fn follows_rule(links: [List<Link>], verdicts: [Verdict]) -> Bool {
   verdicts.size == links.size and every n in 0..links.size {
-    (verdicts[n] == :stands) == (every link in links[n] { allows(link, verdicts) })
-      and (verdicts[n] == :defeated) == (any link in links[n] { defeats(link, verdicts) })
+    if verdicts[n] != :withdrawn {
+      (verdicts[n] == :stands) == (every link in links[n] { allows(link, verdicts) })
+        and (verdicts[n] == :defeated) == (any link in links[n] { defeats(link, verdicts) })
+    }
   }
 }
 
@@ -87,17 +101,25 @@ fn dependents_of(links: [List<Link>]) -> List<List<Dependent>> {
   dependents
 }
 
-// A statement with no links stands, and the rest start in dispute. Each link is looked at once, and
-// once more when its source is settled, so the time is in proportion to the number of links.
-pub fn judge(links: [List<Link>]) -> List<Verdict> {
+table first_verdict(is_withdrawn: Bool, has_links: Bool) -> Verdict {
+  true  | _     => :withdrawn
+  false | false => :stands
+  false | true  => :in_dispute
+}
+
+// Each link is looked at once, and once more when its source is settled, so the time is in
+// proportion to the number of links.
+pub fn judge(links: [List<Link>], is_withdrawn: [Bool]) -> List<Verdict> {
   require links.all(own => own.all(link => link.source < links.size))
+  require is_withdrawn.size == links.size
+  claim every n in 0..links.size { (result[n] == :withdrawn) == is_withdrawn[n] }
   claim follows_rule(links, result)
   claim any history: History { is_grounded(links, result, history.steps) }
   claim terminates
   claim never panics
 
   dependents = dependents_of(links)
-  var verdicts = links.map(own => if own.is_empty() { Verdict.stands } else { :in_dispute })
+  var verdicts = List.filled_by(links.size, n => first_verdict(is_withdrawn[n], links[n].size > 0))
   var met_count = List.filled(links.size, Size(0))  // How many of its first links are met.
   var pending = List<Dependent>()
   for source, group in dependents {

@@ -1,33 +1,47 @@
 fn needs(source: Size) -> Link { Link { role: :premise, source } }
 fn faces(source: Size) -> Link { Link { role: :objection, source } }
 
+fn judge_links(links: [List<Link>]) -> List<Verdict> {
+  judge(links, List.filled(links.size, false))
+}
+
 test "an objection defeats a claim until it's rebutted" {
-  expect judge([]).is_empty()
-  expect judge([[]]) == [:stands]
-  expect judge([[faces(1)], []]) == [:defeated, :stands]
-  expect judge([[faces(1)], [faces(2)], []]) == [:stands, :defeated, :stands]
+  expect judge_links([]).is_empty()
+  expect judge_links([[]]) == [:stands]
+  expect judge_links([[faces(1)], []]) == [:defeated, :stands]
+  expect judge_links([[faces(1)], [faces(2)], []]) == [:stands, :defeated, :stands]
 }
 
 test "a claim falls with its premise" {
-  expect judge([[needs(1)], []]) == [:stands, :stands]
-  expect judge([[needs(1)], [faces(2)], []]) == [:defeated, :defeated, :stands]
+  expect judge_links([[needs(1)], []]) == [:stands, :stands]
+  expect judge_links([[needs(1)], [faces(2)], []]) == [:defeated, :defeated, :stands]
 }
 
 test "mutual objections stay in dispute until one is answered from outside" {
-  expect judge([[faces(1)], [faces(0)], [needs(0)]]) == [:in_dispute, :in_dispute, :in_dispute]
-  expect judge([[faces(1)], [faces(0), faces(2)], []]) == [:stands, :defeated, :stands]
+  expect judge_links([[faces(1)], [faces(0)], [needs(0)]])
+    == [:in_dispute, :in_dispute, :in_dispute]
+  expect judge_links([[faces(1)], [faces(0), faces(2)], []]) == [:stands, :defeated, :stands]
 }
 
 test "a circle settles nothing" {
-  expect judge([[needs(0)]]) == [:in_dispute]
-  expect judge([[faces(0)]]) == [:in_dispute]
-  expect judge([[needs(1)], [needs(0)]]) == [:in_dispute, :in_dispute]
-  expect judge([[faces(1)], [faces(2)], [faces(0)]]) == [:in_dispute, :in_dispute, :in_dispute]
+  expect judge_links([[needs(0)]]) == [:in_dispute]
+  expect judge_links([[faces(0)]]) == [:in_dispute]
+  expect judge_links([[needs(1)], [needs(0)]]) == [:in_dispute, :in_dispute]
+  expect judge_links([[faces(1)], [faces(2)], [faces(0)]])
+    == [:in_dispute, :in_dispute, :in_dispute]
+}
+
+test "a withdrawn statement counts as defeated, whatever its own links" {
+  expect judge([[faces(1)], [], [needs(1)]], [false, true, false])
+    == [:stands, :withdrawn, :defeated]
+  expect judge([[faces(1)], [faces(0)]], [false, true]) == [:stands, :withdrawn]
+  expect judge([[needs(1), faces(2)], [], []], [true, false, false])
+    == [:withdrawn, :stands, :stands]
 }
 
 // The slow way: apply the spec's sentence to every statement, as many times as there are
 // statements.
-fn judge_in_rounds(links: [List<Link>]) -> List<Verdict> {
+fn judge_in_rounds(links: [List<Link>], is_withdrawn: [Bool] = []) -> List<Verdict> {
   var verdicts = List.filled(links.size, Verdict.in_dispute)
   for _ in links {
     verdicts = links.map(own => {
@@ -41,6 +55,14 @@ fn judge_in_rounds(links: [List<Link>]) -> List<Verdict> {
         :in_dispute
       }
     })
+
+    for n, is_gone in is_withdrawn {
+      if is_gone { verdicts[n] = :defeated }
+    }
+  }
+
+  for n, is_gone in is_withdrawn {
+    if is_gone { verdicts[n] = :withdrawn }
   }
 
   verdicts
@@ -56,14 +78,20 @@ test "every debate of three statements matches the slow way" {
       }
     }
 
-    expect judge(links) == judge_in_rounds(links)
+    expect judge_links(links) == judge_in_rounds(links)
   }
 }
 
 type Small = Int where 0 <= it < 10
 
-test "larger debates match the slow way" (drawn: List<(Small, Role, Small)>) {
+test "larger debates match the slow way" (
+  drawn: List<(Small, Role, Small)>,
+  withdrawn: List<Small>,
+) {
   var links = List.filled(10, List<Link>())
   for (statement, role, source) in drawn { links[statement].push(Link { role, source }) }
-  expect judge(links) == judge_in_rounds(links)
+  expect judge_links(links) == judge_in_rounds(links)
+
+  is_withdrawn = List.filled_by(10, n => withdrawn.has(Small(n)))
+  expect judge(links, is_withdrawn) == judge_in_rounds(links, is_withdrawn)
 }
