@@ -1,9 +1,9 @@
 // Joins the marks of all the papers into one debate. The marks are sorted first, so nothing that
 // comes after can depend on the order of the papers.
-part proofs/debate
+part withdrawals, proofs/debate
 
 import ./grouping { are_repeats, links_are_known, words_key }
-import ./paper { Mark, Mistake, Name, Paper }
+import ./paper { Mark, Mistake, Name, Paper, Withdrawal }
 import ./spelling
 import ./verdicts { History, Link, Verdict }
 
@@ -32,11 +32,13 @@ pub fn Statement.lead(self) -> read Mark { @marks[0] }
 pub fn Statement.name(self) -> Str { @lead().name }
 pub fn Statement.is_proposal(self) -> Bool { @lead().kind == :proposal }
 
-// The three lists go by the statements' numbers, which are in order of their first names.
+// The first four lists go by the statements' numbers, which are in order of their first names.
 pub type Debate {
   pub readonly statements: List<Statement>,
   pub readonly links: List<List<Link>>,
   pub readonly verdicts: List<Verdict>,
+  pub readonly mentions: List<List<Mention>>,
+  pub readonly withdrawals: List<Withdrawal>,  // By file and line.
   pub readonly marks: ProofOnly<List<Mark>>,
 }
   // Each mark is in the statement of its name, and the statements hold nothing else.
@@ -52,6 +54,12 @@ pub type Debate {
   // The verdicts follow the rule, and none rests on itself.
   claim @links.size == @statements.size and verdicts.follows_rule(@links, @verdicts)
   claim any history: History { verdicts.is_grounded(@links, @verdicts, history.steps) }
+  // The statements that are withdrawn are those that a withdrawal names.
+  claim withdraw_known_names(@marks, @withdrawals)
+    and are_mentions(@statements, @withdrawals, @mentions)
+  claim every n, verdict in @verdicts {
+    (verdict == :withdrawn) == any each in @withdrawals { withdraws(@statements, each, n) }
+  }
 
 // The first statement that has a mark of this name. It's -1 if there's none.
 pub spec fn number_of(statements: [Statement], name: Name) -> Int {
@@ -195,18 +203,28 @@ pub fn join(papers: [Paper]) -> Debate {
     every mark: Mark { result.marks.has(mark) == is_in_papers(mark, papers) }
   }
 
+  claim if succeeds {
+    every each: Withdrawal {
+      result.withdrawals.has(each) == is_withdrawal_in(each, papers)
+    }
+  }
+
   // Papers that can be read are refused just for a name that's unknown or means two things, for a
   // near repeat, or for two proposals that would become one.
   claim if every each in papers { each.mistakes.is_empty() } {
-    if sorted_marks(papers) returns marks { succeeds == can_be_joined(marks) }
+    if sorted_marks(papers) returns marks and sorted_withdrawals(papers) returns withdrawals {
+      succeeds == (can_be_joined(marks) and withdraw_known_names(marks, withdrawals))
+    }
   }
 
   // Nothing else about the papers counts.
-  claim if succeeds { identical(result, join_marks(sorted_marks(papers))) }
+  claim if succeeds {
+    identical(result, join_marks(sorted_marks(papers), sorted_withdrawals(papers)))
+  }
 
   // These come first, since a mark that wasn't read would make its name look unknown too.
   refuse_any(papers.flat_map(each => each.mistakes))
-  join_marks(sorted_marks(papers))
+  join_marks(sorted_marks(papers), sorted_withdrawals(papers))
 }
 
 pub fn sorted_marks(papers: [Paper]) -> List<Mark> {
@@ -230,12 +248,12 @@ pub spec fn precedes(a: Mark, b: Mark) -> Bool {
   a.sort_key() < b.sort_key()
 }
 
-fn join_marks(marks: [Mark]) -> Debate {
-  claim succeeds == can_be_joined(marks)
-  claim if succeeds { result.marks == marks }
+fn join_marks(marks: [Mark], withdrawals: [Withdrawal]) -> Debate {
+  claim succeeds == (can_be_joined(marks) and withdraw_known_names(marks, withdrawals))
+  claim if succeeds { result.marks == marks and result.withdrawals == withdrawals }
 
   positions = first_positions(marks)
-  refuse_any(unknown_names(marks, positions))
+  refuse_any(unknown_names(marks, positions) + unknown_withdrawn(withdrawals, positions))
 
   labels = grouping.label(marks, positions)
   refuse_any(name_clashes(marks, positions, labels))
@@ -245,11 +263,14 @@ fn join_marks(marks: [Mark]) -> Debate {
   proof numbers_go_by_name(marks, statements, numbers)
   proof synonyms_share_a_number(marks, statements)
   links = make_links(marks, positions, statements, numbers)
-  is_withdrawn = List.filled(links.size, false)
+  mentions = find_mentions(withdrawals, positions, statements, numbers)
+  is_withdrawn = mentions.map(own => own.size > 0)
   Debate {
     statements,
     verdicts: verdicts.judge(links, is_withdrawn),
     links,
+    mentions,
+    withdrawals,
     marks: proof_only(marks),
   }
 }
@@ -286,15 +307,13 @@ fn unknown_names(marks: [Mark], positions: Map<Name, Size>) -> List<Mistake> {
     }
 
     unknown = (mark.premises + mark.targets).filter(name => not positions.has(name))
-    mistakes.append(
-      unknown.map(
-        name => mistake_in(mark, "{mark.name} refers to \"{name}\", which no paper marks")
-      )
-    )
+    mistakes.append(unknown.map(name => mistake_in(mark, "{mark.name} {refers_to_unknown(name)}")))
   }
 
   mistakes
 }
+
+fn refers_to_unknown(name: Name) -> Text { "refers to \"{name}\", which no paper marks" }
 
 // A name may be used again only for a repeat.
 fn name_clashes(marks: [Mark], positions: Map<Name, Size>, labels: [Size]) -> List<Mistake> {

@@ -150,6 +150,19 @@ test "a link to nothing is refused" {
     == "p0:2: a refers to \"b\", which no paper marks\np0:2: a refers to \"c\", which no paper marks"
 }
 
+test "a withdrawal of nothing is refused, along with other unknown names" {
+  expect outcome([`{claim a needs b: x}`, `{withdraw c, a, c: x}`]).lines() == [
+    `p0:2: a refers to "b", which no paper marks`,
+    `p1:2: this withdrawal refers to "c", which no paper marks`,
+  ]
+}
+
+test "what needs a withdrawn statement falls, and what it was against recovers" {
+  expect outcome([proposal + `{withdraw cheap: No.}`]) == "buy defeated, cheap withdrawn"
+  expect outcome([proposal, objection + `{withdraw rust: No.}`])
+    == "buy stands, cheap stands, rust withdrawn"
+}
+
 test "a name can't mean two things" {
   other =
     each(`{objection rust against cheap: It's old.}`, `{objection rust against buy: It's rusty.}`)

@@ -1,6 +1,7 @@
 // Reads one paper: prose with an "Author:" line, and marks in braces.
 //
 //     {KIND NAME needs NAME, NAME against NAME, NAME: the author's words}
+//     {withdraw NAME, NAME: the author's words}
 //
 // Every brace is taken to be part of a mark, so a mistyped mark is reported and never read as
 // prose.
@@ -31,11 +32,24 @@ pub fn Mark.sort_key(self) -> (Str, Str, Int, Str, Int, Str, [Name], [Name]) {
 
 pub fn Mark.place(self) -> Text { "{@file}:{@line}" }
 
+// A mark that takes statements back. It isn't a statement itself.
+pub data Withdrawal { file: Text, line: Int, author: Text, words: Text, names: List<Name> }
+
+pub Withdrawal is Ordered
+
+pub fn Withdrawal.place(self) -> Text { "{@file}:{@line}" }
+
 pub data Mistake { file: Text, line: Int, message: Text }
 
 pub Mistake is Ordered
 
-pub data Paper { file: Text, author: Text, marks: List<Mark>, mistakes: List<Mistake> }
+pub data Paper {
+  file: Text,
+  author: Text,
+  marks: List<Mark>,
+  withdrawals: List<Withdrawal>,
+  mistakes: List<Mistake>,
+}
 
 // What's wrong with one mark.
 data BadMark { message: Text }
@@ -55,14 +69,16 @@ const special = ascii_set(`{}\`)
 pub fn read(file: Str, contents: Str) -> Paper {
   // Each mark is credited to this file and its one author, and no paper passes without one.
   claim every mark in result.marks { mark.file == file and mark.author == result.author }
+  claim every each in result.withdrawals { each.file == file and each.author == result.author }
   claim result.file == file and (result.author.size > 0 or result.mistakes.size > 0)
 
   text = contents.replace("\r\n", "\n").replace("\r", "\n")
-  var paper = Paper { file, author: "", marks: [], mistakes: [] }
+  var paper = Paper { file, author: "", marks: [], withdrawals: [], mistakes: [] }
   var scanner = scan.new(text), line = 1, opening: Char? = none
   var signatures = List<Signature>()
   loop {
     invariant paper.file == file and every mark in paper.marks { mark.file == file }
+    invariant every each in paper.withdrawals { each.file == file }
 
     run = next_run(edit scanner)
     last_line = line + run.text.count("\n")
@@ -84,6 +100,7 @@ pub fn read(file: Str, contents: Str) -> Paper {
 
   paper.sign(signatures)
   for edit mark in paper.marks { mark.author = paper.author }
+  for edit withdrawal in paper.withdrawals { withdrawal.author = paper.author }
   paper
 }
 
@@ -137,19 +154,41 @@ fn Paper.sign(edit self, signatures: [Signature]) {
 fn Paper.add_mark(edit self, inside: Str, line: Int) {
   (before, after) = inside.cut(':')
   written = after else fail BadMark { message: "a mark needs a colon before the author's words" }
-  Heading { kind, name, premises, targets } = read_heading(before)
-  words = single_spaced(written)
-  if looks_blank(words) {
-    fail BadMark { message: "{name} has no words after its colon" }
+  heading = unicode.words(visible(before).replace(",", " ")).map(word => unicode.name_key(word))
+  if heading.first() == "withdraw" {
+    names = read_withdrawn(heading[1..])
+    words = read_words(written, "this withdrawal")
+    @withdrawals.push(Withdrawal { file: @file, line, author: "", words, names })
+  } else {
+    Heading { kind, name, premises, targets } = read_heading(heading)
+    words = read_words(written, name)
+    @marks.push(Mark { name, file: @file, line, author: "", kind, words, premises, targets })
   }
-
-  @marks.push(Mark { name, file: @file, line, author: "", kind, words, premises, targets })
 }
 
-fn read_heading(text: Str) -> Heading {
-  words = unicode.words(visible(text).replace(",", " ")).map(word => unicode.name_key(word))
-  kind = Kind.from_name(words.first() else "")
-    else fail BadMark { message: "a mark begins with proposal, claim, objection or rebuttal" }
+fn read_words(written: Str, subject: Str) -> Text {
+  words = single_spaced(written)
+  if looks_blank(words) {
+    fail BadMark { message: "{subject} has no words after its colon" }
+  }
+
+  words
+}
+
+fn read_withdrawn(names: [Name]) -> List<Name> {
+  if names.is_empty() { fail BadMark { message: `expected a name after "withdraw"` } }
+  if names.first_where(name => is_keyword(name)) is some(keyword) {
+    fail BadMark { message: "a withdrawal has no links, so it can't have \"{keyword}\"" }
+  }
+
+  names
+}
+
+fn read_heading(words: [Text]) -> Heading {
+  kind = Kind.from_name(words.first() else "") else fail BadMark {
+    message: "a mark begins with proposal, claim, objection or rebuttal, or with withdraw",
+  }
+
   if words.size < 2 or is_keyword(words[1]) {
     fail BadMark { message: "this {kind.name} needs a name" }
   }

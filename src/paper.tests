@@ -82,8 +82,8 @@ test "every mistake is reported at its line, and reading goes on" {
   expect paper.marks.map(mark => mark.name) == ["fine"]
   expect complaints(paper) == [
     `2: a mark needs a colon before the author's words`,
-    `3: a mark begins with proposal, claim, objection or rebuttal`,
-    `4: a mark begins with proposal, claim, objection or rebuttal`,
+    `3: a mark begins with proposal, claim, objection or rebuttal, or with withdraw`,
+    `4: a mark begins with proposal, claim, objection or rebuttal, or with withdraw`,
     `5: this claim needs a name`,
     `6: this objection needs a name`,
     `7: expected "needs", "against" or a colon after a, but found "agaisnt"`,
@@ -94,6 +94,32 @@ test "every mistake is reported at its line, and reading goes on" {
     `12: this mark isn't closed by a }. For a plain brace, write \{`,
     `14: this mark isn't closed by a }. For a plain brace, write \{`,
   ]
+}
+
+test "a withdrawal names statements, and isn't one" {
+  paper = by_ane("\{claim withdraw: x} So \{WITHDRAW Glut,\n withdraw : Ane  is right: it sells.}")
+  expect paper.mistakes.is_empty() and paper.marks.map(mark => mark.name) == ["withdraw"]
+  expect paper.withdrawals == [
+    Withdrawal {
+      file: "ane.txt",
+      line: 2,
+      author: "Ane",
+      words: "Ane is right: it sells.",
+      names: ["glut", "withdraw"],
+    },
+  ]
+}
+
+test "a withdrawal needs a name and words, and has no links" {
+  (written, complaint) = each(
+    (`{withdraw a}`, "a mark needs a colon before the author's words"),
+    (`{withdraw ,: x}`, `expected a name after "withdraw"`),
+    (`{withdraw a: }`, "this withdrawal has no words after its colon"),
+    (`{withdraw a needs b: x}`, `a withdrawal has no links, so it can't have "needs"`),
+    (`{withdraw against a: x}`, `a withdrawal has no links, so it can't have "against"`),
+  )
+  paper = by_ane(written)
+  expect paper.withdrawals.is_empty() and complaints(paper) == ["2: {complaint}"]
 }
 
 table Piece | text: Str {

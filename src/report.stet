@@ -31,7 +31,8 @@ pub fn list_papers(papers: [Paper]) -> List<Text> {
 }
 
 fn describe(each: Paper) -> Text {
-  "{each.file}: {each.author}, {each.marks.size.with_noun("mark", "marks")}"
+  count = each.marks.size + each.withdrawals.size
+  "{each.file}: {each.author}, {count.with_noun("mark", "marks")}"
 }
 
 fn lay_out(listed: [Text], joined: Debate) -> Text {
@@ -108,7 +109,7 @@ fn names(joined: Debate, numbers: [Size]) -> List<Text> {
 }
 
 fn Page.other_statements(edit self, joined: Debate) {
-  for verdict in [Verdict.in_dispute, :defeated, :stands] {
+  for verdict in [Verdict.in_dispute, :defeated, :stands, :withdrawn] {
     var has_heading = false
     for number, each in joined.verdicts {
       if each != verdict or @is_quoted[number] { continue }
@@ -131,7 +132,7 @@ fn Page.quote(edit self, indent: Size, joined: Debate, number: Size) {
   @is_quoted[number] = true
 }
 
-// Quotes a statement, and gives the links that its verdict comes from.
+// Quotes a statement, and gives the links or withdrawals that its verdict comes from.
 fn Page.statement(edit self, indent: Size, joined: Debate, number: Size) {
   @quote(indent, joined, number)
   statement = joined.statements[number]
@@ -142,6 +143,10 @@ fn Page.statement(edit self, indent: Size, joined: Debate, number: Size) {
   @list(indent + 2, "Against", Set.of(statement.lead().targets).keys().sorted())
   @list(indent + 2, "Needs", linked(joined, number, :premise))
   @list(indent + 2, "Objections", linked(joined, number, :objection))
+  for mention in joined.mentions[number] {
+    by = joined.withdrawals[mention.withdrawal]
+    @line(indent + 2, "Withdrawn by {by.author}, {by.place()}: “{by.words}”")
+  }
 }
 
 fn source_of(mark: Mark) -> Text { "{mark.author}, {mark.place()}" }
