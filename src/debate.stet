@@ -257,13 +257,18 @@ fn join_marks(marks: [Mark], withdrawals: [Withdrawal]) -> Debate {
 
   labels = grouping.label(marks, positions)
   refuse_any(name_clashes(marks, positions, labels))
-  refuse_any(near_repeats(marks, positions, labels) + merged_proposals(marks, labels))
 
   (statements, numbers) = make_statements(marks, labels)
   proof numbers_go_by_name(marks, statements, numbers)
   proof synonyms_share_a_number(marks, statements)
-  links = make_links(marks, positions, statements, numbers)
   mentions = find_mentions(withdrawals, positions, statements, numbers)
+  refuse_any(
+    near_repeats(marks, positions, labels)
+      + merged_proposals(marks, labels)
+      + forbidden_withdrawals(statements, withdrawals, mentions)
+  )
+
+  links = make_links(marks, positions, statements, numbers)
   is_withdrawn = mentions.map(own => own.size > 0)
   Debate {
     statements,
