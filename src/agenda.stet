@@ -4,10 +4,11 @@ part proofs/agenda
 
 import graph { Graph }
 import ./debate { Debate }
-import ./verdicts { Link, allows }
+import ./verdicts { Link, allows, counts_as_defeated }
 
 pub type Topic =
   | unanswered(target: Size, objections: List<Size>)  // These stand, and so defeat the target.
+  | withdrawn(premise: Size)                          // A proposal still needs it.
   | deadlock(members: List<Size>)                     // Each waits, through the others, on itself.
 
 pub data Item { topic: Topic, holds_up: List<Size> }
@@ -24,8 +25,11 @@ pub data Agenda { outlooks: List<Outlook>, items: List<Item> }
 // dispute.
 pub spec type Way = premises | unmet | disputed
 
-pub spec fn is_followed(joined: Debate, way: Way, link: Link) -> Bool {
-  match way {
+pub spec fn is_withdrawn(joined: Debate, n: Int) -> Bool { joined.verdicts.get(n) == :withdrawn }
+
+// `link` is one of statement n's. No way leads on from a withdrawn statement.
+pub spec fn is_followed(joined: Debate, way: Way, n: Int, link: Link) -> Bool {
+  not is_withdrawn(joined, n) and match way {
     :premises => link.role == :premise
     :unmet => not allows(link, joined.verdicts)
     :disputed => joined.verdicts.get(link.source) == :in_dispute
@@ -37,7 +41,7 @@ pub spec data Region { statements: List<Int> }
 pub spec fn has_no_exit(joined: Debate, way: Way, region: Region) -> Bool {
   every n in 0..joined.links.size {
     every link in joined.links[n] {
-      if region.statements.has(n) and is_followed(joined, way, link) {
+      if region.statements.has(n) and is_followed(joined, way, n, link) {
         region.statements.has(link.source)
       }
     }
@@ -58,8 +62,11 @@ pub spec fn is_proposal(joined: Debate, n: Int) -> Bool {
     and any mark in statement.marks { mark.kind == :proposal }
 }
 
+// A withdrawn statement faces none.
 pub spec fn is_objection(joined: Debate, objection: Size, target: Int) -> Bool {
-  joined.links.get(target) is some(own) and own.has(Link { role: :objection, source: objection })
+  not is_withdrawn(joined, target)
+    and joined.links.get(target) is some(own)
+    and own.has(Link { role: :objection, source: objection })
 }
 
 pub spec fn are_challenges(joined: Debate, proposal: Size, challenges: [Challenge]) -> Bool {
@@ -67,19 +74,24 @@ pub spec fn are_challenges(joined: Debate, proposal: Size, challenges: [Challeng
     challenges.has(each)
       == (leads_to(joined, :premises, proposal, each.target)
         and is_objection(joined, each.objection, each.target)
-        and joined.verdicts.get(each.objection) != :defeated)
+        and not counts_as_defeated(joined.verdicts.get(each.objection)))
   }
 }
 
 pub spec fn is_about(topic: Topic, n: Size) -> Bool {
   match topic {
     :unanswered(target, _) => target == n
+    :withdrawn(premise) => premise == n
     :deadlock(members) => members.has(n)
   }
 }
 
+pub spec fn is_live_proposal(joined: Debate, n: Int) -> Bool {
+  is_proposal(joined, n) and not is_withdrawn(joined, n)
+}
+
 pub spec fn is_held_up(joined: Debate, proposal: Size, topic: Topic) -> Bool {
-  is_proposal(joined, proposal)
+  is_live_proposal(joined, proposal)
     and any n: Size { is_about(topic, n) and leads_to(joined, :unmet, proposal, n) }
 }
 
@@ -89,7 +101,7 @@ pub spec fn is_unanswered(joined: Debate, objection: Size, target: Int) -> Bool 
 
 pub spec fn is_in_circle(joined: Debate, n: Size) -> Bool {
   joined.verdicts.get(n) == :in_dispute and joined.links.get(n) is some(own) and any link in own {
-    is_followed(joined, :disputed, link) and leads_to(joined, :disputed, link.source, n)
+    is_followed(joined, :disputed, n, link) and leads_to(joined, :disputed, link.source, n)
   }
 }
 
@@ -98,6 +110,7 @@ pub spec fn is_open(joined: Debate, topic: Topic) -> Bool {
   match topic {
     :unanswered(target, objections) => objections.size > 0
       and every n: Size { objections.has(n) == is_unanswered(joined, n, target) }
+    :withdrawn(premise) => is_withdrawn(joined, premise)
     :deadlock(members) => members.size > 0
       and every n in members { joined.verdicts.get(n) == :in_dispute }
   }
@@ -114,9 +127,10 @@ pub spec fn lists(items: [Item], at: Size, proposal: Size) -> Bool {
 
 pub spec fn needs_item(joined: Debate, n: Size) -> Bool {
   is_in_circle(joined, n)
-    or ((any objection: Size { is_unanswered(joined, objection, n) }) and any proposal: Size {
-      is_proposal(joined, proposal) and leads_to(joined, :unmet, proposal, n)
-    })
+    or ((is_withdrawn(joined, n) or any objection: Size { is_unanswered(joined, objection, n) })
+      and any proposal: Size {
+        is_live_proposal(joined, proposal) and leads_to(joined, :unmet, proposal, n)
+      })
 }
 
 pub fn plan(joined: Debate) -> Agenda {
@@ -132,7 +146,7 @@ pub fn plan(joined: Debate) -> Agenda {
   // Each item is an open disagreement, and lists just the proposals that wait on it.
   claim every item in result.items { is_right(joined, item) }
 
-  // A proposal refers to just the items that list it, and has one unless it stands.
+  // A proposal refers to just the items that list it, and has one unless it stands or is withdrawn.
   claim every outlook in result.outlooks {
     every at: Size {
       outlook.items.has(at) == lists(result.items, at, outlook.proposal)
@@ -140,10 +154,13 @@ pub fn plan(joined: Debate) -> Agenda {
   }
 
   claim every outlook in result.outlooks {
-    outlook.items.is_empty() == (joined.verdicts.get(outlook.proposal) == :stands)
+    outlook.items.is_empty()
+      == (joined.verdicts.get(outlook.proposal) == :stands
+        or is_withdrawn(joined, outlook.proposal))
   }
 
-  // No circle is left out, and nor is a standing objection that holds up a proposal.
+  // No circle is left out, and nor is a standing objection or a withdrawn premise that holds up a
+  // proposal.
   claim every n: Size {
     if needs_item(joined, n) {
       any item in result.items { is_about(item.topic, n) }
@@ -152,7 +169,8 @@ pub fn plan(joined: Debate) -> Agenda {
 
   unmet = unmet_links(joined)
   proposals = find_proposals(joined)
-  items = find_items(joined, unmet, proposals)
+  live_proposals = proposals.filter(n => joined.verdicts[n] != :withdrawn)
+  items = find_items(joined, unmet, live_proposals)
 
   unmet_premises = premises_in(unmet)
   held_by = items_by_proposal(items, joined.statements.size)
@@ -174,7 +192,15 @@ pub fn plan(joined: Debate) -> Agenda {
 fn unmet_links(joined: Debate) -> List<List<Link>> {
   claim are_followed(joined, :unmet, result)
 
-  joined.links.map(own => own.filter(link => link.effect(joined.verdicts) != :met))
+  List.filled_by(
+    joined.links.size,
+    n => live_links(joined, n).filter(link => link.effect(joined.verdicts) != :met),
+  )
+}
+
+// Nothing is challenged or held up through a withdrawn statement.
+fn live_links(joined: Debate, n: Size) -> [Link] {
+  if joined.verdicts[n] == :withdrawn { [] } else { joined.links[n] }
 }
 
 fn find_proposals(joined: Debate) -> List<Size> {
@@ -267,11 +293,11 @@ fn sources(links: [Link], role: verdicts.Role) -> List<Size> {
   links.filter(link => link.role == role).map(link => link.source)
 }
 
-// Lists every deadlock, and each unanswered objection that holds up a proposal. Those that hold up
-// the most proposals come first.
+// Lists every deadlock, and each unanswered objection or withdrawn premise that holds up a
+// proposal. Those that hold up the most proposals come first.
 fn find_items(joined: Debate, unmet: [List<Link>], proposals: [Size]) -> List<Item> {
   proved require are_followed(joined, :unmet, unmet)
-  proved require every n: Size { proposals.has(n) == is_proposal(joined, n) }
+  proved require every n: Size { proposals.has(n) == is_live_proposal(joined, n) }
   claim every item in result { is_right(joined, item) }
   claim every n: Size {
     if needs_item(joined, n) {
@@ -300,7 +326,7 @@ fn make_items(
   topics: [Topic],
 ) -> List<Item> {
   proved require are_followed(joined, :unmet, unmet), are_topics(joined, topics)
-  proved require every n: Size { proposals.has(n) == is_proposal(joined, n) }
+  proved require every n: Size { proposals.has(n) == is_live_proposal(joined, n) }
   claim result.size == topics.size
     and every at, item in result { item.topic == topics[at] and is_right(joined, item) }
 
@@ -354,6 +380,7 @@ fn index_topics(topics: [Topic], statement_count: Size) -> List<Size?> {
     spec before = topic_of
     match topic {
       :unanswered(target, _) => topic_of[target] = at
+      :withdrawn(premise) => topic_of[premise] = at
       :deadlock(members) => for member in members { topic_of[member] = at }
     }
 
@@ -368,17 +395,29 @@ fn index_topics(topics: [Topic], statement_count: Size) -> List<Size?> {
 fn find_topics(joined: Debate) -> List<Topic> {
   claim are_topics(joined, result) and cover_all(joined, result)
 
-  (unanswered, deadlocked) = (unanswered_objections(joined), deadlocks(joined))
+  unanswered = unanswered_objections(joined)
+  withdrawn = withdrawn_statements(joined)
+  deadlocked = deadlocks(joined)
   proof topics_add_up(joined, unanswered, deadlocked)
-  unanswered + deadlocked
+  unanswered + withdrawn + deadlocked
+}
+
+fn withdrawn_statements(joined: Debate) -> List<Topic> {
+  var topics = List<Topic>()
+  for n, verdict in joined.verdicts {
+    if verdict == :withdrawn { topics.push(:withdrawn(n)) }
+  }
+
+  topics
 }
 
 fn unanswered_objections(joined: Debate) -> List<Topic> {
   claim are_unanswered(joined, joined.links.size, result)
 
   var topics = List<Topic>()
-  for target, own in joined.links {
-    objections = sources(own, :objection).filter(n => joined.verdicts[n] == :stands)
+  for target in 0..joined.links.size {
+    objections =
+      sources(live_links(joined, target), :objection).filter(n => joined.verdicts[n] == :stands)
     prove every n: Size { objections.has(n) == is_unanswered(joined, n, target) }
     if not objections.is_empty() { topics.push(:unanswered(target, objections)) }
   }
@@ -390,7 +429,10 @@ fn unanswered_objections(joined: Debate) -> List<Topic> {
 fn deadlocks(joined: Debate) -> List<Topic> {
   claim are_deadlocks(joined, result)
 
-  open = joined.links.map(own => own.filter(link => link.effect(joined.verdicts) == :open))
+  open = List.filled_by(
+    joined.links.size,
+    n => live_links(joined, n).filter(link => link.effect(joined.verdicts) == :open),
+  )
   labels = label_components(open)
   circling = List.filled_by(open.size, n => Size(n)).filter(n => {
     joined.verdicts[n] == :in_dispute and open[n].any(link => labels[link.source] == labels[n])

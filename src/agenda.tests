@@ -36,6 +36,27 @@ test "a proposal that rests on itself is held up, though nobody objects" {
   expect agenda.outlooks == [Outlook { proposal: 0, challenges: [], items: [0] }]
 }
 
+test "nothing is challenged or held up through a withdrawn statement" {
+  agenda = plan_for([
+    `{proposal a needs b: A} {claim b needs c, d: B} {claim c: C} {claim d against e: D}`,
+    `{objection e against d: E} {objection f against b: F} {withdraw b, c: No}`,
+  ])
+  expect agenda.outlooks == [Outlook { proposal: 0, challenges: [], items: [0] }]
+  expect agenda.items == [
+    Item { topic: :withdrawn(1), holds_up: [0] },
+    Item { topic: :deadlock([3, 4]), holds_up: [] },
+  ]
+}
+
+test "a withdrawn statement is no item if only an objection or a withdrawn proposal needs it" {
+  agenda = plan_for([
+    `{proposal a needs b: A} {claim b: B} {proposal c: C} {objection d needs b against c: D}`,
+    `{withdraw a, b: No}`,
+  ])
+  expect agenda.items.is_empty()
+  expect agenda.outlooks.all(outlook => outlook.challenges.is_empty() and outlook.items.is_empty())
+}
+
 test "a proposal's challenges are all the undefeated objections under it" (sample: Sample) {
   expected = sample.verdicts()
   agenda = plan(debate.join(sample.papers()))

@@ -65,6 +65,8 @@ fn Page.summary(edit self, listed: [Text], joined: Debate) {
 
 fn Page.proposal(edit self, joined: Debate, outlook: Outlook) {
   @statement(0, joined, outlook.proposal)
+  if joined.verdicts[outlook.proposal] == :withdrawn { return }
+
   challenges = outlook.challenges.map(challenge => {
     name = joined.statements[challenge.objection].name()
     if challenge.target == outlook.proposal { return "{name}" }
@@ -82,6 +84,7 @@ fn Page.item(edit self, joined: Debate, item_number: Int, item: Item) {
   @list(3, "Holds up", names(joined, item.holds_up))
   match item.topic {
     :deadlock(members) => for member in members { @statement(3, joined, member) }
+    :withdrawn(premise) => @statement(3, joined, premise)
     :unanswered(target, objections) => {
       @statement(3, joined, target)
       for objection in objections {
@@ -99,6 +102,7 @@ fn Page.item(edit self, joined: Debate, item_number: Int, item: Item) {
 fn title(joined: Debate, topic: agenda.Topic) -> Text {
   match topic {
     :unanswered(target, _) => "Unanswered challenge to {joined.statements[target].name()}"
+    :withdrawn(premise) => "Withdrawn premise: {joined.statements[premise].name()}"
     :deadlock([only]) => "Deadlock: {joined.statements[only].name()} depends on itself"
     :deadlock(members) => "Deadlock: {names(joined, members).join(", ")}"
   }

@@ -105,3 +105,117 @@ test "withdrawing a statement that another also put gives no agenda" with scenar
     "margin: no agenda, because of 1 mistake",
   ])
 }
+
+test "a withdrawn premise is an item, between unanswered challenges and deadlocks" with scenarios {
+  files = [
+    signed("ane.txt", "Ane", [
+      `{proposal buy needs cheap, sound, demand: Buy the press.}`,
+      `{claim cheap needs grant: We can afford it.}`,
+      `{claim grant needs form: We'll get a grant.}`,
+      `{claim form: The form was sent.}`,
+      `{claim sound: It works.}`,
+      `{claim demand against glut: It will sell.}`,
+    ]),
+    signed("jon.txt", "Jon", [
+      `{objection closed against grant: The fund is closed.}`,
+      `{objection late against form: It was sent late.}`,
+      `{objection rust against sound: It's rusty.}`,
+      `{objection glut against demand: The bars are full.}`,
+    ]),
+    signed("ane2.txt", "Ane", [`{withdraw grant: Jon is right.}`]),
+  ]
+
+  expect run_with(files, "ane.txt jon.txt ane2.txt") == CommandResult {
+    stdout: """
+      AGENDA
+
+      ane.txt: Ane, 6 marks
+      ane2.txt: Ane, 1 mark
+      jon.txt: Jon, 4 marks
+      Statements: 3 standing, 4 defeated, 2 in dispute, 1 withdrawn
+
+
+      PROPOSALS
+      ---------
+
+      buy (proposal): defeated
+        “Buy the press.”
+        — Ane, ane.txt:2
+        Needs: cheap (defeated), demand (in dispute), sound (defeated)
+        Unanswered challenges: glut (to its premise demand), rust (to its premise
+          sound)
+        Held up by: item 1, item 2, item 3
+
+
+      OPEN DISAGREEMENTS
+      ------------------
+
+      1. Unanswered challenge to sound
+         Holds up: buy
+
+         sound (claim): defeated
+           “It works.”
+           — Ane, ane.txt:6
+           Objections: rust (standing)
+
+         rust (objection): standing
+           “It's rusty.”
+           — Jon, jon.txt:4
+           Against: sound
+
+      2. Withdrawn premise: grant
+         Holds up: buy
+
+         grant (claim): withdrawn
+           “We'll get a grant.”
+           — Ane, ane.txt:4
+           Needs: form (defeated)
+           Objections: closed (standing)
+           Withdrawn by Ane, ane2.txt:2: “Jon is right.”
+
+      3. Deadlock: demand, glut
+         Holds up: buy
+
+         demand (claim): in dispute
+           “It will sell.”
+           — Ane, ane.txt:7
+           Against: glut
+           Objections: glut (in dispute)
+
+         glut (objection): in dispute
+           “The bars are full.”
+           — Jon, jon.txt:5
+           Against: demand
+           Objections: demand (in dispute)
+
+
+      OTHER STATEMENTS: DEFEATED
+      --------------------------
+
+      cheap (claim): defeated
+        “We can afford it.”
+        — Ane, ane.txt:3
+        Needs: grant (withdrawn)
+
+      form (claim): defeated
+        “The form was sent.”
+        — Ane, ane.txt:5
+        Objections: late (standing)
+
+
+      OTHER STATEMENTS: STANDING
+      --------------------------
+
+      closed (objection): standing
+        “The fund is closed.”
+        — Jon, jon.txt:2
+        Against: grant
+
+      late (objection): standing
+        “It was sent late.”
+        — Jon, jon.txt:3
+        Against: form
+
+      """,
+  }
+}

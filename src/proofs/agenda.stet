@@ -4,14 +4,15 @@ part of agenda
 spec fn are_followed(joined: Debate, way: Way, followed: [List<Link>]) -> Bool {
   followed.size == joined.links.size and every n in 0..followed.size {
     every link: Link {
-      followed[n].has(link) == (joined.links[n].has(link) and is_followed(joined, way, link))
+      followed[n].has(link) == (joined.links[n].has(link) and is_followed(joined, way, n, link))
     }
   }
 }
 
 spec fn is_step(joined: Debate, way: Way, from: Int, to: Int) -> Bool {
-  0 <= from < joined.links.size
-    and any link in joined.links[from] { link.source == to and is_followed(joined, way, link) }
+  0 <= from < joined.links.size and any link in joined.links[from] {
+    link.source == to and is_followed(joined, way, from, link)
+  }
 }
 
 // Each is the start, or a step from an earlier one.
@@ -238,14 +239,14 @@ spec fn divide_up(statements: [Size], topics: [Topic]) -> Bool {
 
 spec fn is_circling(joined: Debate, labels: [u32], n: Size) -> Bool {
   n < joined.links.size and joined.verdicts.get(n) == :in_dispute and any link in joined.links[n] {
-    is_followed(joined, :disputed, link) and labels.get(link.source) == labels.get(n)
+    is_followed(joined, :disputed, n, link) and labels.get(link.source) == labels.get(n)
   }
 }
 
 spec fn never_rise(joined: Debate, labels: [u32]) -> Bool {
   labels.size == joined.links.size and every n in 0..labels.size {
     every link in joined.links[n] {
-      if is_followed(joined, :disputed, link) {
+      if is_followed(joined, :disputed, n, link) {
         link.source < labels.size and labels[link.source] <= labels[n]
       }
     }
@@ -268,7 +269,8 @@ proof fn dispute_has_a_cause(joined: Debate, labels: [u32], topics: [Topic], n: 
   decreases labels[n]
 
   if not is_circling(joined, labels, n)
-      and joined.links[n].first_where(each => is_followed(joined, :disputed, each)) is some(link) {
+      and joined.links[n].first_where(each => is_followed(joined, :disputed, n, each))
+        is some(link) {
     dispute_has_a_cause(joined, labels, topics, link.source)
   }
 }
