@@ -1,5 +1,5 @@
-// A sample debate in which members repeat objections, and a slow model of its printed agenda. The
-// model follows NOTES.md, and shares nothing with the program.
+// A sample debate in which members repeat objections and withdraw statements, and a slow model of
+// its printed agenda. The model follows NOTES.md, and shares nothing with the program.
 import ./paper
 import ./samples { Number, Sample, beyond }
 
@@ -34,10 +34,19 @@ fn Written.mark(self) -> Text {
   "\{{@kind} {@name}{links.join("")}: {@words}}\n"
 }
 
-pub type Meeting { sample: Sample, verdicts: List<Text>, written: List<Written> = [] }
+// One withdrawal of statement `number`. They come after a paper's other marks.
+data Retraction { number: Number, member: Member, name: Text }
 
-pub fn Meeting.new(sample: Sample, echoes: [Echo]) -> Meeting {
-  verdicts = sample.verdicts().map(each => each.replace("stands", "standing").replace("_", " "))
+pub type Meeting {
+  sample: Sample,
+  verdicts: List<Text>,
+  written: List<Written> = [],
+  retractions: List<Retraction> = [],
+}
+
+pub fn Meeting.new(sample: Sample, echoes: [Echo], withdrawn: [Number] = []) -> Meeting {
+  verdicts =
+    sample.verdicts(withdrawn).map(each => each.replace("stands", "standing").replace("_", " "))
   var meeting = Meeting { sample, verdicts }
   for n in samples.all() {
     kind = if sample.is_proposal(n) { paper.Kind.proposal } else { :claim }
@@ -46,6 +55,14 @@ pub fn Meeting.new(sample: Sample, echoes: [Echo]) -> Meeting {
 
   for echo in echoes {
     if not sample.targets(echo.original).is_empty() { meeting.add(echo) }
+  }
+
+  // Each mark's author withdraws it, by the statement's newest name.
+  for number in withdrawn {
+    name = meeting.link_name(number, :later)
+    for each in meeting.marks(number) {
+      meeting.retractions.push(Retraction { number, member: each.member, name })
+    }
   }
 
   meeting
@@ -85,12 +102,34 @@ fn Meeting.link_name(self, n: Number, naming: Naming) -> Text {
   "s{n}"
 }
 
+fn Meeting.marks_by(self, member: Int) -> List<Text> {
+  @written.filter(each => each.member == member).map(each => each.mark())
+    + @retractions
+      .filter(each => each.member == member)
+      .map(each => "\{withdraw {each.name}: Not {each.number}.}\n")
+}
+
 pub fn Meeting.papers(self) -> List<paper.Paper> {
   List.filled_by(4, member => {
-    marks = @written.filter(each => each.member == member).map(each => each.mark())
-    paper.read("p{member}", "Author: Member {member}\n" + marks.join("Some prose. "))
+    paper.read("p{member}", "Author: Member {member}\n" + @marks_by(member).join("Some prose. "))
   })
 }
+
+fn Meeting.withdrawals(self, n: Number) -> Text {
+  var lines = ""
+  for member in 0..4 {
+    for at, mark in @marks_by(member) {
+      if mark.contains(": Not {n}.") {
+        lines.add(" Withdrawn by Member {member}, p{member}:{2 + at}: “Not {n}.”")
+      }
+    }
+  }
+
+  lines
+}
+
+fn Meeting.is_withdrawn(self, n: Number) -> Bool { @verdicts[n] == "withdrawn" }
+fn Meeting.has_fallen(self, n: Number) -> Bool { @verdicts[n] == "defeated" or @is_withdrawn(n) }
 
 // The one that's quoted comes first.
 fn Meeting.marks(self, n: Number) -> List<Written> {
@@ -131,6 +170,7 @@ fn Meeting.in_full(self, n: Number) -> Text {
     + labeled("Against", marks[0].targets.sorted())
     + labeled("Needs", @with_verdicts(@sample.premises(n)))
     + labeled("Objections", @with_verdicts(@sample.objections(n)))
+    + @withdrawals(n)
 }
 
 fn Meeting.with_verdicts(self, numbers: [Number]) -> List<Text> {
@@ -144,10 +184,13 @@ fn Meeting.challenges(self, proposal: Number) -> List<Text> {
     target = under[at]
     note = if target == proposal { "" } else { " (to its premise {@name(target)})" }
     for objection in @by_name(@sample.objections(target)) {
-      if @verdicts[objection] != "defeated" { found.push("{@name(objection)}{note}") }
+      if not @has_fallen(objection) { found.push("{@name(objection)}{note}") }
     }
 
-    for premise in @by_name(@sample.premises(target)) { under.push_unique(premise) }
+    for premise in @by_name(@sample.premises(target)) {
+      if not @is_withdrawn(premise) { under.push_unique(premise) }
+    }
+
     at += 1
   }
 
@@ -162,8 +205,13 @@ data Disagreement {
 }
 
 fn Meeting.waits_on(self, n: Number) -> List<Number> {
+  if @is_withdrawn(n) { return [] }
   @sample.premises(n).filter(m => @verdicts[m] != "standing")
-    + @sample.objections(n).filter(m => @verdicts[m] != "defeated")
+    + @sample.objections(n).filter(m => not @has_fallen(m))
+}
+
+fn Meeting.still_needs(self, n: Number) -> Set<Number> {
+  beyond(n, m => if @is_withdrawn(m) { [] } else { @sample.premises(m) })
 }
 
 fn Meeting.disagreements(self, proposals: [Number]) -> List<Disagreement> {
@@ -173,7 +221,18 @@ fn Meeting.disagreements(self, proposals: [Number]) -> List<Disagreement> {
     samples.all().map(n => beyond(n, m => steps[m].filter(k => @verdicts[k] == "in dispute")))
 
   var unanswered = List<Disagreement>(), deadlocks = List<Disagreement>()
+  var premises = List<Disagreement>()
   for n in @by_name(samples.all()) {
+    if @is_withdrawn(n) {
+      holds_up = proposals.filter(m => @still_needs(m).has(n))
+      title = "Withdrawn premise: {@name(n)}"
+      if holds_up.size > 0 {
+        premises.push(Disagreement { title, subjects: [n], objections: [], holds_up })
+      }
+
+      continue
+    }
+
     holds_up = proposals.filter(m => m == n or awaited[m].has(n))
     objections = @by_name(@sample.objections(n).filter(m => @verdicts[m] == "standing"))
     if objections.size > 0 and holds_up.size > 0 {
@@ -189,19 +248,21 @@ fn Meeting.disagreements(self, proposals: [Number]) -> List<Disagreement> {
     }
   }
 
-  (unanswered + deadlocks).sorted_by(each => -each.holds_up.size)
+  (unanswered + premises + deadlocks).sorted_by(each => -each.holds_up.size)
 }
 
 fn Meeting.summary(self) -> Text {
   papers = List.filled_by(4, member => {
-    count = @written.count(each => each.member == member)
+    count = @marks_by(member).size
     "p{member}: Member {member}, {count.with_noun("mark", "marks")}"
   })
 
   counts = ["standing", "defeated", "in dispute"].map(
     verdict => "{@verdicts.count(each => each == verdict)} {verdict}"
   )
-  papers.join(" ") + labeled("Statements", counts)
+  withdrawn = samples.all().count(n => @is_withdrawn(n))
+  ending = if withdrawn > 0 { ", {withdrawn} withdrawn" } else { "" }
+  papers.join(" ") + labeled("Statements", counts) + ending
 }
 
 fn heading(title: Str) -> Text { "{title} {"-".repeat(title.size)}" }
@@ -215,6 +276,11 @@ pub fn Meeting.agenda(self) -> List<Text> {
   var page: List<Text> = ["AGENDA", @summary()], shown = Set.of(proposals)
   page.push(heading("PROPOSALS") + if proposals.is_empty() { " None is marked." } else { "" })
   for n in proposals {
+    if @is_withdrawn(n) {
+      page.push(@in_full(n))
+      continue
+    }
+
     var held_by = List<Text>()
     for at, item in items {
       if item.holds_up.has(n) { held_by.push("item {at + 1}") }
@@ -233,7 +299,7 @@ pub fn Meeting.agenda(self) -> List<Text> {
     shown.extend(item.subjects + item.objections)
   }
 
-  for verdict in ["in dispute", "defeated", "standing"] {
+  for verdict in ["in dispute", "defeated", "standing", "withdrawn"] {
     others = numbers.filter(n => @verdicts[n] == verdict and not shown.has(n))
     if others.size > 0 {
       page.push(heading("OTHER STATEMENTS: {verdict.upper_ascii()}"))

@@ -86,6 +86,32 @@ test "every word of the agenda is the model's, in a tangled debate" (
   expect_model_agenda(Meeting.new(samples.tangled(seed), echoes))
 }
 
+test "every word of the agenda is the model's, with withdrawals" (
+  seed: u64,
+  echoes: List<Echo>,
+  withdrawn: List<Number>,
+) {
+  // A long list withdraws nearly everything, so its beginnings are tried too.
+  for size in [1, 2, 3, withdrawn.size] {
+    expect_model_agenda(Meeting.new(samples.tangled(seed), echoes, withdrawn.first_items(size)))
+  }
+}
+
+test "withdrawals are listed by file and line, and a paper that's named twice counts once" {
+  first = paper.read(
+    "a",
+    "Author: Ane\n\{claim a: A.}{"\n".repeat(7)}\{withdraw a: Z.}\n\{withdraw a: Y.}",
+  )
+  second = paper.read("b", "Author: Ane\n\{withdraw a: X.}")
+  expect agenda_of([second, first, second]).ends_with("""
+      — Ane, a:2
+      Withdrawn by Ane, a:9: “Z.”
+      Withdrawn by Ane, a:10: “Y.”
+      Withdrawn by Ane, b:2: “X.”
+
+    """)
+}
+
 test "a repeat whose name sorts first is quoted in its own author's spelling" {
   text = agenda_of([
     paper.read("ane", "Author: Ane\n\{proposal buy: Buy.} \{objection rust against buy: Rusty.}"),

@@ -51,10 +51,10 @@ pub fn Sample.papers(self) -> List<paper.Paper> {
   })
 }
 
-pub fn Sample.verdicts(self) -> List<Text> {
-  var standing = Set<Number>(), defeated = Set<Number>()
+pub fn Sample.verdicts(self, withdrawn: [Number] = []) -> List<Text> {
+  var standing = Set<Number>(), defeated = Set.of(withdrawn)
   for _ in all() {
-    for n in all() {
+    for n in all().filter(n => not withdrawn.has(n)) {
       premises = @premises(n)
       objections = @objections(n)
       if premises.all(m => standing.has(m)) and objections.all(m => defeated.has(m)) {
@@ -67,7 +67,9 @@ pub fn Sample.verdicts(self) -> List<Text> {
     }
   }
 
-  all().map(n => if standing.has(n) {
+  all().map(n => if withdrawn.has(n) {
+    "withdrawn"
+  } else if standing.has(n) {
     "stands"
   } else if defeated.has(n) {
     "defeated"
