@@ -3,18 +3,23 @@ import printf
 import unicode
 import unicode/wrapping
 import ./agenda { Item, Outlook }
+import ./changes { Change }
 import ./debate { Debate }
 import ./paper { Mark, Paper }
 import ./verdicts { Role, Verdict }
 
 const page_width = 80
 
-type Page { text: Text = "", is_quoted: List<Bool> }
+type Page { text: Text = "", is_quoted: List<Bool> = [] }
 
-pub fn write(papers: [Paper], joined: Debate) -> Text {
-  claim list_papers(papers) returns _ and result == lay_out(list_papers(papers), joined)
+// `changed` is none unless there's an earlier round to compare with.
+pub fn write(papers: [Paper], joined: Debate, changed: List<Change>? = none) -> Text {
+  // The changes are one more section, and alter nothing else.
+  claim list_papers(papers) returns _
+    and result
+      == summary(list_papers(papers), joined) + changes_section(joined, changed) + body(joined)
 
-  lay_out(list_papers(papers), joined)
+  summary(list_papers(papers), joined) + changes_section(joined, changed) + body(joined)
 }
 
 pub fn list_papers(papers: [Paper]) -> List<Text> {
@@ -35,11 +40,38 @@ fn describe(each: Paper) -> Text {
   "{each.file}: {each.author}, {count.with_noun("mark", "marks")}"
 }
 
-fn lay_out(listed: [Text], joined: Debate) -> Text {
-  var page = Page { is_quoted: List.filled(joined.statements.size, false) }
+fn summary(listed: [Text], joined: Debate) -> Text {
+  var page = Page {}
   page.line(0, "AGENDA")
-  page.summary(listed, joined)
+  page.text.add("\n")
+  for entry in listed { page.line(0, entry) }
 
+  counted = Verdict.all.filter(verdict => verdict != :withdrawn or joined.verdicts.has(:withdrawn))
+  counts =
+    counted.map(verdict => "{joined.verdicts.count(each => each == verdict)} {adjective(verdict)}")
+  page.line(0, "Statements: {counts.join(", ")}")
+  page.text
+}
+
+fn changes_section(joined: Debate, changed: List<Change>?) -> Text {
+  listed = changed else return ""
+  var page = Page {}
+  page.heading("CHANGES THIS ROUND")
+  if listed.is_empty() { page.line(0, "None.") }
+  for change in listed {
+    lead = joined.statements[change.statement].lead()
+    history = if change.was is some(was) { "was {adjective(was)}, now" } else { "new," }
+    page.line(
+      0,
+      "{lead.name} ({lead.kind.name}): {history} {adjective(joined.verdicts[change.statement])}",
+    )
+  }
+
+  page.text
+}
+
+fn body(joined: Debate) -> Text {
+  var page = Page { is_quoted: List.filled(joined.statements.size, false) }
   planned = agenda.plan(joined)
   page.heading("PROPOSALS")
   if planned.outlooks.is_empty() { page.line(0, "None is marked.") }
@@ -51,16 +83,6 @@ fn lay_out(listed: [Text], joined: Debate) -> Text {
 
   page.other_statements(joined)
   page.text
-}
-
-fn Page.summary(edit self, listed: [Text], joined: Debate) {
-  @text.add("\n")
-  for entry in listed { @line(0, entry) }
-
-  counted = Verdict.all.filter(verdict => verdict != :withdrawn or joined.verdicts.has(:withdrawn))
-  counts =
-    counted.map(verdict => "{joined.verdicts.count(each => each == verdict)} {adjective(verdict)}")
-  @line(0, "Statements: {counts.join(", ")}")
 }
 
 fn Page.proposal(edit self, joined: Debate, outlook: Outlook) {
