@@ -72,6 +72,10 @@ test "papers that use every part of the format are read" with scenarios {
     ran = run_command("ane.txt jon.txt miren.txt inaki.txt")
     expect ran.exit_code == 0 and ran.stdout.contains("buy-press (proposal): standing\n")
     expect ran.stdout.contains("Also put as rust by Jon Agirre, jon.txt:4\n")
+
+    write_file("jon2.txt", "Author: JON AGIRRE\n\{Withdraw rent-press, glut: Ados.}")
+    second = run_command("ane.txt jon.txt miren.txt --new inaki.txt jon2.txt")
+    expect second.stdout.contains("rent-press (proposal): was defeated, now withdrawn\n")
   })
 }
 
@@ -347,6 +351,36 @@ test "the command line needs a paper, and the help shows the marks" with scenari
   with_papers(() => {
     expect run_command("").exit_code == 2
     expect run_command("--help").stdout.contains(`{objection rust against cheap:`)
+  })
+}
+
+test "the help shows a withdrawal, and a second round" with scenarios {
+  with_papers(() => {
+    ran = run_command(each("--help", "ane --new jon -h"))
+    expect ran.exit_code == 0 and ran.stdout.contains(`{withdraw rust:`)
+    expect ran.stdout.contains("margin round1/*.txt --new round2/*.txt\n")
+    expect ran.stdout.contains("  --new  the papers after this are this round's\n")
+  })
+}
+
+test "--new comes once, with a paper on each side" with scenarios {
+  with_papers(() => {
+    (arguments, complaint) = each(
+      ("ane --new jon --new jon", "was given twice"),
+      ("ane --new --new jon", "was given twice"),
+      ("--new ane", "needs a paper on each side"),
+      ("ane --new", "needs a paper on each side"),
+      ("--new", "needs a paper on each side"),
+    )
+    expect run_command(arguments)
+      == CommandResult { exit_code: 2, stderr: "margin: --new {complaint} (see --help)\n" }
+  })
+}
+
+test "a file on both sides of --new is an earlier one" with scenarios {
+  with_papers(() => {
+    expect run_command("ane jon --new jon").stdout
+      .contains("THIS ROUND\n------------------\nNone.\n")
   })
 }
 
