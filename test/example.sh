@@ -19,6 +19,23 @@ Author: Iker Olano
 END
 "$PROGRAM" example/*.txt iker.txt | grep -qx 'buy-press (proposal): standing'
 
+# So does a withdrawal, and a second round says so.
+cat > jon2.txt <<'END'
+Author: Jon Agirre
+{withdraw glut, rent-press: Ane has convinced me.}
+END
+"$PROGRAM" example/*.txt --new jon2.txt > second
+sed -n '/^CHANGES THIS ROUND$/,/^$/p' second > changes
+cmp changes - <<'END'
+CHANGES THIS ROUND
+------------------
+buy-press (proposal): was in dispute, now standing
+rent-press (proposal): was defeated, now withdrawn
+demand (claim): was in dispute, now standing
+glut (objection): was in dispute, now withdrawn
+
+END
+
 # An agenda that's lost isn't passed off as written.
 if [ -w /dev/full ]; then
   code=0

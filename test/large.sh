@@ -76,3 +76,28 @@ check_refused 'printf "{objection a against"; for (i = 0; i < n / 2; i++) printf
 check_refused 'print "{claim save: Save.}"
   for (i = 0; i < n; i++) print "{proposal p" i " against save: Buy it.}"' \
   99999 'use one name, or reword one'
+
+# One withdrawal of everything that a proposal needs.
+check 'printf "{proposal p needs"; for (i = 0; i < n; i++) printf " s" i; print ": Buy.}"
+  printf "{withdraw"; for (i = 0; i < n; i++) printf " s" i; print ": No.}"
+  for (i = 0; i < n; i++) print "{claim s" i ": Yes.}"' \
+  '0 standing, 1 defeated, 0 in dispute, 100000 withdrawn'
+
+# One objection with many names, which is withdrawn by each of them.
+check 'print "{proposal p: Buy.}"
+  for (i = 0; i < n / 2; i++) print "{objection o" i " against p: No.} {withdraw o" i ": Yes.}"' \
+  '1 standing, 0 defeated, 0 in dispute, 1 withdrawn'
+
+# The same, but another member has put it too.
+printf 'Author: Jon\n{objection z against p: No.}\n' > other
+code=0
+"$PROGRAM" paper other > agenda 2> errors || code=$?
+[ "$code" = 1 ]
+[ "$(grep -c 'all who put it must withdraw it$' errors)" = 50000 ]
+
+# A second round in which one withdrawal changes every verdict of a chain.
+write_paper 'print "{proposal s0: Buy.}"
+  for (i = 1; i < n; i++) print "{objection s" i " against s" i - 1 ": No.}"'
+printf 'Author: Ane\n{withdraw s99999: Yes.}\n' > other
+"$PROGRAM" paper --new other > agenda
+[ "$(grep -c '): was .*, now ' agenda)" = 100000 ]
