@@ -398,11 +398,13 @@ fn find_topics(joined: Debate) -> List<Topic> {
   unanswered = unanswered_objections(joined)
   withdrawn = withdrawn_statements(joined)
   deadlocked = deadlocks(joined)
-  proof topics_add_up(joined, unanswered, deadlocked)
+  proof topics_add_up(joined, unanswered, withdrawn, deadlocked)
   unanswered + withdrawn + deadlocked
 }
 
 fn withdrawn_statements(joined: Debate) -> List<Topic> {
+  claim are_withdrawn(joined, joined.verdicts.size, result)
+
   var topics = List<Topic>()
   for n, verdict in joined.verdicts {
     if verdict == :withdrawn { topics.push(:withdrawn(n)) }

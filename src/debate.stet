@@ -60,6 +60,8 @@ pub type Debate {
   claim every n, verdict in @verdicts {
     (verdict == :withdrawn) == any each in @withdrawals { withdraws(@statements, each, n) }
   }
+  // Each was withdrawn by all who put it, and by nobody else.
+  claim every n in 0..@statements.size { is_agreed(@statements, @withdrawals, n) }
 
 // The first statement that has a mark of this name. It's -1 if there's none.
 pub spec fn number_of(statements: [Statement], name: Name) -> Int {
@@ -210,10 +212,10 @@ pub fn join(papers: [Paper]) -> Debate {
   }
 
   // Papers that can be read are refused just for a name that's unknown or means two things, for a
-  // near repeat, or for two proposals that would become one.
+  // near repeat, for two proposals that would become one, or for a withdrawal that isn't allowed.
   claim if every each in papers { each.mistakes.is_empty() } {
     if sorted_marks(papers) returns marks and sorted_withdrawals(papers) returns withdrawals {
-      succeeds == (can_be_joined(marks) and withdraw_known_names(marks, withdrawals))
+      succeeds == (can_be_joined(marks) and are_allowed(marks, withdrawals))
     }
   }
 
@@ -249,7 +251,7 @@ pub spec fn precedes(a: Mark, b: Mark) -> Bool {
 }
 
 fn join_marks(marks: [Mark], withdrawals: [Withdrawal]) -> Debate {
-  claim succeeds == (can_be_joined(marks) and withdraw_known_names(marks, withdrawals))
+  claim succeeds == (can_be_joined(marks) and are_allowed(marks, withdrawals))
   claim if succeeds { result.marks == marks and result.withdrawals == withdrawals }
 
   positions = first_positions(marks)
@@ -261,6 +263,7 @@ fn join_marks(marks: [Mark], withdrawals: [Withdrawal]) -> Debate {
   (statements, numbers) = make_statements(marks, labels)
   proof numbers_go_by_name(marks, statements, numbers)
   proof synonyms_share_a_number(marks, statements)
+  proof agreed_is_allowed(marks, statements, withdrawals)
   mentions = find_mentions(withdrawals, positions, statements, numbers)
   refuse_any(
     near_repeats(marks, positions, labels)
@@ -270,6 +273,7 @@ fn join_marks(marks: [Mark], withdrawals: [Withdrawal]) -> Debate {
 
   links = make_links(marks, positions, statements, numbers)
   is_withdrawn = mentions.map(own => own.size > 0)
+  proof mentioned_are_withdrawn(statements, withdrawals, mentions)
   Debate {
     statements,
     verdicts: verdicts.judge(links, is_withdrawn),

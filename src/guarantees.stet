@@ -1,14 +1,17 @@
 // What members can rely on, proved from the claims of `judge` and of a Debate.
 part proofs/aliases, proofs/guarantees
 
-import ./debate { Debate, are_two_proposals, is_in_papers, number_of }
+import ./changes { Change }
+import ./debate { Debate, are_two_proposals, is_in_papers, number_of, same_author }
 import ./grouping {
   Grouping, are_marked, are_repeats, joins_all_matches, lists_match, marks_match, names_match,
   words_key, words_match,
 }
-import ./paper { Mark, Name, Paper }
+import ./paper { Mark, Name, Paper, Withdrawal }
 import ./report
-import ./verdicts { History, Link, Verdict, defeats, follows_rule, is_closed, is_grounded, judge }
+import ./verdicts {
+  History, Link, Verdict, counts_as_defeated, defeats, follows_rule, is_closed, is_grounded, judge,
+}
 
 // Statement n of `a` is statement `place[n]` of `b`, and has the same links there, in any order and
 // any number of times. Several statements of `a` may have one place, as copies of an objection do.
@@ -109,7 +112,7 @@ pub spec fn only_adds_repeats(before: Debate, marks: [Mark]) -> Bool {
 }
 
 pub proof fn repeats_change_no_verdict(before: Debate, after: Debate) {
-  require only_adds_repeats(before, after.marks)
+  require only_adds_repeats(before, after.marks), after.withdrawals == before.withdrawals
   claim every mark in before.marks { after.verdict_on(mark.name) == before.verdict_on(mark.name) }
 
   same_statements(before, after)
@@ -142,7 +145,7 @@ pub spec fn only_puts_words_again(before: Debate, after: Debate) -> Bool {
 
 // If such papers aren't refused, no answered objection has come back.
 pub proof fn the_same_words_change_no_verdict(before: Debate, after: Debate) {
-  require only_puts_words_again(before, after)
+  require only_puts_words_again(before, after), after.withdrawals == before.withdrawals
   claim every mark in before.marks { after.verdict_on(mark.name) == before.verdict_on(mark.name) }
 
   same_verdicts(before, after)
@@ -179,16 +182,16 @@ pub spec fn objects_to(joined: Debate, objection: Mark, mark: Mark) -> Bool {
 
 // The spec's rule, on the marks as members wrote them.
 pub proof fn marks_follow_the_rule(joined: Debate, mark: Mark) {
-  require joined.marks.has(mark)
+  require joined.marks.has(mark), joined.verdict_on(mark.name) != :withdrawn
   claim joined.verdict_on(mark.name) is not none
   claim (joined.verdict_on(mark.name) == :stands)
     == ((every name in mark.premises { joined.verdict_on(name) == :stands })
       and every other in joined.marks {
-        if objects_to(joined, other, mark) { joined.verdict_on(other.name) == :defeated }
+        if objects_to(joined, other, mark) { counts_as_defeated(joined.verdict_on(other.name)) }
       })
 
   claim (joined.verdict_on(mark.name) == :defeated)
-    == ((any name in mark.premises { joined.verdict_on(name) == :defeated })
+    == ((any name in mark.premises { counts_as_defeated(joined.verdict_on(name)) })
       or any other in joined.marks {
         objects_to(joined, other, mark) and joined.verdict_on(other.name) == :stands
       })
@@ -198,7 +201,7 @@ pub proof fn marks_follow_the_rule(joined: Debate, mark: Mark) {
 
 // Something other than `rival` defeats the mark.
 pub spec fn is_answered_from_outside(joined: Debate, mark: Mark, rival: Mark) -> Bool {
-  (any name in mark.premises { joined.verdict_on(name) == :defeated })
+  (any name in mark.premises { counts_as_defeated(joined.verdict_on(name)) })
     or any other in joined.marks {
       objects_to(joined, other, mark)
         and joined.verdict_on(other.name) == :stands
@@ -211,6 +214,7 @@ pub proof fn neither_side_wins_unaided(joined: Debate, a: Mark, b: Mark) {
     joined.marks.has(b),
     objects_to(joined, a, b),
     objects_to(joined, b, a)
+  require joined.verdict_on(a.name) != :withdrawn, joined.verdict_on(b.name) != :withdrawn
   require not is_answered_from_outside(joined, a, b), not is_answered_from_outside(joined, b, a)
   claim joined.verdict_on(a.name) == :in_dispute and joined.verdict_on(b.name) == :in_dispute
 
@@ -219,16 +223,18 @@ pub proof fn neither_side_wins_unaided(joined: Debate, a: Mark, b: Mark) {
 }
 
 // The same papers, in any order and any number of times, give the same text or are refused alike.
-pub proof fn order_of_papers_changes_nothing(a: [Paper], b: [Paper]) {
+pub proof fn order_of_papers_changes_nothing(a: [Paper], b: [Paper], changed: List<Change>?) {
   require every each in a { b.has(each) }
   require every each in b { a.has(each) }
   claim not (debate.join(a) succeeds and debate.join(b) fails _)
   claim if debate.join(a) returns of_a and debate.join(b) returns of_b {
-    if report.write(a, of_a) returns text_a and report.write(b, of_b) returns text_b {
+    if report.write(a, of_a, changed) returns text_a
+        and report.write(b, of_b, changed) returns text_b {
       text_a == text_b
     }
   }
 
   same_marks(a, b)
+  same_withdrawals(a, b)
   same_listing(a, b)
 }

@@ -35,7 +35,9 @@ pub fn Mark.place(self) -> Text { "{@file}:{@line}" }
 // A mark that takes statements back. It isn't a statement itself.
 pub data Withdrawal { file: Text, line: Int, author: Text, words: Text, names: List<Name> }
 
-pub Withdrawal is Ordered
+pub fn Withdrawal.sort_key(self) -> (Str, Int, Str, Str, [Name]) {
+  (@file, @line, @author, @words, @names)
+}
 
 pub fn Withdrawal.place(self) -> Text { "{@file}:{@line}" }
 

@@ -9,16 +9,22 @@ pub spec fn withdraws(statements: [Statement], withdrawal: Withdrawal, n: Int) -
   any name in withdrawal.names { number_of(statements, name) == n }
 }
 
+pub spec fn has_mention(mentions: [Mention], at: Int) -> Bool {
+  any each in mentions { each.withdrawal == at }
+}
+
 pub spec fn are_mentions(
   statements: [Statement],
   withdrawals: [Withdrawal],
   mentions: [List<Mention>],
 ) -> Bool {
   mentions.size == statements.size and every n in 0..mentions.size {
-    every at: Size {
-      (any each in mentions[n] { each.withdrawal == at })
-        == (at < withdrawals.size and withdraws(statements, withdrawals[at], n))
-    }
+    (every each in mentions[n] {
+      each.withdrawal < withdrawals.size and withdraws(statements, withdrawals[each.withdrawal], n)
+    })
+      and every at, withdrawal in withdrawals {
+        if withdraws(statements, withdrawal, n) { has_mention(mentions[n], at) }
+      }
   }
 }
 
@@ -36,16 +42,44 @@ pub spec fn same_author(mark: Mark, withdrawal: Withdrawal) -> Bool {
   author_key(mark.author) == author_key(withdrawal.author)
 }
 
+// The mark's author has withdrawn statement n.
+pub spec fn has_withdrawn(
+  statements: [Statement],
+  withdrawals: [Withdrawal],
+  mark: Mark,
+  n: Int,
+) -> Bool {
+  any own in withdrawals { same_author(mark, own) and withdraws(statements, own, n) }
+}
+
 // Whoever withdraws statement n put it, and all who put it withdraw it.
 pub spec fn is_agreed(statements: [Statement], withdrawals: [Withdrawal], n: Int) -> Bool {
   0 <= n < statements.size and every withdrawal in withdrawals {
     if withdraws(statements, withdrawal, n) {
       (any mark in statements[n].marks { same_author(mark, withdrawal) })
-        and every mark in statements[n].marks {
-          any own in withdrawals { same_author(mark, own) and withdraws(statements, own, n) }
-        }
+        and every mark in statements[n].marks { has_withdrawn(statements, withdrawals, mark, n) }
     }
   }
+}
+
+pub spec fn takes_back(marks: [Mark], withdrawal: Withdrawal, mark: Mark) -> Bool {
+  any name in withdrawal.names { are_synonyms(marks, name, mark.name) }
+}
+
+// The same rule, for one of some marks that may never become a debate.
+pub spec fn is_allowed(marks: [Mark], withdrawals: [Withdrawal], mark: Mark) -> Bool {
+  every withdrawal in withdrawals {
+    if takes_back(marks, withdrawal, mark) {
+      (any own in marks {
+        are_repeats(marks, own, mark) and same_author(own, withdrawal)
+      }) and any own in withdrawals { same_author(mark, own) and takes_back(marks, own, mark) }
+    }
+  }
+}
+
+pub spec fn are_allowed(marks: [Mark], withdrawals: [Withdrawal]) -> Bool {
+  withdraw_known_names(marks, withdrawals)
+    and every mark in marks { is_allowed(marks, withdrawals, mark) }
 }
 
 pub spec fn is_withdrawal_in(withdrawal: Withdrawal, papers: [Paper]) -> Bool {
@@ -57,12 +91,23 @@ pub fn sorted_withdrawals(papers: [Paper]) -> List<Withdrawal> {
     result.has(withdrawal) == is_withdrawal_in(withdrawal, papers)
   }
 
-  claim result.strictly_sorted((a, b) => a < b)
+  claim result.strictly_sorted((a, b) => is_earlier(a, b))
 
   var withdrawals = papers.flat_map(each => each.withdrawals)
-  withdrawals.sort()
+  withdrawals.sort_by(each => each.sort_key())
+  prove every b in 0..withdrawals.size {
+    every a in 0..b { not (withdrawals[b].sort_key() < withdrawals[a].sort_key()) }
+  }
+
+  proof only_copied_withdrawals_tie(withdrawals)
   withdrawals.dedup()
   withdrawals
+}
+
+pub spec fn is_earlier(a: Withdrawal, b: Withdrawal) -> Bool {
+  opaque
+
+  a.sort_key() < b.sort_key()
 }
 
 fn mistake_at(withdrawal: Withdrawal, message: Str) -> Mistake {
@@ -92,17 +137,58 @@ fn find_mentions(
   statements: [Statement],
   numbers: [Size],
 ) -> List<List<Mention>> {
+  proved require every withdrawal in withdrawals {
+    every name in withdrawal.names {
+      positions.get(name) is some(at)
+        and at < numbers.size
+        and numbers[at] == number_of(statements, name)
+    }
+  }
+
   claim are_mentions(statements, withdrawals, result)
 
   var mentions = List.filled(statements.size, List<Mention>())
   for at, withdrawal in withdrawals {
-    for name in withdrawal.names {
-      edit own = mentions[numbers[positions[name]]]
-      if own.last()?.withdrawal != at { own.push(Mention { withdrawal: at, name }) }
+    invariant are_mentions(statements, withdrawals[..at], mentions)
+
+    named = withdrawal.names.map(name => numbers[positions[name]])
+    prove every n in 0..statements.size {
+      named.has(Size(n)) == withdraws(statements, withdrawal, n)
+    }
+
+    spec before = mentions
+    add_mentions(edit mentions, at, withdrawal.names, named)
+    prove every n in 0..mentions.size {
+      every each in mentions[n] {
+        has_mention(mentions[n], each.withdrawal)
+          and (has_mention(before[n], each.withdrawal)
+            or (each.withdrawal == at and named.has(Size(n))))
+      }
     }
   }
 
   mentions
+}
+
+// `named` has the statement of each name. One that's named twice is mentioned once.
+fn add_mentions(
+  edit mentions: List<List<Mention>>,
+  withdrawal: Size,
+  names: [Name],
+  named: [Size],
+) {
+  claim mentions.size == old mentions.size and every n in 0..mentions.size {
+    every at: Int {
+      has_mention(mentions[n], at)
+        == (has_mention((old mentions)[n], at) or (at == withdrawal and named.has(Size(n))))
+    }
+  }
+
+  for done, n in named {
+    if mentions[n].last()?.withdrawal != withdrawal {
+      mentions[n].push(Mention { withdrawal, name: names[done] })
+    }
+  }
 }
 
 fn forbidden_withdrawals(
@@ -130,13 +216,30 @@ fn check_authors(
   withdrawals: [Withdrawal],
   mentions: [Mention],
 ) -> List<Mistake> {
-  authors = statement.marks.map(mark => spelling.key(mark.author))
-  withdrawers = mentions.map(each => spelling.key(withdrawals[each.withdrawal].author))
+  proved require every each in mentions { each.withdrawal < withdrawals.size }
+  claim result.is_empty() == every mention in mentions {
+    (any mark in statement.marks { same_author(mark, withdrawals[mention.withdrawal]) })
+      and every mark in statement.marks {
+        any own in mentions { same_author(mark, withdrawals[own.withdrawal]) }
+      }
+  }
+
+  authors = statement.marks.map(mark => key_of(mark.author))
+  withdrawers = mentions.map(each => key_of(withdrawals[each.withdrawal].author))
+  prove every a, mark in statement.marks {
+    every b, each in mentions {
+      same_author(mark, withdrawals[each.withdrawal]) == (authors[a] == withdrawers[b])
+    }
+  }
+
   (has_put, has_withdrawn) = (Set.of(authors), Set.of(withdrawers))
   holdout = authors.find_where(author => not has_withdrawn.has(author))
 
   var mistakes = List<Mistake>()
   for at, mention in mentions {
+    invariant mistakes.is_empty()
+      == every earlier in 0..at { holdout is none and has_put.has(withdrawers[earlier]) }
+
     withdrawal = withdrawals[mention.withdrawal]
     if not has_put.has(withdrawers[at]) {
       mistakes.push(not_its_author(withdrawal, mention.name, statement.lead()))
@@ -146,6 +249,13 @@ fn check_authors(
   }
 
   mistakes
+}
+
+// Authors' names are compared as words are.
+fn key_of(author: Text) -> Text {
+  claim author_key(author) == result
+
+  spelling.key(author)
 }
 
 fn not_its_author(withdrawal: Withdrawal, name: Name, lead: Mark) -> Mistake {

@@ -166,7 +166,7 @@ proof fn topics_are_reached(
   reached: [u32],
   found: [Size],
 ) {
-  require is_proposal(joined, proposal), is_index(topics, topics.size, topic_of)
+  require is_live_proposal(joined, proposal), is_index(topics, topics.size, topic_of)
   require every n: Size {
     leads_to(joined, :unmet, proposal, n) == any each in reached { each == n }
   }
@@ -202,6 +202,14 @@ spec fn are_unanswered(joined: Debate, done: Int, topics: [Topic]) -> Bool {
     }
 }
 
+spec fn are_withdrawn(joined: Debate, done: Int, topics: [Topic]) -> Bool {
+  are_topics(joined, topics)
+    and (every topic in topics { topic is :withdrawn(premise) and premise < done })
+    and every n: Size {
+      if n < done and is_withdrawn(joined, n) { mention(topics, n) }
+    }
+}
+
 spec fn are_deadlocks(joined: Debate, topics: [Topic]) -> Bool {
   are_topics(joined, topics)
     and (every topic in topics { topic is :deadlock(_) })
@@ -214,11 +222,7 @@ spec fn are_deadlocks(joined: Debate, topics: [Topic]) -> Bool {
 }
 
 spec fn cover_all(joined: Debate, topics: [Topic]) -> Bool {
-  (every n: Size {
-    every objection: Size {
-      if is_unanswered(joined, objection, n) { mention(topics, n) }
-    }
-  })
+  cover_defeats(joined, topics)
     and (every n: Size {
       if is_in_circle(joined, n) {
         any topic in topics { topic is :deadlock(_) and is_about(topic, n) }
@@ -297,17 +301,30 @@ proof fn deadlocks_are_found(joined: Debate, labels: [u32], circling: [Size], to
   }
 }
 
-// A defeat goes back, through premises that were defeated earlier, to an objection that stands.
+spec fn cover_defeats(joined: Debate, topics: [Topic]) -> Bool {
+  (every n: Size {
+    every objection: Size {
+      if is_unanswered(joined, objection, n) { mention(topics, n) }
+    }
+  })
+    and every n: Size {
+      if is_withdrawn(joined, n) { mention(topics, n) }
+    }
+}
+
+// A defeat goes back, through premises that were defeated earlier, to an objection that stands or a
+// premise that's withdrawn.
 proof fn defeat_has_a_cause(joined: Debate, steps: [Int], topics: [Topic], n: Size) {
   require verdicts.is_grounded(joined.links, joined.verdicts, steps),
-    joined.verdicts.get(n) == :defeated
-  require are_unanswered(joined, joined.links.size, topics)
+    counts_as_defeated(joined.verdicts.get(n))
+  require cover_defeats(joined, topics)
   claim leads_to_topic(joined, topics, n)
   decreases steps[n]
 
-  if joined.links[n].first_where(
-    each => verdicts.defeats(each, joined.verdicts) and steps[each.source] < steps[n]
-  ) is some(link) {
+  if not is_withdrawn(joined, n)
+      and joined.links[n].first_where(
+        each => verdicts.defeats(each, joined.verdicts) and steps[each.source] < steps[n]
+      ) is some(link) {
     if link.role == :premise {
       defeat_has_a_cause(joined, steps, topics, link.source)
       one_step_back(joined, topics, n, link.source)
@@ -317,25 +334,51 @@ proof fn defeat_has_a_cause(joined: Debate, steps: [Int], topics: [Topic], n: Si
   }
 }
 
-proof fn topics_add_up(joined: Debate, unanswered: [Topic], deadlocked: [Topic]) {
-  require are_unanswered(joined, joined.links.size, unanswered), are_deadlocks(joined, deadlocked)
-  claim are_topics(joined, unanswered + deadlocked)
-  claim cover_all(joined, unanswered + deadlocked)
-
-  prove every n: Size {
-    if mention(unanswered, n) { joined.verdicts.get(n) == :defeated }
+proof fn defeats_have_causes(joined: Debate, topics: [Topic]) {
+  require cover_defeats(joined, topics)
+  claim every n: Size {
+    if counts_as_defeated(joined.verdicts.get(n)) { leads_to_topic(joined, topics, n) }
   }
 
   prove every history: verdicts.History {
     every n: Size {
       if verdicts.is_grounded(joined.links, joined.verdicts, history.steps)
-          and joined.verdicts.get(n) == :defeated {
-        leads_to_topic(joined, unanswered, n)
+          and counts_as_defeated(joined.verdicts.get(n)) {
+        leads_to_topic(joined, topics, n)
       }
     }
   } by {
-    defeat_has_a_cause(joined, history.steps, unanswered, n)
+    defeat_has_a_cause(joined, history.steps, topics, n)
   }
+}
+
+proof fn append_topics(joined: Debate, first: [Topic], second: [Topic]) {
+  require are_topics(joined, first), are_topics(joined, second)
+  require every n: Size { not (mention(first, n) and mention(second, n)) }
+  claim are_topics(joined, first + second)
+  claim every n: Size {
+    mention(first + second, n) == (mention(first, n) or mention(second, n))
+  }
+}
+
+proof fn topics_add_up(
+  joined: Debate,
+  unanswered: [Topic],
+  withdrawn: [Topic],
+  deadlocked: [Topic],
+) {
+  require are_unanswered(joined, joined.links.size, unanswered), are_deadlocks(joined, deadlocked)
+  require are_withdrawn(joined, joined.verdicts.size, withdrawn)
+  claim are_topics(joined, unanswered + withdrawn + deadlocked)
+  claim cover_all(joined, unanswered + withdrawn + deadlocked)
+
+  prove every n: Size {
+    if mention(unanswered, n) { joined.verdicts.get(n) == :defeated }
+  }
+
+  append_topics(joined, unanswered, withdrawn)
+  append_topics(joined, unanswered + withdrawn, deadlocked)
+  defeats_have_causes(joined, unanswered + withdrawn + deadlocked)
 }
 
 proof fn what_stands_waits_on_nothing(joined: Debate, n: Size, topic: Topic) {
@@ -361,7 +404,7 @@ proof fn enough_are_kept(joined: Debate, topics: [Topic], all: [Item], kept: [It
   }
 
   claim every n: Size {
-    if is_proposal(joined, n) {
+    if is_live_proposal(joined, n) {
       (joined.verdicts.get(n) != :stands) == any item in kept { item.holds_up.has(n) }
     }
   }

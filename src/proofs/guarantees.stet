@@ -1,6 +1,12 @@
 // The lemmas behind the guarantees.
 part of guarantees
 
+spec fn withdraw_alike(in_a: [Verdict], in_b: [Verdict], place: [Size]) -> Bool {
+  every n, other in place {
+    (in_a.get(n) == :withdrawn) == (in_b.get(other) == :withdrawn)
+  }
+}
+
 proof fn rulings_agree(
   a: [List<Link>],
   b: [List<Link>],
@@ -9,6 +15,7 @@ proof fn rulings_agree(
   in_b: [Verdict],
 ) {
   require is_same_debate(a, b, place), follows_rule(a, in_a), follows_rule(b, in_b)
+  require withdraw_alike(in_a, in_b, place)
   require any history: History { is_grounded(a, in_a, history.steps) }
   require any history: History { is_grounded(b, in_b, history.steps) }
   claim every n in 0..a.size { in_a[n] == in_b[place[n]] }
@@ -47,6 +54,7 @@ proof fn carries_forward(
   require is_same_debate(a, b, place),
     is_grounded(a, in_a, steps),
     follows_rule(b, in_b),
+    withdraw_alike(in_a, in_b, place),
     0 <= n < a.size
   claim in_a[n] == :in_dispute or in_a[n] == in_b[place[n]]
   decreases steps[n]
@@ -72,6 +80,7 @@ proof fn carries_back(
   require is_same_debate(a, b, place),
     follows_rule(a, in_a),
     is_grounded(b, in_b, steps),
+    withdraw_alike(in_a, in_b, place),
     0 <= n < a.size
   claim in_b[place[n]] == :in_dispute or in_a[n] == in_b[place[n]]
   decreases steps[place[n]]
@@ -245,12 +254,13 @@ spec fn adds_no_statement(before: Debate, after: Debate) -> Bool {
 }
 
 proof fn same_verdicts(before: Debate, after: Debate) {
-  require adds_no_statement(before, after)
+  require adds_no_statement(before, after), after.withdrawals == before.withdrawals
   claim every mark in before.marks { after.verdict_on(mark.name) == before.verdict_on(mark.name) }
 
   same_statements(before, after)
   place = places_in(before, after)
   same_links(before, after, place)
+  same_are_withdrawn(before, after, place)
   rulings_agree(before.links, after.links, place, before.verdicts, after.verdicts)
 }
 
@@ -291,6 +301,21 @@ proof fn same_links(before: Debate, after: Debate, place: [Size]) {
     }
   } by {
     link_is_old(before, after, place, n, other)
+  }
+}
+
+proof fn same_are_withdrawn(before: Debate, after: Debate, place: [Size]) {
+  require have_same_statements(before, after), are_placed(before, after, place)
+  require after.withdrawals == before.withdrawals
+  claim withdraw_alike(before.verdicts, after.verdicts, place)
+
+  prove every n in 0..place.size {
+    place[n] < after.verdicts.size and every each in before.withdrawals {
+      debate.withdraws(before.statements, each, n)
+        == debate.withdraws(after.statements, each, place[n])
+    }
+  } by {
+    prove before.marks.has(before.statements[n].marks[0])
   }
 }
 
@@ -563,6 +588,18 @@ proof fn same_marks(a: [Paper], b: [Paper]) {
 
   if debate.sorted_marks(a) returns in_a and debate.sorted_marks(b) returns in_b {
     same_members_sorted(in_a, in_b, (x, y) => debate.precedes(x, y))
+  }
+}
+
+proof fn same_withdrawals(a: [Paper], b: [Paper]) {
+  require every each in a { b.has(each) }
+  require every each in b { a.has(each) }
+  claim if debate.sorted_withdrawals(a) returns in_a and debate.sorted_withdrawals(b) returns in_b {
+    identical(in_a, in_b)
+  }
+
+  if debate.sorted_withdrawals(a) returns in_a and debate.sorted_withdrawals(b) returns in_b {
+    same_members_sorted(in_a, in_b, (x, y) => debate.is_earlier(x, y))
   }
 }
 
