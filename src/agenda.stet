@@ -133,6 +133,15 @@ pub spec fn needs_item(joined: Debate, n: Size) -> Bool {
       })
 }
 
+// What holds a proposal up by being withdrawn is just what it still needs, at any depth.
+pub proof fn withdrawn_premises_are_needed(joined: Debate, proposal: Size, n: Size) {
+  require is_live_proposal(joined, proposal), is_withdrawn(joined, n)
+  claim is_held_up(joined, proposal, :withdrawn(n)) == leads_to(joined, :premises, proposal, n)
+
+  if leads_to(joined, :premises, proposal, n) { needed_is_unmet(joined, proposal, n) }
+  if leads_to(joined, :unmet, proposal, n) { unmet_is_needed(joined, proposal, n) }
+}
+
 pub fn plan(joined: Debate) -> Agenda {
   // Every proposal is listed, with all its unanswered challenges and no others.
   claim every n: Size {

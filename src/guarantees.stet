@@ -176,6 +176,64 @@ pub proof fn repeats_are_accepted(before: Debate, marks: [Mark]) {
   repeats_are_never_near(before, marks)
 }
 
+// Or unless it puts a withdrawn statement again, and its author hasn't withdrawn that.
+pub proof fn repeats_keep_withdrawals_allowed(before: Debate, marks: [Mark]) {
+  require only_adds_repeats(before, marks)
+  require every mark in marks { is_plainly_named(mark, before, marks) }
+  claim debate.are_allowed(marks, before.withdrawals) == every mark in marks {
+    every original in before.marks {
+      if say_the_same(before, original, mark) and before.verdict_on(original.name) == :withdrawn {
+        has_withdrawn(before, mark, original.name)
+      }
+    }
+  }
+
+  names_stay_clear(before, marks)
+  repeats_are_as_before(before, marks)
+  prove every mark in marks {
+    every original in before.marks {
+      if say_the_same(before, original, mark) {
+        debate.is_allowed(marks, before.withdrawals, mark)
+          == (before.verdict_on(original.name) != :withdrawn
+            or has_withdrawn(before, mark, original.name))
+      }
+    }
+  } by {
+    repeat_is_allowed(before, marks, original, mark)
+  }
+}
+
+pub spec fn is_named_in(joined: Debate, withdrawal: Withdrawal, name: Name) -> Bool {
+  any each in withdrawal.names { is_one_statement(joined, each, name) }
+}
+
+// The mark's author has withdrawn the statement of this name, by any of its names.
+pub spec fn has_withdrawn(joined: Debate, mark: Mark, name: Name) -> Bool {
+  any each in joined.withdrawals { same_author(mark, each) and is_named_in(joined, each, name) }
+}
+
+// A statement is withdrawn exactly when everyone who put it has withdrawn it.
+pub proof fn withdrawn_by_all_who_put_it(joined: Debate, mark: Mark) {
+  require joined.marks.has(mark)
+  claim (joined.verdict_on(mark.name) == :withdrawn) == every other in joined.marks {
+    if is_one_statement(joined, other.name, mark.name) { has_withdrawn(joined, other, mark.name) }
+  }
+
+  prove debate.is_agreed(
+    joined.statements,
+    joined.withdrawals,
+    number_of(joined.statements, mark.name),
+  )
+}
+
+// A member who has withdrawn nothing loses nothing, whatever the others repeat or withdraw.
+pub proof fn nobody_is_silenced(joined: Debate, mark: Mark) {
+  require joined.marks.has(mark), every each in joined.withdrawals { not same_author(mark, each) }
+  claim joined.verdict_on(mark.name) != :withdrawn
+
+  withdrawn_by_all_who_put_it(joined, mark)
+}
+
 pub spec fn objects_to(joined: Debate, objection: Mark, mark: Mark) -> Bool {
   any name in objection.targets { is_one_statement(joined, name, mark.name) }
 }

@@ -425,3 +425,27 @@ proof fn enough_are_kept(joined: Debate, topics: [Topic], all: [Item], kept: [It
     what_stands_waits_on_nothing(joined, n, item.topic)
   }
 }
+
+// Only what stands lies under a premise that stands.
+proof fn needed_is_unmet(joined: Debate, from: Size, to: Size) {
+  require from < joined.links.size, is_withdrawn(joined, to), leads_to(joined, :premises, from, to)
+  claim leads_to(joined, :unmet, from, to)
+
+  region = region_where(
+    joined,
+    n => leads_to(joined, :unmet, from, n) or joined.verdicts.get(n) == :stands,
+  )
+  prove region.statements.has(from) and has_no_exit(joined, :premises, region)
+}
+
+// An objection that isn't defeated waits on nothing that's defeated or withdrawn.
+proof fn unmet_is_needed(joined: Debate, from: Size, to: Size) {
+  require from < joined.links.size, is_withdrawn(joined, to), leads_to(joined, :unmet, from, to)
+  claim leads_to(joined, :premises, from, to)
+
+  region = region_where(
+    joined,
+    n => leads_to(joined, :premises, from, n) or not counts_as_defeated(joined.verdicts.get(n)),
+  )
+  prove region.statements.has(from) and has_no_exit(joined, :unmet, region)
+}

@@ -480,6 +480,53 @@ proof fn repeats_are_as_before(before: Debate, marks: [Mark]) {
   }
 }
 
+proof fn takes_back_as_before(
+  before: Debate,
+  marks: [Mark],
+  withdrawal: Withdrawal,
+  original: Mark,
+  mark: Mark,
+) {
+  require every each in before.marks { marks.has(each) }
+  require debate.names_are_clear(marks), repeat_as_before(before, marks)
+  require are_marked(before.marks, withdrawal.names)
+  require before.marks.has(original), marks.has(mark), say_the_same(before, original, mark)
+  claim debate.takes_back(marks, withdrawal, mark) == is_named_in(before, withdrawal, original.name)
+
+  prove every each in before.marks {
+    debate.are_synonyms(marks, each.name, mark.name)
+      == is_one_statement(before, each.name, original.name)
+  } by {
+    prove debate.are_synonyms(marks, each.name, mark.name) == are_repeats(marks, each, mark)
+    same_through(before, original, mark, each)
+    merged_marks_say_the_same(before, each, original)
+  }
+}
+
+proof fn repeat_is_allowed(before: Debate, marks: [Mark], original: Mark, mark: Mark) {
+  require every each in before.marks { marks.has(each) }
+  require debate.names_are_clear(marks), repeat_as_before(before, marks)
+  require before.marks.has(original), marks.has(mark), say_the_same(before, original, mark)
+  claim debate.is_allowed(marks, before.withdrawals, mark)
+    == (before.verdict_on(original.name) != :withdrawn
+      or has_withdrawn(before, mark, original.name))
+
+  n = number_of(before.statements, original.name)
+  prove debate.is_agreed(before.statements, before.withdrawals, n)
+  prove every each in before.withdrawals {
+    debate.takes_back(marks, each, mark) == is_named_in(before, each, original.name)
+  } by {
+    takes_back_as_before(before, marks, each, original, mark)
+  }
+
+  prove every own in before.statements[n].marks {
+    marks.has(own) and are_repeats(marks, own, mark)
+  } by {
+    merged_marks_say_the_same(before, own, original)
+    same_through(before, original, mark, own)
+  }
+}
+
 // If two repeats were near repeats of each other, their originals would have been too.
 proof fn repeats_are_never_near(before: Debate, marks: [Mark]) {
   require only_adds_repeats(before, marks), debate.names_are_clear(marks)
