@@ -280,6 +280,46 @@ pub proof fn neither_side_wins_unaided(joined: Debate, a: Mark, b: Mark) {
   only_rival_defeats(joined, b, a)
 }
 
+// The earlier papers are some of all the papers, so their marks are too.
+pub proof fn earlier_marks_are_kept(papers: [Paper], count: Size) {
+  require count <= papers.size
+  claim if debate.join(papers[..count]) returns earlier and debate.join(papers) returns joined {
+    every mark in earlier.marks { joined.marks.has(mark) }
+  }
+}
+
+// The changes are exactly the differences between the two rounds' verdicts. An earlier mark's
+// statement is listed just if its verdict differs, and never as new, whatever it's now named.
+pub proof fn changes_are_the_differences(
+  earlier: Debate,
+  joined: Debate,
+  mark: Mark,
+  change: Change,
+) {
+  require every each in earlier.marks { joined.marks.has(each) }
+  require earlier.marks.has(mark), change.statement == number_of(joined.statements, mark.name)
+  claim changes.is_change(earlier, joined, change)
+    == (change.was == earlier.verdict_on(mark.name) and change.was != joined.verdict_on(mark.name))
+
+  same_statements(earlier, joined)
+  prove every each in joined.statements[change.statement].marks {
+    earlier.verdict_on(each.name) is none
+      or earlier.verdict_on(each.name) == earlier.verdict_on(mark.name)
+  }
+}
+
+// A statement that has no earlier mark is listed, and only as new.
+pub proof fn new_statements_are_listed(earlier: Debate, joined: Debate, change: Change) {
+  require every each in earlier.marks { joined.marks.has(each) }
+  require change.statement < joined.statements.size
+  require every mark in joined.statements[change.statement].marks { not earlier.marks.has(mark) }
+  claim changes.is_change(earlier, joined, change) == (change.was is none)
+
+  prove every each in joined.statements[change.statement].marks {
+    earlier.verdict_on(each.name) is none
+  }
+}
+
 // The same papers, in any order and any number of times, give the same text or are refused alike.
 pub proof fn order_of_papers_changes_nothing(a: [Paper], b: [Paper], changed: List<Change>?) {
   require every each in a { b.has(each) }

@@ -35,6 +35,14 @@ Options is cli.Cli
 Argument is cli.Cli { paper as "PAPER", new as "--new" }
 
 fn Options.files(self) -> List<cli.File> {
+  claim every each in @arguments {
+    if each is :paper(file) {
+      any listed in result { identical(listed, file) }
+    }
+  }
+
+  claim result.size == @arguments.count(each => each is :paper(_))
+
   @arguments.filter_map(each => match each {
     :paper(file) => file
     :new => none
@@ -46,6 +54,8 @@ fn Options.earlier_count(self) -> Size? { @arguments.find_where(each => each is 
 
 // The library's help says that any option in a list can be repeated, but --new can't.
 fn report_usage(e: cli.Error) -> u8 {
+  claim e.reason == :help or (last cli.report returned code and result == code)
+
   if e.reason != :help { return cli.report(e) }
   for line in e.help {
     Console.print(line.unquoted().replace(" (can be repeated)", ""))
@@ -82,6 +92,22 @@ fn main() -> u8 {
   claim before print_agenda(listed, shown, _) {
     (last read_papers returned all and all == listed)
       and any debate.join(given) returned made { given == listed and identical(made, shown) }
+  }
+
+  // It has changes just with --new, and they're from the debate of the papers before that.
+  claim before print_agenda(listed, shown, changed) {
+    last cli.read<Options> returned options
+      and if options.earlier_count() is some(count) {
+        count <= listed.size
+          and last debate.join(given) returned earlier
+          and given == listed[..count]
+          and last changes.between(first, second) returned found
+          and identical(first, earlier)
+          and identical(second, shown)
+          and changed == found
+      } else {
+        changed is none
+      }
   }
 
   claim before read_papers(files) {
