@@ -39,7 +39,8 @@ A paper is a UTF-8 text file, in any language. It has one `Author:` line, and ma
     {rebuttal paint against rust: that's only old paint}.
 
 - A mark has a kind, a name, any links, a colon, and the words to quote. It may span lines.
-- The kind is `proposal`, `claim`, `objection` or `rebuttal`. All four are judged alike.
+- The kind is `proposal`, `claim`, `objection` or `rebuttal`. All four are judged alike. A fifth mark,
+  `withdraw`, is described below.
 - A name is one word, and all the papers share their names. Case doesn't matter.
 - `needs a, b` names premises, and `against c, d` objects to statements in any paper. Any mark can
   have both, and an objection or a rebuttal has to have `against`.
@@ -78,6 +79,44 @@ anything stay apart, whatever their words.
 Only words are compared, and not their meaning. An objection in other words is a new one, and needs
 its own answer.
 
+## Withdrawing
+
+    {withdraw glut, rent-press: Ane has convinced me.}
+
+This mark, in any paper, names one or more statements by any of their names. It needs words, and has
+no name or links of its own. Withdrawing twice is harmless.
+
+Such a statement is **withdrawn**, and its entry quotes each withdrawal. For all others it counts as
+defeated, so it's no longer a challenge, and whatever needs it is defeated. Nothing is challenged or
+held up through it. If a proposal still needs it, it's an item of the agenda, as a withdrawn premise.
+
+**Only its author can withdraw a statement, and if several members put it, they all must.** Otherwise
+the papers are refused. So they're also refused if another member repeats a withdrawn objection. To
+take that objection up, put it in other words. Authors' names are compared as words are.
+
+There are two limits:
+
+- The `Author:` line is trusted. Anyone who writes a member's name there can withdraw that member's
+  statements, and two members with one name count as one.
+- Only deleting a withdrawal undoes it. Putting the statement again doesn't.
+
+## A second round
+
+    tmp/margin round1/*.txt --new round2/*.txt
+
+All the papers after `--new` are this round's, unless they also come before it. The agenda is that of
+all the papers, with one more section. That lists each statement that's new, or has another verdict
+than the earlier papers alone give it:
+
+    CHANGES THIS ROUND
+    ------------------
+    buy (proposal): was in dispute, now standing
+    orders (rebuttal): new, standing
+
+A repeat isn't new, even if it renames its statement. The earlier papers have to have an agenda of
+their own. If they don't, their mistakes are listed, and it exits with 1. Both rounds are worked out,
+so it takes up to about twice as long as a plain run.
+
 ## How far to trust it
 
 The proofs start at the marks that were read from the papers, and end at the lists that the agenda
@@ -87,28 +126,37 @@ is printed from.
 
 - Every mark that was read is in the statement of its name, and the links between statements are
   exactly those that the marks declare. Papers are refused exactly when reading one found a mistake,
-  a name is unknown, a name is marked again for something that isn't a repeat, or one of the two
-  rules under "Repeats" is broken (src/debate.stet, as is the next).
+  a name is unknown, a name is marked again for something that isn't a repeat, or one of the rules
+  in bold under "Repeats" or "Withdrawing" is broken (src/debate.stet, as is the next).
 - Marks with the same words, against a statement in common, are always one statement. Two proposals
   with different names never are.
-- The verdicts follow exactly the rule above, and none rests on itself. Two statements that object to
-  each other both stay in dispute, unless another objection or a defeated premise defeats one of them
-  (src/guarantees.stet, as are the next four).
+- The verdicts follow exactly the rules above, and none rests on itself. Two statements that object to
+  each other both stay in dispute, unless one of them is withdrawn, or is defeated by another objection
+  or through a premise (src/guarantees.stet, as are the next six).
+- A statement is withdrawn exactly when everyone who put it has withdrawn it. So a member who withdraws
+  nothing has nothing withdrawn, whatever the others repeat.
+- The changes are exactly the statements whose verdict differs from the earlier papers', with that
+  earlier verdict, and those that have no earlier mark, as new.
 - Two marks are one statement exactly when they have the same words and link to the same statements,
   and also have the same name if they aren't against anything.
 - Adding repeats in that sense changes no verdict, whoever writes them and whatever they're named. If
   a repeat's name is new, or it copies both the name and the links of its original, it's only refused
-  for giving a proposal a second name.
+  for giving a proposal a second name, or for repeating a withdrawn statement that its author hasn't
+  withdrawn.
 - Putting the same words again, against a statement that already faces them, changes no verdict,
   whatever other links the new marks have. Either they're repeats, or the papers are refused.
 - The same papers, under the same file names, in any order and any number of times, give the same
-  agenda to the letter, or are refused each time.
-- Every proposal is listed, as one with its repeats, and with exactly the undefeated objections to it
-  or to a premise under it (src/agenda.stet, as is the next).
-- Every statement in a circle of dispute is in an item, and so is every standing objection that holds
-  up a proposal. An item lists exactly the proposals that wait on it, and they refer back to it. A
-  proposal is held up by some item exactly when it doesn't stand.
-- Every mark that's read carries its own paper's file and author (src/paper.stet).
+  agenda to the letter, or are refused each time. With `--new`, that leaves out the section of changes.
+- Every proposal is listed, as one with its repeats, and with exactly the objections to it, or to a
+  premise under it, that are neither defeated nor withdrawn. None is found through a withdrawn
+  statement (src/agenda.stet, as is the next).
+- Every statement in a circle of dispute is in an item. So is every standing objection that holds up a
+  proposal, and every withdrawn premise that a proposal still needs. An item lists exactly the proposals
+  that wait on it, and they refer back to it. A proposal is held up by some item exactly when it's
+  defeated or in dispute.
+- The changes are one more section, and alter nothing else in the agenda (src/report.stet).
+- Every mark that's read, including a withdrawal, carries its own paper's file and author
+  (src/paper.stet).
 - If any mark of a statement is a proposal, so is the mark that leads it (src/debate.stet). That the
   agenda quotes and credits that mark is only tested.
 - An agenda is only printed from one paper for each file on the command line, and not if they were
@@ -120,17 +168,18 @@ isn't proved. The program checks that fact, and would panic if it were false.
 **Only tested,** on examples and against slow models on generated papers:
 
 - Reading the files, and finding the marks, their words, the author and the mistakes in the text.
-- Which spellings count as the same word or name. The proofs take that from src/spelling.stet and
-  Stet's Unicode library.
+- Which spellings count as the same word, name or author. The proofs take that from
+  src/spelling.stet and Stet's Unicode library.
+- Which files on the command line are the earlier ones, and which uses of `--new` are wrong.
 - What the lines about mistakes say, that a mark gets at most one for each rule under "Repeats", and
   that the order of the papers doesn't change them.
 - That a deadlock has no member too many, the order of the agenda's lists, and that none has an entry
   twice.
-- Turning those lists into text, including who is quoted and credited for a repeat. Every word is
-  compared with the model in src/meetings.tests.
+- Turning those lists into text, including who is quoted and credited for a repeat or a withdrawal.
+  Every word is compared with the models in src/meetings.tests and src/changes.tests.
 - That the program ends and doesn't panic. That's proved only of working out the verdicts.
 
 The scripts in test/ run the built program on the example, and on debates of 100,000 marks, some of
-which are refused. Each proposal's grounds are searched separately, so it's slower if thousands share
-them: a chain of 20,000 defeated proposals, each needing the last, takes about 4 seconds, and twice as
-many take four times that.
+which are refused, have withdrawals or have a second round. Each proposal's grounds are searched
+separately, so it's slower if thousands share them: a chain of 20,000 defeated proposals, each needing
+the last, takes about 4 seconds, and twice as many take four times that.
