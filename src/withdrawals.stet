@@ -152,9 +152,6 @@ fn find_mentions(
     invariant are_mentions(statements, withdrawals[..at], mentions)
 
     named = withdrawal.names.map(name => numbers[positions[name]])
-    prove every n in 0..statements.size {
-      named.has(Size(n)) == withdraws(statements, withdrawal, n)
-    }
 
     spec before = mentions
     add_mentions(edit mentions, at, withdrawal.names, named)

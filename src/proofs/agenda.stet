@@ -71,6 +71,16 @@ proof fn premises_are_found(joined: Debate, unmet: [List<Link>], proposal: Size,
     joined,
     n => (any each in targets { each == n }) or joined.verdicts.get(n) == :stands,
   )
+
+  // This keeps the search short.
+  prove every n in targets {
+    every link in joined.links[n] {
+      if is_followed(joined, :premises, n, link) {
+        targets.has(link.source) or joined.verdicts.get(link.source) == :stands
+      }
+    }
+  }
+
   prove region.statements.has(proposal) and has_no_exit(joined, :premises, region)
 }
 
@@ -374,6 +384,11 @@ proof fn topics_add_up(
 
   prove every n: Size {
     if mention(unanswered, n) { joined.verdicts.get(n) == :defeated }
+  } by {
+    // This keeps the search short.
+    if unanswered.first_where(each => is_about(each, n)) is some(:unanswered(_, objections)) {
+      prove is_unanswered(joined, objections[0], n)
+    }
   }
 
   append_topics(joined, unanswered, withdrawn)

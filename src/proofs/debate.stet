@@ -173,14 +173,6 @@ proof fn allowed_in_statement(
     == any own in withdrawals { same_author(mark, own) and takes_back(marks, own, mark) }
 }
 
-proof fn all_marks_agree(statements: [Statement], withdrawals: [Withdrawal], n: Int) {
-  require 0 <= n < statements.size
-  claim is_agreed(statements, withdrawals, n)
-    == every mark in statements[n].marks { agrees(statements, withdrawals, mark, n) }
-
-  prove statements[n].marks.has(statements[n].marks[0])
-}
-
 proof fn agreed_is_allowed(marks: [Mark], statements: [Statement], withdrawals: [Withdrawal]) {
   require are_filed(marks, statements), joins_just_repeats(marks, statements)
   require withdraw_known_names(marks, withdrawals)
@@ -197,8 +189,6 @@ proof fn agreed_is_allowed(marks: [Mark], statements: [Statement], withdrawals: 
   prove every n in 0..statements.size {
     is_agreed(statements, withdrawals, n)
       == every mark in statements[n].marks { agrees(statements, withdrawals, mark, n) }
-  } by {
-    all_marks_agree(statements, withdrawals, n)
   }
 }
 
@@ -210,13 +200,6 @@ proof fn mentioned_are_withdrawn(
   require are_mentions(statements, withdrawals, mentions)
   claim every n, own in mentions {
     (own.size > 0) == any each in withdrawals { withdraws(statements, each, n) }
-  }
-
-  prove every n, own in mentions {
-    if own.size > 0 {
-      own[0].withdrawal < withdrawals.size
-        and withdraws(statements, withdrawals[own[0].withdrawal], n)
-    }
   }
 }
 

@@ -427,8 +427,10 @@ proof fn still_joins_all_matches(known: [Mark], marks: [Mark], groups: Grouping)
       if marks_match(known, groups, a, b) { marks_match(marks, groups, a, b) }
     }
   } by {
-    // A match is of their premises, and of what they're against.
+    // A match is of their premises.
     lists_still_match(known, marks, groups, a.premises, b.premises)
+
+    // The same goes for what they're against.
     lists_still_match(known, marks, groups, a.targets, b.targets)
   }
 }
