@@ -146,7 +146,7 @@ is printed from.
 - Putting the same words again, against a statement that already faces them, changes no verdict,
   whatever other links the new marks have. Either they're repeats, or the papers are refused.
 - The same papers, under the same file names, in any order and any number of times, give the same
-  agenda to the letter, or are refused each time. With `--new`, that leaves out the section of changes.
+  agenda to the letter, or are refused each time. With `--new`, each has to stay in its round.
 - Every proposal is listed, as one with its repeats, and with exactly the objections to it, or to a
   premise under it, that are neither defeated nor withdrawn. None is found through a withdrawn
   statement (src/agenda.stet, as is the next).

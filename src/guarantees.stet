@@ -332,6 +332,9 @@ pub proof fn order_of_papers_changes_nothing(a: [Paper], b: [Paper], changed: Li
     }
   }
 
+  // So each round has the same debate, and the changes are the same too.
+  claim if debate.join(a) returns of_a and debate.join(b) returns of_b { identical(of_a, of_b) }
+
   same_marks(a, b)
   same_withdrawals(a, b)
   same_listing(a, b)
