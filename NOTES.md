@@ -59,7 +59,8 @@
   line may fall on the mark that was written earlier.
 - In the same way, a proposal gets one line if its name isn't that of its statement's first proposal.
 - A withdrawal gets one line for each statement that it may not withdraw, under the first name that it
-  used for it. If several members have yet to withdraw it, the line names the first that it credits.
+  used for it. If several members have yet to withdraw it, the line names the one whom its entry
+  would credit first.
 - Withdrawals on one line of a paper are listed in order of their words, and exact copies there once.
 - A file may be the only one after `--new` and also come before it. Then nothing has changed.
 - With `--new`, mistakes in all the papers together come first. Only if there are none are the earlier
