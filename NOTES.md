@@ -1,8 +1,11 @@
 # Notes
 
 ## Open questions about the spec
-- The changes are "ordered and named as in this agenda". That's taken to mean in order of their names,
-  as within each of the agenda's lists. Should those that aren't proposals follow its sections instead?
+- What should become of a quotation whose original is in none of the papers? The original's paper may
+  have been left out, the quoter may have cut or changed it, or it may be a member's own mark on a line
+  that begins with `>`. To pass over it would lose an objection (rule 5), and to count it would credit
+  the quoter (rule 11). So the papers are refused. A quoted withdrawal needs no original, since to pass
+  over one loses no objection.
 
 ## Rules that must always hold
 1. A claim that isn't withdrawn stands exactly when all its premises stand and all objections to it
@@ -11,7 +14,8 @@
 3. The order of the papers never changes the agenda.
 4. Putting the same words again, against a statement that already faces them, never changes a
    verdict. It counts as a repeat, or the papers are refused.
-5. No objection gets lost. A mark that can't be read, or that points at nothing, stops the agenda.
+5. No objection gets lost. A mark that can't be read, or that points at nothing, stops the agenda. So
+   does a quotation of a statement that nobody put.
 6. Every proposal that doesn't stand is shown with its unanswered challenges, and with the
    disagreements that hold it up, unless it's withdrawn. Nothing is challenged or held up through a
    withdrawn statement.
@@ -21,6 +25,8 @@
    another's objection, even by repeating it first.
 10. The changes are exactly the differences between the two rounds' verdicts, and `--new` alters nothing
     else in the agenda.
+11. Quoting another member's marks with `>` changes no verdict, and credits the quoter with nothing.
+12. Papers with no quoted line give the same agenda as before there were quotations, to the letter.
 
 ## Other rules
 - A claim is defeated when an objection to it stands, or when a premise that it needs is defeated.
@@ -44,7 +50,7 @@
 - Items that hold up the most proposals come first. In a tie, unanswered challenges come first, then
   withdrawn premises, then deadlocks. Statements are in order of their names, and one with several goes
   by the name that sorts first. A proposal's challenges come nearest first.
-- A quotation keeps its words, but is wrapped afresh. Control characters are shown as U+FFFD.
+- The agenda keeps a mark's words, but wraps them afresh. Control characters are shown as U+FFFD.
 - A file that's named twice counts once, but `a.txt` and `./a.txt` are two papers that repeat each other.
 - `needs` and `against` can't be names. Names are printed in lower case, without invisible characters.
 - An `Author:` line begins a line, outside any mark, in any case and with any spacing. A blank one
@@ -62,6 +68,18 @@
   used for it. If several members have yet to withdraw it, the line names the one whom its entry
   would credit first.
 - Withdrawals on one line of a paper are listed in order of their words, and exact copies there once.
+- A round's changes go in order of names, with the proposals first.
 - A file may be the only one after `--new` and also come before it. Then nothing has changed.
 - With `--new`, mistakes in all the papers together come first. Only if there are none are the earlier
   papers tried alone.
+- A line is quoted if its first character, after any spaces or tabs, is `>`. A word processor's line or
+  page break begins a line here too, and a byte-order mark at the top of the file doesn't count.
+- Only the line that a mark opens on says whether it's a quotation. So a quotation may end on a line with
+  no `>`. And if a member's own mark ends on a line that begins with `>`, a mark that opens later on that
+  line is a quotation.
+- Braces on a quoted line follow the usual rules, so half of a mark is a mistake there too.
+- A quotation is compared with its original as a repeat would be, but `>` signs and spaces don't count,
+  since wrapping afresh can move a `>` to the start of a line, or break a line inside a word. The original
+  may be in any paper, even the quoter's. A quotation gives no statement a new name.
+- A quoted withdrawal has to name statements that some paper marks.
+- Quotations are compared with their originals last, once the papers have no other mistake.
