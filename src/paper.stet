@@ -4,7 +4,7 @@
 //     {withdraw NAME, NAME: the author's words}
 //
 // Every brace is taken to be part of a mark, so a mistyped mark is reported and never read as
-// prose.
+// prose. A mark that opens on a line that begins with > is a quotation, and not the author's own.
 import scan
 import unicode
 import ./spelling { looks_blank, single_spaced, visible }
@@ -50,6 +50,8 @@ pub data Paper {
   author: Text,
   marks: List<Mark>,
   withdrawals: List<Withdrawal>,
+  quoted_marks: List<Mark> = [],  // These have no author, and nor do the next.
+  quoted_withdrawals: List<Withdrawal> = [],
   mistakes: List<Mistake>,
 }
 
@@ -66,6 +68,8 @@ data Run { text: Text, ending: Char? }
 data Signature { line: Int, name: Text }
 
 const special = ascii_set(`{}\`)
+const indentation = ascii_set(" \t")
+const quote_signs = ascii_set("> \t")
 
 // Reads all that it can, so that an author learns of every mistake at once.
 pub fn read(file: Str, contents: Str) -> Paper {
@@ -77,7 +81,7 @@ pub fn read(file: Str, contents: Str) -> Paper {
   text = contents.replace("\r\n", "\n").replace("\r", "\n")
   var paper = Paper { file, author: "", marks: [], withdrawals: [], mistakes: [] }
   var scanner = scan.new(text), line = 1, opening: Char? = none
-  var signatures = List<Signature>()
+  var signatures = List<Signature>(), is_quoted = is_quoted_line(text.trim_prefix("\u{feff}"))
   loop {
     invariant paper.file == file and every mark in paper.marks { mark.file == file }
     invariant every each in paper.withdrawals { each.file == file }
@@ -90,7 +94,7 @@ pub fn read(file: Str, contents: Str) -> Paper {
         paper.report(last_line, `this } closes no mark. For a plain brace, write \}`)
       }
     } else if run.ending == '}' {
-      paper.add_mark(run.text, line) catch e { paper.report(line, e.message) }
+      paper.add_mark(run.text, line, is_quoted) catch e { paper.report(line, e.message) }
     } else {
       paper.report(line, `this mark isn't closed by a }. For a plain brace, write \{`)
     }
@@ -98,6 +102,7 @@ pub fn read(file: Str, contents: Str) -> Paper {
     if run.ending is none { break }
     opening = run.ending
     line = last_line
+    if split_lines(run.text) is [_, .., last] { is_quoted = is_quoted_line(last) }
   }
 
   paper.sign(signatures)
@@ -138,6 +143,19 @@ fn find_signatures(prose: Str, first_line: Int, starts_line: Bool) -> List<Signa
 // These begin a new line for a reader, though line numbers don't count them.
 fn is_soft_break(c: Char) -> Bool { c is '\u{b}' | '\u{c}' | '\u{85}' | '\u{2028}' | '\u{2029}' }
 
+fn split_lines(text: Str) -> List<Str> {
+  unicode.split_where(text, c => c == '\n' or is_soft_break(c))
+}
+
+fn is_quoted_line(line: Str) -> Bool { line.trim_start_chars(indentation).starts_with(">") }
+
+// The first line begins after the brace, so it has no leading signs.
+fn without_quote_signs(inside: Str) -> Text {
+  var lines = split_lines(inside)
+  for at in 1..lines.size { lines[at] = lines[at].trim_start_chars(quote_signs) }
+  lines.join("\n")
+}
+
 // A second "Author:" line is refused, or words could be put in the wrong mouth.
 fn Paper.sign(edit self, signatures: [Signature]) {
   claim @mistakes.size > 0 or (signatures is [only] and @author == only.name and @author.size > 0)
@@ -153,18 +171,23 @@ fn Paper.sign(edit self, signatures: [Signature]) {
   }
 }
 
-fn Paper.add_mark(edit self, inside: Str, line: Int) {
-  (before, after) = inside.cut(':')
+fn Paper.add_mark(edit self, inside: Str, line: Int, is_quoted: Bool) {
+  // A quotation adds nothing to the author's own marks.
+  claim if is_quoted { @marks == old @marks and @withdrawals == old @withdrawals }
+
+  (before, after) = (if is_quoted { without_quote_signs(inside) } else { inside }).cut(':')
   written = after else fail BadMark { message: "a mark needs a colon before the author's words" }
   heading = unicode.words(visible(before).replace(",", " ")).map(word => unicode.name_key(word))
   if heading.first() == "withdraw" {
     names = read_withdrawn(heading[1..])
     words = read_words(written, "this withdrawal")
-    @withdrawals.push(Withdrawal { file: @file, line, author: "", words, names })
+    edit found = if is_quoted { @quoted_withdrawals } else { @withdrawals }
+    found.push(Withdrawal { file: @file, line, author: "", words, names })
   } else {
     Heading { kind, name, premises, targets } = read_heading(heading)
     words = read_words(written, name)
-    @marks.push(Mark { name, file: @file, line, author: "", kind, words, premises, targets })
+    edit found = if is_quoted { @quoted_marks } else { @marks }
+    found.push(Mark { name, file: @file, line, author: "", kind, words, premises, targets })
   }
 }
 
