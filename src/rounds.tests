@@ -2,11 +2,11 @@
 import server/scenarios { CommandResult, run_command }
 import ./main
 
-fn signed(file: Str, author: Str, lines: [Str]) -> (Text, Text) {
+pub fn signed(file: Str, author: Str, lines: [Str]) -> (Text, Text) {
   (file, "Author: {author}\n{lines.join("\n")}\n")
 }
 
-fn run_with(files: [(Text, Text)], arguments: Str) -> CommandResult {
+pub fn run_with(files: [(Text, Text)], arguments: Str) -> CommandResult {
   var ran = CommandResult {}
   scenarios.run(main.main, autostart: false, files: files.map(x => (x.0[..], x.1.bytes)), () => {
     ran = run_command(arguments)
@@ -71,7 +71,7 @@ test "a statement is withdrawn by any of its names, and each withdrawal is quote
   }
 }
 
-fn refused(lines: [Str]) -> CommandResult {
+pub fn refused(lines: [Str]) -> CommandResult {
   CommandResult { exit_code: 1, stderr: lines.join("\n") + "\n" }
 }
 

@@ -1,0 +1,339 @@
+// Runs the real main on papers in which members quote each other, on a simulated machine.
+import server/scenarios { CommandResult }
+import ./rounds { refused, run_with, signed }
+
+const buy = `{proposal buy needs demand: We should buy the press.}`
+const demand = `{claim demand: Our buyers will take more.}`
+const glut = `{objection glut against demand: The bars have more than they can pour.}`
+
+fn ane() -> (Text, Text) { signed("ane.txt", "Ane", [buy, demand]) }
+fn jon() -> (Text, Text) { signed("jon.txt", "Jon", [glut]) }
+
+test "a member answers beneath a quotation, and isn't credited with it" with scenarios {
+  orders = `{rebuttal orders against glut: I have the orders in writing.}`
+  files = [ane(), jon(), signed("ane2.txt", "Ane", ["Jon wrote:", "> {glut}", "", orders])]
+
+  expect run_with(files, "ane.txt jon.txt ane2.txt") == CommandResult {
+    stdout: """
+      AGENDA
+
+      ane.txt: Ane, 2 marks
+      ane2.txt: Ane, 1 mark
+      jon.txt: Jon, 1 mark
+      Statements: 3 standing, 1 defeated, 0 in dispute
+
+
+      PROPOSALS
+      ---------
+
+      buy (proposal): standing
+        “We should buy the press.”
+        — Ane, ane.txt:2
+        Needs: demand (standing)
+        No unanswered challenge.
+
+
+      OPEN DISAGREEMENTS
+      ------------------
+      None.
+
+
+      OTHER STATEMENTS: DEFEATED
+      --------------------------
+
+      glut (objection): defeated
+        “The bars have more than they can pour.”
+        — Jon, jon.txt:2
+        Against: demand
+        Objections: orders (standing)
+
+
+      OTHER STATEMENTS: STANDING
+      --------------------------
+
+      demand (claim): standing
+        “Our buyers will take more.”
+        — Ane, ane.txt:3
+        Objections: glut (defeated)
+
+      orders (rebuttal): standing
+        “I have the orders in writing.”
+        — Ane, ane2.txt:5
+        Against: glut
+
+      """,
+  }
+}
+
+test "a quotation may be nested, indented and wrapped afresh" with scenarios {
+  miren = [
+    `> Author: Jon`,
+    `> > {proposal buy needs`,
+    `> > demand: We should buy`,
+    `>> the press.} {claim demand: Our buyers will take more.}`,
+    `>`,
+    `  > He says that {objection glut against demand: The bars have`,
+    "\t>more than they can pour.}",
+    `Author: Miren`,
+    `{objection dear against buy: It costs too much.}`,
+  ]
+  files = [ane(), jon(), ("miren.txt", miren.join("\n") + "\n")]
+
+  expect run_with(files, "miren.txt jon.txt ane.txt") == CommandResult {
+    stdout: """
+      AGENDA
+
+      ane.txt: Ane, 2 marks
+      jon.txt: Jon, 1 mark
+      miren.txt: Miren, 1 mark
+      Statements: 2 standing, 2 defeated, 0 in dispute
+
+
+      PROPOSALS
+      ---------
+
+      buy (proposal): defeated
+        “We should buy the press.”
+        — Ane, ane.txt:2
+        Needs: demand (defeated)
+        Objections: dear (standing)
+        Unanswered challenges: dear, glut (to its premise demand)
+        Held up by: item 1, item 2
+
+
+      OPEN DISAGREEMENTS
+      ------------------
+
+      1. Unanswered challenge to buy
+         Holds up: buy
+
+         buy (proposal): defeated
+           “We should buy the press.”
+           — Ane, ane.txt:2
+           Needs: demand (defeated)
+           Objections: dear (standing)
+
+         dear (objection): standing
+           “It costs too much.”
+           — Miren, miren.txt:9
+           Against: buy
+
+      2. Unanswered challenge to demand
+         Holds up: buy
+
+         demand (claim): defeated
+           “Our buyers will take more.”
+           — Ane, ane.txt:3
+           Objections: glut (standing)
+
+         glut (objection): standing
+           “The bars have more than they can pour.”
+           — Jon, jon.txt:2
+           Against: demand
+
+      """,
+  }
+}
+
+test "an author withdraws without the quoter, and a quoted withdrawal is nobody's" with scenarios {
+  files = [
+    ane(),
+    jon(),
+    signed("ane2.txt", "Ane", ["> {glut}", "I have the orders, Jon."]),
+    signed("jon2.txt", "Jon", [`{withdraw glut: Ane has convinced me.}`]),
+    signed("miren.txt", "Miren", [`> {withdraw glut: Ane has`, `> convinced me.}`, "Good."]),
+  ]
+
+  expect run_with(files, "ane.txt jon.txt --new ane2.txt jon2.txt miren.txt") == CommandResult {
+    stdout: """
+      AGENDA
+
+      ane.txt: Ane, 2 marks
+      ane2.txt: Ane, 0 marks
+      jon.txt: Jon, 1 mark
+      jon2.txt: Jon, 1 mark
+      miren.txt: Miren, 0 marks
+      Statements: 2 standing, 0 defeated, 0 in dispute, 1 withdrawn
+
+
+      CHANGES THIS ROUND
+      ------------------
+      buy (proposal): was defeated, now standing
+      demand (claim): was defeated, now standing
+      glut (objection): was standing, now withdrawn
+
+
+      PROPOSALS
+      ---------
+
+      buy (proposal): standing
+        “We should buy the press.”
+        — Ane, ane.txt:2
+        Needs: demand (standing)
+        No unanswered challenge.
+
+
+      OPEN DISAGREEMENTS
+      ------------------
+      None.
+
+
+      OTHER STATEMENTS: STANDING
+      --------------------------
+
+      demand (claim): standing
+        “Our buyers will take more.”
+        — Ane, ane.txt:3
+        Objections: glut (withdrawn)
+
+
+      OTHER STATEMENTS: WITHDRAWN
+      ---------------------------
+
+      glut (objection): withdrawn
+        “The bars have more than they can pour.”
+        — Jon, jon.txt:2
+        Against: demand
+        Withdrawn by Jon, jon2.txt:2: “Ane has convinced me.”
+
+      """,
+  }
+}
+
+test "quoting a statement doesn't let the quoter withdraw it" with scenarios {
+  files = [ane(), jon(), signed("ane2.txt", "Ane", ["> {glut}", `{withdraw glut: This is wrong.}`])]
+
+  expect run_with(files, "ane.txt jon.txt ane2.txt") == refused([
+    "ane2.txt:3: glut was put by Jon at jon.txt:2; only its author can withdraw it",
+    "margin: no agenda, because of 1 mistake",
+  ])
+}
+
+test "a quoter who also repeats the objection is credited with the repeat" with scenarios {
+  surplus = `{objection surplus against demand: The bars have more than they can pour.}`
+  files = [ane(), jon(), signed("miren.txt", "Miren", ["> {glut}", "I say so too: {surplus}"])]
+
+  expect run_with(files, "ane.txt jon.txt --new miren.txt") == CommandResult {
+    stdout: """
+      AGENDA
+
+      ane.txt: Ane, 2 marks
+      jon.txt: Jon, 1 mark
+      miren.txt: Miren, 1 mark
+      Statements: 1 standing, 2 defeated, 0 in dispute
+
+
+      CHANGES THIS ROUND
+      ------------------
+      None.
+
+
+      PROPOSALS
+      ---------
+
+      buy (proposal): defeated
+        “We should buy the press.”
+        — Ane, ane.txt:2
+        Needs: demand (defeated)
+        Unanswered challenges: glut (to its premise demand)
+        Held up by: item 1
+
+
+      OPEN DISAGREEMENTS
+      ------------------
+
+      1. Unanswered challenge to demand
+         Holds up: buy
+
+         demand (claim): defeated
+           “Our buyers will take more.”
+           — Ane, ane.txt:3
+           Objections: glut (standing)
+
+         glut (objection): standing
+           “The bars have more than they can pour.”
+           — Jon, jon.txt:2
+           Also put as surplus by Miren, miren.txt:3
+           Against: demand
+
+      """,
+  }
+}
+
+test "a > in the middle of a line, or in a member's own mark, quotes nothing" with scenarios {
+  files = [
+    ane(),
+    signed("miren.txt", "Miren", [
+      `As costs > income, {objection dear against buy: We can't pay if the price is`,
+      `> 40,000 euros.}`,
+      `{claim loan: The bank lends at > 6%.}`,
+    ]),
+  ]
+
+  expect run_with(files, "ane.txt miren.txt") == CommandResult {
+    stdout: """
+      AGENDA
+
+      ane.txt: Ane, 2 marks
+      miren.txt: Miren, 2 marks
+      Statements: 3 standing, 1 defeated, 0 in dispute
+
+
+      PROPOSALS
+      ---------
+
+      buy (proposal): defeated
+        “We should buy the press.”
+        — Ane, ane.txt:2
+        Needs: demand (standing)
+        Objections: dear (standing)
+        Unanswered challenges: dear
+        Held up by: item 1
+
+
+      OPEN DISAGREEMENTS
+      ------------------
+
+      1. Unanswered challenge to buy
+         Holds up: buy
+
+         buy (proposal): defeated
+           “We should buy the press.”
+           — Ane, ane.txt:2
+           Needs: demand (standing)
+           Objections: dear (standing)
+
+         dear (objection): standing
+           “We can't pay if the price is > 40,000 euros.”
+           — Miren, miren.txt:2
+           Against: buy
+
+
+      OTHER STATEMENTS: STANDING
+      --------------------------
+
+      demand (claim): standing
+        “Our buyers will take more.”
+        — Ane, ane.txt:3
+
+      loan (claim): standing
+        “The bank lends at > 6%.”
+        — Miren, miren.txt:4
+
+      """,
+  }
+}
+
+test "quoted lines count in line numbers" with scenarios {
+  answer = signed("ane2.txt", "Ane", [
+    `> {objection glut against demand: The bars have`,
+    `> more than they can pour.}`,
+    "",
+    `{rebuttal orders against gult: I have the orders in writing.}`,
+  ])
+
+  expect run_with([ane(), jon(), answer], "ane.txt jon.txt ane2.txt") == refused([
+    `ane2.txt:5: orders refers to "gult", which no paper marks`,
+    "margin: no agenda, because of 1 mistake",
+  ])
+}
