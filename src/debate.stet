@@ -1,6 +1,6 @@
 // Joins the marks of all the papers into one debate. The marks are sorted first, so nothing that
 // comes after can depend on the order of the papers.
-part withdrawals, proofs/debate
+part quotations, withdrawals, proofs/debate
 
 import ./grouping { are_repeats, links_are_known, words_key }
 import ./paper { Mark, Mistake, Name, Paper, Withdrawal }
@@ -226,7 +226,9 @@ pub fn join(papers: [Paper]) -> Debate {
 
   // These come first, since a mark that wasn't read would make its name look unknown too.
   refuse_any(papers.flat_map(each => each.mistakes))
-  join_marks(sorted_marks(papers), sorted_withdrawals(papers))
+  joined = join_marks(sorted_marks(papers), sorted_withdrawals(papers))
+  refuse_any(misquotations(joined, papers))
+  joined
 }
 
 pub fn sorted_marks(papers: [Paper]) -> List<Mark> {

@@ -337,3 +337,89 @@ test "quoted lines count in line numbers" with scenarios {
     "margin: no agenda, because of 1 mistake",
   ])
 }
+
+fn with_miren(lines: [Str], arguments: Str = "ane.txt jon.txt miren.txt") -> CommandResult {
+  run_with([ane(), jon(), signed("miren.txt", "Miren", lines)], arguments)
+}
+
+fn not_marked(name: Str) -> Text {
+  "{name} is quoted, but no paper marks it; "
+    + "add its paper, or if it's your own, begin it on a line with no >"
+}
+
+test "a quotation whose original was left out gives no agenda" with scenarios {
+  mistake = "miren.txt:2: {not_marked("glut")}"
+  expect with_miren(["> {glut}"], "ane.txt miren.txt")
+    == refused([mistake, "margin: no agenda, because of 1 mistake"])
+  expect with_miren(["> {glut}"], "ane.txt miren.txt --new jon.txt")
+    == refused([mistake, "margin: the earlier papers have no agenda of their own"])
+}
+
+test "a member's own mark on a quoted line isn't lost" with scenarios {
+  before = each("\n> 40,000 euros is the price, so", "\{claim price: It's\n> 40,000 euros.}")
+  dear = each(
+    `{objection dear against buy: It costs too much.}`,
+    `{claim dear: Our buyers will take more.}`,
+  )
+  expect with_miren(["{before} {dear}"])
+    == refused(["miren.txt:3: {not_marked("dear")}", "margin: no agenda, because of 1 mistake"])
+}
+
+test "a quotation with other words or links gives no agenda" with scenarios {
+  altered = each(
+    glut.replace("more than they can pour", "[…]"),
+    glut.replace("demand", "buy"),
+    glut.replace("demand", "demand, buy"),
+    glut.replace("demand", "demand, unknown"),
+    glut.replace("against", "needs buy against"),
+    glut.replace("objection glut against", "claim glut needs"),
+  )
+  expect with_miren(["> {altered}"]) == refused([
+    "miren.txt:2: glut is quoted with other words or links than at jon.txt:2; "
+      + "quote it in full, or delete its braces",
+    "margin: no agenda, because of 1 mistake",
+  ])
+}
+
+test "a quotation may differ from its original as a repeat may" with scenarios {
+  quoted = each(
+    `> {Rebuttal GLUT against demand, demand: the bars have more than they can pour}`,
+    glut.replace(`{objection glut`, `> {objection another`),
+  )
+  expect with_miren([quoted]) == with_miren([])
+}
+
+test "wrapping afresh may move a > to the start of a line, or break a word" with scenarios {
+  own = "\{objection dear against buy: Second-hand, it's > 9 and\n>8 太贵了.}"
+  quoted = each(
+    "> " + own.replace("\n", "\n> "),
+    "> " + own.replace("\n", " "),
+    "> \{objection dear against buy: Second-\n> hand, it's\n> > 9 and >8 太\n> 贵了.}",
+  )
+  ran = with_miren([own, quoted])
+  expect ran.exit_code == 0 and ran == with_miren([own])
+}
+
+test "a quoted withdrawal needs no original, but has to name a statement" with scenarios {
+  quoted = `> {withdraw glut, demand: Say this.}`
+  ran = run_with([ane(), signed("jon.txt", "Jon", [glut, quoted])], "ane.txt jon.txt")
+  expect ran.exit_code == 0 and ran == with_miren([], "ane.txt jon.txt")
+  expect with_miren([quoted], "ane.txt miren.txt") == refused([
+    `miren.txt:2: this withdrawal refers to "glut", which no paper marks`,
+    "margin: no agenda, because of 1 mistake",
+  ])
+}
+
+test "quoting a withdrawal doesn't count as joining in it" with scenarios {
+  withdrawal = `{withdraw glut: Ane has convinced me.}`
+  files = [
+    ane(),
+    signed("jon.txt", "Jon", [glut, withdrawal]),
+    signed("miren.txt", "Miren", [glut, "> {withdrawal}"]),
+  ]
+
+  expect run_with(files, "ane.txt jon.txt miren.txt") == refused([
+    "jon.txt:3: glut was also put by Miren at miren.txt:2; all who put it must withdraw it",
+    "margin: no agenda, because of 1 mistake",
+  ])
+}

@@ -40,3 +40,8 @@ pub fn key(words: Str) -> Text {
 
   unicode.name_key(single_spaced(plain).trim_end_chars(closing))
 }
+
+// A quotation has its original's words if they have the same key here. Wrapping it afresh may break
+// a line after a hyphen, or move a > to the start of a line, where it's lost among the leading
+// signs.
+pub fn unwrapped_key(words: Str) -> Text { key(words.replace(">", "").replace(" ", "")) }
