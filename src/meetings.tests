@@ -1,5 +1,6 @@
 // A sample debate in which members repeat objections and withdraw statements, and a slow model of
 // its printed agenda. The model follows NOTES.md, and shares nothing with the program.
+import random
 import ./paper
 import ./samples { Number, Sample, beyond }
 
@@ -112,6 +113,26 @@ fn Meeting.marks_by(self, member: Int) -> List<Text> {
 pub fn Meeting.papers(self) -> List<paper.Paper> {
   List.filled_by(4, member => {
     paper.read("p{member}", "Author: Member {member}\n" + @marks_by(member).join("Some prose. "))
+  })
+}
+
+const margins: List<Text> = [">", "> ", ">> ", " \t> > "]
+
+// The same papers, but each ends by quoting some of the marks and withdrawals, wrapped afresh.
+pub fn Meeting.quoting_papers(self, seed: u64) -> List<paper.Paper> {
+  var generator = random.new(seed)
+  marks =
+    List.filled_by(4, member => @marks_by(member).map(mark => "{mark.trim()}")).flat_map(own => own)
+  List.filled_by(4, member => {
+    var text = "Author: Member {member}\n{@marks_by(member).join("")}> Author: Member 0\n>"
+    for mark in marks.filter(_ => generator.below(2) == 0) {
+      for word in mark.words() {
+        gap = if generator.below(3) == 0 { "\n" + margins[generator.below(4)] } else { " " }
+        text.add(gap + word)
+      }
+    }
+
+    paper.read("p{member}", text)
   })
 }
 

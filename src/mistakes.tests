@@ -1,5 +1,5 @@
-// Compares the refusals for near repeats, merged proposals and withdrawals with a slow model of
-// README.md, which tries every pair of marks and shares nothing with the program.
+// Compares the refusals for near repeats, merged proposals, withdrawals and quotations with a slow
+// model of README.md, which tries every pair of marks and shares nothing with the program.
 import random
 import ./debate
 import ./paper
@@ -35,10 +35,12 @@ fn draw_drafts(edit generator: random.Rng) -> List<Draft> {
   drafts
 }
 
-fn Draft.paper(self, n: Int) -> paper.Paper {
+fn Draft.mark(self, n: Int) -> Text {
   links = @premises.map(m => " needs s{m}") + @targets.map(m => " against s{m}")
-  paper.read("p{n}", "Author: Ane\n\{{@kind} s{n}{links.join("")}: {@words}}")
+  "\{{@kind} s{n}{links.join("")}: {@words}}"
 }
+
+fn Draft.paper(self, n: Int) -> paper.Paper { paper.read("p{n}", "Author: Ane\n{@mark(n)}") }
 
 // Gives the same number to marks that are repeats.
 fn statements_of(drafts: [Draft]) -> List<Int> {
@@ -173,4 +175,43 @@ fn forbidden_lines(put: [Act], withdrawn: [Act], named: [Int]) -> List<Text> {
   }
 
   lines
+}
+
+// A copy of mark n, perhaps with one thing changed.
+fn draw_quotation(edit generator: random.Rng, drafts: [Draft], n: Int) -> Draft {
+  other = drafts[generator.below(count)]
+  match generator.below(5) {
+    0 => Draft { ..drafts[n], words: other.words }
+    1 => Draft { ..drafts[n], premises: other.premises }
+    2 => Draft { ..drafts[n], targets: other.targets }
+    3 => other
+    else => drafts[n]
+  }
+}
+
+test "a quotation is refused exactly when it repeats no mark" (seed: u64) {
+  var generator = random.new(seed), drafts = draw_drafts(edit generator)
+  while true_lines(drafts) != ([], []) { drafts = draw_drafts(edit generator) }
+
+  numbers = statements_of(drafts)
+  var papers = List.filled_by(count, n => drafts[n].paper(n)), expected = List<Text>()
+  for n in 0..count {
+    quoted = draw_quotation(edit generator, drafts, n)
+    papers.push(paper.read("q{n}", "Author: Jon\n> {quoted.mark(n)}"))
+    originals = if quoted.targets.is_empty() { drafts[n..n + 1] } else { drafts[..] }
+    has_original = originals.any(original => {
+      original.words == quoted.words
+        and Set.of(original.premises.map(m => numbers[m]))
+          == Set.of(quoted.premises.map(m => numbers[m]))
+        and Set.of(original.targets.map(m => numbers[m]))
+          == Set.of(quoted.targets.map(m => numbers[m]))
+    })
+
+    if not has_original {
+      expected.push("q{n}:2: s{n} is quoted with other words or links")
+    }
+  }
+
+  generator.shuffle(edit papers)
+  expect reported_lines(papers).map(line => "{line.cut_text(" than at ").0}") == expected
 }

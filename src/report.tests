@@ -97,6 +97,15 @@ test "every word of the agenda is the model's, with withdrawals" (
   }
 }
 
+test "quoting changes no word of the agenda" (
+  seed: u64,
+  echoes: List<Echo>,
+  withdrawn: List<Number>,
+) {
+  meeting = Meeting.new(samples.tangled(seed), echoes, withdrawn.first_items(2))
+  expect agenda_of(meeting.quoting_papers(seed)) == agenda_of(meeting.papers())
+}
+
 test "withdrawals are listed by file and line, and a paper that's named twice counts once" {
   first = paper.read(
     "a",

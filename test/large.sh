@@ -101,3 +101,16 @@ write_paper 'print "{proposal s0: Buy.}"
 printf 'Author: Ane\n{withdraw s99999: Yes.}\n' > other
 "$PROGRAM" paper --new other > agenda
 [ "$(grep -c '): was .*, now ' agenda)" = 100000 ]
+
+# An answer that quotes that whole chain, wrapped afresh, and all on one line too.
+{ echo 'Author: Jon'; awk 'NR > 1 { sub(/: /, ":\n> > "); print "> " $0 }' paper; sed '1d; s/^/>/' paper | tr -d '\n'; } > other
+"$PROGRAM" paper other > agenda
+grep -qx 'other: Jon, 0 marks' agenda
+grep -qx 'Statements: 50000 standing, 50000 defeated, 0 in dispute' agenda
+
+# Many misquotations of one long objection, and of an answer to it that has many names.
+check_refused 'print "{proposal p: Buy.}"
+  printf "{objection o against p:"; for (i = 0; i < n; i++) printf " No."; print "}"
+  for (i = 0; i < n / 2; i++) print "{objection r" i " against o: Yes.}"
+  for (i = 0; i < n / 2; i++) print "> {objection o against p: No.} {objection r" i " against p: Yes.}"' \
+  100000 'quote it in full, or delete its braces'
