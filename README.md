@@ -100,6 +100,28 @@ There are two limits:
   statements, and two members with one name count as one.
 - Only deleting a withdrawal undoes it. Putting the statement again doesn't.
 
+## Quoting
+
+To answer a passage, paste it with `>` before each line, marks and all, and reply beneath it:
+
+    > {objection glut against demand: Three cider houses expanded last year, and the
+    > bars already have more than they can pour.}
+
+    {rebuttal orders against glut: I have the orders in writing.}
+
+A line is quoted if its first character, after any spaces or tabs, is `>`. It may have several, as in
+`>>` or `> >`. A mark that opens on a quoted line is a quotation. It may be wrapped afresh, and the
+leading `>` signs aren't part of it. A `>` in the middle of a line, or inside your own mark, is plain
+text.
+
+A quotation isn't your mark. It isn't counted or credited to you, and you have no say in withdrawing
+it. A quoted withdrawal withdraws nothing, and a quoted `Author:` line is prose.
+
+**A quoted statement needs its original in one of the papers,** with the same words and links.
+Otherwise the papers are refused, since an objection could be lost. So quote a mark in full, or delete
+its braces, and begin your own marks on lines that aren't quoted. Spaces and `>` signs don't count in
+that comparison. A quoted withdrawal only has to name statements that some paper marks.
+
 ## A second round
 
     tmp/margin round1/*.txt --new round2/*.txt

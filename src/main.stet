@@ -19,6 +19,10 @@ import ./report
 //   {rebuttal paint against rust: That's only paint.}
 //   {withdraw rust: Ane has convinced me.}
 //
+// To quote another member, begin each line with >. The mark stays theirs:
+//   > {objection rust against cheap: It has rust that
+//   > we'd pay to repair.}
+//
 // To see what changed in a second round:
 //   margin round1/*.txt --new round2/*.txt
 data Options { arguments: List<Argument> }

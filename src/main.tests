@@ -63,6 +63,7 @@ const examples = embed "../example/"
 const unusual = "\u{feff}Ohar \\\{bat\\}\u{2028}AUTHOR : Iñaki\r\n"
   + "\{Objection Rust against sound: There is rust all along the frame…}\r"
   + "\{rebuttal orders needs sound, mend-roof against glut: «Signed» or\u{ad}ders, 9:30.}"
+  + "\n > \{claim sound: The press is in\r\n>> good working order.} \{withdraw glut: Ados.}"
 
 // A thorough run damages these files, and fails if that makes the program panic.
 test "papers that use every part of the format are read" with scenarios {
@@ -360,6 +361,16 @@ test "the help shows a withdrawal, and a second round" with scenarios {
     expect ran.exit_code == 0 and ran.stdout.contains(`{withdraw rust:`)
     expect ran.stdout.contains("margin round1/*.txt --new round2/*.txt\n")
     expect ran.stdout.contains("  --new  the papers after this are this round's\n")
+  })
+}
+
+test "the help shows a quotation, whose original it shows too" with scenarios {
+  with_papers(() => {
+    shown =
+      run_command("--help").stdout.lines().filter(row => row.starts_with(">") or row.contains(`{`))
+    expect shown.has("> \{objection rust against cheap: It has rust that")
+    write_file("help", "Author: Ane\n{shown.join("\n")}")
+    expect run_command("help").stdout.contains("help: Ane, 5 marks\n")
   })
 }
 
