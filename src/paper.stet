@@ -102,7 +102,7 @@ pub fn read(file: Str, contents: Str) -> Paper {
     if run.ending is none { break }
     opening = run.ending
     line = last_line
-    if split_lines(run.text) is [_, .., last] { is_quoted = is_quoted_line(last) }
+    is_quoted = ends_on_quoted_line(run.text, starts_quoted: is_quoted)
   }
 
   paper.sign(signatures)
@@ -148,6 +148,11 @@ fn split_lines(text: Str) -> List<Str> {
 }
 
 fn is_quoted_line(line: Str) -> Bool { line.trim_start_chars(indentation).starts_with(">") }
+
+fn ends_on_quoted_line(text: Str, starts_quoted: Bool) -> Bool {
+  if not starts_quoted and not text.has('>') { return false }  // Most prose needn't be split.
+  if split_lines(text) is [_, .., last] { is_quoted_line(last) } else { starts_quoted }
+}
 
 // The first line begins after the brace, so it has no leading signs.
 fn without_quote_signs(inside: Str) -> Text {
