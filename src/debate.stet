@@ -1,6 +1,6 @@
 // Joins the marks of all the papers into one debate. The marks are sorted first, so nothing that
 // comes after can depend on the order of the papers.
-part quotations, withdrawals, proofs/debate
+part quotations, withdrawals, proofs/debate, proofs/quotations
 
 import ./grouping { are_repeats, links_are_known, words_key }
 import ./paper { Mark, Mistake, Name, Paper, Withdrawal }
@@ -212,14 +212,22 @@ pub fn join(papers: [Paper]) -> Debate {
   }
 
   // Papers that can be read are refused just for a name that's unknown or means two things, for a
-  // near repeat, for two proposals that would become one, or for a withdrawal that isn't allowed.
+  // near repeat, for two proposals that would become one, for a withdrawal that isn't allowed, or
+  // for a quotation of something that isn't there.
   claim if every each in papers { each.mistakes.is_empty() } {
     if sorted_marks(papers) returns marks and sorted_withdrawals(papers) returns withdrawals {
-      succeeds == (can_be_joined(marks) and are_allowed(marks, withdrawals))
+      succeeds
+        == (can_be_joined(marks)
+          and are_allowed(marks, withdrawals)
+          and join_marks(marks, withdrawals) returns made
+          and quote_truly(made, papers))
     }
   }
 
-  // Nothing else about the papers counts.
+  // No objection is lost in a quotation.
+  claim if succeeds { quote_truly(result, papers) }
+
+  // Nothing else about the papers counts, so no quotation does.
   claim if succeeds {
     identical(result, join_marks(sorted_marks(papers), sorted_withdrawals(papers)))
   }

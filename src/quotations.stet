@@ -2,41 +2,125 @@
 // might be an objection that nobody would see.
 part of debate
 
+// As with `words_key`, this is none only if there's no room for it.
+pub spec fn unwrapped_words(mark: Mark) -> Text? {
+  if not (spelling.unwrapped_key(mark.words) returns _) { return none }
+  spelling.unwrapped_key(mark.words)
+}
+
+pub spec fn are_among(statements: [Statement], xs: [Name], ys: [Name]) -> Bool {
+  every x in xs {
+    any y in ys { number_of(statements, x) == number_of(statements, y) }
+  }
+}
+
+// It has the quotation's words and links, and its name too unless they're against something.
+pub spec fn is_original(statements: [Statement], mark: Mark, quoted: Mark) -> Bool {
+  unwrapped_words(mark) == unwrapped_words(quoted)
+    and (mark.name == quoted.name or quoted.targets.size > 0)
+    and are_among(statements, mark.premises, quoted.premises)
+    and are_among(statements, quoted.premises, mark.premises)
+    and are_among(statements, mark.targets, quoted.targets)
+    and are_among(statements, quoted.targets, mark.targets)
+}
+
+pub spec fn has_original(joined: Debate, quoted: Mark) -> Bool {
+  any mark in joined.marks { is_original(joined.statements, mark, quoted) }
+}
+
+pub spec fn quote_truly(joined: Debate, papers: [Paper]) -> Bool {
+  every each in papers {
+    (every quoted in each.quoted_marks { has_original(joined, quoted) })
+      and withdraw_known_names(joined.marks, each.quoted_withdrawals)
+  }
+}
+
 // What a quotation shares with its original. As for a repeat, the name only counts if it isn't
 // against anything.
 data Gist { name: Name?, words: Text, premises: List<Int>, targets: List<Int> }
 
 fn misquotations(joined: Debate, papers: [Paper]) -> List<Mistake> {
+  claim result.is_empty() == quote_truly(joined, papers)
+
   quoted_marks = papers.flat_map(each => each.quoted_marks)
   quoted_withdrawals = papers.flat_map(each => each.quoted_withdrawals)
   if quoted_marks.is_empty() and quoted_withdrawals.is_empty() { return [] }
 
-  numbers = numbers_by_name(joined.statements)
-  originals = gists_of(joined.statements, numbers)
-  unmatched = quoted_marks.filter(quoted => not originals.has(gist_of(quoted, numbers)))
-  unmatched.map(quoted => misquotation(quoted, joined.statements, numbers))
-    + unknown_withdrawn(quoted_withdrawals, numbers)
+  numbers = numbers_by_name(joined)
+  without_originals(joined, quoted_marks, numbers) + unknown_withdrawn(quoted_withdrawals, numbers)
 }
 
-fn numbers_by_name(statements: [Statement]) -> Map<Name, Size> {
-  var numbers = Map<Name, Size>()
-  for n, statement in statements {
-    for mark in statement.marks { numbers[mark.name] = n }
+fn without_originals(
+  joined: Debate,
+  quoted_marks: [Mark],
+  numbers: Map<Name, Size>,
+) -> List<Mistake> {
+  proved require are_numbers(joined.statements, numbers)
+  claim result.is_empty() == every quoted in quoted_marks { has_original(joined, quoted) }
+
+  originals = gists_of(joined, numbers)
+  var mistakes = List<Mistake>()
+  for at, quoted in quoted_marks {
+    invariant mistakes.is_empty()
+      == every earlier in quoted_marks[..at] { has_original(joined, earlier) }
+
+    gist = gist_of(quoted, numbers)
+    proof gist_finds_original(joined, numbers, originals, quoted, gist)
+    if not originals.has(gist) {
+      mistakes.push(misquotation(quoted, joined.statements, numbers))
+    }
   }
 
+  mistakes
+}
+
+fn numbers_by_name(joined: Debate) -> Map<Name, Size> {
+  claim are_numbers(joined.statements, result)
+  claim every name: Name {
+    result.has(name) == any mark in joined.marks { mark.name == name }
+  }
+
+  var numbers = Map<Name, Size>()
+  for n, statement in joined.statements {
+    for at, mark in statement.marks {
+      invariant every name: Name {
+        if numbers.get(name) is some(own) { own == number_of(joined.statements, name) }
+      }
+
+      invariant every done in joined.statements[..n] {
+        every each in done.marks { numbers.has(each.name) }
+      }
+
+      invariant every each in statement.marks[..at] { numbers.has(each.name) }
+
+      numbers[mark.name] = n
+    }
+  }
+
+  proof known_names_have_numbers(joined)
   numbers
 }
 
-fn gists_of(statements: [Statement], numbers: Map<Name, Size>) -> Set<Gist> {
+fn gists_of(joined: Debate, numbers: Map<Name, Size>) -> Set<Gist> {
+  claim are_from(numbers, joined.marks, result) and are_covered(numbers, joined.marks, result)
+
   var gists = Set<Gist>()
-  for statement in statements {
-    for mark in statement.marks { _ = gists.add(gist_of(mark, numbers)) }
+  for n, statement in joined.statements {
+    for at, mark in statement.marks {
+      invariant are_from(numbers, joined.marks, gists)
+      invariant every done in joined.statements[..n] { are_covered(numbers, done.marks, gists) }
+      invariant are_covered(numbers, statement.marks[..at], gists)
+
+      _ = gists.add(gist_of(mark, numbers))
+    }
   }
 
   gists
 }
 
 fn gist_of(mark: Mark, numbers: Map<Name, Size>) -> Gist {
+  claim is_gist(numbers, mark, result)
+
   Gist {
     name: if mark.targets.is_empty() { mark.name } else { none },
     words: spelling.unwrapped_key(mark.words),
@@ -47,6 +131,8 @@ fn gist_of(mark: Mark, numbers: Map<Name, Size>) -> Gist {
 
 // An unknown name is -1, as in `number_of`. No original links to that.
 fn numbers_of(names: [Name], numbers: Map<Name, Size>) -> List<Int> {
+  claim are_numbers_of(numbers, names, result)
+
   var found = names.map(name => if numbers.get(name) is some(n) { Int(n) } else { -1 })
   found.sort()
   found.dedup()

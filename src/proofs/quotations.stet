@@ -1,0 +1,103 @@
+// Why a quotation has an original exactly when some mark has its gist.
+part of debate
+
+spec fn number_in(numbers: Map<Name, Size>, name: Name) -> Int {
+  if numbers.get(name) is some(n) { Int(n) } else { -1 }
+}
+
+spec fn are_numbers(statements: [Statement], numbers: Map<Name, Size>) -> Bool {
+  every name: Name { number_in(numbers, name) == number_of(statements, name) }
+}
+
+spec fn are_numbers_of(numbers: Map<Name, Size>, names: [Name], found: [Int]) -> Bool {
+  found.strictly_sorted((a, b) => a < b)
+    and (every name in names { found.has(number_in(numbers, name)) })
+    and every n in found {
+      any name in names { number_in(numbers, name) == n }
+    }
+}
+
+spec fn is_gist(numbers: Map<Name, Size>, mark: Mark, gist: Gist) -> Bool {
+  (if mark.targets.is_empty() { gist.name == mark.name } else { gist.name is none })
+    and unwrapped_words(mark) == gist.words
+    and are_numbers_of(numbers, mark.premises, gist.premises)
+    and are_numbers_of(numbers, mark.targets, gist.targets)
+}
+
+spec fn are_covered(numbers: Map<Name, Size>, marks: [Mark], gists: Set<Gist>) -> Bool {
+  every mark in marks {
+    any gist in gists { is_gist(numbers, mark, gist) }
+  }
+}
+
+spec fn are_from(numbers: Map<Name, Size>, marks: [Mark], gists: Set<Gist>) -> Bool {
+  every gist in gists {
+    any mark in marks { is_gist(numbers, mark, gist) }
+  }
+}
+
+proof fn known_names_have_numbers(joined: Debate) {
+  claim every name: Name {
+    n = number_of(joined.statements, name)
+    n == -1
+      or (0 <= n < joined.statements.size
+        and any mark in joined.statements[n].marks { mark.name == name })
+  } by {
+    unfold number_of(joined.statements, name)
+  }
+}
+
+proof fn same_numbers(
+  statements: [Statement],
+  numbers: Map<Name, Size>,
+  xs: [Name],
+  ys: [Name],
+  a: [Int],
+  b: [Int],
+) {
+  require are_numbers(statements, numbers),
+    are_numbers_of(numbers, xs, a),
+    are_numbers_of(numbers, ys, b)
+  claim (a == b) == (are_among(statements, xs, ys) and are_among(statements, ys, xs))
+
+  if are_among(statements, xs, ys) and are_among(statements, ys, xs) {
+    same_members_sorted(a, b, (x, y) => x < y)
+  }
+}
+
+proof fn same_gist(
+  statements: [Statement],
+  numbers: Map<Name, Size>,
+  mark: Mark,
+  quoted: Mark,
+  a: Gist,
+  b: Gist,
+) {
+  require are_numbers(statements, numbers), is_gist(numbers, mark, a), is_gist(numbers, quoted, b)
+  claim (a == b) == is_original(statements, mark, quoted)
+
+  same_numbers(statements, numbers, mark.premises, quoted.premises, a.premises, b.premises)
+  same_numbers(statements, numbers, mark.targets, quoted.targets, a.targets, b.targets)
+}
+
+proof fn gist_finds_original(
+  joined: Debate,
+  numbers: Map<Name, Size>,
+  originals: Set<Gist>,
+  quoted: Mark,
+  gist: Gist,
+) {
+  require are_numbers(joined.statements, numbers), is_gist(numbers, quoted, gist)
+  require are_from(numbers, joined.marks, originals), are_covered(numbers, joined.marks, originals)
+  claim originals.has(gist) == has_original(joined, quoted)
+
+  prove every mark in joined.marks {
+    every own: Gist {
+      if is_gist(numbers, mark, own) {
+        (own == gist) == is_original(joined.statements, mark, quoted)
+      }
+    }
+  } by {
+    same_gist(joined.statements, numbers, mark, quoted, own, gist)
+  }
+}
