@@ -339,3 +339,94 @@ pub proof fn order_of_papers_changes_nothing(a: [Paper], b: [Paper], changed: Li
   same_withdrawals(a, b)
   same_listing(a, b)
 }
+
+// They're the same papers, apart from what they quote.
+pub spec fn differ_in_quotations(a: [Paper], b: [Paper]) -> Bool {
+  a.size == b.size and every at in 0..a.size {
+    a[at].file == b[at].file
+      and a[at].author == b[at].author
+      and a[at].marks == b[at].marks
+      and a[at].withdrawals == b[at].withdrawals
+      and a[at].mistakes == b[at].mistakes
+  }
+}
+
+// Whatever is quoted, and by whom, no verdict, credit or count in the agenda changes.
+pub proof fn quoting_changes_nothing(a: [Paper], b: [Paper], changed: List<Change>?) {
+  require differ_in_quotations(a, b)
+  claim if debate.join(a) returns of_a and debate.join(b) returns of_b { identical(of_a, of_b) }
+  claim if debate.join(a) returns of_a and debate.join(b) returns of_b {
+    if report.write(a, of_a, changed) returns text_a
+        and report.write(b, of_b, changed) returns text_b {
+      text_a == text_b
+    }
+  }
+
+  same_own_marks(a, b)
+  same_own_listing(a, b)
+}
+
+// Each quotation is a copy of something that's in the debate, though it may be wrapped afresh.
+pub spec fn quote_copies(joined: Debate, papers: [Paper]) -> Bool {
+  every each in papers {
+    (every quoted in each.quoted_marks {
+      any mark in joined.marks {
+        mark.name == quoted.name
+          and debate.unwrapped_words(mark) == debate.unwrapped_words(quoted)
+          and mark.premises == quoted.premises
+          and mark.targets == quoted.targets
+      }
+    })
+      and every quoted in each.quoted_withdrawals {
+        any withdrawal in joined.withdrawals { withdrawal.names == quoted.names }
+      }
+  }
+}
+
+// Nor can such quotations stop the agenda.
+pub proof fn copies_may_be_quoted(a: [Paper], b: [Paper]) {
+  require differ_in_quotations(a, b)
+  claim if debate.join(a) returns joined and quote_copies(joined, b) {
+    not (debate.join(b) fails _)
+  }
+
+  same_own_marks(a, b)
+  if debate.join(a) returns joined and quote_copies(joined, b) {
+    prove debate.quote_truly(joined, b)
+    prove every each in b { each.mistakes.is_empty() }
+    prove debate.sorted_marks(a) returns _ and debate.sorted_withdrawals(a) returns _
+    prove if debate.join(b) fails _ {
+      debate.sorted_marks(b) returns _ and debate.sorted_withdrawals(b) returns _
+    }
+  }
+}
+
+// If there's an agenda, then whatever a quotation objects to faces those words in it.
+pub proof fn no_objection_is_lost_in_a_quotation(papers: [Paper], each: Paper, quoted: Mark) {
+  require papers.has(each), each.quoted_marks.has(quoted)
+  claim if debate.join(papers) returns joined {
+    every target in quoted.targets {
+      any objection in joined.marks {
+        debate.unwrapped_words(objection) == debate.unwrapped_words(quoted)
+          and any name in objection.targets { is_one_statement(joined, name, target) }
+      }
+    }
+  }
+}
+
+// More marks, such as repeats or a second round's, never take a quotation's original away.
+pub proof fn originals_are_kept(before: Debate, after: Debate, quoted: Mark) {
+  require every mark in before.marks { after.marks.has(mark) }
+  require debate.has_original(before, quoted)
+  claim debate.has_original(after, quoted)
+
+  same_statements(before, after)
+  prove every mark in before.marks {
+    if debate.is_original(before.statements, mark, quoted) {
+      debate.is_original(after.statements, mark, quoted)
+    }
+  } by {
+    still_the_same(before, after, mark.premises, quoted.premises)
+    still_the_same(before, after, mark.targets, quoted.targets)
+  }
+}

@@ -663,3 +663,33 @@ proof fn same_listing(a: [Paper], b: [Paper]) {
     same_members_sorted(in_a, in_b, (x, y) => x < y)
   }
 }
+
+proof fn same_own_marks(a: [Paper], b: [Paper]) {
+  require differ_in_quotations(a, b)
+  claim if debate.sorted_marks(a) returns in_a and debate.sorted_marks(b) returns in_b {
+    identical(in_a, in_b)
+  }
+
+  claim if debate.sorted_withdrawals(a) returns in_a and debate.sorted_withdrawals(b) returns in_b {
+    identical(in_a, in_b)
+  }
+
+  if debate.sorted_marks(a) returns in_a and debate.sorted_marks(b) returns in_b {
+    same_members_sorted(in_a, in_b, (x, y) => debate.precedes(x, y))
+  }
+
+  if debate.sorted_withdrawals(a) returns in_a and debate.sorted_withdrawals(b) returns in_b {
+    same_members_sorted(in_a, in_b, (x, y) => debate.is_earlier(x, y))
+  }
+}
+
+proof fn same_own_listing(a: [Paper], b: [Paper]) {
+  require differ_in_quotations(a, b)
+  claim if report.list_papers(a) returns in_a and report.list_papers(b) returns in_b {
+    identical(in_a, in_b)
+  }
+
+  if report.list_papers(a) returns in_a and report.list_papers(b) returns in_b {
+    same_members_sorted(in_a, in_b, (x, y) => x < y)
+  }
+}
