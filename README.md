@@ -142,21 +142,25 @@ so it takes up to about twice as long as a plain run.
 ## How far to trust it
 
 The proofs start at the marks that were read from the papers, and end at the lists that the agenda
-is printed from.
+is printed from. Below, a mark is a member's own, and not a quotation.
 
 **Proved,** for any papers:
 
 - Every mark that was read is in the statement of its name, and the links between statements are
   exactly those that the marks declare. Papers are refused exactly when reading one found a mistake,
   a name is unknown, a name is marked again for something that isn't a repeat, or one of the rules
-  in bold under "Repeats" or "Withdrawing" is broken (src/debate.stet, as is the next).
+  in bold under "Repeats", "Withdrawing" or "Quoting" is broken (src/debate.stet, as is the next).
 - Marks with the same words, against a statement in common, are always one statement. Two proposals
   with different names never are.
 - The verdicts follow exactly the rules above, and none rests on itself. Two statements that object to
   each other both stay in dispute, unless one of them is withdrawn, or is defeated by another objection
-  or through a premise (src/guarantees.stet, as are the next six).
+  or through a premise (src/guarantees.stet, as are the next eight).
 - A statement is withdrawn exactly when everyone who put it has withdrawn it. So a member who withdraws
   nothing has nothing withdrawn, whatever the others repeat.
+- Papers that differ only in their quotations give the same agenda to the letter, unless they're
+  refused. Quoting a mark or a withdrawal that's in the papers never gets them refused. Telling a
+  quotation from a member's own mark is only tested.
+- If there's an agenda, whatever a quotation objects to faces those words in some member's own mark.
 - The changes are exactly the statements whose verdict differs from the earlier papers', with that
   earlier verdict, and those that have no earlier mark, as new.
 - Two marks are one statement exactly when they have the same words and link to the same statements,
@@ -190,8 +194,9 @@ isn't proved. The program checks that fact, and would panic if it were false.
 **Only tested,** on examples and against slow models on generated papers:
 
 - Reading the files, and finding the marks, their words, the author and the mistakes in the text.
-- Which spellings count as the same word, name or author. The proofs take that from
-  src/spelling.stet and Stet's Unicode library.
+  That includes which lines are quoted, and taking the leading `>` signs out of a quotation.
+- Which spellings count as the same word, name or author, and that wrapping a quotation afresh keeps
+  its words the same. The proofs take that from src/spelling.stet and Stet's Unicode library.
 - Which files on the command line are the earlier ones, and which uses of `--new` are wrong.
 - What the lines about mistakes say, that a mark gets at most one for each rule under "Repeats", and
   that the order of the papers doesn't change them.
@@ -202,6 +207,6 @@ isn't proved. The program checks that fact, and would panic if it were false.
 - That the program ends and doesn't panic. That's proved only of working out the verdicts.
 
 The scripts in test/ run the built program on the example, and on debates of 100,000 marks, some of
-which are refused, have withdrawals or have a second round. Each proposal's grounds are searched
-separately, so it's slower if thousands share them: a chain of 20,000 defeated proposals, each needing
-the last, takes about 4 seconds, and twice as many take four times that.
+which are refused, have withdrawals or quotations, or have a second round. Each proposal's grounds are
+searched separately, so it's slower if thousands share them: a chain of 20,000 defeated proposals, each
+needing the last, takes about 4 seconds, and twice as many take four times that.
