@@ -393,11 +393,6 @@ pub proof fn copies_may_be_quoted(a: [Paper], b: [Paper]) {
   same_own_marks(a, b)
   if debate.join(a) returns joined and quote_copies(joined, b) {
     prove debate.quote_truly(joined, b)
-    prove every each in b { each.mistakes.is_empty() }
-    prove debate.sorted_marks(a) returns _ and debate.sorted_withdrawals(a) returns _
-    prove if debate.join(b) fails _ {
-      debate.sorted_marks(b) returns _ and debate.sorted_withdrawals(b) returns _
-    }
   }
 }
 

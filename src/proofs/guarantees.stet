@@ -688,8 +688,4 @@ proof fn same_own_listing(a: [Paper], b: [Paper]) {
   claim if report.list_papers(a) returns in_a and report.list_papers(b) returns in_b {
     identical(in_a, in_b)
   }
-
-  if report.list_papers(a) returns in_a and report.list_papers(b) returns in_b {
-    same_members_sorted(in_a, in_b, (x, y) => x < y)
-  }
 }

@@ -42,8 +42,6 @@ proof fn known_names_have_numbers(joined: Debate) {
     n == -1
       or (0 <= n < joined.statements.size
         and any mark in joined.statements[n].marks { mark.name == name })
-  } by {
-    unfold number_of(joined.statements, name)
   }
 }
 
