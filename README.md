@@ -142,54 +142,66 @@ so it takes up to about twice as long as a plain run.
 ## How far to trust it
 
 The proofs start at the marks that were read from the papers, and end at the lists that the agenda
-is printed from. Below, a mark is a member's own, and not a quotation.
+is printed from. Many of the rules rest on two things that are only tested:
+
+- What counts as the same words. If the program takes two spellings for different words, a repeat
+  counts as a new objection.
+- Which marks are quotations. If it doesn't take a line to be quoted, the mark counts as the quoter's.
+
+Below, a mark is a member's own, and not a quotation. A member is whoever the `Author:` line names.
 
 **Proved,** for any papers:
 
-- Every mark that was read is in the statement of its name, and the links between statements are
-  exactly those that the marks declare. Papers are refused exactly when reading one found a mistake,
-  a name is unknown, a name is marked again for something that isn't a repeat, or one of the rules
-  in bold under "Repeats", "Withdrawing" or "Quoting" is broken (src/debate.stet, as is the next).
-- Marks with the same words, against a statement in common, are always one statement. Two proposals
-  with different names never are.
-- The verdicts follow exactly the rules above, and none rests on itself. Two statements that object to
-  each other both stay in dispute, unless one of them is withdrawn, or is defeated by another objection
-  or through a premise (src/guarantees.stet, as are the next eight).
-- A statement is withdrawn exactly when everyone who put it has withdrawn it. So a member who withdraws
-  nothing has nothing withdrawn, whatever the others repeat.
-- Papers that differ only in their quotations give the same agenda to the letter, unless they're
-  refused. Quoting a mark or a withdrawal that's in the papers never gets them refused. Telling a
-  quotation from a member's own mark is only tested.
-- If there's an agenda, whatever a quotation objects to faces those words in some member's own mark.
-- The changes are exactly the statements whose verdict differs from the earlier papers', with that
-  earlier verdict, and those that have no earlier mark, as new.
-- Two marks are one statement exactly when they have the same words and link to the same statements,
-  and also have the same name if they aren't against anything.
-- Adding repeats in that sense changes no verdict, whoever writes them and whatever they're named. If
-  a repeat's name is new, or it copies both the name and the links of its original, it's only refused
-  for giving a proposal a second name, or for repeating a withdrawn statement that its author hasn't
-  withdrawn.
-- Putting the same words again, against a statement that already faces them, changes no verdict,
-  whatever other links the new marks have. Either they're repeats, or the papers are refused.
-- The same papers, under the same file names, in any order and any number of times, give the same
-  agenda to the letter, or are refused each time. With `--new`, each has to stay in its round.
-- Every proposal is listed, as one with its repeats, and with exactly the objections to it, or to a
-  premise under it, that are neither defeated nor withdrawn. None is found through a withdrawn
-  statement (src/agenda.stet, as is the next).
-- Every statement in a circle of dispute is in an item. So is every standing objection that holds up a
-  proposal, and every withdrawn premise that a proposal still needs. An item lists exactly the proposals
-  that wait on it, and they refer back to it. A proposal is held up by some item exactly when it's
-  defeated or in dispute.
-- The changes are one more section, and alter nothing else in the agenda (src/report.stet).
-- Every mark that's read, including a withdrawal, carries its own paper's file and author
-  (src/paper.stet).
-- If any mark of a statement is a proposal, so is the mark that leads it (src/debate.stet). That the
-  agenda quotes and credits that mark is only tested.
-- An agenda is only printed from one paper for each file on the command line, and not if they were
-  refused. Apart from `--help`, it exits with 0 only once the agenda is written (src/main.stet).
+- Verdicts (src/debate.stet, src/guarantees.stet)
+  - Every mark that was read counts, and statements have exactly the links that their marks declare.
+  - The verdicts follow exactly the rules above, and none rests on itself.
+  - Two statements that object to each other both stay in dispute, unless one of them is withdrawn, or
+    is defeated by another objection or through a premise.
+  - The same papers, under the same file names, in any order and any number of times, give the same
+    agenda to the letter, or are refused each time. With `--new`, each has to stay in its round.
+- Refusals (src/debate.stet)
+  - Papers are refused exactly when reading one found a mistake, a name is unknown, a name is marked
+    again for something that isn't a repeat, or a rule in bold under "Repeats", "Withdrawing" or
+    "Quoting" is broken. With `--new`, the earlier papers also have to pass on their own.
+- Repeats (src/debate.stet, src/guarantees.stet)
+  - Two marks are one statement exactly when they have the same words and link to the same statements.
+    If they aren't against anything, they also need the same name.
+  - Marks with the same words, against a statement in common, are one statement, or the papers are
+    refused. Two proposals with different names are never one.
+  - Adding repeats changes no verdict, whoever writes them and whatever they're named. Nor can putting
+    the same words again, with other links, against a statement that already faces them.
+  - A repeat under a new name, or an exact copy, is refused in only two cases: it gives a proposal a
+    second name, or it repeats a withdrawn statement and the repeater hasn't withdrawn that too.
+  - A proposal that's repeated as another kind of mark is still a proposal, and goes by a proposer's
+    mark.
+- Withdrawals (src/guarantees.stet)
+  - A statement is withdrawn exactly when everyone who put it has withdrawn it. So a member who
+    withdraws nothing has nothing withdrawn, whatever the others repeat.
+- Quotations (src/debate.stet, src/guarantees.stet)
+  - Verdicts, credits and counts come only from members' own marks. As long as those stay on the same
+    lines, the agenda is the same to the letter whatever is quoted, unless the papers are refused.
+  - Quoting the whole of a mark or a withdrawal that's in the papers never gets them refused. With
+    `--new`, an earlier paper can only rely on the earlier papers for that.
+  - No objection is lost in a quotation. If there's an agenda, some member's own mark puts the quoted
+    words against the same statements.
+- The agenda (src/agenda.stet)
+  - Every proposal is listed with exactly its unanswered challenges. Those are the objections to it, or
+    to a premise under it, that are neither defeated nor withdrawn. None is found through a withdrawn
+    statement.
+  - The open disagreements include every statement in a circle of dispute, every standing objection
+    that holds up a proposal, and every withdrawn premise that a proposal still needs.
+  - Each of those items lists exactly the proposals that wait on it, and they refer back to it. A
+    proposal is held up by some item exactly when it's defeated or in dispute.
+- A second round (src/guarantees.stet, src/report.stet)
+  - The changes list exactly the new statements, and those whose verdict has changed, with the verdict
+    that they had before. They're one more section, and alter nothing else in the agenda.
+- Files (src/paper.stet, src/main.stet)
+  - Every mark that's read, including a withdrawal, carries its own paper's file and author.
+  - No file on the command line is skipped, and no agenda is printed if the papers are refused. Apart
+    from `--help`, it exits with 0 only once the agenda is written.
 
-**Checked on every run:** the proof about circles needs one fact from a library's search, which
-isn't proved. The program checks that fact, and would panic if it were false.
+**Checked on every run:** finding the circles of dispute uses a library's search, which isn't proved.
+The program checks the one fact that it needs from that search, and would panic if it were false.
 
 **Only tested,** on examples and against slow models on generated papers:
 
