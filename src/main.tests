@@ -189,6 +189,111 @@ test "a mark that's nearly a repeat gives no agenda" with scenarios {
   })
 }
 
+test "an answered objection that's spelled another way gives no agenda" with scenarios {
+  (first, second) = each(
+    (`The "new" press is rusty.`, "The ‘new’ press is rusty."),
+    ("Old -- and rusty.", "Old—and rusty."),
+    ("It's second-hand.", "It's second-\nhand."),
+    (`The "new" press is second-hand -- and rusty.`, "The ‘new’ press is second-\nhand—and rusty."),
+    ("İlk ödeme çok ağır.", "ilk odeme cok agir."),
+    ("ακριβό", "ΑΚΡΙΒΟ"),
+    ("It costs 1.5 years of profit.", "It costs 15 years of profit."),
+  )
+  with_papers(() => {
+    ran = run_on([
+      [buy, paint],
+      ["\{objection rust against buy: {first}}"],
+      ["\{objection again against buy: {second}}"],
+    ])
+    expect ran == refused_for(
+      "jon.txt:2: rust has the same letters and digits as again at miren.txt:2, "
+        + "and both are against buy; copy the words exactly or reword them"
+    )
+  })
+}
+
+test "a repeat stays one, and the same letters may be put against something else" with scenarios {
+  with_papers(() => {
+    ran = run_on([
+      [
+        buy,
+        `{proposal rent: Against all advice: let us rent one.}`,
+        `{rebuttal loan against dear: The bank will lend it.}`,
+      ],
+      [`{objection dear against buy: The "new" press costs 1.5 years of profit.}`],
+      [
+        `{objection too-dear against buy: the “new” press costs 1.5 years of profit!}`,
+        `{objection rental against rent: The “new” press costs 15 years of profit.}`,
+      ],
+    ])
+    expect ran == CommandResult {
+      stdout: """
+        AGENDA
+
+        ane.txt: Ane, 3 marks
+        jon.txt: Jon, 1 mark
+        miren.txt: Miren, 2 marks
+        Statements: 3 standing, 2 defeated, 0 in dispute
+
+
+        PROPOSALS
+        ---------
+
+        buy (proposal): standing
+          “Buy the press.”
+          — Ane, ane.txt:2
+          Objections: dear (defeated)
+          No unanswered challenge.
+
+        rent (proposal): defeated
+          “Against all advice: let us rent one.”
+          — Ane, ane.txt:3
+          Objections: rental (standing)
+          Unanswered challenges: rental
+          Held up by: item 1
+
+
+        OPEN DISAGREEMENTS
+        ------------------
+
+        1. Unanswered challenge to rent
+           Holds up: rent
+
+           rent (proposal): defeated
+             “Against all advice: let us rent one.”
+             — Ane, ane.txt:3
+             Objections: rental (standing)
+
+           rental (objection): standing
+             “The “new” press costs 15 years of profit.”
+             — Miren, miren.txt:3
+             Against: rent
+
+
+        OTHER STATEMENTS: DEFEATED
+        --------------------------
+
+        dear (objection): defeated
+          “The "new" press costs 1.5 years of profit.”
+          — Jon, jon.txt:2
+          Also put as too-dear by Miren, miren.txt:2
+          Against: buy
+          Objections: loan (standing)
+
+
+        OTHER STATEMENTS: STANDING
+        --------------------------
+
+        loan (rebuttal): standing
+          “The bank will lend it.”
+          — Ane, ane.txt:4
+          Against: dear
+
+        """,
+    }
+  })
+}
+
 test "with one mark for each target, each objection needs its own answer" with scenarios {
   with_papers(() => {
     split = run_on([
