@@ -45,7 +45,8 @@ pub type Debate {
   claim are_filed(@marks, @statements) and Size.of(@marks.size) is not none
   // Two marks share a statement exactly when they're repeats.
   claim joins_just_repeats(@marks, @statements)
-  // No statement faces the same words twice, so an answer to them can't be got round.
+  // No statement faces the same words twice, however they're spelled, so an answer to them can't be
+  // got round.
   claim faces_words_once(@marks, @statements)
   // No proposal is hidden behind another.
   claim keeps_proposals_apart(@marks, @statements)
@@ -98,10 +99,18 @@ pub spec fn share_a_target(statements: [Statement], a: Mark, b: Mark) -> Bool {
   }
 }
 
+// Marks with the same words have the same letters. As with `words_key`, this is none only if
+// there's no room for it.
+pub spec fn letters_key(mark: Mark) -> Text? {
+  words = try words_key(mark)
+  if not (spelling.letters(words) returns _) { return none }
+  spelling.letters(words)
+}
+
 pub spec fn faces_words_once(marks: [Mark], statements: [Statement]) -> Bool {
   every a in marks {
     every b in marks {
-      if words_key(a) == words_key(b) and share_a_target(statements, a, b) {
+      if letters_key(a) == letters_key(b) and share_a_target(statements, a, b) {
         number_of(statements, a.name) == number_of(statements, b.name)
       }
     }
@@ -162,11 +171,11 @@ pub spec fn are_against_the_same(marks: [Mark], a: Mark, b: Mark) -> Bool {
   }
 }
 
-// Two marks with the same words, against a statement in common, are repeats.
+// Two marks with the same letters and digits, against a statement in common, are repeats.
 pub spec fn has_no_near_repeats(marks: [Mark]) -> Bool {
   every a in marks {
     every b in marks {
-      if words_key(a) == words_key(b) and are_against_the_same(marks, a, b) {
+      if letters_key(a) == letters_key(b) and are_against_the_same(marks, a, b) {
         are_repeats(marks, a, b)
       }
     }

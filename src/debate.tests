@@ -65,6 +65,12 @@ fn nearly(mark: Str, other: Str, target: Str) -> Text {
     + "repeat its links exactly, or reword it"
 }
 
+// The same, for a mark that only has the letters and digits of `other`.
+fn respelled(mark: Str, other: Str, target: Str) -> Text {
+  "{mark} has the same letters and digits as {other}, and both are against {target}; "
+    + "copy the words exactly or reword them"
+}
+
 test "the same words against fewer or more statements are refused" {
   (original, again) = each(("buy, cheap", "buy"), ("buy", "cheap, buy"))
   expect outcome([
@@ -324,9 +330,9 @@ table Word  | typed: List<Text> {
 
 const endings: List<Text> = ["", ".", "!", ",", ";", ":", "...", "…", " !", "。"]
 
-// Any of the characters that Unicode says aren't shown.
-fn draw_invisible(edit generator: random.Rng) -> Char {
-  ranges = unicode.property_ranges("Default_Ignorable_Code_Point") else panic("it's a property")
+// Any of the characters that have this Unicode property.
+fn draw_char(property: Str, edit generator: random.Rng) -> Char {
+  ranges = unicode.property_ranges(property) else panic("it's a property")
   at = 2 * generator.below(ranges.size / 2)
   Char.of(u32(ranges[at] + generator.below(ranges[at + 1] - ranges[at] + 1)))
     else panic("no surrogate has that property")
@@ -337,7 +343,9 @@ fn draw_objection(name: Str, words: [Word], edit generator: random.Rng) -> Text 
   var mark = "\{"
   for c in "objection {name} against cheap: {typed}{endings[generator.below(endings.size)]}".chars {
     mark.push_char(c)
-    if generator.below(8) == 0 { mark.push_char(draw_invisible(edit generator)) }
+    if generator.below(8) == 0 {
+      mark.push_char(draw_char("Default_Ignorable_Code_Point", edit generator))
+    }
   }
 
   mark + "}"
@@ -360,4 +368,72 @@ test "an answer carries over exactly when the words are the same, however they'r
         "again stands, buy defeated, cheap defeated, paint stands, rust defeated"
       }
   }
+}
+
+// Each string has ways to type one letter, which Unicode doesn't all relate to one another.
+const unrelated: List<Text> = ["iIİı", "lLłŁ", "oOøØ", "σςΣ", "οόΟὄ", "еёЕ", "اأإآ"]
+
+// Every Latin, Greek or Cyrillic letter may be drawn, and any digit or letter without case.
+fn draw_letter(edit generator: random.Rng) -> List<Text> {
+  if generator.below(4) == 0 {
+    return unrelated[generator.below(unrelated.size)].char_list().map(c => "{c}")
+  }
+
+  loop {
+    c = draw_char(["Latin", "Greek", "Cyrillic", "Nd", "Lo"][generator.below(5)], edit generator)
+    if unicode.is_letter(c) or unicode.is_digit(c) {
+      return ["{c}", unicode.upper("{c}"), unicode.lower("{c}"), unicode.nfd("{c}")]
+    }
+  }
+}
+
+fn draw_spelling(letters: [List<Text>], edit generator: random.Rng) -> Text {
+  var typed = "No"
+  for ways in letters {
+    typed.add(ways[generator.below(ways.size)])
+    match generator.below(6) {
+      0 => typed.push_char(draw_char("Punctuation", edit generator))
+      1 => typed.push_char(draw_char("White_Space", edit generator))
+      2 => typed.push_char(draw_char("Default_Ignorable_Code_Point", edit generator))
+      3 => typed.add(
+        ["\u{301}", "\u{308}", "\u{327}", "\u{5b8}", "\u{64e}", "\u{93c}"][generator.below(6)]
+      )
+      4 => typed.add(["´", "`", "ʼ", "ʻ", "−", "|", "ـ"][generator.below(7)])
+      else => {}
+    }
+  }
+
+  typed.replace(`{`, `\{`).replace(`}`, `\}`) + " "
+}
+
+test "other spacing, punctuation, case or accents never bring an answered objection back" (
+  seed: u64,
+) {
+  var generator = random.new(seed)
+  letters = List.filled_by(1 + generator.below(12), _ => draw_letter(edit generator))
+  original = "\{objection rust against cheap: {draw_spelling(letters, edit generator)}}"
+  again = "\{objection again against cheap: {draw_spelling(letters, edit generator)}}"
+  expect [
+    "again defeated, buy stands, cheap stands, paint stands, rust defeated",
+    respelled("p1:2: rust", "again at p3:2", "cheap"),
+  ].has(outcome([proposal, original, rebuttal, again]))
+}
+
+test "words with another letter or digit, in any script, are a new objection" {
+  (first, second) = each(
+    ("Too dear.", "Too dear too."),
+    ("It costs 15.", "It costs 51."),
+    ("It needs 9 m².", "It needs 9 m³."),
+    ("It costs ½.", "It costs ¼."),
+    ("ακριβό", "ακριβά"),
+    ("太贵了", "太旧了"),
+    ("काम है", "कम है"),
+    ("かき", "かぎ"),
+    ("비싸다", "비싼다"),
+  )
+  expect outcome([
+    proposal,
+    "\{objection rust against cheap: {first}} {rebuttal}",
+    "\{objection again against cheap: {second}}",
+  ]) == "again stands, buy defeated, cheap defeated, paint stands, rust defeated"
 }

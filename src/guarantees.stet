@@ -133,11 +133,12 @@ pub proof fn repeats_change_no_verdict(before: Debate, after: Debate) {
 }
 
 // `after` has the marks of `before`. Any others put some words again, against a statement that
-// already faced them, and may have any kind, name, premises and other targets.
+// already faced them. They may have any spacing, punctuation, case and accents, and any kind, name,
+// premises and other targets.
 pub spec fn only_puts_words_again(before: Debate, after: Debate) -> Bool {
   (every mark in before.marks { after.marks.has(mark) }) and every mark in after.marks {
     before.marks.has(mark) or any original in before.marks {
-      words_key(original) == words_key(mark)
+      debate.letters_key(original) == debate.letters_key(mark)
         and debate.share_a_target(after.statements, original, mark)
     }
   }

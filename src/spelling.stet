@@ -1,9 +1,16 @@
 // Decides which ways of typing count as the same. Members write in different programs, which curl
 // quotation marks and slip in characters that nobody sees.
+import text_search
 import unicode
 
 // What may close a sentence without changing what it says. A question mark does change it.
 const closing = ascii_set(" .,;:!")
+
+// Unicode counts vowel signs as alphabetic, which Hindi and Thai need. It also counts some accents,
+// and apostrophes such as ʻ, but lists those as diacritics too.
+const alphabetic = ranges_of("Alphabetic")
+const numeric = ranges_of("Number")
+const diacritic = ranges_of("Diacritic")
 
 pub fn single_spaced(text: Str) -> Text { unicode.words(text).join(" ") }
 
@@ -39,6 +46,28 @@ pub fn key(words: Str) -> Text {
   }
 
   unicode.name_key(single_spaced(plain).trim_end_chars(closing))
+}
+
+// Just the letters and digits, in order, without case, accents or the dot on an i.
+pub fn letters(words: Str) -> Text {
+  var found = ""
+  for c in unicode.nfc(text_search.fold(unicode.nfkd(words))).chars {
+    if (is_in(alphabetic, c) or is_in(numeric, c)) and not is_in(diacritic, c) {
+      found.push_char(c)
+    }
+  }
+
+  found
+}
+
+fn ranges_of(property: Str) -> List<Int> {
+  unicode.property_ranges(property) else panic("Unicode has that property")
+}
+
+// `ranges` has the first and last code point of each range, in order.
+fn is_in(ranges: [Int], c: Char) -> Bool {
+  at = ranges.partition_point(bound => bound < Int(c))
+  at % 2 == 1 or ranges.get(at) == Int(c)
 }
 
 // A quotation has its original's words if they have the same key here. Wrapping it afresh may break
