@@ -13,7 +13,8 @@
 2. Nothing is decided by going in a circle: mutual objections with no outside answer stay in dispute.
 3. The order of the papers never changes the agenda.
 4. Putting the same words again, against a statement that already faces them, never changes a
-   verdict. It counts as a repeat, or the papers are refused.
+   verdict, even with other spacing, punctuation, case or accents. It counts as a repeat, or the papers
+   are refused.
 5. No objection gets lost. A mark that can't be read, or that points at nothing, stops the agenda. So
    does a quotation of a statement that nobody put.
 6. Every proposal that doesn't stand is shown with its unanswered challenges, and with the
@@ -26,7 +27,8 @@
 10. The changes are exactly the differences between the two rounds' verdicts, and `--new` alters nothing
     else in the agenda.
 11. Quoting another member's marks with `>` changes no verdict, and credits the quoter with nothing.
-12. Papers with no quoted line give the same agenda as before there were quotations, to the letter.
+12. Papers with no quoted line give the same agenda as before there were quotations, to the letter,
+    unless they're refused for a near repeat in another spelling.
 
 ## Other rules
 - A claim is defeated when an objection to it stands, or when a premise that it needs is defeated.
@@ -36,9 +38,6 @@
 - A name may be marked twice only for a repeat. With other words or links, it's a mistake. It's one
   too if the two marks' links would only be the same once the marks were taken to be repeats. So a
   name that's reused within a circle, with links to other names than before, may stop the agenda.
-- Words are compared without regard to case, the space between them, invisible characters, the style
-  of quotation marks, dashes and ellipses, or a closing `.` `,` `;` `:` or `!`. Other punctuation and
-  accents count.
 - Repeats make one statement, which credits every author. An answer to any of them answers them all.
   It's named and quoted from its first mark, by name, file and line, or from its first proposal if it
   has one. Its `Against:` line has the names that this mark used, which may be those of repeats.
@@ -60,9 +59,10 @@
 - Unknown or clashing names are only reported once every mark can be read. Near repeats, proposals
   that would become one, and withdrawals that aren't allowed are reported together once no name is
   unknown or clashes.
-- A mark gets one line if it nearly repeats the first mark, by name, file and line, to put its words
-  against one of its targets. The line names the first such target, as this mark wrote it. So the
-  line may fall on the mark that was written earlier.
+- A mark gets one line if it nearly repeats the first mark, by name, file and line, to put its
+  letters and digits against one of its targets. The line names the first such target, as this mark
+  wrote it. So the line may fall on the mark that was written earlier. If both the spelling and the
+  links differ, it speaks of the spelling.
 - In the same way, a proposal gets one line if its name isn't that of its statement's first proposal.
 - A withdrawal gets one line for each statement that it may not withdraw, under the first name that it
   used for it. If several members have yet to withdraw it, the line names the one whom its entry

@@ -55,8 +55,25 @@ An objection with the same words and the same links as another is a repeat, what
 author. The two make one statement, which can be linked to by either name, and an answer to either
 answers both. The same words against wholly different statements are separate objections.
 
-**Two marks with the same words, against at least one statement in common, must be repeats.**
-Otherwise the papers are refused, since nobody can tell whether an old answer covers the new links:
+Words are the same if they differ only in these ways:
+
+- Case, by Unicode's default rules, which don't pair the Turkish `İ` with `i`, or `I` with `ı`.
+- How much space is between two words, including line breaks.
+- Invisible characters, and whether an accented letter was typed as one character or two.
+- `'` for `‘` or `’`, `"` for `“` `”` `«` or `»`, `-` for a dash, a minus sign or another hyphen,
+  `...` for `…`, and `.` for `。`.
+- Any `.` `,` `;` `:` or `!` at the very end.
+
+**Two marks with the same letters and digits, against at least one statement in common, must be
+repeats.** Otherwise the papers are refused. The letters and digits are compared in order, ignoring
+case, accents and the dot on an i. So `ł` is `l` and `²` is `2`, but a vowel sign in Hindi counts as a
+letter. Two marks with no letters or digits at all have the same ones.
+
+Such marks may differ in their spelling, as with `"new"` and `‘new’`, `--` and `—`, `second-hand` and
+the same wrapped at its hyphen, or `ακριβό` and `ΑΚΡΙΒΟ`. The program can't take those for repeats,
+since `1.5` isn't `15`. Copy the words exactly, or reword them.
+
+Or they may differ in their links, and then nobody can tell whether an old answer covers the new ones:
 
     {objection rust against buy, rent: It's rusty.}
     {objection again against buy: It's rusty.}
@@ -76,8 +93,8 @@ If they're one proposal, give them one name. If not, reword one, as in "Buy the 
 repeated under its own name, or under any name as another kind of mark. Proposals that aren't against
 anything stay apart, whatever their words.
 
-Only words are compared, and not their meaning. An objection in other words is a new one, and needs
-its own answer.
+Only words are compared, and not their meaning. An objection is a new one, and needs its own answer,
+if its letters and digits differ from those of every other mark against the same statement.
 
 ## Withdrawing
 
@@ -92,7 +109,7 @@ held up through it. If a proposal still needs it, it's an item of the agenda, as
 
 **Only its author can withdraw a statement, and if several members put it, they all must.** Otherwise
 the papers are refused. So they're also refused if another member repeats a withdrawn objection. To
-take that objection up, put it in other words. Authors' names are compared as words are.
+take that objection up, put it in other words. Authors' names are compared as a repeat's words are.
 
 There are two limits:
 
@@ -144,8 +161,8 @@ so it takes up to about twice as long as a plain run.
 The proofs start at the marks that were read from the papers, and end at the lists that the agenda
 is printed from. Many of the rules rest on two things that are only tested:
 
-- What counts as the same words. If the program takes two spellings for different words, a repeat
-  counts as a new objection.
+- What counts as the same words, or the same letters and digits. If the program finds different
+  letters in two spellings, a repeat counts as a new objection.
 - Which marks are quotations. If it doesn't take a line to be quoted, the mark counts as the quoter's.
 
 Below, a mark is a member's own, and not a quotation. A member is whoever the `Author:` line names.
@@ -166,10 +183,11 @@ Below, a mark is a member's own, and not a quotation. A member is whoever the `A
 - Repeats (src/debate.stet, src/guarantees.stet)
   - Two marks are one statement exactly when they have the same words and link to the same statements.
     If they aren't against anything, they also need the same name.
-  - Marks with the same words, against a statement in common, are one statement, or the papers are
-    refused. Two proposals with different names are never one.
+  - Marks with the same letters and digits, against a statement in common, are one statement, or the
+    papers are refused. Two proposals with different names are never one.
   - Adding repeats changes no verdict, whoever writes them and whatever they're named. Nor can putting
-    the same words again, with other links, against a statement that already faces them.
+    the same letters and digits again, in any spelling and with any links, against a statement that
+    already faces them.
   - A repeat under a new name, or an exact copy, is refused in only two cases: it gives a proposal a
     second name, or it repeats a withdrawn statement and the repeater hasn't withdrawn that too.
   - A proposal that's repeated as another kind of mark is still a proposal, and goes by a proposer's
@@ -207,8 +225,9 @@ The program checks the one fact that it needs from that search, and would panic 
 
 - Reading the files, and finding the marks, their words, the author and the mistakes in the text.
   That includes which lines are quoted, and taking the leading `>` signs out of a quotation.
-- Which spellings count as the same word, name or author, and that wrapping a quotation afresh keeps
-  its words the same. The proofs take that from src/spelling.stet and Stet's Unicode library.
+- Which spellings count as the same word, name or author, that spacing, punctuation, case and accents
+  never change the letters and digits, and that wrapping a quotation afresh keeps its words the same.
+  The proofs take that from src/spelling.stet and Stet's Unicode libraries.
 - Which files on the command line are the earlier ones, and which uses of `--new` are wrong.
 - What the lines about mistakes say, that a mark gets at most one for each rule under "Repeats", and
   that the order of the papers doesn't change them.

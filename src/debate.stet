@@ -366,8 +366,9 @@ fn name_clashes(marks: [Mark], positions: Map<Name, Size>, labels: [Size]) -> Li
   mistakes
 }
 
-// Nobody can tell whether an answer to some words also covers them with other links. Each mark is
-// only compared with the first to put its words against a statement, so that many don't take long.
+// Nobody can tell whether an answer to some words also covers them with other links, or in another
+// spelling. Each mark is only compared with the first to put its letters against a statement, so
+// that many don't take long.
 fn near_repeats(marks: [Mark], positions: Map<Name, Size>, labels: [Size]) -> List<Mistake> {
   proved require grouping.is_index(marks, positions), grouping.is_labeling(marks, labels)
   proved require goes_by_name(marks, labels), links_are_known(marks)
@@ -416,26 +417,32 @@ fn first_against(
 }
 
 fn near_repeat(mark: Mark, other: Mark, target: Name) -> Mistake {
+  (shared, advice) = if spelling.key(mark.words) == spelling.key(other.words) {
+    ("words", "repeat its links exactly, or reword it")
+  } else {
+    ("letters and digits", "copy the words exactly or reword them")
+  }
+
   mistake_in(
     mark,
-    "{mark.name} has the same words as {other.name} at {other.place()}, "
-      + "and both are against {target}; repeat its links exactly, or reword it",
+    "{mark.name} has the same {shared} as {other.name} at {other.place()}, "
+      + "and both are against {target}; {advice}",
   )
 }
 
-// Marks get the same number if they have the same words.
+// Marks get the same number if they have the same letters and digits.
 fn number_wordings(marks: [Mark]) -> List<Size> {
   claim are_wordings(marks, result)
 
   var firsts = Map<Text, Size>(), wordings = List<Size>()
   for at, mark in marks {
     invariant wordings.size == at and every n in 0..at {
-      words_key(marks[n]) is some(words) and firsts.get(words) == wordings[n]
+      letters_key(marks[n]) is some(letters) and firsts.get(letters) == wordings[n]
     }
 
-    invariant every words, n in firsts { n < at and words_key(marks[n]) == words }
+    invariant every letters, n in firsts { n < at and letters_key(marks[n]) == letters }
 
-    wordings.push(firsts.get_or_insert(spelling.key(mark.words), at))
+    wordings.push(firsts.get_or_insert(spelling.letters(spelling.key(mark.words)), at))
   }
 
   wordings

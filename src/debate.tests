@@ -308,24 +308,24 @@ test "the same words, against a statement that faces them, are a repeat or are r
 }
 
 // Each row is one word, as three members might type it. Some rows differ only by a sign that
-// changes the meaning.
-table Word  | typed: List<Text> {
-  rusty     | ["rusty", "RUSTY", "Rusty"]
-  question  | ["rusty?", "RUSTY?", "Rusty?"]
-  it_is     | ["it's", "it’s", "it‘s"]
-  its       | ["its", "Its", "ITS"]
-  so_called | [`"new"`, "“new”", "«new»"]
-  new       | ["new", "New", "NEW"]
-  used      | ["second-hand", "second\u{2010}hand", "second\u{2011}hand"]
-  dash      | ["-", "–", "—"]
-  pause     | ["well...no", "well…no", "Well…No"]
-  year      | ["año", "an\u{303}o", "AÑO"]
-  plain_n   | ["ano", "Ano", "ANO"]
-  whole     | ["15", "15", "15"]
-  decimal   | ["1.5", "1.5", "1.5"]
-  fraction  | [".15", ".15", ".15"]
-  negative  | ["-15", "−15", "–15"]
-  power     | ["1⁵", "1⁵", "1⁵"]
+// changes the meaning, and so have the same letters and digits.
+table Word  | letters: Str | typed: List<Text> {
+  rusty     | "rusty"      | ["rusty", "RUSTY", "Rusty"]
+  question  | "rusty"      | ["rusty?", "RUSTY?", "Rusty?"]
+  it_is     | "its"        | ["it's", "it’s", "it‘s"]
+  its       | "its"        | ["its", "Its", "ITS"]
+  so_called | "new"        | [`"new"`, "“new”", "«new»"]
+  new       | "new"        | ["new", "New", "NEW"]
+  used      | "secondhand" | ["second-hand", "second\u{2010}hand", "second\u{2011}hand"]
+  dash      | ""           | ["-", "–", "—"]
+  pause     | "wellno"     | ["well...no", "well…no", "Well…No"]
+  year      | "ano"        | ["año", "an\u{303}o", "AÑO"]
+  plain_n   | "ano"        | ["ano", "Ano", "ANO"]
+  whole     | "15"         | ["15", "15", "15"]
+  decimal   | "15"         | ["1.5", "1.5", "1.5"]
+  fraction  | "15"         | [".15", ".15", ".15"]
+  negative  | "15"         | ["-15", "−15", "–15"]
+  power     | "15"         | ["1⁵", "1⁵", "1⁵"]
 }
 
 const endings: List<Text> = ["", ".", "!", ",", ";", ":", "...", "…", " !", "。"]
@@ -364,6 +364,8 @@ test "an answer carries over exactly when the words are the same, however they'r
     expect outcome([proposal, original, rebuttal, again])
       == if other == word {
         "again defeated, buy stands, cheap stands, paint stands, rust defeated"
+      } else if other.letters == word.letters {
+        respelled("p1:2: rust", "again at p3:2", "cheap")
       } else {
         "again stands, buy defeated, cheap defeated, paint stands, rust defeated"
       }

@@ -19,7 +19,7 @@ fn draw_drafts(edit generator: random.Rng) -> List<Draft> {
   for n in 0..count {
     var draft = Draft {
       kind: if generator.below(3) == 0 { "proposal" } else { "claim" },
-      words: "Words {generator.below(3)}.",
+      words: "Words{if generator.below(4) == 0 { "-" } else { " " }}{generator.below(3)}.",
       premises: draw_links(edit generator, generator.below(4) / 3),
       targets: draw_links(edit generator, generator.below(3)),
     }
@@ -72,6 +72,13 @@ fn true_lines(drafts: [Draft]) -> (List<Text>, List<Text>) {
           near.push(
             "p{i}:2: s{i} has the same words as s{j} at p{j}:2, and both are against s{target}; "
               + "repeat its links exactly, or reword it"
+          )
+        }
+
+        if a.words != b.words and a.words.replace("-", " ") == b.words.replace("-", " ") {
+          near.push(
+            "p{i}:2: s{i} has the same letters and digits as s{j} at p{j}:2, "
+              + "and both are against s{target}; copy the words exactly or reword them"
           )
         }
       }

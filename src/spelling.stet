@@ -6,11 +6,9 @@ import unicode
 // What may close a sentence without changing what it says. A question mark does change it.
 const closing = ascii_set(" .,;:!")
 
-// Unicode counts vowel signs as alphabetic, which Hindi and Thai need. It also counts some accents,
-// and apostrophes such as ʻ, but lists those as diacritics too.
-const alphabetic = ranges_of("Alphabetic")
-const numeric = ranges_of("Number")
-const diacritic = ranges_of("Diacritic")
+// Unicode lists some accents, and apostrophes such as ʻ, among its letters, but lists them here
+// too.
+const diacritics = ranges_of("Diacritic")
 
 pub fn single_spaced(text: Str) -> Text { unicode.words(text).join(" ") }
 
@@ -30,7 +28,7 @@ pub fn looks_blank(text: Str) -> Bool {
   text.chars.all(c => c.is_space() or unicode.is_default_ignorable(c))
 }
 
-// Two quotations have the same words if they have the same key. Punctuation inside a sentence
+// Two marks have the same words if they have the same key. Punctuation inside a sentence
 // counts, since 1.5 isn't 15.
 pub fn key(words: Str) -> Text {
   var plain = ""
@@ -52,12 +50,19 @@ pub fn key(words: Str) -> Text {
 pub fn letters(words: Str) -> Text {
   var found = ""
   for c in unicode.nfc(text_search.fold(unicode.nfkd(words))).chars {
-    if (is_in(alphabetic, c) or is_in(numeric, c)) and not is_in(diacritic, c) {
-      found.push_char(c)
-    }
+    if is_letter_or_digit(c) and not is_in(diacritics, c) { found.push_char(c) }
   }
 
   found
+}
+
+// A vowel sign is a letter in Hindi or Thai, but not in Arabic, where it's usually left out.
+fn is_letter_or_digit(c: Char) -> Bool {
+  match unicode.category(c) {
+    :decimal_number | :letter_number | :other_number => true
+    :nonspacing_mark | :spacing_mark => unicode.script(c) is not (:inherited | :arabic)
+    else => unicode.is_letter(c)
+  }
 }
 
 fn ranges_of(property: Str) -> List<Int> {

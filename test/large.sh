@@ -72,6 +72,15 @@ check_refused 'printf "{objection a against"; for (i = 0; i < n / 2; i++) printf
   for (i = 0; i < n / 2; i++) print "{claim s" i ": Yes.} {objection o" i " against s" i ": No.}"' \
   50000 'repeat its links exactly, or reword it'
 
+# Objections that differ only in their punctuation.
+check_refused 'print "{proposal p: Buy.}"
+  for (i = 0; i < n; i++) {
+    signs = i
+    for (d = 0; d < 10; d++) gsub(d, substr("#$%()*+/<=", d + 1, 1), signs)
+    print "{objection o" i " against p: No " signs "}"
+  }' \
+  99999 'copy the words exactly or reword them'
+
 # Proposals that would all become one.
 check_refused 'print "{claim save: Save.}"
   for (i = 0; i < n; i++) print "{proposal p" i " against save: Buy it.}"' \

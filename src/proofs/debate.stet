@@ -14,7 +14,7 @@ spec fn goes_by_name(marks: [Mark], labels: [Size]) -> Bool {
 spec fn are_wordings(marks: [Mark], wordings: [Size]) -> Bool {
   wordings.size == marks.size and every a in 0..marks.size {
     every b in 0..marks.size {
-      (wordings[a] == wordings[b]) == (words_key(marks[a]) == words_key(marks[b]))
+      (wordings[a] == wordings[b]) == (letters_key(marks[a]) == letters_key(marks[b]))
     }
   }
 }
