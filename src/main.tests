@@ -442,6 +442,21 @@ test "a proposal may be repeated under its own name, or as another kind of mark"
   })
 }
 
+test "a colon before the links gives no agenda" with scenarios {
+  (name, mark) = each(
+    ("dear", `{claim dear: against buy: Too dear.}`),
+    ("dear", `{objection dear: against buy: Too dear.}`),
+    ("rent", `{proposal rent: needs cash: Rent.}`),
+    ("old", `{objection old against buy: Needs repair: the frame is bent.}`),
+  )
+  with_papers(() => {
+    expect run_on([[buy], [mark]]) == refused_for(
+      "jon.txt:2: {name} has links among its words; "
+        + "move the links before the first colon, or reword it"
+    )
+  })
+}
+
 test "a paper that can't be read gives no agenda" with scenarios {
   with_papers(() => {
     expect run_command("ane x")
