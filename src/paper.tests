@@ -217,6 +217,58 @@ test "marks come back with their links, words and lines, however they're spaced"
   expect paper.mistakes.size == drafts.size - expected.size
 }
 
+data TypedLink {
+  is_against: Bool,
+  first: Label,
+  more: List<Label>,
+  is_shouted: Bool,
+  has_comma: Bool,
+}
+
+test "no link is lost to a colon that comes before it" (
+  kind: Kind,
+  kept: List<TypedLink>,
+  first_lost: TypedLink,
+  more_lost: List<TypedLink>,
+  gap: Gap,
+) {
+  var text = "\{{kind.name} a"
+  for at, link in kept + [first_lost] + more_lost {
+    if at == kept.size { text.add(":") } else if link.has_comma { text.add(",") }
+    keyword = if link.is_against { "against" } else { "nee\u{ad}ds" }
+    text.add(gap.text + if link.is_shouted { keyword.upper_ascii() } else { keyword })
+    text.add(gap.text + link.first.name)
+    for name in link.more {
+      text.add(",{if link.has_comma { gap.text } else { "" }}{name.name}")
+    }
+  }
+
+  paper = by_ane("{text}: Bai.}")
+  expect paper.marks.is_empty()
+    and complaints(paper)
+      == ["2: a has links among its words; move the links before the first colon, or reword it"]
+}
+
+test "words that aren't links and then a colon are plain words" {
+  words = each(
+    "Against all advice: rent.",
+    "Against a, b c: rent.",
+    "Against, however: it's dear.",
+    "Against: it's dear.",
+    "Needs against b: none.",
+    "Against b needs: none.",
+    "It needs repair: the frame is bent.",
+    "Needless cost: 900.",
+    "Note: against b: it's dear.",
+    "Needs repair.",
+  )
+  expect by_ane("\{claim a: {words}}").marks.map(mark => mark.words) == [words]
+}
+
+test "a withdrawal has no links to lose, so its words may begin with anything" {
+  expect by_ane(`{withdraw a: Needs thought: sorry.}`).withdrawals.size == 1
+}
+
 table Break | text: Str {
   unix      | "\n"
   windows   | "\r\n"
