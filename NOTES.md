@@ -28,7 +28,7 @@
     else in the agenda.
 11. Quoting another member's marks with `>` changes no verdict, and credits the quoter with nothing.
 12. Papers with no quoted line give the same agenda as before there were quotations, to the letter,
-    unless they're refused for a near repeat in another spelling.
+    unless they're refused for a near repeat in another spelling, or for a colon before a mark's links.
 
 ## Other rules
 - A claim is defeated when an objection to it stands, or when a premise that it needs is defeated.
@@ -51,6 +51,8 @@
   by the name that sorts first. A proposal's challenges come nearest first.
 - The agenda keeps a mark's words, but wraps them afresh. Control characters are shown as U+FFFD.
 - A file that's named twice counts once, but `a.txt` and `./a.txt` are two papers that repeat each other.
+- A statement's words also count as beginning with links if a comma comes after a link, as in
+  `needs a, against b:`. A withdrawal's words may begin with anything.
 - `needs` and `against` can't be names. Names are printed in lower case, without invisible characters.
 - An `Author:` line begins a line, outside any mark, in any case and with any spacing. A blank one
   counts as the paper's one line. A word processor's line or page break begins a line too, but line

@@ -44,6 +44,10 @@ A paper is a UTF-8 text file, in any language. It has one `Author:` line, and ma
 - A name is one word, and all the papers share their names. Case doesn't matter.
 - `needs a, b` names premises, and `against c, d` objects to statements in any paper. Any mark can
   have both, and an objection or a rebuttal has to have `against`.
+- Links go before the first colon. A statement is refused if its words begin with links and then a
+  colon, as in `{claim dear: against buy: Too dear.}`. A link here is `needs` or `against`, in any
+  case, with one name or several separated by commas. So `Against all advice: …` is plain words, but
+  `Needs repair: …` has to be reworded.
 - Only braces make a mark. For a plain brace, write `\{` or `\}`.
 
 A statement **stands** when all its premises stand and all objections to it are defeated. It's
@@ -224,7 +228,7 @@ The program checks the one fact that it needs from that search, and would panic 
 **Only tested,** on examples and against slow models on generated papers:
 
 - Reading the files, and finding the marks, their words, the author and the mistakes in the text.
-  That includes which lines are quoted, and taking the leading `>` signs out of a quotation.
+  That includes a colon that's too early, which lines are quoted, and taking the leading `>` signs out of a quotation.
 - Which spellings count as the same word, name or author, that spacing, punctuation, case and accents
   never change the letters and digits, and that wrapping a quotation afresh keeps its words the same.
   The proofs take that from src/spelling.stet and Stet's Unicode libraries.

@@ -182,7 +182,7 @@ fn Paper.add_mark(edit self, inside: Str, line: Int, is_quoted: Bool) {
 
   (before, after) = (if is_quoted { without_quote_signs(inside) } else { inside }).cut(':')
   written = after else fail BadMark { message: "a mark needs a colon before the author's words" }
-  heading = unicode.words(visible(before).replace(",", " ")).map(word => unicode.name_key(word))
+  heading = split_heading(before).filter(word => word != ",")
   if heading.first() == "withdraw" {
     names = read_withdrawn(heading[1..])
     words = read_words(written, "this withdrawal")
@@ -190,10 +190,45 @@ fn Paper.add_mark(edit self, inside: Str, line: Int, is_quoted: Bool) {
     found.push(Withdrawal { file: @file, line, author: "", words, names })
   } else {
     Heading { kind, name, premises, targets } = read_heading(heading)
+    if not is_quoted and begins_with_links(written) {
+      fail BadMark {
+        message: "{name} has links among its words; move the links before the first colon, or reword it",
+      }
+    }
+
+    if kind is :objection | :rebuttal and targets.is_empty() {
+      fail BadMark { message: "{name} has to say what it's against, as in \"against NAME\"" }
+    }
+
     words = read_words(written, name)
     edit found = if is_quoted { @quoted_marks } else { @marks }
     found.push(Mark { name, file: @file, line, author: "", kind, words, premises, targets })
   }
+}
+
+// Each comma is a word of its own.
+fn split_heading(text: Str) -> List<Text> {
+  unicode.words(visible(text).replace(",", " , ")).map(word => unicode.name_key(word))
+}
+
+// Finds a colon that came too early, as in "dear: against buy: Too dear." Names need commas between
+// them here, so that "Against all advice:" is plain words. A quotation isn't asked this, since its
+// original is, and wrapping it afresh mustn't change the answer.
+fn begins_with_links(written: Str) -> Bool {
+  (start, some(_)) = written.cut(':') else return false
+  words = split_heading(start)
+  if not begins_with_link(words) { return false }
+
+  for at, word in words {
+    if is_keyword(word) and not begins_with_link(words[at..]) { return false }
+    if is_name(word) and is_name(words[at - 1]) { return false }
+  }
+
+  true
+}
+
+fn begins_with_link(words: [Text]) -> Bool {
+  words is [first, second, ..] and is_keyword(first) and is_name(second)
 }
 
 fn read_words(written: Str, subject: Str) -> Text {
@@ -242,11 +277,8 @@ fn read_heading(words: [Text]) -> Heading {
     at += 1 + names.size
   }
 
-  if kind is :objection | :rebuttal and heading.targets.is_empty() {
-    fail BadMark { message: "{heading.name} has to say what it's against, as in \"against NAME\"" }
-  }
-
   heading
 }
 
 fn is_keyword(word: Str) -> Bool { word == "needs" or word == "against" }
+fn is_name(word: Str) -> Bool { word != "," and not is_keyword(word) }
