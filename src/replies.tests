@@ -410,6 +410,40 @@ test "a quoted withdrawal needs no original, but has to name a statement" with s
   ])
 }
 
+test "a quotation under another objection's name gives no agenda" with scenarios {
+  files = [
+    signed("ane.txt", "Ane", [
+      `{proposal buy: Buy the press.}`,
+      `> {objection o1 against buy: Too dear.}`,
+      `{rebuttal grant against o1: We have a grant.}`,
+    ]),
+    signed("jon.txt", "Jon", [
+      `{objection o1 against buy: It's rusty.}`,
+      `{objection o2 against buy: Too dear.}`,
+    ]),
+  ]
+
+  expect run_with(files, "ane.txt jon.txt") == refused([
+    "ane.txt:3: o1 is quoted with other words or links than at jon.txt:2; "
+      + "quote it in full, or delete its braces",
+    "margin: no agenda, because of 1 mistake",
+  ])
+}
+
+const not_withdrawn = "this withdrawal is quoted, but no paper has it with these names and words; "
+  + "add its paper, quote it in full, or if it's your own, begin it on a line with no >"
+
+test "a member's own withdrawal on a quoted line isn't passed over" with scenarios {
+  files = [
+    signed("ane.txt", "Ane", [`{proposal buy: Buy the press.}`]),
+    signed("jon.txt", "Jon", [`{objection dear against buy: Too dear.}`]),
+    signed("jon2.txt", "Jon", [`> We have a grant. {withdraw dear: Ane has convinced me.}`]),
+  ]
+
+  expect run_with(files, "ane.txt jon.txt jon2.txt")
+    == refused(["jon2.txt:2: {not_withdrawn}", "margin: no agenda, because of 1 mistake"])
+}
+
 test "quoting a withdrawal doesn't count as joining in it" with scenarios {
   withdrawal = `{withdraw glut: Ane has convinced me.}`
   files = [
