@@ -373,13 +373,15 @@ pub spec fn quote_copies(joined: Debate, papers: [Paper]) -> Bool {
     (every quoted in each.quoted_marks {
       any mark in joined.marks {
         mark.name == quoted.name
-          and debate.unwrapped_words(mark) == debate.unwrapped_words(quoted)
+          and debate.unwrapped(mark.words) == debate.unwrapped(quoted.words)
           and mark.premises == quoted.premises
           and mark.targets == quoted.targets
       }
     })
       and every quoted in each.quoted_withdrawals {
-        any withdrawal in joined.withdrawals { withdrawal.names == quoted.names }
+        any withdrawal in joined.withdrawals {
+          withdrawal.names == quoted.names and debate.unwrapped(withdrawal.words) == debate.unwrapped(quoted.words)
+        }
       }
   }
 }
@@ -403,10 +405,30 @@ pub proof fn no_objection_is_lost_in_a_quotation(papers: [Paper], each: Paper, q
   claim if debate.join(papers) returns joined {
     every target in quoted.targets {
       any objection in joined.marks {
-        debate.unwrapped_words(objection) == debate.unwrapped_words(quoted)
+        debate.unwrapped(objection.words) == debate.unwrapped(quoted.words)
           and any name in objection.targets { is_one_statement(joined, name, target) }
       }
     }
+  }
+}
+
+// If there's an agenda, a reply to a quotation's name reaches a statement that has the quoted words.
+pub proof fn a_reply_answers_what_it_quotes(papers: [Paper], each: Paper, quoted: Mark) {
+  require papers.has(each), each.quoted_marks.has(quoted)
+  claim if debate.join(papers) returns joined {
+    (any mark in joined.marks { mark.name == quoted.name })
+      and any mark in joined.marks {
+        is_one_statement(joined, mark.name, quoted.name)
+          and debate.unwrapped(mark.words) == debate.unwrapped(quoted.words)
+      }
+  }
+}
+
+// If there's an agenda, no withdrawal was passed over for being on a quoted line.
+pub proof fn no_withdrawal_is_lost_in_a_quotation(papers: [Paper], each: Paper, quoted: Withdrawal) {
+  require papers.has(each), each.quoted_withdrawals.has(quoted)
+  claim if debate.join(papers) returns joined {
+    every name in quoted.names { joined.verdict_on(name) == :withdrawn }
   }
 }
 

@@ -196,7 +196,7 @@ fn draw_quotation(edit generator: random.Rng, drafts: [Draft], n: Int) -> Draft 
   }
 }
 
-test "a quotation is refused exactly when it repeats no mark" (seed: u64) {
+test "a quotation is refused exactly when it differs from the mark of its name" (seed: u64) {
   var generator = random.new(seed), drafts = draw_drafts(edit generator)
   while true_lines(drafts) != ([], []) { drafts = draw_drafts(edit generator) }
 
@@ -205,14 +205,12 @@ test "a quotation is refused exactly when it repeats no mark" (seed: u64) {
   for n in 0..count {
     quoted = draw_quotation(edit generator, drafts, n)
     papers.push(paper.read("q{n}", "Author: Jon\n> {quoted.mark(n)}"))
-    originals = if quoted.targets.is_empty() { drafts[n..n + 1] } else { drafts[..] }
-    has_original = originals.any(original => {
-      original.words == quoted.words
-        and Set.of(original.premises.map(m => numbers[m]))
-          == Set.of(quoted.premises.map(m => numbers[m]))
-        and Set.of(original.targets.map(m => numbers[m]))
-          == Set.of(quoted.targets.map(m => numbers[m]))
-    })
+    original = drafts[n]
+    has_original = original.words == quoted.words
+      and Set.of(original.premises.map(m => numbers[m]))
+        == Set.of(quoted.premises.map(m => numbers[m]))
+      and Set.of(original.targets.map(m => numbers[m]))
+        == Set.of(quoted.targets.map(m => numbers[m]))
 
     if not has_original {
       expected.push("q{n}:2: s{n} is quoted with other words or links")
@@ -221,4 +219,43 @@ test "a quotation is refused exactly when it repeats no mark" (seed: u64) {
 
   generator.shuffle(edit papers)
   expect reported_lines(papers).map(line => "{line.cut_text(" than at ").0}") == expected
+}
+
+// Names s0 to s5 are those of three statements, with two each.
+data Retraction { names: List<Int>, words: Int }
+
+fn draw_retraction(edit generator: random.Rng) -> Retraction {
+  names = List.filled_by(1 + generator.below(3), _ => Int(generator.below(6)))
+  Retraction { names, words: generator.below(2) }
+}
+
+fn Retraction.mark(self) -> Text {
+  "\{withdraw {@names.map(n => "s{n}").join(", ")}: Words {@words}.}"
+}
+
+fn Retraction.statements(self) -> Set<Int> { Set.of(@names.map(n => n % 3)) }
+
+test "a quoted withdrawal is refused exactly when nobody withdrew just those, in those words" (
+  seed: u64,
+) {
+  var generator = random.new(seed)
+  own = List.filled_by(generator.below(5), _ => draw_retraction(edit generator))
+  marks = List.filled_by(6, n => "\{objection s{n} against buy: Words {n % 3}.}")
+    + own.map(each => each.mark())
+  var papers: List<paper.Paper> = [
+    paper.read("p", "Author: Ane\n\{proposal buy: Buy.}{marks.join("")}"),
+  ]
+  var expected = List<Text>()
+  for n in 0..count {
+    quoted = draw_retraction(edit generator)
+    papers.push(paper.read("q{n}", "Author: Jon\n> {quoted.mark()}"))
+    if not own.any(
+      each => each.words == quoted.words and each.statements() == quoted.statements()
+    ) {
+      expected.push("q{n}:2: this withdrawal is quoted")
+    }
+  }
+
+  generator.shuffle(edit papers)
+  expect reported_lines(papers).map(line => "{line.cut(',').0}") == expected
 }

@@ -3,9 +3,9 @@
 part of debate
 
 // As with `words_key`, this is none only if there's no room for it.
-pub spec fn unwrapped_words(mark: Mark) -> Text? {
-  if not (spelling.unwrapped_key(mark.words) returns _) { return none }
-  spelling.unwrapped_key(mark.words)
+pub spec fn unwrapped(words: Text) -> Text? {
+  if not (spelling.unwrapped_key(words) returns _) { return none }
+  spelling.unwrapped_key(words)
 }
 
 pub spec fn are_among(statements: [Statement], xs: [Name], ys: [Name]) -> Bool {
@@ -14,10 +14,10 @@ pub spec fn are_among(statements: [Statement], xs: [Name], ys: [Name]) -> Bool {
   }
 }
 
-// It has the quotation's words and links, and its name too unless they're against something.
+// It has the quotation's words and links, and the quotation has one of its statement's names.
 pub spec fn is_original(statements: [Statement], mark: Mark, quoted: Mark) -> Bool {
-  unwrapped_words(mark) == unwrapped_words(quoted)
-    and (mark.name == quoted.name or quoted.targets.size > 0)
+  unwrapped(mark.words) == unwrapped(quoted.words)
+    and number_of(statements, mark.name) == number_of(statements, quoted.name)
     and are_among(statements, mark.premises, quoted.premises)
     and are_among(statements, quoted.premises, mark.premises)
     and are_among(statements, mark.targets, quoted.targets)
@@ -28,10 +28,20 @@ pub spec fn has_original(joined: Debate, quoted: Mark) -> Bool {
   any mark in joined.marks { is_original(joined.statements, mark, quoted) }
 }
 
+pub spec fn is_same_withdrawal(statements: [Statement], own: Withdrawal, quoted: Withdrawal) -> Bool {
+  unwrapped(own.words) == unwrapped(quoted.words)
+    and are_among(statements, own.names, quoted.names)
+    and are_among(statements, quoted.names, own.names)
+}
+
+pub spec fn has_original_withdrawal(joined: Debate, quoted: Withdrawal) -> Bool {
+  any own in joined.withdrawals { is_same_withdrawal(joined.statements, own, quoted) }
+}
+
 pub spec fn quote_truly(joined: Debate, papers: [Paper]) -> Bool {
   every each in papers {
     (every quoted in each.quoted_marks { has_original(joined, quoted) })
-      and withdraw_known_names(joined.marks, each.quoted_withdrawals)
+      and every quoted in each.quoted_withdrawals { has_original_withdrawal(joined, quoted) }
   }
 }
 

@@ -19,7 +19,7 @@ spec fn are_numbers_of(numbers: Map<Name, Size>, names: [Name], found: [Int]) ->
 
 spec fn is_gist(numbers: Map<Name, Size>, mark: Mark, gist: Gist) -> Bool {
   (if mark.targets.is_empty() { gist.name == mark.name } else { gist.name is none })
-    and unwrapped_words(mark) == gist.words
+    and unwrapped(mark.words) == gist.words
     and are_numbers_of(numbers, mark.premises, gist.premises)
     and are_numbers_of(numbers, mark.targets, gist.targets)
 }
