@@ -1,11 +1,7 @@
 # Notes
 
 ## Open questions about the spec
-- What should become of a quotation whose original is in none of the papers? The original's paper may
-  have been left out, the quoter may have cut or changed it, or it may be a member's own mark on a line
-  that begins with `>`. To pass over it would lose an objection (rule 5), and to count it would credit
-  the quoter (rule 11). So the papers are refused. A quoted withdrawal needs no original, since to pass
-  over one loses no objection.
+None.
 
 ## Rules that must always hold
 1. A claim that isn't withdrawn stands exactly when all its premises stand and all objections to it
@@ -16,7 +12,7 @@
    verdict, even with other spacing, punctuation, case or accents. It counts as a repeat, or the papers
    are refused.
 5. No objection gets lost. A mark that can't be read, or that points at nothing, stops the agenda. So
-   does a quotation of a statement that nobody put.
+   does any quotation but one of something that a member put or withdrew, under a name that it really has.
 6. Every proposal that doesn't stand is shown with its unanswered challenges, and with the
    disagreements that hold it up, unless it's withdrawn. Nothing is challenged or held up through a
    withdrawn statement.
@@ -82,6 +78,5 @@
 - Braces on a quoted line follow the usual rules, so half of a mark is a mistake there too.
 - A quotation is compared with its original as a repeat would be, but `>` signs and spaces don't count,
   since wrapping afresh can move a `>` to the start of a line, or break a line inside a word. The original
-  may be in any paper, even the quoter's. A quotation gives no statement a new name.
-- A quoted withdrawal has to name statements that some paper marks.
+  may be in any paper, even the quoter's. A quotation's kind doesn't count.
 - Quotations are compared with their originals last, once the papers have no other mistake.

@@ -138,10 +138,14 @@ text.
 A quotation isn't your mark. It isn't counted or credited to you, and you have no say in withdrawing
 it. A quoted withdrawal withdraws nothing, and a quoted `Author:` line is prose.
 
-**A quoted statement needs its original in one of the papers,** with the same words and links.
-Otherwise the papers are refused, since an objection could be lost. So quote a mark in full, or delete
-its braces, and begin your own marks on lines that aren't quoted. Spaces and `>` signs don't count in
-that comparison. A quoted withdrawal only has to name statements that some paper marks.
+**Every quotation needs its original in one of the papers.** For a statement, that's a mark with the same
+words and links, and the quotation has to have one of that statement's names. For a withdrawal, it's a
+member's own withdrawal of the same statements, with the same words. Spaces and `>` signs don't count
+in that comparison.
+
+Otherwise the papers are refused, since an objection or a withdrawal could be lost, or a reply could
+answer the wrong one. So quote a mark in full, or delete its braces, and begin your own marks on lines
+that aren't quoted.
 
 ## A second round
 
@@ -206,6 +210,8 @@ Below, a mark is a member's own, and not a quotation. A member is whoever the `A
     `--new`, an earlier paper can only rely on the earlier papers for that.
   - No objection is lost in a quotation. If there's an agenda, some member's own mark puts the quoted
     words against the same statements.
+  - If there's an agenda, a quotation's name is that of a statement with the quoted words, so a reply
+    reaches what it quotes. And every statement that a quoted withdrawal names is withdrawn.
 - The agenda (src/agenda.stet)
   - Every proposal is listed with exactly its unanswered challenges. Those are the objections to it, or
     to a premise under it, that are neither defeated nor withdrawn. None is found through a withdrawn

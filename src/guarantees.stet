@@ -380,7 +380,8 @@ pub spec fn quote_copies(joined: Debate, papers: [Paper]) -> Bool {
     })
       and every quoted in each.quoted_withdrawals {
         any withdrawal in joined.withdrawals {
-          withdrawal.names == quoted.names and debate.unwrapped(withdrawal.words) == debate.unwrapped(quoted.words)
+          withdrawal.names == quoted.names
+            and debate.unwrapped(withdrawal.words) == debate.unwrapped(quoted.words)
         }
       }
   }
@@ -412,20 +413,24 @@ pub proof fn no_objection_is_lost_in_a_quotation(papers: [Paper], each: Paper, q
   }
 }
 
-// If there's an agenda, a reply to a quotation's name reaches a statement that has the quoted words.
+// If there's an agenda, a reply to a quotation's name reaches a statement that has the quoted
+// words.
 pub proof fn a_reply_answers_what_it_quotes(papers: [Paper], each: Paper, quoted: Mark) {
   require papers.has(each), each.quoted_marks.has(quoted)
   claim if debate.join(papers) returns joined {
-    (any mark in joined.marks { mark.name == quoted.name })
-      and any mark in joined.marks {
-        is_one_statement(joined, mark.name, quoted.name)
-          and debate.unwrapped(mark.words) == debate.unwrapped(quoted.words)
-      }
+    (any mark in joined.marks { mark.name == quoted.name }) and any mark in joined.marks {
+      is_one_statement(joined, mark.name, quoted.name)
+        and debate.unwrapped(mark.words) == debate.unwrapped(quoted.words)
+    }
   }
 }
 
 // If there's an agenda, no withdrawal was passed over for being on a quoted line.
-pub proof fn no_withdrawal_is_lost_in_a_quotation(papers: [Paper], each: Paper, quoted: Withdrawal) {
+pub proof fn no_withdrawal_is_lost_in_a_quotation(
+  papers: [Paper],
+  each: Paper,
+  quoted: Withdrawal,
+) {
   require papers.has(each), each.quoted_withdrawals.has(quoted)
   claim if debate.join(papers) returns joined {
     every name in quoted.names { joined.verdict_on(name) == :withdrawn }
@@ -446,5 +451,22 @@ pub proof fn originals_are_kept(before: Debate, after: Debate, quoted: Mark) {
   } by {
     still_the_same(before, after, mark.premises, quoted.premises)
     still_the_same(before, after, mark.targets, quoted.targets)
+  }
+}
+
+// Nor do they take a quoted withdrawal's.
+pub proof fn original_withdrawals_are_kept(before: Debate, after: Debate, quoted: Withdrawal) {
+  require every mark in before.marks { after.marks.has(mark) }
+  require every each in before.withdrawals { after.withdrawals.has(each) }
+  require debate.has_original_withdrawal(before, quoted)
+  claim debate.has_original_withdrawal(after, quoted)
+
+  same_statements(before, after)
+  prove every own in before.withdrawals {
+    if debate.is_same_withdrawal(before.statements, own, quoted) {
+      debate.is_same_withdrawal(after.statements, own, quoted)
+    }
+  } by {
+    still_the_same(before, after, own.names, quoted.names)
   }
 }

@@ -63,7 +63,8 @@ const examples = embed "../example/"
 const unusual = "\u{feff}Ohar \\\{bat\\}\u{2028}AUTHOR : Iñaki\r\n"
   + "\{Objection Rust against sound: There is rust all along the frame…}\r"
   + "\{rebuttal orders needs sound, mend-roof against glut: «Signed» or\u{ad}ders, 9:30.}"
-  + "\n > \{claim sound: The press is in\r\n>> good working order.} \{withdraw glut: Ados.}"
+  + "\n > \{claim sound: The press is in\r\n>> good working order.} \{withdraw old: Ados.}"
+  + "\n\{claim old: Zaharra da.} \{withdraw old: Ados.}"
 
 // A thorough run damages these files, and fails if that makes the program panic.
 test "papers that use every part of the format are read" with scenarios {

@@ -1,5 +1,5 @@
 // Checks quotations against the debate. They add nothing to it, so one that has no original there
-// might be an objection that nobody would see.
+// might be an objection or a withdrawal that nobody would see.
 part of debate
 
 // As with `words_key`, this is none only if there's no room for it.
@@ -28,7 +28,11 @@ pub spec fn has_original(joined: Debate, quoted: Mark) -> Bool {
   any mark in joined.marks { is_original(joined.statements, mark, quoted) }
 }
 
-pub spec fn is_same_withdrawal(statements: [Statement], own: Withdrawal, quoted: Withdrawal) -> Bool {
+pub spec fn is_same_withdrawal(
+  statements: [Statement],
+  own: Withdrawal,
+  quoted: Withdrawal,
+) -> Bool {
   unwrapped(own.words) == unwrapped(quoted.words)
     and are_among(statements, own.names, quoted.names)
     and are_among(statements, quoted.names, own.names)
@@ -45,9 +49,9 @@ pub spec fn quote_truly(joined: Debate, papers: [Paper]) -> Bool {
   }
 }
 
-// What a quotation shares with its original. As for a repeat, the name only counts if it isn't
-// against anything.
-data Gist { name: Name?, words: Text, premises: List<Int>, targets: List<Int> }
+// What a quotation shares with its original. Names are given as their statements' numbers.
+data Gist { statement: Int, words: Text, premises: List<Int>, targets: List<Int> }
+data WithdrawalGist { words: Text, statements: List<Int> }
 
 fn misquotations(joined: Debate, papers: [Paper]) -> List<Mistake> {
   claim result.is_empty() == quote_truly(joined, papers)
@@ -57,7 +61,8 @@ fn misquotations(joined: Debate, papers: [Paper]) -> List<Mistake> {
   if quoted_marks.is_empty() and quoted_withdrawals.is_empty() { return [] }
 
   numbers = numbers_by_name(joined)
-  without_originals(joined, quoted_marks, numbers) + unknown_withdrawn(quoted_withdrawals, numbers)
+  without_originals(joined, quoted_marks, numbers)
+    + withdrawals_without_originals(joined, quoted_withdrawals, numbers)
 }
 
 fn without_originals(
@@ -84,11 +89,32 @@ fn without_originals(
   mistakes
 }
 
+fn withdrawals_without_originals(
+  joined: Debate,
+  quoted_withdrawals: [Withdrawal],
+  numbers: Map<Name, Size>,
+) -> List<Mistake> {
+  proved require are_numbers(joined.statements, numbers)
+  claim result.is_empty()
+    == every quoted in quoted_withdrawals { has_original_withdrawal(joined, quoted) }
+
+  gists = joined.withdrawals.map(own => withdrawal_gist_of(own, numbers))
+  originals = Set.of(gists)
+  var mistakes = List<Mistake>()
+  for at, quoted in quoted_withdrawals {
+    invariant mistakes.is_empty()
+      == every earlier in quoted_withdrawals[..at] { has_original_withdrawal(joined, earlier) }
+
+    gist = withdrawal_gist_of(quoted, numbers)
+    proof gist_finds_withdrawal(joined, numbers, gists, quoted, gist)
+    if not originals.has(gist) { mistakes.append(misquoted_withdrawal(quoted, numbers)) }
+  }
+
+  mistakes
+}
+
 fn numbers_by_name(joined: Debate) -> Map<Name, Size> {
   claim are_numbers(joined.statements, result)
-  claim every name: Name {
-    result.has(name) == any mark in joined.marks { mark.name == name }
-  }
 
   var numbers = Map<Name, Size>()
   for n, statement in joined.statements {
@@ -132,18 +158,31 @@ fn gist_of(mark: Mark, numbers: Map<Name, Size>) -> Gist {
   claim is_gist(numbers, mark, result)
 
   Gist {
-    name: if mark.targets.is_empty() { mark.name } else { none },
+    statement: number_named(mark.name, numbers),
     words: spelling.unwrapped_key(mark.words),
     premises: numbers_of(mark.premises, numbers),
     targets: numbers_of(mark.targets, numbers),
   }
 }
 
-// An unknown name is -1, as in `number_of`. No original links to that.
+fn withdrawal_gist_of(withdrawal: Withdrawal, numbers: Map<Name, Size>) -> WithdrawalGist {
+  claim is_withdrawal_gist(numbers, withdrawal, result)
+
+  WithdrawalGist {
+    words: spelling.unwrapped_key(withdrawal.words),
+    statements: numbers_of(withdrawal.names, numbers),
+  }
+}
+
+// An unknown name is -1, as in `number_of`. No original has that, or links to it.
+fn number_named(name: Name, numbers: Map<Name, Size>) -> Int {
+  if numbers.get(name) is some(n) { Int(n) } else { -1 }
+}
+
 fn numbers_of(names: [Name], numbers: Map<Name, Size>) -> List<Int> {
   claim are_numbers_of(numbers, names, result)
 
-  var found = names.map(name => if numbers.get(name) is some(n) { Int(n) } else { -1 })
+  var found = names.map(name => number_named(name, numbers))
   found.sort()
   found.dedup()
   found
@@ -162,4 +201,18 @@ fn misquotation(quoted: Mark, statements: [Statement], numbers: Map<Name, Size>)
     "{quoted.name} is quoted with other words or links than at {original.place()}; "
       + "quote it in full, or delete its braces",
   )
+}
+
+fn misquoted_withdrawal(quoted: Withdrawal, numbers: Map<Name, Size>) -> List<Mistake> {
+  claim result.size > 0
+
+  unknown = unknown_withdrawn([quoted], numbers)
+  if unknown.size > 0 { return unknown }
+  [
+    mistake_at(
+      quoted,
+      "this withdrawal is quoted, but no paper has it with these names and words; "
+        + "add its paper, quote it in full, or if it's your own, begin it on a line with no >",
+    ),
+  ]
 }

@@ -382,11 +382,17 @@ test "a quotation with other words or links gives no agenda" with scenarios {
 }
 
 test "a quotation may differ from its original as a repeat may" with scenarios {
-  quoted = each(
-    `> {Rebuttal GLUT against demand, demand: the bars have more than they can pour}`,
-    glut.replace(`{objection glut`, `> {objection another`),
-  )
+  quoted = `> {Rebuttal GLUT against demand, demand: the bars have more than they can pour}`
   expect with_miren([quoted]) == with_miren([])
+}
+
+test "a quotation may have any of its statement's names, but no other" with scenarios {
+  repeat = glut.replace("objection glut", "objection another")
+  expect with_miren(["> {repeat}"])
+    == refused(["miren.txt:2: {not_marked("another")}", "margin: no agenda, because of 1 mistake"])
+
+  ran = with_miren([repeat, "> {repeat}", "> {glut}"])
+  expect ran.exit_code == 0 and ran == with_miren([repeat])
 }
 
 test "wrapping afresh may move a > to the start of a line, or break a word" with scenarios {
@@ -400,10 +406,18 @@ test "wrapping afresh may move a > to the start of a line, or break a word" with
   expect ran.exit_code == 0 and ran == with_miren([own])
 }
 
-test "a quoted withdrawal needs no original, but has to name a statement" with scenarios {
+test "a quoted withdrawal may differ from its original as any quotation may" with scenarios {
+  own = [`{claim a: A.} {claim b: B.} {withdraw a, b: It's second-hand.}`]
+  ran = with_miren([own[0], `> {Withdraw B a, b: it’s second-`, `> hand}`])
+  expect ran.exit_code == 0 and ran == with_miren(own)
+
+  altered = each(`{withdraw a: It's second-hand.}`, `{withdraw a, b: It's secondhand.}`)
+  expect with_miren([own[0], "> {altered}"])
+    == refused(["miren.txt:3: {not_withdrawn}", "margin: no agenda, because of 1 mistake"])
+}
+
+test "a quoted withdrawal has to name a statement" with scenarios {
   quoted = `> {withdraw glut, demand: Say this.}`
-  ran = run_with([ane(), signed("jon.txt", "Jon", [glut, quoted])], "ane.txt jon.txt")
-  expect ran.exit_code == 0 and ran == with_miren([], "ane.txt jon.txt")
   expect with_miren([quoted], "ane.txt miren.txt") == refused([
     `miren.txt:2: this withdrawal refers to "glut", which no paper marks`,
     "margin: no agenda, because of 1 mistake",

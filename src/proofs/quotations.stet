@@ -1,4 +1,4 @@
-// Why a quotation has an original exactly when some mark has its gist.
+// Why a quotation has an original exactly when some mark or withdrawal has its gist.
 part of debate
 
 spec fn number_in(numbers: Map<Name, Size>, name: Name) -> Int {
@@ -18,10 +18,19 @@ spec fn are_numbers_of(numbers: Map<Name, Size>, names: [Name], found: [Int]) ->
 }
 
 spec fn is_gist(numbers: Map<Name, Size>, mark: Mark, gist: Gist) -> Bool {
-  (if mark.targets.is_empty() { gist.name == mark.name } else { gist.name is none })
+  gist.statement == number_in(numbers, mark.name)
     and unwrapped(mark.words) == gist.words
     and are_numbers_of(numbers, mark.premises, gist.premises)
     and are_numbers_of(numbers, mark.targets, gist.targets)
+}
+
+spec fn is_withdrawal_gist(
+  numbers: Map<Name, Size>,
+  withdrawal: Withdrawal,
+  gist: WithdrawalGist,
+) -> Bool {
+  unwrapped(withdrawal.words) == gist.words
+    and are_numbers_of(numbers, withdrawal.names, gist.statements)
 }
 
 spec fn are_covered(numbers: Map<Name, Size>, marks: [Mark], gists: Set<Gist>) -> Bool {
@@ -97,5 +106,31 @@ proof fn gist_finds_original(
     }
   } by {
     same_gist(joined.statements, numbers, mark, quoted, own, gist)
+  }
+}
+
+proof fn gist_finds_withdrawal(
+  joined: Debate,
+  numbers: Map<Name, Size>,
+  gists: [WithdrawalGist],
+  quoted: Withdrawal,
+  gist: WithdrawalGist,
+) {
+  require are_numbers(joined.statements, numbers), is_withdrawal_gist(numbers, quoted, gist)
+  require gists.size == joined.withdrawals.size
+  require every at, own in joined.withdrawals { is_withdrawal_gist(numbers, own, gists[at]) }
+  claim gists.has(gist) == has_original_withdrawal(joined, quoted)
+
+  prove every at, own in joined.withdrawals {
+    (gists[at] == gist) == is_same_withdrawal(joined.statements, own, quoted)
+  } by {
+    same_numbers(
+      joined.statements,
+      numbers,
+      own.names,
+      quoted.names,
+      gists[at].statements,
+      gist.statements,
+    )
   }
 }
