@@ -406,6 +406,60 @@ test "wrapping afresh may move a > to the start of a line, or break a word" with
   expect ran.exit_code == 0 and ran == with_miren([own])
 }
 
+test "a name that's broken after a hyphen is one name, in any mark" with scenarios {
+  files = [
+    signed("ane.txt", "Ane", [`{proposal buy-press: Buy the press.}`]),
+    signed("jon.txt", "Jon", [
+      `{objection too-dear against buy-`,
+      `press: Too dear.}`,
+      `{withdraw too-dear: Ane has convinced me.}`,
+    ]),
+    signed("peio.txt", "Peio", [
+      `> {proposal buy-`,
+      `> press: Buy the press.} {objection too-dear against buy-`,
+      `> press: Too dear.} {withdraw too-`,
+      `> dear: Ane has convinced me.}`,
+    ]),
+  ]
+
+  expect run_with(files, "ane.txt jon.txt peio.txt") == CommandResult {
+    stdout: """
+      AGENDA
+
+      ane.txt: Ane, 1 mark
+      jon.txt: Jon, 2 marks
+      peio.txt: Peio, 0 marks
+      Statements: 1 standing, 0 defeated, 0 in dispute, 1 withdrawn
+
+
+      PROPOSALS
+      ---------
+
+      buy-press (proposal): standing
+        “Buy the press.”
+        — Ane, ane.txt:2
+        Objections: too-dear (withdrawn)
+        No unanswered challenge.
+
+
+      OPEN DISAGREEMENTS
+      ------------------
+      None.
+
+
+      OTHER STATEMENTS: WITHDRAWN
+      ---------------------------
+
+      too-dear (objection): withdrawn
+        “Too dear.”
+        — Jon, jon.txt:2
+        Against: buy-press
+        Withdrawn by Jon, jon.txt:4: “Ane has convinced me.”
+
+      """,
+  }
+}
+
 test "a quoted withdrawal may differ from its original as any quotation may" with scenarios {
   own = [`{claim a: A.} {claim b: B.} {withdraw a, b: It's second-hand.}`]
   ran = with_miren([own[0], `> {Withdraw B a, b: it’s second-`, `> hand}`])
