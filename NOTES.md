@@ -1,7 +1,12 @@
 # Notes
 
 ## Open questions about the spec
-None.
+- Should a name be allowed to end with a hyphen, or to have a `>`? Both are allowed, and each leaves a
+  case in which a wrapped mark can be read in two ways, so that rule 13 can fail:
+  - In a list with no commas, as in `against plan- b`, a quotation is read as naming `plan-b`. And if
+    `against special-needs b` is broken at its hyphen, `needs b` is read as a link. A comma avoids both.
+  - A name's `>` that wrapping moves to the start of a line is taken for a leading sign. So is one that's
+    all of a mark's words.
 
 ## Rules that must always hold
 1. A claim that isn't withdrawn stands exactly when all its premises stand and all objections to it
@@ -24,7 +29,9 @@ None.
     else in the agenda.
 11. Quoting another member's marks with `>` changes no verdict, and credits the quoter with nothing.
 12. Papers with no quoted line give the same agenda as before there were quotations, to the letter,
-    unless they're refused for a near repeat in another spelling, or for a colon before a mark's links.
+    unless they're refused for a near repeat in another spelling, or for a colon before a mark's links,
+    or a name is broken after a hyphen.
+13. Quoting a whole mark that's in the papers, wrapped afresh at spaces or hyphens, is never refused.
 
 ## Other rules
 - A claim is defeated when an objection to it stands, or when a premise that it needs is defeated.
@@ -49,6 +56,9 @@ None.
 - A file that's named twice counts once, but `a.txt` and `./a.txt` are two papers that repeat each other.
 - A statement's words also count as beginning with links if a comma comes after a link, as in
   `needs a, against b:`. A withdrawal's words may begin with anything.
+- A name may be broken after any hyphen or dash, with any blanks or empty lines at the break. It ends at
+  the hyphen if a comma comes next, or `needs` or `against` and then a name. In a quotation, a space
+  after the hyphen counts as a break too, since wrapping afresh turns line breaks into spaces.
 - `needs` and `against` can't be names. Names are printed in lower case, without invisible characters.
 - An `Author:` line begins a line, outside any mark, in any case and with any spacing. A blank one
   counts as the paper's one line. A word processor's line or page break begins a line too, but line

@@ -41,7 +41,8 @@ A paper is a UTF-8 text file, in any language. It has one `Author:` line, and ma
 - A mark has a kind, a name, any links, a colon, and the words to quote. It may span lines.
 - The kind is `proposal`, `claim`, `objection` or `rebuttal`. All four are judged alike. A fifth mark,
   `withdraw`, is described below.
-- A name is one word, and all the papers share their names. Case doesn't matter.
+- A name is one word, and all the papers share their names. Case doesn't matter. A name that's broken
+  after a hyphen at the end of a line is still one name.
 - `needs a, b` names premises, and `against c, d` objects to statements in any paper. Any mark can
   have both, and an objection or a rebuttal has to have `against`.
 - Links go before the first colon. A statement is refused if its words begin with links and then a
@@ -131,9 +132,9 @@ To answer a passage, paste it with `>` before each line, marks and all, and repl
     {rebuttal orders against glut: I have the orders in writing.}
 
 A line is quoted if its first character, after any spaces or tabs, is `>`. It may have several, as in
-`>>` or `> >`. A mark that opens on a quoted line is a quotation. It may be wrapped afresh, and the
-leading `>` signs aren't part of it. A `>` in the middle of a line, or inside your own mark, is plain
-text.
+`>>` or `> >`. A mark that opens on a quoted line is a quotation. It may be wrapped afresh, at spaces or
+hyphens, and the leading `>` signs aren't part of it. A `>` in the middle of a line, or inside your own
+mark, is plain text.
 
 A quotation isn't your mark. It isn't counted or credited to you, and you have no say in withdrawing
 it. A quoted withdrawal withdraws nothing, and a quoted `Author:` line is prose.
@@ -234,7 +235,8 @@ The program checks the one fact that it needs from that search, and would panic 
 **Only tested,** on examples and against slow models on generated papers:
 
 - Reading the files, and finding the marks, their words, the author and the mistakes in the text.
-  That includes a colon that's too early, which lines are quoted, and taking the leading `>` signs out of a quotation.
+  That includes a colon that's too early, joining a name that's broken at a hyphen, which lines are
+  quoted, and taking the leading `>` signs out of a quotation.
 - Which spellings count as the same word, name or author, that spacing, punctuation, case and accents
   never change the letters and digits, and that wrapping a quotation afresh keeps its words the same.
   The proofs take that from src/spelling.stet and Stet's Unicode libraries.

@@ -182,7 +182,7 @@ fn Paper.add_mark(edit self, inside: Str, line: Int, is_quoted: Bool) {
 
   (before, after) = (if is_quoted { without_quote_signs(inside) } else { inside }).cut(':')
   written = after else fail BadMark { message: "a mark needs a colon before the author's words" }
-  heading = split_heading(before).filter(word => word != ",")
+  heading = split_heading(before, is_quoted).filter(word => word != ",")
   if heading.first() == "withdraw" {
     names = read_withdrawn(heading[1..])
     words = read_words(written, "this withdrawal")
@@ -206,9 +206,33 @@ fn Paper.add_mark(edit self, inside: Str, line: Int, is_quoted: Bool) {
   }
 }
 
-// Each comma is a word of its own.
-fn split_heading(text: Str) -> List<Text> {
-  unicode.words(visible(text).replace(",", " , ")).map(word => unicode.name_key(word))
+// Each comma is a word of its own, and a name that's broken after a hyphen is one word. In a
+// quotation any space may have been a line break, before it was wrapped afresh.
+fn split_heading(text: Str, is_quoted: Bool) -> List<Text> {
+  var pieces = List<Text>(), follows_break = List<Bool>()
+  for line in split_lines(visible(text)) {
+    for at, piece in unicode.words(line.replace(",", " , ")) {
+      pieces.push(unicode.name_key(piece))
+      follows_break.push(at == 0 or is_quoted)
+    }
+  }
+
+  var words = List<Text>()
+  for at, piece in pieces {
+    if follows_break[at] and at > 0 and continues_name(pieces[at - 1], pieces[at..]) {
+      words[words.size - 1].add(piece)
+    } else {
+      words.push(piece)
+    }
+  }
+
+  words
+}
+
+// A name may also end with a hyphen, so it doesn't take in a comma or a link that comes next.
+fn continues_name(before: Str, rest: [Text]) -> Bool {
+  (_, hyphens) = unicode.split_suffix_where(before, c => unicode.category(c) == :dash_punctuation)
+  hyphens.size > 0 and rest[0] != "," and not begins_with_link(rest)
 }
 
 // Finds a colon that came too early, as in "dear: against buy: Too dear." Names need commas between
@@ -216,7 +240,7 @@ fn split_heading(text: Str) -> List<Text> {
 // original is, and wrapping it afresh mustn't change the answer.
 fn begins_with_links(written: Str) -> Bool {
   (start, some(_)) = written.cut(':') else return false
-  words = split_heading(start)
+  words = split_heading(start, is_quoted: false)
   if not begins_with_link(words) { return false }
 
   for at, word in words {

@@ -29,6 +29,13 @@ test "names and keywords ignore case, and how an accent was typed" {
   expect mark.words == "Ez, Iñaki."
 }
 
+test "in a member's own mark, a hyphen only joins names at the end of a line" {
+  paper = by_ane("\{claim a-\nneeds b- c-\nd, e-\n, f: Second-\nhand.}\n\{claim g- h: x}")
+  expect paper.marks.map(mark => (mark.name, mark.premises, mark.words))
+    == [("a-", ["b-", "c-d", "e-", "f"], "Second- hand.")]
+  expect complaints(paper) == [`7: expected "needs", "against" or a colon after g-, but found "h"`]
+}
+
 test "an escaped brace is plain text, and so is any other backslash" {
   paper = by_ane(`\{not a mark\} {claim a: See \{3\} in C:\plans [sic].}`)
   expect paper.mistakes.is_empty()
@@ -263,6 +270,11 @@ test "words that aren't links and then a colon are plain words" {
     "Needs repair.",
   )
   expect by_ane("\{claim a: {words}}").marks.map(mark => mark.words) == [words]
+}
+
+test "a link isn't lost to an early colon if its name is wrapped at a hyphen" {
+  expect complaints(by_ane("\{claim a: against buy-\npress: Too dear.}"))
+    == ["2: a has links among its words; move the links before the first colon, or reword it"]
 }
 
 test "a withdrawal has no links to lose, so its words may begin with anything" {

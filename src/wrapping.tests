@@ -102,8 +102,10 @@ test "however a mark is wrapped, it has the same names, and may be quoted and wr
   plain = paper.read("ane", "Author: Ane\n{marks}")
   expect_harmless([plain], draw_wrapping(marks, "> ", edit generator))
 
-  // With a line break after "long-", a member's own words would begin with a link.
-  wrapped = draw_wrapping(marks.replace("long-", "the long"), "", edit generator)
+  // With a line break after "long-", a member's own words would begin with a link. With one before
+  // the >, their next mark would be on a quoted line.
+  wrapped =
+    draw_wrapping(marks.replace("long-", "the long").replace(">", "over"), "", edit generator)
   own = paper.read("ane", "Author: Ane\n{wrapped}")
   expect own.mistakes.is_empty() and headings(own) == headings(plain)
   expect own.withdrawals.map(each => each.names) == plain.withdrawals.map(each => each.names)
