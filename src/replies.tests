@@ -324,6 +324,59 @@ test "a > in the middle of a line, or in a member's own mark, quotes nothing" wi
   }
 }
 
+test "blanks around a > don't make a quotation the quoter's" with scenarios {
+  dear = `{objection dear against buy: Too dear.}`
+  files = [
+    signed("ane.txt", "Ane", [
+      `{proposal buy: Buy the press.}`,
+      "\u{a0}> {dear}",
+      "> \u{c}{dear}",
+      "\u{200b}>\u{a0}> \{objection dear against",
+      "\u{200b}>\u{a0}> buy: Too dear.}",
+      "We have a grant.",
+    ]),
+    signed("jon.txt", "Jon", [dear]),
+    signed("jon2.txt", "Jon", [`{withdraw dear: Ane has convinced me.}`]),
+  ]
+
+  expect run_with(files, "ane.txt jon.txt jon2.txt") == CommandResult {
+    stdout: """
+      AGENDA
+
+      ane.txt: Ane, 1 mark
+      jon.txt: Jon, 1 mark
+      jon2.txt: Jon, 1 mark
+      Statements: 1 standing, 0 defeated, 0 in dispute, 1 withdrawn
+
+
+      PROPOSALS
+      ---------
+
+      buy (proposal): standing
+        “Buy the press.”
+        — Ane, ane.txt:2
+        Objections: dear (withdrawn)
+        No unanswered challenge.
+
+
+      OPEN DISAGREEMENTS
+      ------------------
+      None.
+
+
+      OTHER STATEMENTS: WITHDRAWN
+      ---------------------------
+
+      dear (objection): withdrawn
+        “Too dear.”
+        — Jon, jon.txt:2
+        Against: buy
+        Withdrawn by Jon, jon2.txt:2: “Ane has convinced me.”
+
+      """,
+  }
+}
+
 test "quoted lines count in line numbers" with scenarios {
   answer = signed("ane2.txt", "Ane", [
     `> {objection glut against demand: The bars have`,
