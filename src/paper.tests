@@ -382,31 +382,37 @@ test "a quotation that can't be read is a mistake, as is half of one" {
   ]
 }
 
-table Margin | text: Str  | is_quoted: Bool {
-  nothing    | ""         | false
-  indented   | " \t"      | false
-  prose      | "So > "    | false
-  brace      | `\{> `     | false
-  no_break   | "\u{a0}> " | false
-  one        | ">"        | true
-  two        | ">> "      | true
-  spaced     | " \t> > "  | true
+table Margin | text: Str           | is_quoted: Bool {
+  nothing    | ""                  | false
+  indented   | " \t"               | false
+  prose      | "So > "             | false
+  brace      | `\{> `              | false
+  no_break   | "\u{a0}> "          | true
+  invisible  | "\u{200b}\u{feff}>" | true
+  one        | ">"                 | true
+  two        | ">> "               | true
+  spaced     | " \t> > "           | true
 }
 
-test "a mark is a quotation exactly when its line begins with >" (
+test "a mark is a quotation exactly when it comes after a leading > on its line" (
   rows: List<(Margin, List<Bool>, Break)>,
 ) {
   var text = "", line = 2, own = List<(Name, Int)>(), quoted = List<(Name, Int)>()
+  var is_quoted = false
   for (margin, marks, ending) in rows {
     text.add(margin.text)
+    is_quoted = is_quoted or margin.is_quoted
     for is_followed_by_sign in marks {
       name = "s{own.size + quoted.size}"
       text.add("\{claim {name}: x}{if is_followed_by_sign { ">" } else { "" }}")
-      if margin.is_quoted { quoted.push((name, line)) } else { own.push((name, line)) }
+      if is_quoted { quoted.push((name, line)) } else { own.push((name, line)) }
     }
 
     text.add(" {ending.text}")  // The space keeps a CR from joining the next line's LF.
-    if ending is :unix | :windows | :old_mac { line += 1 }
+    if ending is :unix | :windows | :old_mac {
+      line += 1
+      is_quoted = false
+    }
   }
 
   paper = by_ane(text)

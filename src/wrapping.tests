@@ -1,4 +1,4 @@
-// Quotes whole papers, wrapped afresh at spaces and hyphens as an editor would.
+// Quotes whole papers as an editor might, wrapped afresh and with odd blanks in their margins.
 import random
 import unicode
 import ./debate
@@ -110,4 +110,46 @@ test "however a mark is wrapped, it has the same names, and may be quoted and wr
   expect own.mistakes.is_empty() and headings(own) == headings(plain)
   expect own.withdrawals.map(each => each.names) == plain.withdrawals.map(each => each.names)
   expect_harmless([own], draw_wrapping(wrapped.replace("\u{200b}", ""), ">> ", edit generator))
+}
+
+// Any of the characters that a reader wouldn't see, apart from those that end a line.
+fn draw_blanks(edit generator: random.Rng) -> Text {
+  var blanks = ""
+  for _ in 0..generator.below(3) {
+    property = ["White_Space", "Default_Ignorable_Code_Point", "Cc", "Cf"][generator.below(4)]
+    ranges = unicode.property_ranges(property) else panic("it's a property")
+    at = 2 * generator.below(ranges.size / 2)
+    code = ranges[at] + generator.below(ranges[at + 1] - ranges[at] + 1)
+    c = Char.of(u32(code)) else panic("no surrogate has those properties")
+    if c is not ('\n' | '\r') { blanks.push_char(c) }
+  }
+
+  blanks
+}
+
+const separators: List<Text> = ["\n", "\u{b}", "\u{c}", "\u{85}", "\u{2028}", "\u{2029}"]
+
+test "a quoted paper gives its quoter nothing, whatever its breaks and the blanks around each >" (
+  seed: u64,
+) {
+  var generator = random.new(seed), text = ""
+  var parts: List<Text> = [
+    "Author: Jon",
+    "Prose.",
+    `{proposal buy-press: Buy it.}`,
+    "\{objection dear against buy-\npress: Too\u{c}dear,\nsurely.}",
+    "\{withdraw\ndear: No.}",
+  ]
+  generator.shuffle(edit parts)
+  for part in parts {
+    text.add(separators[generator.below(separators.size)] + part)
+  }
+
+  var quotation = ""
+  for line in text.lines() {
+    for _ in 0..=generator.below(3) { quotation.add(draw_blanks(edit generator) + ">") }
+    quotation.add("{line}\n")
+  }
+
+  expect_harmless([paper.read("jon", text)], quotation)
 }
