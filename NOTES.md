@@ -80,8 +80,8 @@
 - A file may be the only one after `--new` and also come before it. Then nothing has changed.
 - With `--new`, mistakes in all the papers together come first. Only if there are none are the earlier
   papers tried alone.
-- A line is quoted if its first character, after any spaces or tabs, is `>`. A word processor's line or
-  page break begins a line here too, and a byte-order mark at the top of the file doesn't count.
+- A `>` just after a word processor's line or page break begins a quoted line too, which then runs to
+  the end of the numbered line. Control characters count as invisible in a quotation, and before it.
 - Only the line that a mark opens on says whether it's a quotation. So a quotation may end on a line with
   no `>`. And if a member's own mark ends on a line that begins with `>`, a mark that opens later on that
   line is a quotation.

@@ -131,10 +131,13 @@ To answer a passage, paste it with `>` before each line, marks and all, and repl
 
     {rebuttal orders against glut: I have the orders in writing.}
 
-A line is quoted if its first character, after any spaces or tabs, is `>`. It may have several, as in
-`>>` or `> >`. A mark that opens on a quoted line is a quotation. It may be wrapped afresh, at spaces or
-hyphens, and the leading `>` signs aren't part of it. A `>` in the middle of a line, or inside your own
-mark, is plain text.
+A line is quoted if it begins with `>`. It may have several, as in `>>` or `> >`, and any blank or
+invisible characters may come before or between them. It stays quoted to its end, past any page break
+or word processor's line break.
+
+A mark that opens on a quoted line is a quotation. It may be wrapped afresh, at spaces or hyphens, and
+the leading `>` signs aren't part of it. A `>` in the middle of a line, or inside your own mark, is
+plain text.
 
 A quotation isn't your mark. It isn't counted or credited to you, and you have no say in withdrawing
 it. A quoted withdrawal withdraws nothing, and a quoted `Author:` line is prose.

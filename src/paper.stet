@@ -7,7 +7,7 @@
 // prose. A mark that opens on a line that begins with > is a quotation, and not the author's own.
 import scan
 import unicode
-import ./spelling { looks_blank, single_spaced, visible }
+import ./spelling { fits_margin, looks_blank, single_spaced, visible }
 
 pub type Kind = proposal | claim | objection | rebuttal
 
@@ -68,8 +68,6 @@ data Run { text: Text, ending: Char? }
 data Signature { line: Int, name: Text }
 
 const special = ascii_set(`{}\`)
-const indentation = ascii_set(" \t")
-const quote_signs = ascii_set("> \t")
 
 // Reads all that it can, so that an author learns of every mistake at once.
 pub fn read(file: Str, contents: Str) -> Paper {
@@ -81,7 +79,7 @@ pub fn read(file: Str, contents: Str) -> Paper {
   text = contents.replace("\r\n", "\n").replace("\r", "\n")
   var paper = Paper { file, author: "", marks: [], withdrawals: [], mistakes: [] }
   var scanner = scan.new(text), line = 1, opening: Char? = none
-  var signatures = List<Signature>(), is_quoted = is_quoted_line(text.trim_prefix("\u{feff}"))
+  var signatures = List<Signature>(), is_quoted = is_quoted_line(text.cut('\n').0)
   loop {
     invariant paper.file == file and every mark in paper.marks { mark.file == file }
     invariant every each in paper.withdrawals { each.file == file }
@@ -89,7 +87,9 @@ pub fn read(file: Str, contents: Str) -> Paper {
     run = next_run(edit scanner)
     last_line = line + run.text.count("\n")
     if opening != '{' {
-      signatures.append(find_signatures(run.text, line, starts_line: opening is none))
+      signatures.append(
+        find_signatures(run.text, line, starts_line: opening is none, starts_quoted: is_quoted)
+      )
       if run.ending == '}' {
         paper.report(last_line, `this } closes no mark. For a plain brace, write \}`)
       }
@@ -125,11 +125,18 @@ fn Paper.report(edit self, line: Int, message: Str) {
   @mistakes.push(Mistake { file: @file, line, message })
 }
 
-fn find_signatures(prose: Str, first_line: Int, starts_line: Bool) -> List<Signature> {
+fn find_signatures(
+  prose: Str,
+  first_line: Int,
+  starts_line: Bool,
+  starts_quoted: Bool,
+) -> List<Signature> {
   var found = List<Signature>()
   for index, line in prose.lines() {
+    if index == 0 and starts_quoted { continue }
     for at, row in unicode.split_where(line, c => is_soft_break(c)) {
       if index == 0 and at == 0 and not starts_line { continue }
+      if is_quoted_line(row) { break }
       (label, some(name)) = row.cut(':') else continue
       if unicode.name_key(visible(label)) == "author" {
         found.push(Signature { line: first_line + index, name: single_spaced(name) })
@@ -140,24 +147,32 @@ fn find_signatures(prose: Str, first_line: Int, starts_line: Bool) -> List<Signa
   found
 }
 
-// These begin a new line for a reader, though line numbers don't count them.
+// These begin a new line for a reader, though line numbers don't count them. They don't end a
+// quoted line, since whoever quoted it may not have put a > after them.
 fn is_soft_break(c: Char) -> Bool { c is '\u{b}' | '\u{c}' | '\u{85}' | '\u{2028}' | '\u{2029}' }
 
 fn split_lines(text: Str) -> List<Str> {
   unicode.split_where(text, c => c == '\n' or is_soft_break(c))
 }
 
-fn is_quoted_line(line: Str) -> Bool { line.trim_start_chars(indentation).starts_with(">") }
+// Splits off the > signs that a line begins with, and whatever can't be seen among them.
+fn split_margin(line: Str) -> (Str, Str) { unicode.split_prefix_where(line, c => fits_margin(c)) }
+
+fn is_quoted_line(line: Str) -> Bool { split_margin(line).0.has('>') }
 
 fn ends_on_quoted_line(text: Str, starts_quoted: Bool) -> Bool {
   if not starts_quoted and not text.has('>') { return false }  // Most prose needn't be split.
-  if split_lines(text) is [_, .., last] { is_quoted_line(last) } else { starts_quoted }
+  if text.cut_last('\n') is (_, some(last)) {
+    return split_lines(last).any(row => is_quoted_line(row))
+  }
+
+  starts_quoted or split_lines(text)[1..].any(row => is_quoted_line(row))
 }
 
 // The first line begins after the brace, so it has no leading signs.
 fn without_quote_signs(inside: Str) -> Text {
   var lines = split_lines(inside)
-  for at in 1..lines.size { lines[at] = lines[at].trim_start_chars(quote_signs) }
+  for at in 1..lines.size { lines[at] = split_margin(lines[at]).1 }
   lines.join("\n")
 }
 

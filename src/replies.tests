@@ -377,6 +377,13 @@ test "blanks around a > don't make a quotation the quoter's" with scenarios {
   }
 }
 
+test "a control character may be in a quotation's margin, or begin one of its words"
+    with scenarios {
+  own = "\{claim a: The \u{93}new\u{94} press.}"
+  ran = with_miren([own, "> \{claim a: The", "\u{1}\u{c}> \u{93}new\u{94} press.}"])
+  expect ran.exit_code == 0 and ran == with_miren([own])
+}
+
 test "quoted lines count in line numbers" with scenarios {
   answer = signed("ane2.txt", "Ane", [
     `> {objection glut against demand: The bars have`,

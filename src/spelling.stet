@@ -75,7 +75,16 @@ fn is_in(ranges: [Int], c: Char) -> Bool {
   at % 2 == 1 or ranges.get(at) == Int(c)
 }
 
+// What a quoted line may have before its text: > signs, and any blank or invisible characters.
+pub fn fits_margin(c: Char) -> Bool {
+  c == '>'
+    or c.is_space()
+    or unicode.is_default_ignorable(c)
+    or unicode.category(c) is :control | :format
+}
+
 // A quotation has its original's words if they have the same key here. Wrapping it afresh may break
-// a line after a hyphen, or move a > to the start of a line, where it's lost among the leading
-// signs.
-pub fn unwrapped_key(words: Str) -> Text { key(words.replace(">", "").replace(" ", "")) }
+// a line after a hyphen, or move a > to the start of a line, where it's lost in the margin.
+pub fn unwrapped_key(words: Str) -> Text {
+  key(unicode.split_where(words, c => fits_margin(c)).join(""))
+}
