@@ -374,7 +374,8 @@ fn near_repeats(marks: [Mark], positions: Map<Name, Size>, labels: [Size]) -> Li
   proved require goes_by_name(marks, labels), links_are_known(marks)
   claim result.is_empty() == has_no_near_repeats(marks)
 
-  wordings = number_wordings(marks)
+  keys = marks.map(mark => spelling.key(mark.words))
+  wordings = number_wordings(marks, keys)
   firsts = first_against(marks, positions, labels, wordings)
   var mistakes = List<Mistake>()
   for at, mark in marks {
@@ -382,7 +383,8 @@ fn near_repeats(marks: [Mark], positions: Map<Name, Size>, labels: [Size]) -> Li
 
     others = mark.targets.map(name => firsts[(wordings[at], labels[positions[name]])])
     if others.find_where(other => labels[other] != labels[at]) is some(link) {
-      mistakes.push(near_repeat(mark, marks[others[link]], mark.targets[link]))
+      first = others[link]
+      mistakes.push(near_repeat(mark, marks[first], mark.targets[link], keys[at] == keys[first]))
     }
   }
 
@@ -416,8 +418,8 @@ fn first_against(
   firsts
 }
 
-fn near_repeat(mark: Mark, other: Mark, target: Name) -> Mistake {
-  (shared, advice) = if spelling.key(mark.words) == spelling.key(other.words) {
+fn near_repeat(mark: Mark, other: Mark, target: Name, has_same_words: Bool) -> Mistake {
+  (shared, advice) = if has_same_words {
     ("words", "repeat its links exactly, or reword it")
   } else {
     ("letters and digits", "copy the words exactly or reword them")
@@ -431,18 +433,19 @@ fn near_repeat(mark: Mark, other: Mark, target: Name) -> Mistake {
 }
 
 // Marks get the same number if they have the same letters and digits.
-fn number_wordings(marks: [Mark]) -> List<Size> {
+fn number_wordings(marks: [Mark], keys: [Text]) -> List<Size> {
+  proved require keys.size == marks.size, every at, mark in marks { words_key(mark) == keys[at] }
   claim are_wordings(marks, result)
 
   var firsts = Map<Text, Size>(), wordings = List<Size>()
-  for at, mark in marks {
+  for at in 0..marks.size {
     invariant wordings.size == at and every n in 0..at {
       letters_key(marks[n]) is some(letters) and firsts.get(letters) == wordings[n]
     }
 
     invariant every letters, n in firsts { n < at and letters_key(marks[n]) == letters }
 
-    wordings.push(firsts.get_or_insert(spelling.letters(spelling.key(mark.words)), at))
+    wordings.push(firsts.get_or_insert(spelling.letters(keys[at]), at))
   }
 
   wordings

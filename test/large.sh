@@ -72,14 +72,15 @@ check_refused 'printf "{objection a against"; for (i = 0; i < n / 2; i++) printf
   for (i = 0; i < n / 2; i++) print "{claim s" i ": Yes.} {objection o" i " against s" i ": No.}"' \
   50000 'repeat its links exactly, or reword it'
 
-# Objections that differ only in their punctuation.
+# Objections that differ only in their punctuation, of which the first has a great deal.
 check_refused 'print "{proposal p: Buy.}"
+  printf "{objection a against p: No"; for (i = 0; i < 4 * n; i++) printf "?"; print "}"
   for (i = 0; i < n; i++) {
     signs = i
     for (d = 0; d < 10; d++) gsub(d, substr("#$%()*+/<=", d + 1, 1), signs)
     print "{objection o" i " against p: No " signs "}"
   }' \
-  99999 'copy the words exactly or reword them'
+  100000 'copy the words exactly or reword them'
 
 # Proposals that would all become one.
 check_refused 'print "{claim save: Save.}"
@@ -123,3 +124,9 @@ check_refused 'print "{proposal p: Buy.}"
   for (i = 0; i < n / 2; i++) print "{objection r" i " against o: Yes.}"
   for (i = 0; i < n / 2; i++) print "> {objection o against p: No.} {objection r" i " against p: Yes.}"' \
   100000 'quote it in full, or delete its braces'
+
+# Many withdrawals, each quoted with its name wrapped at the hyphen.
+check 'for (i = 0; i < n / 2; i++) {
+    print "{claim s-" i ": Yes.} {withdraw s-" i ": No.}\n> {withdraw s-\n> " i ": No.}"
+  }' \
+  '0 standing, 0 defeated, 0 in dispute, 50000 withdrawn'
