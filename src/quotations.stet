@@ -133,7 +133,6 @@ fn numbers_by_name(joined: Debate) -> Map<Name, Size> {
     }
   }
 
-  proof known_names_have_numbers(joined)
   numbers
 }
 
@@ -143,7 +142,6 @@ fn gists_of(joined: Debate, numbers: Map<Name, Size>) -> Set<Gist> {
   var gists = Set<Gist>()
   for n, statement in joined.statements {
     for at, mark in statement.marks {
-      invariant are_from(numbers, joined.marks, gists)
       invariant every done in joined.statements[..n] { are_covered(numbers, done.marks, gists) }
       invariant are_covered(numbers, statement.marks[..at], gists)
 

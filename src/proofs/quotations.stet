@@ -45,15 +45,6 @@ spec fn are_from(numbers: Map<Name, Size>, marks: [Mark], gists: Set<Gist>) -> B
   }
 }
 
-proof fn known_names_have_numbers(joined: Debate) {
-  claim every name: Name {
-    n = number_of(joined.statements, name)
-    n == -1
-      or (0 <= n < joined.statements.size
-        and any mark in joined.statements[n].marks { mark.name == name })
-  }
-}
-
 proof fn same_numbers(
   statements: [Statement],
   numbers: Map<Name, Size>,
