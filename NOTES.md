@@ -17,7 +17,8 @@
    verdict, even with other spacing, punctuation, case or accents. It counts as a repeat, or the papers
    are refused.
 5. No objection gets lost. A mark that can't be read, or that points at nothing, stops the agenda. So
-   does any quotation but one of something that a member put or withdrew, under a name that it really has.
+   does a quotation, unless it's of something that a member put or withdrew, under a name that it
+   really has.
 6. Every proposal that doesn't stand is shown with its unanswered challenges, and with the
    disagreements that hold it up, unless it's withdrawn. Nothing is challenged or held up through a
    withdrawn statement.
@@ -81,7 +82,8 @@
 - With `--new`, mistakes in all the papers together come first. Only if there are none are the earlier
   papers tried alone.
 - A `>` just after a word processor's line or page break begins a quoted line too, which then runs to
-  the end of the numbered line. Control characters count as invisible in a quotation, and before it.
+  the end of the numbered line. Control characters count as invisible in a quoted line's margin and in
+  a quotation's words.
 - Only the line that a mark opens on says whether it's a quotation. So a quotation may end on a line with
   no `>`. And if a member's own mark ends on a line that begins with `>`, a mark that opens later on that
   line is a quotation.

@@ -210,8 +210,9 @@ Below, a mark is a member's own, and not a quotation. A member is whoever the `A
 - Quotations (src/debate.stet, src/guarantees.stet)
   - Verdicts, credits and counts come only from members' own marks. As long as those stay on the same
     lines, the agenda is the same to the letter whatever is quoted, unless the papers are refused.
-  - Quoting the whole of a mark or a withdrawal that's in the papers never gets them refused. With
-    `--new`, an earlier paper can only rely on the earlier papers for that.
+  - A quotation that's read with the names and words of a mark or a withdrawal in the papers never gets
+    them refused. With `--new`, an earlier paper can only rely on the earlier papers for that. That
+    it's read so once it's wrapped afresh is only tested, and NOTES.md has the odd cases where it isn't.
   - No objection is lost in a quotation. If there's an agenda, some member's own mark puts the quoted
     words against the same statements.
   - If there's an agenda, a quotation's name is that of a statement with the quoted words, so a reply
