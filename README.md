@@ -62,7 +62,7 @@ answers both. The same words against wholly different statements are separate ob
 
 Words are the same if they differ only in these ways:
 
-- Case, by Unicode's default rules, which don't pair the Turkish `İ` with `i`, or `I` with `ı`.
+- Case, by Unicode's default rules.
 - How much space is between two words, including line breaks.
 - Invisible characters, and whether an accented letter was typed as one character or two.
 - `'` for `‘` or `’`, `"` for `“` `”` `«` or `»`, `-` for a dash, a minus sign or another hyphen,
@@ -98,9 +98,6 @@ If they're one proposal, give them one name. If not, reword one, as in "Buy the 
 repeated under its own name, or under any name as another kind of mark. Proposals that aren't against
 anything stay apart, whatever their words.
 
-Only words are compared, and not their meaning. An objection is a new one, and needs its own answer,
-if its letters and digits differ from those of every other mark against the same statement.
-
 ## Withdrawing
 
     {withdraw glut, rent-press: Ane has convinced me.}
@@ -115,12 +112,6 @@ held up through it. If a proposal still needs it, it's an item of the agenda, as
 **Only its author can withdraw a statement, and if several members put it, they all must.** Otherwise
 the papers are refused. So they're also refused if another member repeats a withdrawn objection. To
 take that objection up, put it in other words. Authors' names are compared as a repeat's words are.
-
-There are two limits:
-
-- The `Author:` line is trusted. Anyone who writes a member's name there can withdraw that member's
-  statements, and two members with one name count as one.
-- Only deleting a withdrawal undoes it. Putting the statement again doesn't.
 
 ## Quoting
 
@@ -165,8 +156,32 @@ than the earlier papers alone give it:
     orders (rebuttal): new, standing
 
 A repeat isn't new, even if it renames its statement. The earlier papers have to have an agenda of
-their own. If they don't, their mistakes are listed, and it exits with 1. Both rounds are worked out,
-so it takes up to about twice as long as a plain run.
+their own. If they don't, their mistakes are listed, and it exits with 1.
+
+## Limits
+
+These are known, and will stay as they are.
+
+- A mark in square brackets is prose, and there's no warning. Only the paper's count of marks, at the
+  top of the agenda, shows that it wasn't read.
+- Direction marks, which are common in Hebrew and Arabic, are printed as U+FFFD (`�`).
+- A name or an author with a Turkish i doesn't match itself in the other case, since Unicode's default
+  rules don't pair `İ` with `i`, or `I` with `ı`. So `against ışık` doesn't find `Işık`, and `ALİ` can't
+  withdraw what `Ali` put.
+- A name may end with a hyphen, or have `-needs`, `-against` or `>` in it. Wrapping or quoting such a
+  name may get the papers refused or, if both readings are marked, change which is meant. For example,
+  a quotation of `against plan- b` is read as `against plan-b`. So put commas between names, and no `>`
+  in them.
+- If a mark's words are nothing but `>` signs, a quotation that wraps them to the start of a line is
+  refused.
+- Only words are compared, and not their meaning. An objection is a new one, and needs its own answer,
+  if its letters and digits differ from those of every other mark against the same statement.
+- The `Author:` line is trusted. Anyone who writes a member's name there can withdraw that member's
+  statements, and two members with one name count as one.
+- Only deleting a withdrawal undoes it. Putting the statement again doesn't.
+- The program is slow if thousands of proposals share their grounds, since it searches each one's
+  separately. A chain of 20,000 defeated proposals, each needing the last, takes about 4 seconds, and
+  twice as many take four times that. With `--new`, any run takes up to about twice as long.
 
 ## How far to trust it
 
@@ -212,7 +227,7 @@ Below, a mark is a member's own, and not a quotation. A member is whoever the `A
     lines, the agenda is the same to the letter whatever is quoted, unless the papers are refused.
   - A quotation that's read with the names and words of a mark or a withdrawal in the papers never gets
     them refused. With `--new`, an earlier paper can only rely on the earlier papers for that. That
-    it's read so once it's wrapped afresh is only tested, and NOTES.md has the odd cases where it isn't.
+    it's read so once it's wrapped afresh is only tested, and "Limits" has the odd cases where it isn't.
   - No objection is lost in a quotation. If there's an agenda, some member's own mark puts the quoted
     words against the same statements.
   - If there's an agenda, a quotation's name is that of a statement with the quoted words, so a reply
@@ -254,6 +269,4 @@ The program checks the one fact that it needs from that search, and would panic 
 - That the program ends and doesn't panic. That's proved only of working out the verdicts.
 
 The scripts in test/ run the built program on the example, and on debates of 100,000 marks, some of
-which are refused, have withdrawals or quotations, or have a second round. Each proposal's grounds are
-searched separately, so it's slower if thousands share them: a chain of 20,000 defeated proposals, each
-needing the last, takes about 4 seconds, and twice as many take four times that.
+which are refused, have withdrawals or quotations, or have a second round.
