@@ -1,61 +1,52 @@
-// These tests run the real main on a simulated machine.
+// The command itself: its arguments, its files, its output and its exit codes.
 import server/scenarios { CommandResult, run_command, start_command, write_file }
+import ./commands { File, on_machine, refused, run, signed }
 
-const ane = `
-  Author: Ane
-  I say {proposal buy needs cheap: we should buy the press}, as {claim cheap: it's cheap}.
-  `
-
-const jon = `
-  Author: Jon
-  {objection rust against cheap: It's rusty.}
-  `
-
-fn with_papers(scene: fn()) {
-  scenarios.run(main, autostart: false, files: [("ane", ane), ("jon", jon)], scene)
+fn two_papers() -> List<File> {
+  ane = `I say {proposal buy needs cheap: we should buy the press}, as {claim cheap: it's cheap}.`
+  jon = `{objection rust against cheap: It's rusty.}`
+  [signed("Ane", [ane], "ane"), signed("Jon", [jon], "jon")]
 }
 
 test "an unanswered challenge is put on the agenda, in its author's words" with scenarios {
-  with_papers(() => {
-    expect run_command(each("ane jon", "jon ane", "jon ane jon")) == CommandResult {
-      stdout: """
-        AGENDA
+  expect run(two_papers(), each("ane jon", "jon ane", "jon ane jon")) == CommandResult {
+    stdout: """
+      AGENDA
 
-        ane: Ane, 2 marks
-        jon: Jon, 1 mark
-        Statements: 1 standing, 2 defeated, 0 in dispute
-
-
-        PROPOSALS
-        ---------
-
-        buy (proposal): defeated
-          “we should buy the press”
-          — Ane, ane:2
-          Needs: cheap (defeated)
-          Unanswered challenges: rust (to its premise cheap)
-          Held up by: item 1
+      ane: Ane, 2 marks
+      jon: Jon, 1 mark
+      Statements: 1 standing, 2 defeated, 0 in dispute
 
 
-        OPEN DISAGREEMENTS
-        ------------------
+      PROPOSALS
+      ---------
 
-        1. Unanswered challenge to cheap
-           Holds up: buy
+      buy (proposal): defeated
+        “we should buy the press”
+        — Ane, ane:2
+        Needs: cheap (defeated)
+        Unanswered challenges: rust (to its premise cheap)
+        Held up by: item 1
 
-           cheap (claim): defeated
-             “it's cheap”
-             — Ane, ane:2
-             Objections: rust (standing)
 
-           rust (objection): standing
-             “It's rusty.”
-             — Jon, jon:2
-             Against: cheap
+      OPEN DISAGREEMENTS
+      ------------------
 
-        """,
-    }
-  })
+      1. Unanswered challenge to cheap
+         Holds up: buy
+
+         cheap (claim): defeated
+           “it's cheap”
+           — Ane, ane:2
+           Objections: rust (standing)
+
+         rust (objection): standing
+           “It's rusty.”
+           — Jon, jon:2
+           Against: cheap
+
+      """,
+  }
 }
 
 const examples = embed "../example/"
@@ -68,75 +59,40 @@ const unusual = "\u{feff}Ohar \\\{bat\\}\u{2028}AUTHOR : Iñaki\r\n"
 
 // A thorough run damages these files, and fails if that makes the program panic.
 test "papers that use every part of the format are read" with scenarios {
-  with_papers(() => {
-    for (name, contents) in examples { write_file(name, contents) }
-    write_file("inaki.txt", unusual)
-    ran = run_command("ane.txt jon.txt miren.txt inaki.txt")
-    expect ran.exit_code == 0 and ran.stdout.contains("buy-press (proposal): standing\n")
-    expect ran.stdout.contains("Also put as rust by Jon Agirre, jon.txt:4\n")
+  var files = examples.map(((name, contents)) => File { name, contents: contents.utf8_lossy() })
+  files.push(File { name: "inaki.txt", contents: unusual })
+  ran = run(files, "ane.txt jon.txt miren.txt inaki.txt")
+  expect ran.exit_code == 0 and ran.stdout.contains("buy-press (proposal): standing\n")
+  expect ran.stdout.contains("Also put as rust by Jon Agirre, jon.txt:4\n")
 
-    write_file("jon2.txt", "Author: JON AGIRRE\n\{Withdraw rent-press, glut: Ados.}")
-    second = run_command("ane.txt jon.txt miren.txt --new inaki.txt jon2.txt")
-    expect second.stdout.contains("rent-press (proposal): was defeated, now withdrawn\n")
-  })
+  files.push(signed("JON AGIRRE", [`{Withdraw rent-press, glut: Ados.}`], "jon2.txt"))
+  second = run(files, "ane.txt jon.txt miren.txt --new inaki.txt jon2.txt")
+  expect second.stdout.contains("rent-press (proposal): was defeated, now withdrawn\n")
 }
 
 test "whoever repeats an objection is named beside it" with scenarios {
-  with_papers(() => {
-    write_file("miren", "Author: Miren\n\{objection rusty against cheap: It's rusty.}")
-    expect run_command("ane jon miren").stdout.contains("Also put as rusty by Miren, miren:2\n")
-  })
+  miren = signed("Miren", [`{objection rusty against cheap: It's rusty.}`], "miren")
+  expect run(two_papers() + [miren]).stdout.contains("Also put as rusty by Miren, miren:2\n")
 }
 
 test "a long quotation is wrapped, and keeps every word" with scenarios {
-  with_papers(() => {
-    write_file("long", "Author: Ane\n\{claim a: {"baserriñoa ".repeat(9)}bai}")
-    expect run_command("long").stdout
-      .contains("  “{"baserriñoa ".repeat(6)}baserriñoa\n   baserriñoa baserriñoa bai”\n")
-  })
+  expect run([signed("Ane", ["\{claim a: {"baserriñoa ".repeat(9)}bai}"])]).stdout
+    .contains("  “{"baserriñoa ".repeat(6)}baserriñoa\n   baserriñoa baserriñoa bai”\n")
 }
 
 test "a paper can't send commands to the terminal" with scenarios {
-  with_papers(() => {
-    write_file(
-      "evil",
-      "Author: \u{1b}[8m\n\{claim a\u{1b}[8m {each("", "needs \u{1b}[8m")}: \u{1b}[8m}",
-    )
-    ran = run_command("evil")
-    printed = ran.stdout + ran.stderr
-    expect printed.contains("\u{fffd}[8m") and not printed.contains("\u{1b}")
-  })
+  mark = "\{claim a\u{1b}[8m {each("", "needs \u{1b}[8m")}: \u{1b}[8m}"
+  ran = run([signed("\u{1b}[8m", [mark], "evil")])
+  printed = ran.stdout + ran.stderr
+  expect printed.contains("\u{fffd}[8m") and not printed.contains("\u{1b}")
 }
 
 test "a mistake in a paper gives no agenda" with scenarios {
-  with_papers(() => {
-    expect run_command("jon") == CommandResult {
-      exit_code: 1,
-      stderr: "jon:2: rust refers to \"cheap\", which no paper marks\nmargin: no agenda, because of 1 mistake\n",
-    }
-  })
-}
-
-// Runs on the marks of Ane, Jon and perhaps Miren, and expects the same in the opposite order.
-fn run_on(papers: [List<Text>]) -> CommandResult {
-  var files = List<Text>()
-  for at, marks in papers {
-    author = ["Ane", "Jon", "Miren"][at]
-    files.push("{author.lower_ascii()}.txt")
-    write_file(files[at], "Author: {author}\n{marks.join("\n")}\n")
-  }
-
-  ran = run_command(files.join(" "))
-  expect run_command(files.reversed().join(" ")) == ran
-  ran
-}
-
-fn refused_for(mistake: Str) -> CommandResult {
-  CommandResult { exit_code: 1, stderr: "{mistake}\nmargin: no agenda, because of 1 mistake\n" }
+  expect run(two_papers(), "jon") == refused(`jon:2: rust refers to "cheap", which no paper marks`)
 }
 
 fn near_repeat(mark: Str, other: Str, target: Str) -> CommandResult {
-  refused_for(
+  refused(
     "{mark} has the same words as {other}, and both are against {target}; "
       + "repeat its links exactly, or reword it"
   )
@@ -149,45 +105,46 @@ const again = `{objection again against buy: It's rusty.}`
 const paint = `{rebuttal paint against rust: That is old paint.}`
 
 test "a mark that's nearly a repeat gives no agenda" with scenarios {
-  with_papers(() => {
-    fewer_targets =
-      run_on([[buy, rent, paint], [`{objection rust against buy, rent: It's rusty.}`], [again]])
-    expect fewer_targets == near_repeat("jon.txt:2: rust", "again at miren.txt:2", "buy")
+  fewer_targets = run([
+    signed("Ane", [buy, rent, paint]),
+    signed("Jon", [`{objection rust against buy, rent: It's rusty.}`]),
+    signed("Miren", [again]),
+  ])
+  expect fewer_targets == near_repeat("jon.txt:2: rust", "again at miren.txt:2", "buy")
 
-    copied_premise = run_on([
-      [buy, `{objection wrong against survey: That survey was of another press.}`],
-      [
-        `{claim survey: The survey found rust.}`,
-        `{objection rust needs survey against buy: It's rusty.}`,
-      ],
-      [
-        `{claim survey2: The survey found rust.}`,
-        `{claim again needs survey2 against buy: it’s rusty}`,
-      ],
-    ])
-    expect copied_premise == near_repeat("jon.txt:3: rust", "again at miren.txt:3", "buy")
+  copied_premise = run([
+    signed("Ane", [buy, `{objection wrong against survey: That survey was of another press.}`]),
+    signed("Jon", [
+      `{claim survey: The survey found rust.}`,
+      `{objection rust needs survey against buy: It's rusty.}`,
+    ]),
+    signed("Miren", [
+      `{claim survey2: The survey found rust.}`,
+      `{claim again needs survey2 against buy: it’s rusty}`,
+    ]),
+  ])
+  expect copied_premise == near_repeat("jon.txt:3: rust", "again at miren.txt:3", "buy")
 
-    copied_circle = run_on([
-      [
-        buy,
-        `{objection demand against glut: It will sell.}`,
-        `{rebuttal orders against glut: We hold signed orders.}`,
-      ],
-      [`{objection glut against demand, buy: It won't sell.}`],
-      [
-        `{objection glut2 against demand2, buy: It won't sell.}`,
-        `{objection demand2 against glut2: It will sell.}`,
-      ],
-    ])
-    expect copied_circle == near_repeat("miren.txt:2: glut2", "glut at jon.txt:2", "buy")
+  copied_circle = run([
+    signed("Ane", [
+      buy,
+      `{objection demand against glut: It will sell.}`,
+      `{rebuttal orders against glut: We hold signed orders.}`,
+    ]),
+    signed("Jon", [`{objection glut against demand, buy: It won't sell.}`]),
+    signed("Miren", [
+      `{objection glut2 against demand2, buy: It won't sell.}`,
+      `{objection demand2 against glut2: It will sell.}`,
+    ]),
+  ])
+  expect copied_circle == near_repeat("miren.txt:2: glut2", "glut at jon.txt:2", "buy")
 
-    renamed_target = run_on([
-      [buy, paint],
-      [rust, `{objection stain against buy: It's stained.}`],
-      [again, `{rebuttal coat against again, stain: That is old paint.}`],
-    ])
-    expect renamed_target == near_repeat("ane.txt:3: paint", "coat at miren.txt:3", "rust")
-  })
+  renamed_target = run([
+    signed("Ane", [buy, paint]),
+    signed("Jon", [rust, `{objection stain against buy: It's stained.}`]),
+    signed("Miren", [again, `{rebuttal coat against again, stain: That is old paint.}`]),
+  ])
+  expect renamed_target == near_repeat("ane.txt:3: paint", "coat at miren.txt:3", "rust")
 }
 
 test "an answered objection that's spelled another way gives no agenda" with scenarios {
@@ -200,247 +157,243 @@ test "an answered objection that's spelled another way gives no agenda" with sce
     ("ακριβό", "ΑΚΡΙΒΟ"),
     ("It costs 1.5 years of profit.", "It costs 15 years of profit."),
   )
-  with_papers(() => {
-    ran = run_on([
-      [buy, paint],
-      ["\{objection rust against buy: {first}}"],
-      ["\{objection again against buy: {second}}"],
-    ])
-    expect ran == refused_for(
-      "jon.txt:2: rust has the same letters and digits as again at miren.txt:2, "
-        + "and both are against buy; copy the words exactly or reword them"
-    )
-  })
+  ran = run([
+    signed("Ane", [buy, paint]),
+    signed("Jon", ["\{objection rust against buy: {first}}"]),
+    signed("Miren", ["\{objection again against buy: {second}}"]),
+  ])
+  expect ran == refused(
+    "jon.txt:2: rust has the same letters and digits as again at miren.txt:2, "
+      + "and both are against buy; copy the words exactly or reword them"
+  )
 }
 
 test "a repeat stays one, and the same letters may be put against something else" with scenarios {
-  with_papers(() => {
-    ran = run_on([
-      [
-        buy,
-        `{proposal rent: Against all advice: let us rent one.}`,
-        `{rebuttal loan against dear: The bank will lend it.}`,
-      ],
-      [`{objection dear against buy: The "new" press costs 1.5 years of profit.}`],
-      [
-        `{objection too-dear against buy: the “new” press costs 1.5 years of profit!}`,
-        `{objection rental against rent: The “new” press costs 15 years of profit.}`,
-      ],
-    ])
-    expect ran == CommandResult {
-      stdout: """
-        AGENDA
+  ran = run([
+    signed("Ane", [
+      buy,
+      `{proposal rent: Against all advice: let us rent one.}`,
+      `{rebuttal loan against dear: The bank will lend it.}`,
+    ]),
+    signed("Jon", [`{objection dear against buy: The "new" press costs 1.5 years of profit.}`]),
+    signed("Miren", [
+      `{objection too-dear against buy: the “new” press costs 1.5 years of profit!}`,
+      `{objection rental against rent: The “new” press costs 15 years of profit.}`,
+    ]),
+  ])
+  expect ran == CommandResult {
+    stdout: """
+      AGENDA
 
-        ane.txt: Ane, 3 marks
-        jon.txt: Jon, 1 mark
-        miren.txt: Miren, 2 marks
-        Statements: 3 standing, 2 defeated, 0 in dispute
-
-
-        PROPOSALS
-        ---------
-
-        buy (proposal): standing
-          “Buy the press.”
-          — Ane, ane.txt:2
-          Objections: dear (defeated)
-          No unanswered challenge.
-
-        rent (proposal): defeated
-          “Against all advice: let us rent one.”
-          — Ane, ane.txt:3
-          Objections: rental (standing)
-          Unanswered challenges: rental
-          Held up by: item 1
+      ane.txt: Ane, 3 marks
+      jon.txt: Jon, 1 mark
+      miren.txt: Miren, 2 marks
+      Statements: 3 standing, 2 defeated, 0 in dispute
 
 
-        OPEN DISAGREEMENTS
-        ------------------
+      PROPOSALS
+      ---------
 
-        1. Unanswered challenge to rent
-           Holds up: rent
+      buy (proposal): standing
+        “Buy the press.”
+        — Ane, ane.txt:2
+        Objections: dear (defeated)
+        No unanswered challenge.
 
-           rent (proposal): defeated
-             “Against all advice: let us rent one.”
-             — Ane, ane.txt:3
-             Objections: rental (standing)
-
-           rental (objection): standing
-             “The “new” press costs 15 years of profit.”
-             — Miren, miren.txt:3
-             Against: rent
-
-
-        OTHER STATEMENTS: DEFEATED
-        --------------------------
-
-        dear (objection): defeated
-          “The "new" press costs 1.5 years of profit.”
-          — Jon, jon.txt:2
-          Also put as too-dear by Miren, miren.txt:2
-          Against: buy
-          Objections: loan (standing)
+      rent (proposal): defeated
+        “Against all advice: let us rent one.”
+        — Ane, ane.txt:3
+        Objections: rental (standing)
+        Unanswered challenges: rental
+        Held up by: item 1
 
 
-        OTHER STATEMENTS: STANDING
-        --------------------------
+      OPEN DISAGREEMENTS
+      ------------------
 
-        loan (rebuttal): standing
-          “The bank will lend it.”
-          — Ane, ane.txt:4
-          Against: dear
+      1. Unanswered challenge to rent
+         Holds up: rent
 
-        """,
-    }
-  })
+         rent (proposal): defeated
+           “Against all advice: let us rent one.”
+           — Ane, ane.txt:3
+           Objections: rental (standing)
+
+         rental (objection): standing
+           “The “new” press costs 15 years of profit.”
+           — Miren, miren.txt:3
+           Against: rent
+
+
+      OTHER STATEMENTS: DEFEATED
+      --------------------------
+
+      dear (objection): defeated
+        “The "new" press costs 1.5 years of profit.”
+        — Jon, jon.txt:2
+        Also put as too-dear by Miren, miren.txt:2
+        Against: buy
+        Objections: loan (standing)
+
+
+      OTHER STATEMENTS: STANDING
+      --------------------------
+
+      loan (rebuttal): standing
+        “The bank will lend it.”
+        — Ane, ane.txt:4
+        Against: dear
+
+      """,
+  }
 }
 
 test "with one mark for each target, each objection needs its own answer" with scenarios {
-  with_papers(() => {
-    split = run_on([
-      [buy, rent, paint],
-      [rust],
-      [`{objection rusty against buy: It's rusty.}`, `{objection rust2 against rent: It's rusty.}`],
-    ])
-    expect split == CommandResult {
-      stdout: """
-        AGENDA
+  split = run([
+    signed("Ane", [buy, rent, paint]),
+    signed("Jon", [rust]),
+    signed("Miren", [
+      `{objection rusty against buy: It's rusty.}`,
+      `{objection rust2 against rent: It's rusty.}`,
+    ]),
+  ])
+  expect split == CommandResult {
+    stdout: """
+      AGENDA
 
-        ane.txt: Ane, 3 marks
-        jon.txt: Jon, 1 mark
-        miren.txt: Miren, 2 marks
-        Statements: 3 standing, 2 defeated, 0 in dispute
-
-
-        PROPOSALS
-        ---------
-
-        buy (proposal): standing
-          “Buy the press.”
-          — Ane, ane.txt:2
-          Objections: rust (defeated)
-          No unanswered challenge.
-
-        rent (proposal): defeated
-          “Rent the press.”
-          — Ane, ane.txt:3
-          Objections: rust2 (standing)
-          Unanswered challenges: rust2
-          Held up by: item 1
+      ane.txt: Ane, 3 marks
+      jon.txt: Jon, 1 mark
+      miren.txt: Miren, 2 marks
+      Statements: 3 standing, 2 defeated, 0 in dispute
 
 
-        OPEN DISAGREEMENTS
-        ------------------
+      PROPOSALS
+      ---------
 
-        1. Unanswered challenge to rent
-           Holds up: rent
+      buy (proposal): standing
+        “Buy the press.”
+        — Ane, ane.txt:2
+        Objections: rust (defeated)
+        No unanswered challenge.
 
-           rent (proposal): defeated
-             “Rent the press.”
-             — Ane, ane.txt:3
-             Objections: rust2 (standing)
-
-           rust2 (objection): standing
-             “It's rusty.”
-             — Miren, miren.txt:3
-             Against: rent
-
-
-        OTHER STATEMENTS: DEFEATED
-        --------------------------
-
-        rust (objection): defeated
-          “It's rusty.”
-          — Jon, jon.txt:2
-          Also put as rusty by Miren, miren.txt:2
-          Against: buy
-          Objections: paint (standing)
+      rent (proposal): defeated
+        “Rent the press.”
+        — Ane, ane.txt:3
+        Objections: rust2 (standing)
+        Unanswered challenges: rust2
+        Held up by: item 1
 
 
-        OTHER STATEMENTS: STANDING
-        --------------------------
+      OPEN DISAGREEMENTS
+      ------------------
 
-        paint (rebuttal): standing
-          “That is old paint.”
-          — Ane, ane.txt:4
-          Against: rust
+      1. Unanswered challenge to rent
+         Holds up: rent
 
-        """,
-    }
-  })
+         rent (proposal): defeated
+           “Rent the press.”
+           — Ane, ane.txt:3
+           Objections: rust2 (standing)
+
+         rust2 (objection): standing
+           “It's rusty.”
+           — Miren, miren.txt:3
+           Against: rent
+
+
+      OTHER STATEMENTS: DEFEATED
+      --------------------------
+
+      rust (objection): defeated
+        “It's rusty.”
+        — Jon, jon.txt:2
+        Also put as rusty by Miren, miren.txt:2
+        Against: buy
+        Objections: paint (standing)
+
+
+      OTHER STATEMENTS: STANDING
+      --------------------------
+
+      paint (rebuttal): standing
+        “That is old paint.”
+        — Ane, ane.txt:4
+        Against: rust
+
+      """,
+  }
 }
 
 const save = `{claim save: Keep our savings.}`
 const press = `{proposal press against save: Buy it.}`
 
 test "two proposals that would become one give no agenda" with scenarios {
-  with_papers(() => {
-    ran = run_on([
-      [save, press],
-      [`{proposal van against save: Buy it.}`, `{objection old against van: The van is too old.}`],
-    ])
-    expect ran == refused_for(
-      "jon.txt:2: van would become one proposal with press at ane.txt:3; "
-        + "use one name, or reword one"
-    )
-  })
+  ran = run([
+    signed("Ane", [save, press]),
+    signed("Jon", [
+      `{proposal van against save: Buy it.}`,
+      `{objection old against van: The van is too old.}`,
+    ]),
+  ])
+  expect ran == refused(
+    "jon.txt:2: van would become one proposal with press at ane.txt:3; "
+      + "use one name, or reword one"
+  )
 }
 
 test "a proposal may be repeated under its own name, or as another kind of mark" with scenarios {
-  with_papers(() => {
-    repeated = run_on([
-      [save, press, `{proposal van: Buy it.}`],
-      [press, `{proposal truck: Buy it.}`],
-      [`{objection agree against save: Buy it.}`],
-    ])
-    expect repeated == CommandResult {
-      stdout: """
-        AGENDA
+  repeated = run([
+    signed("Ane", [save, press, `{proposal van: Buy it.}`]),
+    signed("Jon", [press, `{proposal truck: Buy it.}`]),
+    signed("Miren", [`{objection agree against save: Buy it.}`]),
+  ])
+  expect repeated == CommandResult {
+    stdout: """
+      AGENDA
 
-        ane.txt: Ane, 3 marks
-        jon.txt: Jon, 2 marks
-        miren.txt: Miren, 1 mark
-        Statements: 3 standing, 1 defeated, 0 in dispute
-
-
-        PROPOSALS
-        ---------
-
-        press (proposal): standing
-          “Buy it.”
-          — Ane, ane.txt:3
-          Also put as agree by Miren, miren.txt:2
-          Also put as press by Jon, jon.txt:2
-          Against: save
-          No unanswered challenge.
-
-        truck (proposal): standing
-          “Buy it.”
-          — Jon, jon.txt:3
-          No unanswered challenge.
-
-        van (proposal): standing
-          “Buy it.”
-          — Ane, ane.txt:4
-          No unanswered challenge.
+      ane.txt: Ane, 3 marks
+      jon.txt: Jon, 2 marks
+      miren.txt: Miren, 1 mark
+      Statements: 3 standing, 1 defeated, 0 in dispute
 
 
-        OPEN DISAGREEMENTS
-        ------------------
-        None.
+      PROPOSALS
+      ---------
+
+      press (proposal): standing
+        “Buy it.”
+        — Ane, ane.txt:3
+        Also put as agree by Miren, miren.txt:2
+        Also put as press by Jon, jon.txt:2
+        Against: save
+        No unanswered challenge.
+
+      truck (proposal): standing
+        “Buy it.”
+        — Jon, jon.txt:3
+        No unanswered challenge.
+
+      van (proposal): standing
+        “Buy it.”
+        — Ane, ane.txt:4
+        No unanswered challenge.
 
 
-        OTHER STATEMENTS: DEFEATED
-        --------------------------
+      OPEN DISAGREEMENTS
+      ------------------
+      None.
 
-        save (claim): defeated
-          “Keep our savings.”
-          — Ane, ane.txt:2
-          Objections: press (standing)
 
-        """,
-    }
-  })
+      OTHER STATEMENTS: DEFEATED
+      --------------------------
+
+      save (claim): defeated
+        “Keep our savings.”
+        — Ane, ane.txt:2
+        Objections: press (standing)
+
+      """,
+  }
 }
 
 test "a colon before the links gives no agenda" with scenarios {
@@ -450,19 +403,17 @@ test "a colon before the links gives no agenda" with scenarios {
     ("rent", `{proposal rent: needs cash: Rent.}`),
     ("old", `{objection old against buy: Needs repair: the frame is bent.}`),
   )
-  with_papers(() => {
-    expect run_on([[buy], [mark]]) == refused_for(
-      "jon.txt:2: {name} has links among its words; "
-        + "move the links before the first colon, or reword it"
-    )
-  })
+  expect run([signed("Ane", [buy]), signed("Jon", [mark])]) == refused(
+    "jon.txt:2: {name} has links among its words; "
+      + "move the links before the first colon, or reword it"
+  )
 }
 
 test "a paper that can't be read gives no agenda" with scenarios {
-  with_papers(() => {
-    expect run_command("ane x")
-      == CommandResult { exit_code: 2, stderr: "margin: \"x\": no such file or folder\n" }
+  expect run(two_papers(), "ane x")
+    == CommandResult { exit_code: 2, stderr: "margin: \"x\": no such file or folder\n" }
 
+  on_machine(two_papers(), () => {
     write_file("latin", concat(["Author: I", [0xf1], "aki"]))
     ran = run_command("ane latin")
     expect ran.exit_code == 2 and ran.stdout.is_empty() and ran.stderr.contains("UTF-8")
@@ -470,54 +421,42 @@ test "a paper that can't be read gives no agenda" with scenarios {
 }
 
 test "the command line needs a paper, and the help shows the marks" with scenarios {
-  with_papers(() => {
-    expect run_command("").exit_code == 2
-    expect run_command("--help").stdout.contains(`{objection rust against cheap:`)
-  })
+  expect run(two_papers(), "").exit_code == 2
+  expect run([], "--help").stdout.contains(`{objection rust against cheap:`)
 }
 
 test "the help shows a withdrawal, and a second round" with scenarios {
-  with_papers(() => {
-    ran = run_command(each("--help", "ane --new jon -h"))
-    expect ran.exit_code == 0 and ran.stdout.contains(`{withdraw rust:`)
-    expect ran.stdout.contains("margin round1/*.txt --new round2/*.txt\n")
-    expect ran.stdout.contains("  --new  the papers after this are this round's\n")
-  })
+  ran = run(two_papers(), each("--help", "ane --new jon -h"))
+  expect ran.exit_code == 0 and ran.stdout.contains(`{withdraw rust:`)
+  expect ran.stdout.contains("margin round1/*.txt --new round2/*.txt\n")
+  expect ran.stdout.contains("  --new  the papers after this are this round's\n")
 }
 
 test "the help shows a quotation, whose original it shows too" with scenarios {
-  with_papers(() => {
-    shown =
-      run_command("--help").stdout.lines().filter(row => row.starts_with(">") or row.contains(`{`))
-    expect shown.has("> \{objection rust against cheap: It has rust that")
-    write_file("help", "Author: Ane\n{shown.join("\n")}")
-    expect run_command("help").stdout.contains("help: Ane, 5 marks\n")
-  })
+  shown = run([], "--help").stdout.lines().filter(row => row.starts_with(">") or row.contains(`{`))
+  expect shown.has("> \{objection rust against cheap: It has rust that")
+  expect run([signed("Ane", shown)]).stdout.contains("ane.txt: Ane, 5 marks\n")
 }
 
 test "--new comes once, with a paper on each side" with scenarios {
-  with_papers(() => {
-    (arguments, complaint) = each(
-      ("ane --new jon --new jon", "was given twice"),
-      ("ane --new --new jon", "was given twice"),
-      ("--new ane", "needs a paper on each side"),
-      ("ane --new", "needs a paper on each side"),
-      ("--new", "needs a paper on each side"),
-    )
-    expect run_command(arguments)
-      == CommandResult { exit_code: 2, stderr: "margin: --new {complaint} (see --help)\n" }
-  })
+  (arguments, complaint) = each(
+    ("ane --new jon --new jon", "was given twice"),
+    ("ane --new --new jon", "was given twice"),
+    ("--new ane", "needs a paper on each side"),
+    ("ane --new", "needs a paper on each side"),
+    ("--new", "needs a paper on each side"),
+  )
+  expect run(two_papers(), arguments)
+    == CommandResult { exit_code: 2, stderr: "margin: --new {complaint} (see --help)\n" }
 }
 
 test "a file on both sides of --new is an earlier one" with scenarios {
-  with_papers(() => {
-    expect run_command("ane jon --new jon").stdout
-      .contains("THIS ROUND\n------------------\nNone.\n")
-  })
+  expect run(two_papers(), "ane jon --new jon").stdout
+    .contains("THIS ROUND\n------------------\nNone.\n")
 }
 
 test "a reader that goes away ends the command quietly" with scenarios {
-  with_papers(() => {
+  on_machine(two_papers(), () => {
     process = start_command("ane")
     process.close_output()
     expect process.wait_for_exit(1m) == 141

@@ -1,19 +1,19 @@
 // Runs the real main on papers in which members quote each other, on a simulated machine.
 import server/scenarios { CommandResult }
-import ./rounds { refused, run_with, signed }
+import ./commands { File, refused, run, signed }
 
 const buy = `{proposal buy needs demand: We should buy the press.}`
 const demand = `{claim demand: Our buyers will take more.}`
 const glut = `{objection glut against demand: The bars have more than they can pour.}`
 
-fn ane() -> (Text, Text) { signed("ane.txt", "Ane", [buy, demand]) }
-fn jon() -> (Text, Text) { signed("jon.txt", "Jon", [glut]) }
+fn ane() -> File { signed("Ane", [buy, demand]) }
+fn jon() -> File { signed("Jon", [glut]) }
 
 test "a member answers beneath a quotation, and isn't credited with it" with scenarios {
   orders = `{rebuttal orders against glut: I have the orders in writing.}`
-  files = [ane(), jon(), signed("ane2.txt", "Ane", ["Jon wrote:", "> {glut}", "", orders])]
+  files = [ane(), jon(), signed("Ane", ["Jon wrote:", "> {glut}", "", orders], "ane2.txt")]
 
-  expect run_with(files, "ane.txt jon.txt ane2.txt") == CommandResult {
+  expect run(files) == CommandResult {
     stdout: """
       AGENDA
 
@@ -77,9 +77,9 @@ test "a quotation may be nested, indented and wrapped afresh" with scenarios {
     `Author: Miren`,
     `{objection dear against buy: It costs too much.}`,
   ]
-  files = [ane(), jon(), ("miren.txt", miren.join("\n") + "\n")]
+  files = [ane(), jon(), File { name: "miren.txt", contents: miren.join("\n") + "\n" }]
 
-  expect run_with(files, "miren.txt jon.txt ane.txt") == CommandResult {
+  expect run(files, "miren.txt jon.txt ane.txt") == CommandResult {
     stdout: """
       AGENDA
 
@@ -139,12 +139,12 @@ test "an author withdraws without the quoter, and a quoted withdrawal is nobody'
   files = [
     ane(),
     jon(),
-    signed("ane2.txt", "Ane", ["> {glut}", "I have the orders, Jon."]),
-    signed("jon2.txt", "Jon", [`{withdraw glut: Ane has convinced me.}`]),
-    signed("miren.txt", "Miren", [`> {withdraw glut: Ane has`, `> convinced me.}`, "Good."]),
+    signed("Ane", ["> {glut}", "I have the orders, Jon."], "ane2.txt"),
+    signed("Jon", [`{withdraw glut: Ane has convinced me.}`], "jon2.txt"),
+    signed("Miren", [`> {withdraw glut: Ane has`, `> convinced me.}`, "Good."]),
   ]
 
-  expect run_with(files, "ane.txt jon.txt --new ane2.txt jon2.txt miren.txt") == CommandResult {
+  expect run(files, "ane.txt jon.txt --new ane2.txt jon2.txt miren.txt") == CommandResult {
     stdout: """
       AGENDA
 
@@ -201,19 +201,17 @@ test "an author withdraws without the quoter, and a quoted withdrawal is nobody'
 }
 
 test "quoting a statement doesn't let the quoter withdraw it" with scenarios {
-  files = [ane(), jon(), signed("ane2.txt", "Ane", ["> {glut}", `{withdraw glut: This is wrong.}`])]
+  files = [ane(), jon(), signed("Ane", ["> {glut}", `{withdraw glut: This is wrong.}`], "ane2.txt")]
 
-  expect run_with(files, "ane.txt jon.txt ane2.txt") == refused([
-    "ane2.txt:3: glut was put by Jon at jon.txt:2; only its author can withdraw it",
-    "margin: no agenda, because of 1 mistake",
-  ])
+  expect run(files)
+    == refused("ane2.txt:3: glut was put by Jon at jon.txt:2; only its author can withdraw it")
 }
 
 test "a quoter who also repeats the objection is credited with the repeat" with scenarios {
   surplus = `{objection surplus against demand: The bars have more than they can pour.}`
-  files = [ane(), jon(), signed("miren.txt", "Miren", ["> {glut}", "I say so too: {surplus}"])]
+  files = [ane(), jon(), signed("Miren", ["> {glut}", "I say so too: {surplus}"])]
 
-  expect run_with(files, "ane.txt jon.txt --new miren.txt") == CommandResult {
+  expect run(files, "ane.txt jon.txt --new miren.txt") == CommandResult {
     stdout: """
       AGENDA
 
@@ -263,14 +261,14 @@ test "a quoter who also repeats the objection is credited with the repeat" with 
 test "a > in the middle of a line, or in a member's own mark, quotes nothing" with scenarios {
   files = [
     ane(),
-    signed("miren.txt", "Miren", [
+    signed("Miren", [
       `As costs > income, {objection dear against buy: We can't pay if the price is`,
       `> 40,000 euros.}`,
       `{claim loan: The bank lends at > 6%.}`,
     ]),
   ]
 
-  expect run_with(files, "ane.txt miren.txt") == CommandResult {
+  expect run(files) == CommandResult {
     stdout: """
       AGENDA
 
@@ -327,7 +325,7 @@ test "a > in the middle of a line, or in a member's own mark, quotes nothing" wi
 test "blanks around a > don't make a quotation the quoter's" with scenarios {
   dear = `{objection dear against buy: Too dear.}`
   files = [
-    signed("ane.txt", "Ane", [
+    signed("Ane", [
       `{proposal buy: Buy the press.}`,
       "\u{a0}> {dear}",
       "> \u{c}{dear}",
@@ -335,11 +333,11 @@ test "blanks around a > don't make a quotation the quoter's" with scenarios {
       "\u{200b}>\u{a0}> buy: Too dear.}",
       "We have a grant.",
     ]),
-    signed("jon.txt", "Jon", [dear]),
-    signed("jon2.txt", "Jon", [`{withdraw dear: Ane has convinced me.}`]),
+    signed("Jon", [dear]),
+    signed("Jon", [`{withdraw dear: Ane has convinced me.}`], "jon2.txt"),
   ]
 
-  expect run_with(files, "ane.txt jon.txt jon2.txt") == CommandResult {
+  expect run(files) == CommandResult {
     stdout: """
       AGENDA
 
@@ -385,21 +383,23 @@ test "a control character may be in a quotation's margin, or begin one of its wo
 }
 
 test "quoted lines count in line numbers" with scenarios {
-  answer = signed("ane2.txt", "Ane", [
-    `> {objection glut against demand: The bars have`,
-    `> more than they can pour.}`,
-    "",
-    `{rebuttal orders against gult: I have the orders in writing.}`,
-  ])
+  answer = signed(
+    "Ane",
+    [
+      `> {objection glut against demand: The bars have`,
+      `> more than they can pour.}`,
+      "",
+      `{rebuttal orders against gult: I have the orders in writing.}`,
+    ],
+    "ane2.txt",
+  )
 
-  expect run_with([ane(), jon(), answer], "ane.txt jon.txt ane2.txt") == refused([
-    `ane2.txt:5: orders refers to "gult", which no paper marks`,
-    "margin: no agenda, because of 1 mistake",
-  ])
+  expect run([ane(), jon(), answer])
+    == refused(`ane2.txt:5: orders refers to "gult", which no paper marks`)
 }
 
 fn with_miren(lines: [Str], arguments: Str = "ane.txt jon.txt miren.txt") -> CommandResult {
-  run_with([ane(), jon(), signed("miren.txt", "Miren", lines)], arguments)
+  run([ane(), jon(), signed("Miren", lines)], arguments)
 }
 
 fn not_marked(name: Str) -> Text {
@@ -409,10 +409,9 @@ fn not_marked(name: Str) -> Text {
 
 test "a quotation whose original was left out gives no agenda" with scenarios {
   mistake = "miren.txt:2: {not_marked("glut")}"
-  expect with_miren(["> {glut}"], "ane.txt miren.txt")
-    == refused([mistake, "margin: no agenda, because of 1 mistake"])
+  expect with_miren(["> {glut}"], "ane.txt miren.txt") == refused(mistake)
   expect with_miren(["> {glut}"], "ane.txt miren.txt --new jon.txt")
-    == refused([mistake, "margin: the earlier papers have no agenda of their own"])
+    == refused(mistake, "the earlier papers have no agenda of their own")
 }
 
 test "a member's own mark on a quoted line isn't lost" with scenarios {
@@ -421,8 +420,7 @@ test "a member's own mark on a quoted line isn't lost" with scenarios {
     `{objection dear against buy: It costs too much.}`,
     `{claim dear: Our buyers will take more.}`,
   )
-  expect with_miren(["{before} {dear}"])
-    == refused(["miren.txt:3: {not_marked("dear")}", "margin: no agenda, because of 1 mistake"])
+  expect with_miren(["{before} {dear}"]) == refused("miren.txt:3: {not_marked("dear")}")
 }
 
 test "a quotation with other words or links gives no agenda" with scenarios {
@@ -434,11 +432,10 @@ test "a quotation with other words or links gives no agenda" with scenarios {
     glut.replace("against", "needs buy against"),
     glut.replace("objection glut against", "claim glut needs"),
   )
-  expect with_miren(["> {altered}"]) == refused([
+  expect with_miren(["> {altered}"]) == refused(
     "miren.txt:2: glut is quoted with other words or links than at jon.txt:2; "
-      + "quote it in full, or delete its braces",
-    "margin: no agenda, because of 1 mistake",
-  ])
+      + "quote it in full, or delete its braces"
+  )
 }
 
 test "a quotation may differ from its original as a repeat may" with scenarios {
@@ -448,8 +445,7 @@ test "a quotation may differ from its original as a repeat may" with scenarios {
 
 test "a quotation may have any of its statement's names, but no other" with scenarios {
   repeat = glut.replace("objection glut", "objection another")
-  expect with_miren(["> {repeat}"])
-    == refused(["miren.txt:2: {not_marked("another")}", "margin: no agenda, because of 1 mistake"])
+  expect with_miren(["> {repeat}"]) == refused("miren.txt:2: {not_marked("another")}")
 
   ran = with_miren([repeat, "> {repeat}", "> {glut}"])
   expect ran.exit_code == 0 and ran == with_miren([repeat])
@@ -468,13 +464,13 @@ test "wrapping afresh may move a > to the start of a line, or break a word" with
 
 test "a name that's broken after a hyphen is one name, in any mark" with scenarios {
   files = [
-    signed("ane.txt", "Ane", [`{proposal buy-press: Buy the press.}`]),
-    signed("jon.txt", "Jon", [
+    signed("Ane", [`{proposal buy-press: Buy the press.}`]),
+    signed("Jon", [
       `{objection too-dear against buy-`,
       `press: Too dear.}`,
       `{withdraw too-dear: Ane has convinced me.}`,
     ]),
-    signed("peio.txt", "Peio", [
+    signed("Peio", [
       `> {proposal buy-`,
       `> press: Buy the press.} {objection too-dear against buy-`,
       `> press: Too dear.} {withdraw too-`,
@@ -482,7 +478,7 @@ test "a name that's broken after a hyphen is one name, in any mark" with scenari
     ]),
   ]
 
-  expect run_with(files, "ane.txt jon.txt peio.txt") == CommandResult {
+  expect run(files) == CommandResult {
     stdout: """
       AGENDA
 
@@ -526,36 +522,32 @@ test "a quoted withdrawal may differ from its original as any quotation may" wit
   expect ran.exit_code == 0 and ran == with_miren(own)
 
   altered = each(`{withdraw a: It's second-hand.}`, `{withdraw a, b: It's secondhand.}`)
-  expect with_miren([own[0], "> {altered}"])
-    == refused(["miren.txt:3: {not_withdrawn}", "margin: no agenda, because of 1 mistake"])
+  expect with_miren([own[0], "> {altered}"]) == refused("miren.txt:3: {not_withdrawn}")
 }
 
 test "a quoted withdrawal has to name a statement" with scenarios {
   quoted = `> {withdraw glut, demand: Say this.}`
-  expect with_miren([quoted], "ane.txt miren.txt") == refused([
-    `miren.txt:2: this withdrawal refers to "glut", which no paper marks`,
-    "margin: no agenda, because of 1 mistake",
-  ])
+  expect with_miren([quoted], "ane.txt miren.txt")
+    == refused(`miren.txt:2: this withdrawal refers to "glut", which no paper marks`)
 }
 
 test "a quotation under another objection's name gives no agenda" with scenarios {
   files = [
-    signed("ane.txt", "Ane", [
+    signed("Ane", [
       `{proposal buy: Buy the press.}`,
       `> {objection o1 against buy: Too dear.}`,
       `{rebuttal grant against o1: We have a grant.}`,
     ]),
-    signed("jon.txt", "Jon", [
+    signed("Jon", [
       `{objection o1 against buy: It's rusty.}`,
       `{objection o2 against buy: Too dear.}`,
     ]),
   ]
 
-  expect run_with(files, "ane.txt jon.txt") == refused([
+  expect run(files) == refused(
     "ane.txt:3: o1 is quoted with other words or links than at jon.txt:2; "
-      + "quote it in full, or delete its braces",
-    "margin: no agenda, because of 1 mistake",
-  ])
+      + "quote it in full, or delete its braces"
+  )
 }
 
 const not_withdrawn = "this withdrawal is quoted, but no paper has it with these names and words; "
@@ -563,25 +555,19 @@ const not_withdrawn = "this withdrawal is quoted, but no paper has it with these
 
 test "a member's own withdrawal on a quoted line isn't passed over" with scenarios {
   files = [
-    signed("ane.txt", "Ane", [`{proposal buy: Buy the press.}`]),
-    signed("jon.txt", "Jon", [`{objection dear against buy: Too dear.}`]),
-    signed("jon2.txt", "Jon", [`> We have a grant. {withdraw dear: Ane has convinced me.}`]),
+    signed("Ane", [`{proposal buy: Buy the press.}`]),
+    signed("Jon", [`{objection dear against buy: Too dear.}`]),
+    signed("Jon", [`> We have a grant. {withdraw dear: Ane has convinced me.}`], "jon2.txt"),
   ]
 
-  expect run_with(files, "ane.txt jon.txt jon2.txt")
-    == refused(["jon2.txt:2: {not_withdrawn}", "margin: no agenda, because of 1 mistake"])
+  expect run(files) == refused("jon2.txt:2: {not_withdrawn}")
 }
 
 test "quoting a withdrawal doesn't count as joining in it" with scenarios {
   withdrawal = `{withdraw glut: Ane has convinced me.}`
-  files = [
-    ane(),
-    signed("jon.txt", "Jon", [glut, withdrawal]),
-    signed("miren.txt", "Miren", [glut, "> {withdrawal}"]),
-  ]
+  files = [ane(), signed("Jon", [glut, withdrawal]), signed("Miren", [glut, "> {withdrawal}"])]
 
-  expect run_with(files, "ane.txt jon.txt miren.txt") == refused([
-    "jon.txt:3: glut was also put by Miren at miren.txt:2; all who put it must withdraw it",
-    "margin: no agenda, because of 1 mistake",
-  ])
+  expect run(files) == refused(
+    "jon.txt:3: glut was also put by Miren at miren.txt:2; all who put it must withdraw it"
+  )
 }

@@ -1,36 +1,23 @@
 // Runs the real main on papers from more than one round, on a simulated machine.
-import server/scenarios { CommandResult, run_command }
-import ./main
-
-pub fn signed(file: Str, author: Str, lines: [Str]) -> (Text, Text) {
-  (file, "Author: {author}\n{lines.join("\n")}\n")
-}
-
-pub fn run_with(files: [(Text, Text)], arguments: Str) -> CommandResult {
-  var ran = CommandResult {}
-  scenarios.run(main.main, autostart: false, files: files.map(x => (x.0[..], x.1.bytes)), () => {
-    ran = run_command(arguments)
-  })
-
-  ran
-}
+import server/scenarios { CommandResult }
+import ./commands { refused, run, signed }
 
 test "a statement is withdrawn by any of its names, and each withdrawal is quoted once"
     with scenarios {
   files = [
-    signed("ane.txt", "Ane", [`{proposal buy: Buy the press.}`]),
-    signed("jon.txt", "Jon", [
+    signed("Ane", [`{proposal buy: Buy the press.}`]),
+    signed("Jon", [
       `{objection rust against buy: It's rusty.}`,
       `{withdraw worn, rust: It was only paint.}`,
     ]),
-    signed("miren.txt", "Miren", [
+    signed("Miren", [
       `{objection worn against buy: It's rusty.}`,
       `{withdraw RUST: So it was.}`,
       `{withdraw worn: As I said.}`,
     ]),
   ]
 
-  expect run_with(files, "miren.txt jon.txt ane.txt") == CommandResult {
+  expect run(files, "miren.txt jon.txt ane.txt") == CommandResult {
     stdout: """
       AGENDA
 
@@ -71,44 +58,33 @@ test "a statement is withdrawn by any of its names, and each withdrawal is quote
   }
 }
 
-pub fn refused(lines: [Str]) -> CommandResult {
-  CommandResult { exit_code: 1, stderr: lines.join("\n") + "\n" }
-}
-
 test "withdrawing another's statement gives no agenda" with scenarios {
   files = [
-    signed("ane.txt", "Ane", [
-      `{proposal buy: Buy the press.}`,
-      `{withdraw rust: Jon no longer minds.}`,
-    ]),
-    signed("jon.txt", "Jon", [`{objection rust against buy: It's rusty.}`]),
+    signed("Ane", [`{proposal buy: Buy the press.}`, `{withdraw rust: Jon no longer minds.}`]),
+    signed("Jon", [`{objection rust against buy: It's rusty.}`]),
   ]
 
-  expect run_with(files, "ane.txt jon.txt") == refused([
-    "ane.txt:3: rust was put by Jon at jon.txt:2; only its author can withdraw it",
-    "margin: no agenda, because of 1 mistake",
-  ])
+  expect run(files)
+    == refused("ane.txt:3: rust was put by Jon at jon.txt:2; only its author can withdraw it")
 }
 
 test "withdrawing a statement that another also put gives no agenda" with scenarios {
   files = [
-    signed("ane.txt", "Ane", [
+    signed("Ane", [
       `{proposal buy: Buy the press.}`,
       `{objection mine against buy: It's rusty.}`,
       `{withdraw mine: It was only paint.}`,
     ]),
-    signed("jon.txt", "Jon", [`{objection rust against buy: It's rusty.}`]),
+    signed("Jon", [`{objection rust against buy: It's rusty.}`]),
   ]
 
-  expect run_with(files, "ane.txt jon.txt") == refused([
-    "ane.txt:4: mine was also put by Jon at jon.txt:2; all who put it must withdraw it",
-    "margin: no agenda, because of 1 mistake",
-  ])
+  expect run(files)
+    == refused("ane.txt:4: mine was also put by Jon at jon.txt:2; all who put it must withdraw it")
 }
 
 test "a withdrawn premise is an item, between unanswered challenges and deadlocks" with scenarios {
   files = [
-    signed("ane.txt", "Ane", [
+    signed("Ane", [
       `{proposal buy needs cheap, sound, demand: Buy the press.}`,
       `{claim cheap needs grant: We can afford it.}`,
       `{claim grant needs form: We'll get a grant.}`,
@@ -116,16 +92,16 @@ test "a withdrawn premise is an item, between unanswered challenges and deadlock
       `{claim sound: It works.}`,
       `{claim demand against glut: It will sell.}`,
     ]),
-    signed("jon.txt", "Jon", [
+    signed("Jon", [
       `{objection closed against grant: The fund is closed.}`,
       `{objection late against form: It was sent late.}`,
       `{objection rust against sound: It's rusty.}`,
       `{objection glut against demand: The bars are full.}`,
     ]),
-    signed("ane2.txt", "Ane", [`{withdraw grant: Jon is right.}`]),
+    signed("Ane", [`{withdraw grant: Jon is right.}`], "ane2.txt"),
   ]
 
-  expect run_with(files, "ane.txt jon.txt ane2.txt") == CommandResult {
+  expect run(files) == CommandResult {
     stdout: """
       AGENDA
 
@@ -222,20 +198,20 @@ test "a withdrawn premise is an item, between unanswered challenges and deadlock
 
 test "a second round shows what changed" with scenarios {
   files = [
-    signed("ane.txt", "Ane", [
+    signed("Ane", [
       `{proposal buy needs demand: Buy the press.}`,
       `{claim demand against glut: It will sell.}`,
     ]),
-    signed("jon.txt", "Jon", [
+    signed("Jon", [
       `{objection glut against demand: The bars are full.}`,
       `{proposal rent needs free: Rent a press.}`,
       `{claim free: It's free in October.}`,
     ]),
-    signed("miren.txt", "Miren", [`{objection booked against free: It's booked.}`]),
-    signed("jon2.txt", "Jon", [`{withdraw glut, rent: Ane has convinced me.}`]),
+    signed("Miren", [`{objection booked against free: It's booked.}`]),
+    signed("Jon", [`{withdraw glut, rent: Ane has convinced me.}`], "jon2.txt"),
   ]
 
-  expect run_with(files, "ane.txt jon.txt miren.txt --new jon2.txt") == CommandResult {
+  expect run(files, "ane.txt jon.txt miren.txt --new jon2.txt") == CommandResult {
     stdout: """
       AGENDA
 
@@ -315,20 +291,20 @@ test "a second round shows what changed" with scenarios {
 
 test "a renamed statement isn't new, and nor is a paper that's named on both sides" with scenarios {
   files = [
-    signed("ane.txt", "Ane", [
+    signed("Ane", [
       `{proposal buy: Buy the press.}`,
       `{rebuttal paint against rust: That is old paint.}`,
     ]),
-    signed("jon.txt", "Jon", [`{objection rust against buy: It's rusty.}`]),
-    signed("ane2.txt", "ANE", [`{withdraw paint: I looked again.}`]),
-    signed("miren.txt", "Miren", [
+    signed("Jon", [`{objection rust against buy: It's rusty.}`]),
+    signed("ANE", [`{withdraw paint: I looked again.}`], "ane2.txt"),
+    signed("Miren", [
       `{objection again against buy: It's rusty.}`,
       `{proposal wait: Wait a year.}`,
       `{claim apples: The crop is small.}`,
     ]),
   ]
 
-  expect run_with(files, "ane.txt jon.txt --new miren.txt ane2.txt ane.txt") == CommandResult {
+  expect run(files, "ane.txt jon.txt --new miren.txt ane2.txt ane.txt") == CommandResult {
     stdout: """
       AGENDA
 
@@ -406,15 +382,15 @@ test "a renamed statement isn't new, and nor is a paper that's named on both sid
 
 test "a round may change nothing, and a withdrawn proposal may be a premise" with scenarios {
   files = [
-    signed("ane.txt", "Ane", [
+    signed("Ane", [
       `{proposal buy needs lend: Buy the press.}`,
       `{proposal lend: Take a loan.}`,
       `{withdraw lend: The bank said no.}`,
     ]),
-    signed("jon.txt", "Jon", [`I have nothing to add.`]),
+    signed("Jon", [`I have nothing to add.`]),
   ]
 
-  expect run_with(files, "ane.txt --new jon.txt") == CommandResult {
+  expect run(files, "ane.txt --new jon.txt") == CommandResult {
     stdout: """
       AGENDA
 
@@ -461,16 +437,15 @@ test "a round may change nothing, and a withdrawn proposal may be a premise" wit
 
 test "the earlier papers need an agenda of their own, once all the papers have one" with scenarios {
   files = [
-    signed("ane.txt", "Ane", [
+    signed("Ane", [
       `{proposal buy: Buy the press.}`,
       `{rebuttal paint against rust: That is old paint.}`,
     ]),
-    signed("jon.txt", "Jon", [`{objection rust against buy: It's rusty.}`]),
+    signed("Jon", [`{objection rust against buy: It's rusty.}`]),
   ]
 
   unknown = `ane.txt:3: paint refers to "rust", which no paper marks`
-  expect run_with(files, "ane.txt --new jon.txt")
-    == refused([unknown, "margin: the earlier papers have no agenda of their own"])
-  expect run_with(files, "ane.txt --new ane.txt")
-    == refused([unknown, "margin: no agenda, because of 1 mistake"])
+  expect run(files, "ane.txt --new jon.txt")
+    == refused(unknown, "the earlier papers have no agenda of their own")
+  expect run(files, "ane.txt --new ane.txt") == refused(unknown)
 }
