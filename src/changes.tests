@@ -1,5 +1,5 @@
 import ./report
-import ./samples { Number, Sample }
+import ./samples { Number, Sample, as_printed }
 
 fn by_ane(file: Str, marks: Str) -> paper.Paper { paper.read(file, "Author: Ane\n{marks}") }
 
@@ -38,7 +38,6 @@ test "a statement can be put and withdrawn in one round" {
 }
 
 fn withdrawals(numbers: [Number]) -> Text { numbers.map(n => "\{withdraw s{n}: No.}").join("") }
-fn shown(verdict: Str) -> Text { verdict.replace("stands", "standing").replace("_", " ") }
 
 test "the changes are the differences between the model's verdicts" (
   seed: u64,
@@ -69,11 +68,13 @@ test "the changes are the differences between the model's verdicts" (
   var proposals = List<Text>(), others = List<Text>()
   for n in samples.all() {
     if n < first_new and was[n] == now[n] { continue }
-    change = if n < first_new { "was {shown(was[n])}, now" } else { "new," }
+    change = if n < first_new { "was {as_printed(was[n])}, now" } else { "new," }
     if sample.is_proposal(n) {
-      proposals.push("s{n} (proposal): {change} {shown(now[n])}")
+      proposals.push("s{n} (proposal): {change} {as_printed(now[n])}")
     } else {
-      others.push("{if repeated.has(n) { "e" } else { "s" }}{n} (claim): {change} {shown(now[n])}")
+      others.push(
+        "{if repeated.has(n) { "e" } else { "s" }}{n} (claim): {change} {as_printed(now[n])}"
+      )
     }
   }
 

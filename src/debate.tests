@@ -1,5 +1,6 @@
 import random
 import unicode
+import ./characters { draw_char }
 import ./samples { Sample }
 
 fn papers_of(texts: [Str]) -> List<Paper> {
@@ -329,14 +330,6 @@ table Word  | letters: Str | typed: List<Text> {
 }
 
 const endings: List<Text> = ["", ".", "!", ",", ";", ":", "...", "…", " !", "。"]
-
-// Any of the characters that have this Unicode property.
-fn draw_char(property: Str, edit generator: random.Rng) -> Char {
-  ranges = unicode.property_ranges(property) else panic("it's a property")
-  at = 2 * generator.below(ranges.size / 2)
-  Char.of(u32(ranges[at] + generator.below(ranges[at + 1] - ranges[at] + 1)))
-    else panic("no surrogate has that property")
-}
 
 fn draw_objection(name: Str, words: [Word], edit generator: random.Rng) -> Text {
   typed = words.map(word => word.typed[generator.below(3)]).join(" ")

@@ -2,7 +2,7 @@
 // its printed agenda. The model follows NOTES.md, and shares nothing with the program.
 import random
 import ./paper
-import ./samples { Number, Sample, beyond }
+import ./samples { Number, Sample, as_printed, beyond }
 
 pub type Member = Int where 0 <= it < 4
 pub type Naming = same | earlier | later
@@ -46,8 +46,7 @@ pub type Meeting {
 }
 
 pub fn Meeting.new(sample: Sample, echoes: [Echo], withdrawn: [Number] = []) -> Meeting {
-  verdicts =
-    sample.verdicts(withdrawn).map(each => each.replace("stands", "standing").replace("_", " "))
+  verdicts = sample.verdicts(withdrawn).map(each => as_printed(each))
   var meeting = Meeting { sample, verdicts }
   for n in samples.all() {
     kind = if sample.is_proposal(n) { paper.Kind.proposal } else { :claim }

@@ -1,5 +1,5 @@
 import ./meetings { Echo, Meeting }
-import ./samples { Number, Sample }
+import ./samples { Number, Sample, as_printed }
 
 fn agenda_of(papers: [Paper]) -> Text { write(papers, debate.join(papers)) }
 fn agenda_for(marks: Str) -> Text { agenda_of([paper.read("p", "Author: Ane\n{marks}")]) }
@@ -49,7 +49,7 @@ test "every statement is shown with its own verdict, words and author" (sample: 
   rows = agenda_of(sample.papers()).lines().map(row => "{row.trim()}").join("\n")
   for n, verdict in sample.verdicts() {
     kind = if sample.is_proposal(Number(n)) { "proposal" } else { "claim" }
-    shown = verdict.replace("stands", "standing").replace("_", " ")
+    shown = as_printed(verdict)
     entry = "s{n} ({kind}): {shown}\n“Words of {n}.”\n— Member {n % 3}, p{n % 3}:{2 + n / 3}\n"
     expect "{rows}\n".count(entry) == rows.count("Words of {n}.") > 0
   }

@@ -78,6 +78,9 @@ pub fn Sample.verdicts(self, withdrawn: [Number] = []) -> List<Text> {
   })
 }
 
+// One of those verdicts, as the agenda should print it.
+pub fn as_printed(verdict: Str) -> Text { verdict.replace("stands", "standing").replace("_", " ") }
+
 // Everything that's one or more steps from `start`, the slow way.
 pub fn beyond(start: Number, step: fn(Number) -> List<Number>) -> Set<Number> {
   var found = Set.of(step(start))

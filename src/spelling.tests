@@ -1,10 +1,4 @@
-fn chars_with(property: Str) -> List<Char> {
-  ranges_of(property).chunks(2).list().flat_map(range => {
-    List.filled_by(range[1] - range[0] + 1, at => {
-      Char.of(u32(range[0] + at)) else panic("no surrogate has that property")
-    })
-  })
-}
+import ./characters { chars_with }
 
 test "no letter in Unicode becomes another in upper or lower case" {
   for c in chars_with("Cased") {

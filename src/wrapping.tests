@@ -1,6 +1,7 @@
 // Quotes whole papers as an editor might, wrapped afresh and with odd blanks in their margins.
 import random
 import unicode
+import ./characters { draw_char }
 import ./debate
 import ./paper { Paper }
 
@@ -117,10 +118,7 @@ fn draw_blanks(edit generator: random.Rng) -> Text {
   var blanks = ""
   for _ in 0..generator.below(3) {
     property = ["White_Space", "Default_Ignorable_Code_Point", "Cc", "Cf"][generator.below(4)]
-    ranges = unicode.property_ranges(property) else panic("it's a property")
-    at = 2 * generator.below(ranges.size / 2)
-    code = ranges[at] + generator.below(ranges[at + 1] - ranges[at] + 1)
-    c = Char.of(u32(code)) else panic("no surrogate has those properties")
+    c = draw_char(property, edit generator)
     if c is not ('\n' | '\r') { blanks.push_char(c) }
   }
 
