@@ -57,17 +57,20 @@ const unusual = "\u{feff}Ohar \\\{bat\\}\u{2028}AUTHOR : Iñaki\r\n"
   + "\n > \{claim sound: The press is in\r\n>> good working order.} \{withdraw old: Ados.}"
   + "\n\{claim old: Zaharra da.} \{withdraw old: Ados.}"
 
-// A thorough run damages these files, and fails if that makes the program panic.
+// A thorough run damages these files, and fails if that makes the program panic. It only tries so
+// many copies for each test, and `run` would spread them over more files and commands.
 test "papers that use every part of the format are read" with scenarios {
-  var files = examples.map(((name, contents)) => File { name, contents: contents.utf8_lossy() })
-  files.push(File { name: "inaki.txt", contents: unusual })
-  ran = run(files, "ane.txt jon.txt miren.txt inaki.txt")
-  expect ran.exit_code == 0 and ran.stdout.contains("buy-press (proposal): standing\n")
-  expect ran.stdout.contains("Also put as rust by Jon Agirre, jon.txt:4\n")
+  on_machine([], () => {
+    for (name, contents) in examples { write_file(name, contents) }
+    write_file("inaki.txt", unusual)
+    ran = run_command("ane.txt jon.txt miren.txt inaki.txt")
+    expect ran.exit_code == 0 and ran.stdout.contains("buy-press (proposal): standing\n")
+    expect ran.stdout.contains("Also put as rust by Jon Agirre, jon.txt:4\n")
 
-  files.push(signed("JON AGIRRE", [`{Withdraw rent-press, glut: Ados.}`], "jon2.txt"))
-  second = run(files, "ane.txt jon.txt miren.txt --new inaki.txt jon2.txt")
-  expect second.stdout.contains("rent-press (proposal): was defeated, now withdrawn\n")
+    write_file("jon2.txt", "Author: JON AGIRRE\n\{Withdraw rent-press, glut: Ados.}")
+    second = run_command("ane.txt jon.txt miren.txt --new inaki.txt jon2.txt")
+    expect second.stdout.contains("rent-press (proposal): was defeated, now withdrawn\n")
+  })
 }
 
 test "whoever repeats an objection is named beside it" with scenarios {
