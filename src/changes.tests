@@ -1,3 +1,6 @@
+// What a second round changes.
+import server/scenarios { CommandResult }
+import ./commands { refused, run, signed }
 import ./report
 import ./samples { Number, Sample, as_printed }
 
@@ -84,4 +87,258 @@ test "the changes are the differences between the model's verdicts" (
     (later.map(n => sample.mark(n, "s{n}")) + repeated.map(n => sample.mark(n, "e{n}"))).join("")
       + withdrawals(gone_now),
   ) == if expected.is_empty() { ["None."] } else { expected }
+}
+
+test "a second round shows what changed" with scenarios {
+  files = [
+    signed("Ane", [
+      `{proposal buy needs demand: Buy the press.}`,
+      `{claim demand against glut: It will sell.}`,
+    ]),
+    signed("Jon", [
+      `{objection glut against demand: The bars are full.}`,
+      `{proposal rent needs free: Rent a press.}`,
+      `{claim free: It's free in October.}`,
+    ]),
+    signed("Miren", [`{objection booked against free: It's booked.}`]),
+    signed("Jon", [`{withdraw glut, rent: Ane has convinced me.}`], "jon2.txt"),
+  ]
+
+  expect run(files, "ane.txt jon.txt miren.txt --new jon2.txt") == CommandResult {
+    stdout: """
+      AGENDA
+
+      ane.txt: Ane, 2 marks
+      jon.txt: Jon, 3 marks
+      jon2.txt: Jon, 1 mark
+      miren.txt: Miren, 1 mark
+      Statements: 3 standing, 1 defeated, 0 in dispute, 2 withdrawn
+
+
+      CHANGES THIS ROUND
+      ------------------
+      buy (proposal): was in dispute, now standing
+      rent (proposal): was defeated, now withdrawn
+      demand (claim): was in dispute, now standing
+      glut (objection): was in dispute, now withdrawn
+
+
+      PROPOSALS
+      ---------
+
+      buy (proposal): standing
+        “Buy the press.”
+        — Ane, ane.txt:2
+        Needs: demand (standing)
+        No unanswered challenge.
+
+      rent (proposal): withdrawn
+        “Rent a press.”
+        — Jon, jon.txt:3
+        Needs: free (defeated)
+        Withdrawn by Jon, jon2.txt:2: “Ane has convinced me.”
+
+
+      OPEN DISAGREEMENTS
+      ------------------
+      None.
+
+
+      OTHER STATEMENTS: DEFEATED
+      --------------------------
+
+      free (claim): defeated
+        “It's free in October.”
+        — Jon, jon.txt:4
+        Objections: booked (standing)
+
+
+      OTHER STATEMENTS: STANDING
+      --------------------------
+
+      booked (objection): standing
+        “It's booked.”
+        — Miren, miren.txt:2
+        Against: free
+
+      demand (claim): standing
+        “It will sell.”
+        — Ane, ane.txt:3
+        Against: glut
+        Objections: glut (withdrawn)
+
+
+      OTHER STATEMENTS: WITHDRAWN
+      ---------------------------
+
+      glut (objection): withdrawn
+        “The bars are full.”
+        — Jon, jon.txt:2
+        Against: demand
+        Objections: demand (standing)
+        Withdrawn by Jon, jon2.txt:2: “Ane has convinced me.”
+
+      """,
+  }
+}
+
+test "a renamed statement isn't new, and nor is a paper that's named on both sides" with scenarios {
+  files = [
+    signed("Ane", [
+      `{proposal buy: Buy the press.}`,
+      `{rebuttal paint against rust: That is old paint.}`,
+    ]),
+    signed("Jon", [`{objection rust against buy: It's rusty.}`]),
+    signed("ANE", [`{withdraw paint: I looked again.}`], "ane2.txt"),
+    signed("Miren", [
+      `{objection again against buy: It's rusty.}`,
+      `{proposal wait: Wait a year.}`,
+      `{claim apples: The crop is small.}`,
+    ]),
+  ]
+
+  expect run(files, "ane.txt jon.txt --new miren.txt ane2.txt ane.txt") == CommandResult {
+    stdout: """
+      AGENDA
+
+      ane.txt: Ane, 2 marks
+      ane2.txt: ANE, 1 mark
+      jon.txt: Jon, 1 mark
+      miren.txt: Miren, 3 marks
+      Statements: 3 standing, 1 defeated, 0 in dispute, 1 withdrawn
+
+
+      CHANGES THIS ROUND
+      ------------------
+      buy (proposal): was standing, now defeated
+      wait (proposal): new, standing
+      again (objection): was defeated, now standing
+      apples (claim): new, standing
+      paint (rebuttal): was standing, now withdrawn
+
+
+      PROPOSALS
+      ---------
+
+      buy (proposal): defeated
+        “Buy the press.”
+        — Ane, ane.txt:2
+        Objections: again (standing)
+        Unanswered challenges: again
+        Held up by: item 1
+
+      wait (proposal): standing
+        “Wait a year.”
+        — Miren, miren.txt:3
+        No unanswered challenge.
+
+
+      OPEN DISAGREEMENTS
+      ------------------
+
+      1. Unanswered challenge to buy
+         Holds up: buy
+
+         buy (proposal): defeated
+           “Buy the press.”
+           — Ane, ane.txt:2
+           Objections: again (standing)
+
+         again (objection): standing
+           “It's rusty.”
+           — Miren, miren.txt:2
+           Also put as rust by Jon, jon.txt:2
+           Against: buy
+           Objections: paint (withdrawn)
+
+
+      OTHER STATEMENTS: STANDING
+      --------------------------
+
+      apples (claim): standing
+        “The crop is small.”
+        — Miren, miren.txt:4
+
+
+      OTHER STATEMENTS: WITHDRAWN
+      ---------------------------
+
+      paint (rebuttal): withdrawn
+        “That is old paint.”
+        — Ane, ane.txt:3
+        Against: rust
+        Withdrawn by ANE, ane2.txt:2: “I looked again.”
+
+      """,
+  }
+}
+
+test "a round may change nothing, and a withdrawn proposal may be a premise" with scenarios {
+  files = [
+    signed("Ane", [
+      `{proposal buy needs lend: Buy the press.}`,
+      `{proposal lend: Take a loan.}`,
+      `{withdraw lend: The bank said no.}`,
+    ]),
+    signed("Jon", [`I have nothing to add.`]),
+  ]
+
+  expect run(files, "ane.txt --new jon.txt") == CommandResult {
+    stdout: """
+      AGENDA
+
+      ane.txt: Ane, 3 marks
+      jon.txt: Jon, 0 marks
+      Statements: 0 standing, 1 defeated, 0 in dispute, 1 withdrawn
+
+
+      CHANGES THIS ROUND
+      ------------------
+      None.
+
+
+      PROPOSALS
+      ---------
+
+      buy (proposal): defeated
+        “Buy the press.”
+        — Ane, ane.txt:2
+        Needs: lend (withdrawn)
+        No unanswered challenge.
+        Held up by: item 1
+
+      lend (proposal): withdrawn
+        “Take a loan.”
+        — Ane, ane.txt:3
+        Withdrawn by Ane, ane.txt:4: “The bank said no.”
+
+
+      OPEN DISAGREEMENTS
+      ------------------
+
+      1. Withdrawn premise: lend
+         Holds up: buy
+
+         lend (proposal): withdrawn
+           “Take a loan.”
+           — Ane, ane.txt:3
+           Withdrawn by Ane, ane.txt:4: “The bank said no.”
+
+      """,
+  }
+}
+
+test "the earlier papers need an agenda of their own, once all the papers have one" with scenarios {
+  files = [
+    signed("Ane", [
+      `{proposal buy: Buy the press.}`,
+      `{rebuttal paint against rust: That is old paint.}`,
+    ]),
+    signed("Jon", [`{objection rust against buy: It's rusty.}`]),
+  ]
+
+  unknown = `ane.txt:3: paint refers to "rust", which no paper marks`
+  expect run(files, "ane.txt --new jon.txt")
+    == refused(unknown, "the earlier papers have no agenda of their own")
+  expect run(files, "ane.txt --new ane.txt") == refused(unknown)
 }

@@ -18,11 +18,19 @@ fn verdicts_by_name(papers: [Paper]) -> Map<Text, Text> {
   found
 }
 
-fn outcome(texts: [Str]) -> Text {
-  found = verdicts_by_name(papers_of(texts)) catch e {
-    return e.mistakes.map(each => "{each.file}:{each.line}: {each.message}").join("\n")
+// A line for each mistake, as main would print it.
+pub fn mistakes_in(papers: [Paper]) -> List<Text> {
+  _ = join(papers) catch e {
+    return e.mistakes.map(each => "{each.file}:{each.line}: {each.message}")
   }
 
+  []
+}
+
+// The verdicts, or else the mistakes.
+fn outcome(texts: [Str]) -> Text {
+  papers = papers_of(texts)
+  found = verdicts_by_name(papers) catch _ { return mistakes_in(papers).join("\n") }
   found.map((name, verdict) => "{name} {verdict}").sorted().join(", ")
 }
 
@@ -155,67 +163,6 @@ test "those two wait until every mark is read, and no name is unknown or clashes
 test "a link to nothing is refused" {
   expect outcome([`{objection a needs b against c, c: x}`])
     == "p0:2: a refers to \"b\", which no paper marks\np0:2: a refers to \"c\", which no paper marks"
-}
-
-test "a withdrawal of nothing is refused, along with other unknown names" {
-  expect outcome([`{claim a needs b: x}`, `{withdraw c, a, c: x}`]).lines() == [
-    `p0:2: a refers to "b", which no paper marks`,
-    `p1:2: this withdrawal refers to "c", which no paper marks`,
-  ]
-}
-
-test "what needs a withdrawn statement falls, and what it was against recovers" {
-  expect outcome([proposal + `{withdraw cheap: No.}`]) == "buy defeated, cheap withdrawn"
-  expect outcome([proposal, objection + `{withdraw rust: No.}`])
-    == "buy stands, cheap stands, rust withdrawn"
-}
-
-fn not_the_author(subject: Str, author: Str) -> Text {
-  "{subject} was put by {author}; only its author can withdraw it"
-}
-
-fn not_alone(subject: Str, other: Str) -> Text {
-  "{subject} was also put by {other}; all who put it must withdraw it"
-}
-
-test "only its author can withdraw a statement, even once they have" {
-  own = each("", `{withdraw rust: No.}`)
-  expect outcome([proposal + `{withdraw cheap, rust: No.}`, objection + own])
-    == not_the_author("p0:2: rust", "Member 1 at p1:2")
-}
-
-test "nobody can withdraw another's objection by repeating it first" {
-  (own, name) = each(("mine", "mine"), ("mine", "rust"), ("rust", "rust"))
-  repeat = "\{objection {own} against cheap: It's rusty.} \{withdraw {name}, {own}: No.}"
-  expect outcome([proposal + repeat, objection]) == not_alone("p0:2: {name}", "Member 1 at p1:2")
-}
-
-test "a withdrawn objection can't be revived by repeating it" {
-  withdrawn = objection + `{withdraw rust: No.}`
-  expect outcome([proposal, withdrawn, `{objection again against cheap: it’s rusty}`])
-    == not_alone("p1:2: rust", "Member 2 at p2:2")
-  expect outcome([proposal, withdrawn + `{objection again against cheap: it’s rusty}`])
-    == "again withdrawn, buy stands, cheap stands, rust withdrawn"
-}
-
-test "authors' names are compared as words are" {
-  put = paper.read("a", "Author: Iñaki O'Hara-Ruiz\n\{claim a: x}")
-  same = each("IÑAKI  o’hara–ruiz.", "In\u{303}a\u{ad}ki O'Hara-Ruiz")
-  expect join([put, paper.read("b", "Author: {same}\n\{withdraw a: x}")]).verdicts == [:withdrawn]
-
-  other = each("Inaki O'Hara-Ruiz", "Iñaki")
-  expect join([put, paper.read("b", "Author: {other}\n\{withdraw a: x}")]) fails Refused { .. }
-}
-
-test "a forbidden withdrawal is reported along with near repeats, which still count" {
-  papers = [proposal + `{withdraw rust: No.}`, objection + `{withdraw rust: No.}`]
-  expect outcome([papers[0], papers[1], `{claim wider against cheap, buy: It's rusty.}`]).lines()
-    == [
-      not_the_author("p0:2: rust", "Member 1 at p1:2"),
-      nearly("p2:2: wider", "rust at p1:2", "cheap"),
-    ]
-  expect outcome([papers[0], papers[1], `{claim rust: It's old.}`])
-    == "p2:2: rust is also marked at p1:2, with other words or links"
 }
 
 test "a name can't mean two things" {

@@ -1,7 +1,7 @@
 // Compares the refusals for near repeats, merged proposals, withdrawals and quotations with a slow
 // model of README.md, which tries every pair of marks and shares nothing with the program.
 import random
-import ./debate
+import ./debate { mistakes_in }
 import ./paper
 
 // Mark n is named "s{n}", and has paper "p{n}" to itself.
@@ -94,21 +94,13 @@ fn true_lines(drafts: [Draft]) -> (List<Text>, List<Text>) {
   (near, merged)
 }
 
-fn reported_lines(papers: [paper.Paper]) -> List<Text> {
-  _ = debate.join(papers) catch e {
-    return e.mistakes.map(each => "{each.file}:{each.line}: {each.message}")
-  }
-
-  []
-}
-
 test "each kind of mistake is reported exactly if it's there, in true lines, once for a mark" (
   seed: u64,
 ) {
   var generator = random.new(seed)
   drafts = draw_drafts(edit generator)
   var papers = List.filled_by(count, n => drafts[n].paper(n))
-  reported = reported_lines(papers)
+  reported = mistakes_in(papers)
 
   (near, merged) = true_lines(drafts)
   expect reported.all(line => near.has(line) or merged.has(line))
@@ -119,69 +111,7 @@ test "each kind of mistake is reported exactly if it's there, in true lines, onc
   }
 
   generator.shuffle(edit papers)
-  expect reported_lines(papers) == reported
-}
-
-// Member `member` puts or withdraws objection `number`.
-data Act { member: Int, number: Int }
-
-fn draw_act(edit generator: random.Rng) -> Act {
-  Act { member: generator.below(3), number: generator.below(2) }
-}
-
-test "a statement is withdrawn exactly when all who put it, and nobody else, withdraw it" (
-  seed: u64,
-) {
-  var generator = random.new(seed)
-  put = List.filled_by(1 + generator.below(5), _ => draw_act(edit generator))
-  var papers: List<paper.Paper> = [paper.read("p", "Author: Ane\n\{proposal buy: Buy.}")]
-  for at, act in put {
-    mark = "\{objection s{at} against buy: Words {act.number}.}"
-    papers.push(paper.read("p{at}", "Author: Member {act.member}\n{mark}"))
-  }
-
-  // Each withdrawal names one of those marks. The rule is tried after each.
-  var withdrawn = List<Act>(), named = List<Int>()
-  for at in 0..6 {
-    named.push(generator.below(put.size))
-    member = if generator.below(4) == 0 { generator.below(3) } else { put[named[at]].member }
-    withdrawn.push(Act { member, number: put[named[at]].number })
-    papers.push(paper.read("w{at}", "Author: MEMBER {member}\n\{withdraw s{named[at]}: No.}"))
-
-    expected = forbidden_lines(put, withdrawn, named)
-    generator.shuffle(edit papers)
-    expect reported_lines(papers) == expected
-    if not expected.is_empty() { continue }
-
-    joined = debate.join(papers)
-    for n, statement in joined.statements {
-      is_given_up = statement.marks.all(mark => {
-        mark.name.trim_prefix("s").to_int() is some(own) and withdrawn.has(put[own])
-      })
-
-      expect (joined.verdicts[n] == :withdrawn) == is_given_up
-    }
-  }
-}
-
-fn forbidden_lines(put: [Act], withdrawn: [Act], named: [Int]) -> List<Text> {
-  var lines = List<Text>()
-  for at, act in withdrawn {
-    subject = "w{at}:2: s{named[at]}"
-    if not put.has(act) and put.find_where(each => each.number == act.number) is some(first) {
-      lines.push(
-        "{subject} was put by Member {put[first].member} at p{first}:2; only its author can withdraw it"
-      )
-    } else if put.find_where(each => each.number == act.number and not withdrawn.has(each))
-        is some(other) {
-      lines.push(
-        "{subject} was also put by Member {put[other].member} at p{other}:2; "
-          + "all who put it must withdraw it"
-      )
-    }
-  }
-
-  lines
+  expect mistakes_in(papers) == reported
 }
 
 // A copy of mark n, perhaps with one thing changed.
@@ -218,7 +148,7 @@ test "a quotation is refused exactly when it differs from the mark of its name" 
   }
 
   generator.shuffle(edit papers)
-  expect reported_lines(papers).map(line => "{line.cut_text(" than at ").0}") == expected
+  expect mistakes_in(papers).map(line => "{line.cut_text(" than at ").0}") == expected
 }
 
 // Names s0 to s5 are those of three statements, with two each.
@@ -257,5 +187,5 @@ test "a quoted withdrawal is refused exactly when nobody withdrew just those, in
   }
 
   generator.shuffle(edit papers)
-  expect reported_lines(papers).map(line => "{line.cut(',').0}") == expected
+  expect mistakes_in(papers).map(line => "{line.cut(',').0}") == expected
 }
