@@ -1,6 +1,7 @@
 import random
 import unicode
 import ./characters { draw_char }
+import ./drafts { draft_count, draw_drafts, true_lines }
 import ./samples { Sample }
 
 fn papers_of(texts: [Str]) -> List<Paper> {
@@ -19,7 +20,7 @@ fn verdicts_by_name(papers: [Paper]) -> Map<Text, Text> {
 }
 
 // A line for each mistake, as main would print it.
-pub fn mistakes_in(papers: [Paper]) -> List<Text> {
+fn mistakes_in(papers: [Paper]) -> List<Text> {
   _ = join(papers) catch e {
     return e.mistakes.map(each => "{each.file}:{each.line}: {each.message}")
   }
@@ -378,4 +379,24 @@ test "words with another letter or digit, in any script, are a new objection" {
     "\{objection rust against cheap: {first}} {rebuttal}",
     "\{objection again against cheap: {second}}",
   ]) == "again stands, buy defeated, cheap defeated, paint stands, rust defeated"
+}
+
+test "each kind of mistake is reported exactly if it's there, in true lines, once for a mark" (
+  seed: u64,
+) {
+  var generator = random.new(seed)
+  drafts = draw_drafts(edit generator)
+  var papers = List.filled_by(draft_count, n => drafts[n].paper(n))
+  reported = mistakes_in(papers)
+
+  (near, merged) = true_lines(drafts)
+  expect reported.all(line => near.has(line) or merged.has(line))
+  for possible in [near, merged] {
+    of_kind = reported.filter(line => possible.has(line))
+    expect of_kind.is_empty() == possible.is_empty()
+    for n in 0..draft_count { expect of_kind.count(line => line.starts_with("p{n}:")) <= 1 }
+  }
+
+  generator.shuffle(edit papers)
+  expect mistakes_in(papers) == reported
 }

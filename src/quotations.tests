@@ -1,6 +1,9 @@
-// Runs the real main on papers in which members quote each other, on a simulated machine.
+// Papers in which members quote each other. wrapped_quotations.tests tries many more ways to wrap
+// them.
+import random
 import server/scenarios { CommandResult }
 import ./commands { File, refused, run, signed }
+import ./drafts { Draft, draft_count, draw_drafts, statements_of, true_lines }
 
 const buy = `{proposal buy needs demand: We should buy the press.}`
 const demand = `{claim demand: Our buyers will take more.}`
@@ -570,4 +573,78 @@ test "quoting a withdrawal doesn't count as joining in it" with scenarios {
   expect run(files) == refused(
     "jon.txt:3: glut was also put by Miren at miren.txt:2; all who put it must withdraw it"
   )
+}
+
+// A copy of mark n, perhaps with one thing changed.
+fn draw_quotation(edit generator: random.Rng, drafts: [Draft], n: Int) -> Draft {
+  other = drafts[generator.below(draft_count)]
+  match generator.below(5) {
+    0 => Draft { ..drafts[n], words: other.words }
+    1 => Draft { ..drafts[n], premises: other.premises }
+    2 => Draft { ..drafts[n], targets: other.targets }
+    3 => other
+    else => drafts[n]
+  }
+}
+
+test "a quotation is refused exactly when it differs from the mark of its name" (seed: u64) {
+  var generator = random.new(seed), drafts = draw_drafts(edit generator)
+  while true_lines(drafts) != ([], []) { drafts = draw_drafts(edit generator) }
+
+  numbers = statements_of(drafts)
+  var papers = List.filled_by(draft_count, n => drafts[n].paper(n)), expected = List<Text>()
+  for n in 0..draft_count {
+    quoted = draw_quotation(edit generator, drafts, n)
+    papers.push(paper.read("q{n}", "Author: Jon\n> {quoted.mark(n)}"))
+    original = drafts[n]
+    has_original = original.words == quoted.words
+      and Set.of(original.premises.map(m => numbers[m]))
+        == Set.of(quoted.premises.map(m => numbers[m]))
+      and Set.of(original.targets.map(m => numbers[m]))
+        == Set.of(quoted.targets.map(m => numbers[m]))
+
+    if not has_original {
+      expected.push("q{n}:2: s{n} is quoted with other words or links")
+    }
+  }
+
+  generator.shuffle(edit papers)
+  expect mistakes_in(papers).map(line => "{line.cut_text(" than at ").0}") == expected
+}
+
+// Names s0 to s5 are those of three statements, with two each.
+data Retraction { names: List<Int>, words: Int }
+
+fn draw_retraction(edit generator: random.Rng) -> Retraction {
+  names = List.filled_by(1 + generator.below(3), _ => Int(generator.below(6)))
+  Retraction { names, words: generator.below(2) }
+}
+
+fn Retraction.mark(self) -> Text {
+  "\{withdraw {@names.map(n => "s{n}").join(", ")}: Words {@words}.}"
+}
+
+fn Retraction.statements(self) -> Set<Int> { Set.of(@names.map(n => n % 3)) }
+
+test "a quoted withdrawal is refused exactly when nobody withdrew just those, in those words" (
+  seed: u64,
+) {
+  var generator = random.new(seed)
+  own = List.filled_by(generator.below(5), _ => draw_retraction(edit generator))
+  marks = List.filled_by(6, n => "\{objection s{n} against buy: Words {n % 3}.}")
+    + own.map(each => each.mark())
+  var papers: List<Paper> = [paper.read("p", "Author: Ane\n\{proposal buy: Buy.}{marks.join("")}")]
+  var expected = List<Text>()
+  for n in 0..draft_count {
+    quoted = draw_retraction(edit generator)
+    papers.push(paper.read("q{n}", "Author: Jon\n> {quoted.mark()}"))
+    if not own.any(
+      each => each.words == quoted.words and each.statements() == quoted.statements()
+    ) {
+      expected.push("q{n}:2: this withdrawal is quoted")
+    }
+  }
+
+  generator.shuffle(edit papers)
+  expect mistakes_in(papers).map(line => "{line.cut(',').0}") == expected
 }
