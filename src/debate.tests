@@ -1,6 +1,8 @@
 import random
 import unicode
+import server/scenarios
 import ./characters { draw_char }
+import ./commands { refused, run, signed }
 import ./drafts { draft_count, draw_drafts, true_lines }
 import ./samples { Sample }
 
@@ -171,6 +173,21 @@ test "a name can't mean two things" {
     each(`{objection rust against cheap: It's old.}`, `{objection rust against buy: It's rusty.}`)
   expect outcome([proposal, objection, other])
     == "p2:2: rust is also marked at p1:2, with other words or links"
+}
+
+test "two proposals with one name give no agenda" with scenarios {
+  files = [
+    signed("Ane", [`{proposal buy: Buy the press.}`]),
+    signed("Jon", [`{proposal buy: Buy the van.}`]),
+  ]
+
+  expect run(files, "jon.txt ane.txt")
+    == refused("jon.txt:2: buy is also marked at ane.txt:2, with other words or links")
+}
+
+test "a name with a Turkish i doesn't match itself in the other case" {
+  expect outcome([`{claim Işık: A.} {claim b against ışık: B.}`])
+    == `p0:2: b refers to "ışık", which no paper marks`
 }
 
 test "a repeat can't take over another statement's name, whichever paper sorts first" {

@@ -90,8 +90,32 @@ test "a paper can't send commands to the terminal" with scenarios {
   expect printed.contains("\u{fffd}[8m") and not printed.contains("\u{1b}")
 }
 
+test "direction marks are printed as U+FFFD" with scenarios {
+  printed = run([signed("Ane", ["\{claim a: \u{200e}-5%\u{200f}}"])]).stdout
+  expect printed.contains("“\u{fffd}-5%\u{fffd}”")
+}
+
 test "a mistake in a paper gives no agenda" with scenarios {
   expect run(two_papers(), "jon") == refused(`jon:2: rust refers to "cheap", which no paper marks`)
+}
+
+test "the mistakes that are found in reading are all listed, and counted" with scenarios {
+  files = [
+    signed("Ane", [`{proposal buy: Buy the press.`, `Author: Jon`]),
+    signed("Jon", [
+      `{objection rust: It's rusty.}`,
+      `Author: Miren`,
+      `{claim dear needs nothing: Too dear.}`,
+    ]),
+  ]
+
+  mistakes = [
+    `ane.txt:2: this mark isn't closed by a }. For a plain brace, write \{`,
+    `jon.txt:2: rust has to say what it's against, as in "against NAME"`,
+    `jon.txt:3: a paper has just one "Author:" line`,
+  ]
+
+  expect run(files) == refused(mistakes.join("\n"), "no agenda, because of 3 mistakes")
 }
 
 fn near_repeat(mark: Str, other: Str, target: Str) -> CommandResult {
@@ -399,19 +423,6 @@ test "a proposal may be repeated under its own name, or as another kind of mark"
   }
 }
 
-test "a colon before the links gives no agenda" with scenarios {
-  (name, mark) = each(
-    ("dear", `{claim dear: against buy: Too dear.}`),
-    ("dear", `{objection dear: against buy: Too dear.}`),
-    ("rent", `{proposal rent: needs cash: Rent.}`),
-    ("old", `{objection old against buy: Needs repair: the frame is bent.}`),
-  )
-  expect run([signed("Ane", [buy]), signed("Jon", [mark])]) == refused(
-    "jon.txt:2: {name} has links among its words; "
-      + "move the links before the first colon, or reword it"
-  )
-}
-
 test "a paper that can't be read gives no agenda" with scenarios {
   expect run(two_papers(), "ane x")
     == CommandResult { exit_code: 2, stderr: "margin: \"x\": no such file or folder\n" }
@@ -421,6 +432,13 @@ test "a paper that can't be read gives no agenda" with scenarios {
     ran = run_command("ane latin")
     expect ran.exit_code == 2 and ran.stdout.is_empty() and ran.stderr.contains("UTF-8")
   })
+}
+
+test "a missing paper after --new gives no agenda" with scenarios {
+  files = [signed("Ane", [`{proposal buy: Buy the press.}`])]
+
+  expect run(files, "ane.txt --new jon.txt")
+    == CommandResult { exit_code: 2, stderr: "margin: \"jon.txt\": no such file or folder\n" }
 }
 
 test "the command line needs a paper, and the help shows the marks" with scenarios {

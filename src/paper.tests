@@ -1,3 +1,6 @@
+import server/scenarios { CommandResult }
+import ./commands { File, refused, run, signed }
+
 fn by_ane(body: Str) -> Paper { read("ane.txt", "Author: Ane\n{body}") }
 
 fn complaints(paper: Paper) -> List<Text> {
@@ -48,6 +51,46 @@ test "any line ending will do, and the author may sign at the end" {
     read("p", "\u{feff}Title{ending}\{claim a: x}{ending}{ending}  AUTHOR:  Jon  Agirre{ending}")
   expect paper.mistakes.is_empty()
   expect paper.marks[0].line == 2 and paper.marks[0].author == "Jon Agirre"
+}
+
+test "a mark in square brackets is prose, and only the count shows it" with scenarios {
+  lines = [
+    `Notes \{draft\}`,
+    `[proposal buy: Buy the press.]`,
+    `{Claim Price: See \{3\}`,
+    `  for the price.}`,
+    "",
+    "AUTHOR:  Miren  Zubiaurre",
+  ]
+  files = [File { name: "miren.txt", contents: lines.join("\r\n") + "\r\n" }]
+
+  expect run(files) == CommandResult {
+    stdout: """
+      AGENDA
+
+      miren.txt: Miren Zubiaurre, 1 mark
+      Statements: 1 standing, 0 defeated, 0 in dispute
+
+
+      PROPOSALS
+      ---------
+      None is marked.
+
+
+      OPEN DISAGREEMENTS
+      ------------------
+      None.
+
+
+      OTHER STATEMENTS: STANDING
+      --------------------------
+
+      price (claim): standing
+        “See \{3} for the price.”
+        — Miren Zubiaurre, miren.txt:3
+
+      """,
+  }
 }
 
 test "a paper has exactly one author" {
@@ -254,6 +297,19 @@ test "no link is lost to a colon that comes before it" (
   expect paper.marks.is_empty()
     and complaints(paper)
       == ["2: a has links among its words; move the links before the first colon, or reword it"]
+}
+
+test "a colon before the links gives no agenda" with scenarios {
+  (name, mark) = each(
+    ("dear", `{claim dear: against buy: Too dear.}`),
+    ("dear", `{objection dear: against buy: Too dear.}`),
+    ("rent", `{proposal rent: needs cash: Rent.}`),
+    ("old", `{objection old against buy: Needs repair: the frame is bent.}`),
+  )
+  expect run([signed("Ane", [`{proposal buy: Buy the press.}`]), signed("Jon", [mark])]) == refused(
+    "jon.txt:2: {name} has links among its words; "
+      + "move the links before the first colon, or reword it"
+  )
 }
 
 test "words that aren't links and then a colon are plain words" {

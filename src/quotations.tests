@@ -519,6 +519,68 @@ test "a name that's broken after a hyphen is one name, in any mark" with scenari
   }
 }
 
+test "with commas between them, odd names may be quoted and wrapped" with scenarios {
+  files = [
+    signed("Ane", [
+      `{claim plan-: We have a plan.}`,
+      `{claim special-needs: The ramp will do.}`,
+      `{claim b: It's cheap.}`,
+    ]),
+    signed("Jon", [`{objection no against plan-, special-needs, b: Not so.}`]),
+    signed("Peio", [`> {objection no against plan-, special-`, `> needs, b: Not so.}`]),
+  ]
+
+  expect run(files) == CommandResult {
+    stdout: """
+      AGENDA
+
+      ane.txt: Ane, 3 marks
+      jon.txt: Jon, 1 mark
+      peio.txt: Peio, 0 marks
+      Statements: 1 standing, 3 defeated, 0 in dispute
+
+
+      PROPOSALS
+      ---------
+      None is marked.
+
+
+      OPEN DISAGREEMENTS
+      ------------------
+      None.
+
+
+      OTHER STATEMENTS: DEFEATED
+      --------------------------
+
+      b (claim): defeated
+        “It's cheap.”
+        — Ane, ane.txt:4
+        Objections: no (standing)
+
+      plan- (claim): defeated
+        “We have a plan.”
+        — Ane, ane.txt:2
+        Objections: no (standing)
+
+      special-needs (claim): defeated
+        “The ramp will do.”
+        — Ane, ane.txt:3
+        Objections: no (standing)
+
+
+      OTHER STATEMENTS: STANDING
+      --------------------------
+
+      no (objection): standing
+        “Not so.”
+        — Jon, jon.txt:2
+        Against: b, plan-, special-needs
+
+      """,
+  }
+}
+
 test "a quoted withdrawal may differ from its original as any quotation may" with scenarios {
   own = [`{claim a: A.} {claim b: B.} {withdraw a, b: It's second-hand.}`]
   ran = with_miren([own[0], `> {Withdraw B a, b: it’s second-`, `> hand}`])
@@ -532,6 +594,15 @@ test "a quoted withdrawal has to name a statement" with scenarios {
   quoted = `> {withdraw glut, demand: Say this.}`
   expect with_miren([quoted], "ane.txt miren.txt")
     == refused(`miren.txt:2: this withdrawal refers to "glut", which no paper marks`)
+}
+
+test "a quoted withdrawal of a name that nobody marks gives no agenda" with scenarios {
+  files = [
+    signed("Ane", [`{proposal buy: Buy the press.}`]),
+    signed("Peio", [`> {withdraw rust: Ane has convinced me.}`]),
+  ]
+
+  expect run(files) == refused(`peio.txt:2: this withdrawal refers to "rust", which no paper marks`)
 }
 
 test "a quotation under another objection's name gives no agenda" with scenarios {

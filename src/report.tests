@@ -1,3 +1,5 @@
+import server/scenarios { CommandResult }
+import ./commands { run, signed }
 import ./meetings { Echo, Meeting }
 import ./samples { Number, Sample, as_printed }
 
@@ -38,6 +40,136 @@ test "what's been answered is kept off the list of disagreements" {
 test "an objection to two proposals is quoted under each" {
   text = agenda_for(`{proposal a: A.} {proposal b: B.} {objection c against a, b: C.}`)
   expect text.count("“C.”") == 2 and text.count("Against: a, b") == 1
+}
+
+test "premises that go in a circle are a deadlock" with scenarios {
+  files = [
+    signed("Ane", [
+      `{proposal buy needs loan: Buy the press.}`,
+      `{claim loan needs profit: The bank will lend.}`,
+    ]),
+    signed("Jon", [
+      `{claim profit needs loan: We'll make a profit.}`,
+      `{claim sure needs sure: It's certain.}`,
+    ]),
+  ]
+
+  expect run(files) == CommandResult {
+    stdout: """
+      AGENDA
+
+      ane.txt: Ane, 2 marks
+      jon.txt: Jon, 2 marks
+      Statements: 0 standing, 0 defeated, 4 in dispute
+
+
+      PROPOSALS
+      ---------
+
+      buy (proposal): in dispute
+        “Buy the press.”
+        — Ane, ane.txt:2
+        Needs: loan (in dispute)
+        No unanswered challenge.
+        Held up by: item 1
+
+
+      OPEN DISAGREEMENTS
+      ------------------
+
+      1. Deadlock: loan, profit
+         Holds up: buy
+
+         loan (claim): in dispute
+           “The bank will lend.”
+           — Ane, ane.txt:3
+           Needs: profit (in dispute)
+
+         profit (claim): in dispute
+           “We'll make a profit.”
+           — Jon, jon.txt:2
+           Needs: loan (in dispute)
+
+      2. Deadlock: sure depends on itself
+
+         sure (claim): in dispute
+           “It's certain.”
+           — Jon, jon.txt:3
+           Needs: sure (in dispute)
+
+      """,
+  }
+}
+
+test "an objection to a proposal and to its premise is a challenge to each" with scenarios {
+  files = [
+    signed("Ane", [
+      `{proposal buy needs space: Buy the press.}`,
+      `{proposal rent needs space: Rent a press.}`,
+      `{claim space: The barn has room.}`,
+    ]),
+    signed("Jon", [`{objection barn against buy, space: The barn is full.}`]),
+  ]
+
+  expect run(files, "jon.txt ane.txt") == CommandResult {
+    stdout: """
+      AGENDA
+
+      ane.txt: Ane, 3 marks
+      jon.txt: Jon, 1 mark
+      Statements: 1 standing, 3 defeated, 0 in dispute
+
+
+      PROPOSALS
+      ---------
+
+      buy (proposal): defeated
+        “Buy the press.”
+        — Ane, ane.txt:2
+        Needs: space (defeated)
+        Objections: barn (standing)
+        Unanswered challenges: barn, barn (to its premise space)
+        Held up by: item 1, item 2
+
+      rent (proposal): defeated
+        “Rent a press.”
+        — Ane, ane.txt:3
+        Needs: space (defeated)
+        Unanswered challenges: barn (to its premise space)
+        Held up by: item 1
+
+
+      OPEN DISAGREEMENTS
+      ------------------
+
+      1. Unanswered challenge to space
+         Holds up: buy, rent
+
+         space (claim): defeated
+           “The barn has room.”
+           — Ane, ane.txt:4
+           Objections: barn (standing)
+
+         barn (objection): standing
+           “The barn is full.”
+           — Jon, jon.txt:2
+           Against: buy, space
+
+      2. Unanswered challenge to buy
+         Holds up: buy
+
+         buy (proposal): defeated
+           “Buy the press.”
+           — Ane, ane.txt:2
+           Needs: space (defeated)
+           Objections: barn (standing)
+
+         barn (objection): standing
+           “The barn is full.”
+           — Jon, jon.txt:2
+
+      """,
+  }
 }
 
 test "a paper with no marks has an empty agenda" {

@@ -53,6 +53,11 @@ test "authors' names are compared as words are" {
   expect join([put, paper.read("b", "Author: {other}\n\{withdraw a: x}")]) fails Refused { .. }
 }
 
+test "an author with a Turkish i doesn't match in the other case" with scenarios {
+  files = [signed("Ali", [`{claim a: A.}`]), signed("ALİ", [`{withdraw a: No.}`], "ali2.txt")]
+  expect run(files) == refused(not_the_author("ali2.txt:2: a", "Ali at ali.txt:2"))
+}
+
 test "a forbidden withdrawal is reported along with near repeats, which still count" {
   papers = [proposal + `{withdraw rust: No.}`, objection + `{withdraw rust: No.}`]
   expect outcome([papers[0], papers[1], `{claim wider against cheap, buy: It's rusty.}`]).lines()
