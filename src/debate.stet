@@ -1,6 +1,7 @@
 // Joins the marks of all the papers into one debate. The marks are sorted first, so nothing that
 // comes after can depend on the order of the papers.
-part quotations, withdrawals, proofs/debate, proofs/quotations
+part near_repeats, proposals, quotations, withdrawals
+part proofs/debate, proofs/near_repeats, proofs/quotations
 
 import ./grouping { are_repeats, links_are_known, words_key }
 import ./paper { Mark, Mistake, Name, Paper, Withdrawal }
@@ -93,44 +94,6 @@ pub spec fn joins_just_repeats(marks: [Mark], statements: [Statement]) -> Bool {
   }
 }
 
-pub spec fn share_a_target(statements: [Statement], a: Mark, b: Mark) -> Bool {
-  any x in a.targets {
-    any y in b.targets { number_of(statements, x) == number_of(statements, y) }
-  }
-}
-
-// Marks with the same words have the same letters. As with `words_key`, this is none only if
-// there's no room for it.
-pub spec fn letters_key(mark: Mark) -> Text? {
-  words = try words_key(mark)
-  if not (spelling.letters(words) returns _) { return none }
-  spelling.letters(words)
-}
-
-pub spec fn faces_words_once(marks: [Mark], statements: [Statement]) -> Bool {
-  every a in marks {
-    every b in marks {
-      if letters_key(a) == letters_key(b) and share_a_target(statements, a, b) {
-        number_of(statements, a.name) == number_of(statements, b.name)
-      }
-    }
-  }
-}
-
-pub spec fn are_two_proposals(a: Mark, b: Mark) -> Bool {
-  a.kind == :proposal and b.kind == :proposal and a.name != b.name
-}
-
-pub spec fn keeps_proposals_apart(marks: [Mark], statements: [Statement]) -> Bool {
-  every a in marks {
-    every b in marks {
-      if are_two_proposals(a, b) {
-        number_of(statements, a.name) != number_of(statements, b.name)
-      }
-    }
-  }
-}
-
 // The mark says that statement n has this link.
 pub spec fn declares(mark: Mark, statements: [Statement], n: Int, link: Link) -> Bool {
   own = number_of(statements, mark.name)
@@ -162,31 +125,6 @@ pub spec fn names_are_clear(marks: [Mark]) -> Bool {
 pub spec fn are_synonyms(marks: [Mark], x: Name, y: Name) -> Bool {
   any a in marks {
     any b in marks { a.name == x and b.name == y and are_repeats(marks, a, b) }
-  }
-}
-
-pub spec fn are_against_the_same(marks: [Mark], a: Mark, b: Mark) -> Bool {
-  any x in a.targets {
-    any y in b.targets { are_synonyms(marks, x, y) }
-  }
-}
-
-// Two marks with the same letters and digits, against a statement in common, are repeats.
-pub spec fn has_no_near_repeats(marks: [Mark]) -> Bool {
-  every a in marks {
-    every b in marks {
-      if letters_key(a) == letters_key(b) and are_against_the_same(marks, a, b) {
-        are_repeats(marks, a, b)
-      }
-    }
-  }
-}
-
-pub spec fn merges_no_proposals(marks: [Mark]) -> Bool {
-  every a in marks {
-    every b in marks {
-      if are_two_proposals(a, b) { not are_repeats(marks, a, b) }
-    }
   }
 }
 
@@ -364,128 +302,6 @@ fn name_clashes(marks: [Mark], positions: Map<Name, Size>, labels: [Size]) -> Li
   }
 
   mistakes
-}
-
-// Nobody can tell whether an answer to some words also covers them with other links, or in another
-// spelling. Each mark is only compared with the first to put its letters against a statement, so
-// that many don't take long.
-fn near_repeats(marks: [Mark], positions: Map<Name, Size>, labels: [Size]) -> List<Mistake> {
-  proved require grouping.is_index(marks, positions), grouping.is_labeling(marks, labels)
-  proved require goes_by_name(marks, labels), links_are_known(marks)
-  claim result.is_empty() == has_no_near_repeats(marks)
-
-  keys = marks.map(mark => spelling.key(mark.words))
-  wordings = number_wordings(marks, keys)
-  firsts = first_against(marks, positions, labels, wordings)
-  var mistakes = List<Mistake>()
-  for at, mark in marks {
-    invariant mistakes.is_empty() == follow_firsts(marks, positions, labels, wordings, firsts, at)
-
-    others = mark.targets.map(name => firsts[(wordings[at], labels[positions[name]])])
-    if others.find_where(other => labels[other] != labels[at]) is some(link) {
-      first = others[link]
-      mistakes.push(near_repeat(mark, marks[first], mark.targets[link], keys[at] == keys[first]))
-    }
-  }
-
-  proof firsts_are_enough(marks, positions, labels, wordings, firsts)
-  mistakes
-}
-
-// Goes from a wording and a statement's label to the first mark that put the one against the other.
-fn first_against(
-  marks: [Mark],
-  positions: Map<Name, Size>,
-  labels: [Size],
-  wordings: [Size],
-) -> Map<(Size, Size), Size> {
-  proved require wordings.size == marks.size
-  claim are_noted(marks, positions, labels, wordings, result, marks.size)
-  claim are_witnessed(marks, positions, labels, wordings, result)
-
-  var firsts = Map<(Size, Size), Size>()
-  for at, mark in marks {
-    for link, name in mark.targets {
-      invariant are_noted(marks, positions, labels, wordings, firsts, at)
-      invariant every earlier in mark.targets[..link] {
-        firsts.has((wordings[at], label_named(positions, labels, earlier)))
-      }
-
-      _ = firsts.get_or_insert((wordings[at], labels[positions[name]]), at)
-    }
-  }
-
-  firsts
-}
-
-fn near_repeat(mark: Mark, other: Mark, target: Name, has_same_words: Bool) -> Mistake {
-  (shared, advice) = if has_same_words {
-    ("words", "repeat its links exactly, or reword it")
-  } else {
-    ("letters and digits", "copy the words exactly or reword them")
-  }
-
-  mistake_in(
-    mark,
-    "{mark.name} has the same {shared} as {other.name} at {other.place()}, "
-      + "and both are against {target}; {advice}",
-  )
-}
-
-// Marks get the same number if they have the same letters and digits.
-fn number_wordings(marks: [Mark], keys: [Text]) -> List<Size> {
-  proved require keys.size == marks.size, every at, mark in marks { words_key(mark) == keys[at] }
-  claim are_wordings(marks, result)
-
-  var firsts = Map<Text, Size>(), wordings = List<Size>()
-  for at in 0..marks.size {
-    invariant wordings.size == at and every n in 0..at {
-      letters_key(marks[n]) is some(letters) and firsts.get(letters) == wordings[n]
-    }
-
-    invariant every letters, n in firsts { n < at and letters_key(marks[n]) == letters }
-
-    wordings.push(firsts.get_or_insert(spelling.letters(keys[at]), at))
-  }
-
-  wordings
-}
-
-// If two proposals were one statement, an objection to either would defeat both.
-fn merged_proposals(marks: [Mark], labels: [Size]) -> List<Mistake> {
-  proved require grouping.is_labeling(marks, labels)
-  claim result.is_empty() == merges_no_proposals(marks)
-
-  var firsts = Map<Size, Size>(), mistakes = List<Mistake>()
-  for at, mark in marks {
-    invariant every label: Size {
-      if firsts.get(label) is some(n) {
-        n < at and labels[n] == label and marks[n].kind == :proposal
-      }
-    }
-
-    invariant every n in 0..at { marks[n].kind != :proposal or firsts.has(labels[n]) }
-    invariant mistakes.is_empty() == every a in 0..at {
-      every b in 0..at {
-        labels[a] != labels[b] or not are_two_proposals(marks[a], marks[b])
-      }
-    }
-
-    if mark.kind != :proposal { continue }
-
-    first = marks[firsts.get_or_insert(labels[at], at)]
-    if first.name != mark.name { mistakes.push(merged_proposal(mark, first)) }
-  }
-
-  mistakes
-}
-
-fn merged_proposal(mark: Mark, other: Mark) -> Mistake {
-  mistake_in(
-    mark,
-    "{mark.name} would become one proposal with {other.name} at {other.place()}; "
-      + "use one name, or reword one",
-  )
 }
 
 // Makes one statement for each label, and returns each mark's statement too.

@@ -1,6 +1,7 @@
 // Generated marks that are often repeats, or nearly so, with a slow model of the mistakes that they
 // make. The model follows README.md, tries every pair of marks and shares nothing with the program.
 import random
+import ./messages { merging, nearly, respelled }
 import ./paper
 
 // Mark n is named "s{n}", and has paper "p{n}" to itself.
@@ -66,26 +67,19 @@ pub fn true_lines(drafts: [Draft]) -> (List<Text>, List<Text>) {
   var near = List<Text>(), merged = List<Text>()
   for i, a in drafts {
     for j, b in drafts {
+      (mark, other) = ("p{i}:2: s{i}", "s{j} at p{j}:2")
       for target in a.targets.filter(m => b.targets.any(k => numbers[k] == numbers[m])) {
         if a.words == b.words and numbers[i] != numbers[j] {
-          near.push(
-            "p{i}:2: s{i} has the same words as s{j} at p{j}:2, and both are against s{target}; "
-              + "repeat its links exactly, or reword it"
-          )
+          near.push(nearly(mark, other, "s{target}"))
         }
 
         if a.words != b.words and a.words.replace("-", " ") == b.words.replace("-", " ") {
-          near.push(
-            "p{i}:2: s{i} has the same letters and digits as s{j} at p{j}:2, "
-              + "and both are against s{target}; copy the words exactly or reword them"
-          )
+          near.push(respelled(mark, other, "s{target}"))
         }
       }
 
       if i != j and a.kind == "proposal" and b.kind == "proposal" and numbers[i] == numbers[j] {
-        merged.push(
-          "p{i}:2: s{i} would become one proposal with s{j} at p{j}:2; use one name, or reword one"
-        )
+        merged.push(merging(mark, other))
       }
     }
   }

@@ -118,311 +118,6 @@ test "the mistakes that are found in reading are all listed, and counted" with s
   expect run(files) == refused(mistakes.join("\n"), "no agenda, because of 3 mistakes")
 }
 
-fn near_repeat(mark: Str, other: Str, target: Str) -> CommandResult {
-  refused(
-    "{mark} has the same words as {other}, and both are against {target}; "
-      + "repeat its links exactly, or reword it"
-  )
-}
-
-const buy = `{proposal buy: Buy the press.}`
-const rent = `{proposal rent: Rent the press.}`
-const rust = `{objection rust against buy: It's rusty.}`
-const again = `{objection again against buy: It's rusty.}`
-const paint = `{rebuttal paint against rust: That is old paint.}`
-
-test "a mark that's nearly a repeat gives no agenda" with scenarios {
-  fewer_targets = run([
-    signed("Ane", [buy, rent, paint]),
-    signed("Jon", [`{objection rust against buy, rent: It's rusty.}`]),
-    signed("Miren", [again]),
-  ])
-  expect fewer_targets == near_repeat("jon.txt:2: rust", "again at miren.txt:2", "buy")
-
-  copied_premise = run([
-    signed("Ane", [buy, `{objection wrong against survey: That survey was of another press.}`]),
-    signed("Jon", [
-      `{claim survey: The survey found rust.}`,
-      `{objection rust needs survey against buy: It's rusty.}`,
-    ]),
-    signed("Miren", [
-      `{claim survey2: The survey found rust.}`,
-      `{claim again needs survey2 against buy: it’s rusty}`,
-    ]),
-  ])
-  expect copied_premise == near_repeat("jon.txt:3: rust", "again at miren.txt:3", "buy")
-
-  copied_circle = run([
-    signed("Ane", [
-      buy,
-      `{objection demand against glut: It will sell.}`,
-      `{rebuttal orders against glut: We hold signed orders.}`,
-    ]),
-    signed("Jon", [`{objection glut against demand, buy: It won't sell.}`]),
-    signed("Miren", [
-      `{objection glut2 against demand2, buy: It won't sell.}`,
-      `{objection demand2 against glut2: It will sell.}`,
-    ]),
-  ])
-  expect copied_circle == near_repeat("miren.txt:2: glut2", "glut at jon.txt:2", "buy")
-
-  renamed_target = run([
-    signed("Ane", [buy, paint]),
-    signed("Jon", [rust, `{objection stain against buy: It's stained.}`]),
-    signed("Miren", [again, `{rebuttal coat against again, stain: That is old paint.}`]),
-  ])
-  expect renamed_target == near_repeat("ane.txt:3: paint", "coat at miren.txt:3", "rust")
-}
-
-test "an answered objection that's spelled another way gives no agenda" with scenarios {
-  (first, second) = each(
-    (`The "new" press is rusty.`, "The ‘new’ press is rusty."),
-    ("Old -- and rusty.", "Old—and rusty."),
-    ("It's second-hand.", "It's second-\nhand."),
-    (`The "new" press is second-hand -- and rusty.`, "The ‘new’ press is second-\nhand—and rusty."),
-    ("İlk ödeme çok ağır.", "ilk odeme cok agir."),
-    ("ακριβό", "ΑΚΡΙΒΟ"),
-    ("It costs 1.5 years of profit.", "It costs 15 years of profit."),
-  )
-  ran = run([
-    signed("Ane", [buy, paint]),
-    signed("Jon", ["\{objection rust against buy: {first}}"]),
-    signed("Miren", ["\{objection again against buy: {second}}"]),
-  ])
-  expect ran == refused(
-    "jon.txt:2: rust has the same letters and digits as again at miren.txt:2, "
-      + "and both are against buy; copy the words exactly or reword them"
-  )
-}
-
-test "a repeat stays one, and the same letters may be put against something else" with scenarios {
-  ran = run([
-    signed("Ane", [
-      buy,
-      `{proposal rent: Against all advice: let us rent one.}`,
-      `{rebuttal loan against dear: The bank will lend it.}`,
-    ]),
-    signed("Jon", [`{objection dear against buy: The "new" press costs 1.5 years of profit.}`]),
-    signed("Miren", [
-      `{objection too-dear against buy: the “new” press costs 1.5 years of profit!}`,
-      `{objection rental against rent: The “new” press costs 15 years of profit.}`,
-    ]),
-  ])
-  expect ran == CommandResult {
-    stdout: """
-      AGENDA
-
-      ane.txt: Ane, 3 marks
-      jon.txt: Jon, 1 mark
-      miren.txt: Miren, 2 marks
-      Statements: 3 standing, 2 defeated, 0 in dispute
-
-
-      PROPOSALS
-      ---------
-
-      buy (proposal): standing
-        “Buy the press.”
-        — Ane, ane.txt:2
-        Objections: dear (defeated)
-        No unanswered challenge.
-
-      rent (proposal): defeated
-        “Against all advice: let us rent one.”
-        — Ane, ane.txt:3
-        Objections: rental (standing)
-        Unanswered challenges: rental
-        Held up by: item 1
-
-
-      OPEN DISAGREEMENTS
-      ------------------
-
-      1. Unanswered challenge to rent
-         Holds up: rent
-
-         rent (proposal): defeated
-           “Against all advice: let us rent one.”
-           — Ane, ane.txt:3
-           Objections: rental (standing)
-
-         rental (objection): standing
-           “The “new” press costs 15 years of profit.”
-           — Miren, miren.txt:3
-           Against: rent
-
-
-      OTHER STATEMENTS: DEFEATED
-      --------------------------
-
-      dear (objection): defeated
-        “The "new" press costs 1.5 years of profit.”
-        — Jon, jon.txt:2
-        Also put as too-dear by Miren, miren.txt:2
-        Against: buy
-        Objections: loan (standing)
-
-
-      OTHER STATEMENTS: STANDING
-      --------------------------
-
-      loan (rebuttal): standing
-        “The bank will lend it.”
-        — Ane, ane.txt:4
-        Against: dear
-
-      """,
-  }
-}
-
-test "with one mark for each target, each objection needs its own answer" with scenarios {
-  split = run([
-    signed("Ane", [buy, rent, paint]),
-    signed("Jon", [rust]),
-    signed("Miren", [
-      `{objection rusty against buy: It's rusty.}`,
-      `{objection rust2 against rent: It's rusty.}`,
-    ]),
-  ])
-  expect split == CommandResult {
-    stdout: """
-      AGENDA
-
-      ane.txt: Ane, 3 marks
-      jon.txt: Jon, 1 mark
-      miren.txt: Miren, 2 marks
-      Statements: 3 standing, 2 defeated, 0 in dispute
-
-
-      PROPOSALS
-      ---------
-
-      buy (proposal): standing
-        “Buy the press.”
-        — Ane, ane.txt:2
-        Objections: rust (defeated)
-        No unanswered challenge.
-
-      rent (proposal): defeated
-        “Rent the press.”
-        — Ane, ane.txt:3
-        Objections: rust2 (standing)
-        Unanswered challenges: rust2
-        Held up by: item 1
-
-
-      OPEN DISAGREEMENTS
-      ------------------
-
-      1. Unanswered challenge to rent
-         Holds up: rent
-
-         rent (proposal): defeated
-           “Rent the press.”
-           — Ane, ane.txt:3
-           Objections: rust2 (standing)
-
-         rust2 (objection): standing
-           “It's rusty.”
-           — Miren, miren.txt:3
-           Against: rent
-
-
-      OTHER STATEMENTS: DEFEATED
-      --------------------------
-
-      rust (objection): defeated
-        “It's rusty.”
-        — Jon, jon.txt:2
-        Also put as rusty by Miren, miren.txt:2
-        Against: buy
-        Objections: paint (standing)
-
-
-      OTHER STATEMENTS: STANDING
-      --------------------------
-
-      paint (rebuttal): standing
-        “That is old paint.”
-        — Ane, ane.txt:4
-        Against: rust
-
-      """,
-  }
-}
-
-const save = `{claim save: Keep our savings.}`
-const press = `{proposal press against save: Buy it.}`
-
-test "two proposals that would become one give no agenda" with scenarios {
-  ran = run([
-    signed("Ane", [save, press]),
-    signed("Jon", [
-      `{proposal van against save: Buy it.}`,
-      `{objection old against van: The van is too old.}`,
-    ]),
-  ])
-  expect ran == refused(
-    "jon.txt:2: van would become one proposal with press at ane.txt:3; "
-      + "use one name, or reword one"
-  )
-}
-
-test "a proposal may be repeated under its own name, or as another kind of mark" with scenarios {
-  repeated = run([
-    signed("Ane", [save, press, `{proposal van: Buy it.}`]),
-    signed("Jon", [press, `{proposal truck: Buy it.}`]),
-    signed("Miren", [`{objection agree against save: Buy it.}`]),
-  ])
-  expect repeated == CommandResult {
-    stdout: """
-      AGENDA
-
-      ane.txt: Ane, 3 marks
-      jon.txt: Jon, 2 marks
-      miren.txt: Miren, 1 mark
-      Statements: 3 standing, 1 defeated, 0 in dispute
-
-
-      PROPOSALS
-      ---------
-
-      press (proposal): standing
-        “Buy it.”
-        — Ane, ane.txt:3
-        Also put as agree by Miren, miren.txt:2
-        Also put as press by Jon, jon.txt:2
-        Against: save
-        No unanswered challenge.
-
-      truck (proposal): standing
-        “Buy it.”
-        — Jon, jon.txt:3
-        No unanswered challenge.
-
-      van (proposal): standing
-        “Buy it.”
-        — Ane, ane.txt:4
-        No unanswered challenge.
-
-
-      OPEN DISAGREEMENTS
-      ------------------
-      None.
-
-
-      OTHER STATEMENTS: DEFEATED
-      --------------------------
-
-      save (claim): defeated
-        “Keep our savings.”
-        — Ane, ane.txt:2
-        Objections: press (standing)
-
-      """,
-  }
-}
-
 test "a paper that can't be read gives no agenda" with scenarios {
   expect run(two_papers(), "ane x")
     == CommandResult { exit_code: 2, stderr: "margin: \"x\": no such file or folder\n" }

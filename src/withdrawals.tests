@@ -2,6 +2,7 @@
 import random
 import server/scenarios { CommandResult }
 import ./commands { refused, run, signed }
+import ./messages { nearly }
 
 test "a withdrawal of nothing is refused, along with other unknown names" {
   expect outcome([`{claim a needs b: x}`, `{withdraw c, a, c: x}`]).lines() == [

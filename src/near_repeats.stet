@@ -1,0 +1,129 @@
+// Refuses a mark that has another's letters and digits, and a target in common with it, but isn't
+// its repeat.
+part of debate
+
+pub spec fn share_a_target(statements: [Statement], a: Mark, b: Mark) -> Bool {
+  any x in a.targets {
+    any y in b.targets { number_of(statements, x) == number_of(statements, y) }
+  }
+}
+
+// Marks with the same words have the same letters. As with `words_key`, this is none only if
+// there's no room for it.
+pub spec fn letters_key(mark: Mark) -> Text? {
+  words = try words_key(mark)
+  if not (spelling.letters(words) returns _) { return none }
+  spelling.letters(words)
+}
+
+pub spec fn faces_words_once(marks: [Mark], statements: [Statement]) -> Bool {
+  every a in marks {
+    every b in marks {
+      if letters_key(a) == letters_key(b) and share_a_target(statements, a, b) {
+        number_of(statements, a.name) == number_of(statements, b.name)
+      }
+    }
+  }
+}
+
+pub spec fn are_against_the_same(marks: [Mark], a: Mark, b: Mark) -> Bool {
+  any x in a.targets {
+    any y in b.targets { are_synonyms(marks, x, y) }
+  }
+}
+
+// Two marks with the same letters and digits, against a statement in common, are repeats.
+pub spec fn has_no_near_repeats(marks: [Mark]) -> Bool {
+  every a in marks {
+    every b in marks {
+      if letters_key(a) == letters_key(b) and are_against_the_same(marks, a, b) {
+        are_repeats(marks, a, b)
+      }
+    }
+  }
+}
+
+// Nobody can tell whether an answer to some words also covers them with other links, or in another
+// spelling. Each mark is only compared with the first to put its letters against a statement, so
+// that many don't take long.
+fn near_repeats(marks: [Mark], positions: Map<Name, Size>, labels: [Size]) -> List<Mistake> {
+  proved require grouping.is_index(marks, positions), grouping.is_labeling(marks, labels)
+  proved require goes_by_name(marks, labels), links_are_known(marks)
+  claim result.is_empty() == has_no_near_repeats(marks)
+
+  keys = marks.map(mark => spelling.key(mark.words))
+  wordings = number_wordings(marks, keys)
+  firsts = first_against(marks, positions, labels, wordings)
+  var mistakes = List<Mistake>()
+  for at, mark in marks {
+    invariant mistakes.is_empty() == follow_firsts(marks, positions, labels, wordings, firsts, at)
+
+    others = mark.targets.map(name => firsts[(wordings[at], labels[positions[name]])])
+    if others.find_where(other => labels[other] != labels[at]) is some(link) {
+      first = others[link]
+      mistakes.push(near_repeat(mark, marks[first], mark.targets[link], keys[at] == keys[first]))
+    }
+  }
+
+  proof firsts_are_enough(marks, positions, labels, wordings, firsts)
+  mistakes
+}
+
+// Goes from a wording and a statement's label to the first mark that put the one against the other.
+fn first_against(
+  marks: [Mark],
+  positions: Map<Name, Size>,
+  labels: [Size],
+  wordings: [Size],
+) -> Map<(Size, Size), Size> {
+  proved require wordings.size == marks.size
+  claim are_noted(marks, positions, labels, wordings, result, marks.size)
+  claim are_witnessed(marks, positions, labels, wordings, result)
+
+  var firsts = Map<(Size, Size), Size>()
+  for at, mark in marks {
+    for link, name in mark.targets {
+      invariant are_noted(marks, positions, labels, wordings, firsts, at)
+      invariant every earlier in mark.targets[..link] {
+        firsts.has((wordings[at], label_named(positions, labels, earlier)))
+      }
+
+      _ = firsts.get_or_insert((wordings[at], labels[positions[name]]), at)
+    }
+  }
+
+  firsts
+}
+
+// Marks get the same number if they have the same letters and digits.
+fn number_wordings(marks: [Mark], keys: [Text]) -> List<Size> {
+  proved require keys.size == marks.size, every at, mark in marks { words_key(mark) == keys[at] }
+  claim are_wordings(marks, result)
+
+  var firsts = Map<Text, Size>(), wordings = List<Size>()
+  for at in 0..marks.size {
+    invariant wordings.size == at and every n in 0..at {
+      letters_key(marks[n]) is some(letters) and firsts.get(letters) == wordings[n]
+    }
+
+    invariant every letters, n in firsts { n < at and letters_key(marks[n]) == letters }
+
+    wordings.push(firsts.get_or_insert(spelling.letters(keys[at]), at))
+  }
+
+  wordings
+}
+
+fn near_repeat(mark: Mark, other: Mark, target: Name, has_same_words: Bool) -> Mistake {
+  (shared, advice) = if has_same_words {
+    ("words", "repeat its links exactly, or reword it")
+  } else {
+    ("letters and digits", "copy the words exactly or reword them")
+  }
+
+  mistake_in(
+    mark,
+    "{mark.name} has the same {shared} as {other.name} at {other.place()}, "
+      + "and both are against {target}; {advice}",
+  )
+}

@@ -1,0 +1,101 @@
+// Why it's enough to compare each mark with the first to put its letters against a statement.
+part of debate
+
+import ../repeats
+
+spec fn are_wordings(marks: [Mark], wordings: [Size]) -> Bool {
+  wordings.size == marks.size and every a in 0..marks.size {
+    every b in 0..marks.size {
+      (wordings[a] == wordings[b]) == (letters_key(marks[a]) == letters_key(marks[b]))
+    }
+  }
+}
+
+spec fn label_named(positions: Map<Name, Size>, labels: [Size], name: Name) -> Size {
+  labels.get(positions.get(name) else Size(0)) else Size(0)
+}
+
+// `firsts` has an entry for each target of the first `done` marks.
+spec fn are_noted(
+  marks: [Mark],
+  positions: Map<Name, Size>,
+  labels: [Size],
+  wordings: [Size],
+  firsts: Map<(Size, Size), Size>,
+  done: Int,
+) -> Bool {
+  0 <= done <= marks.size == wordings.size
+    and (every at in 0..done {
+      every name in marks[at].targets {
+        firsts.has((wordings[at], label_named(positions, labels, name)))
+      }
+    })
+}
+
+// Each entry of `firsts` is a mark that does put that wording against that statement.
+spec fn are_witnessed(
+  marks: [Mark],
+  positions: Map<Name, Size>,
+  labels: [Size],
+  wordings: [Size],
+  firsts: Map<(Size, Size), Size>,
+) -> Bool {
+  marks.size == wordings.size and every key: (Size, Size) {
+    if firsts.get(key) is some(at) {
+      at < marks.size
+        and wordings[at] == key.0
+        and any name in marks[at].targets { label_named(positions, labels, name) == key.1 }
+    }
+  }
+}
+
+// The first `done` marks repeat the entry for each of their targets.
+spec fn follow_firsts(
+  marks: [Mark],
+  positions: Map<Name, Size>,
+  labels: [Size],
+  wordings: [Size],
+  firsts: Map<(Size, Size), Size>,
+  done: Int,
+) -> Bool {
+  0 <= done <= marks.size == wordings.size and every at in 0..done {
+    every name in marks[at].targets {
+      firsts.get((wordings[at], label_named(positions, labels, name))) is some(first)
+        and repeats.together(labels, at, first)
+    }
+  }
+}
+
+proof fn firsts_are_enough(
+  marks: [Mark],
+  positions: Map<Name, Size>,
+  labels: [Size],
+  wordings: [Size],
+  firsts: Map<(Size, Size), Size>,
+) {
+  require grouping.is_index(marks, positions), grouping.is_labeling(marks, labels)
+  require goes_by_name(marks, labels), links_are_known(marks), are_wordings(marks, wordings)
+  require are_noted(marks, positions, labels, wordings, firsts, marks.size)
+  require are_witnessed(marks, positions, labels, wordings, firsts)
+  claim follow_firsts(marks, positions, labels, wordings, firsts, marks.size)
+    == has_no_near_repeats(marks)
+
+  prove every a in marks {
+    every b in marks {
+      are_against_the_same(marks, a, b) == any x in a.targets {
+        any y in b.targets {
+          label_named(positions, labels, x) == label_named(positions, labels, y)
+        }
+      }
+    }
+  }
+}
+
+proof fn synonyms_share_a_number(marks: [Mark], statements: [Statement]) {
+  require links_are_known(marks), joins_just_repeats(marks, statements)
+  claim every a in marks {
+    every b in marks {
+      are_against_the_same(marks, a, b) == share_a_target(statements, a, b)
+    }
+  }
+}
