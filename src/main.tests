@@ -73,28 +73,6 @@ test "papers that use every part of the format are read" with scenarios {
   })
 }
 
-test "whoever repeats an objection is named beside it" with scenarios {
-  miren = signed("Miren", [`{objection rusty against cheap: It's rusty.}`], "miren")
-  expect run(two_papers() + [miren]).stdout.contains("Also put as rusty by Miren, miren:2\n")
-}
-
-test "a long quotation is wrapped, and keeps every word" with scenarios {
-  expect run([signed("Ane", ["\{claim a: {"baserriñoa ".repeat(9)}bai}"])]).stdout
-    .contains("  “{"baserriñoa ".repeat(6)}baserriñoa\n   baserriñoa baserriñoa bai”\n")
-}
-
-test "a paper can't send commands to the terminal" with scenarios {
-  mark = "\{claim a\u{1b}[8m {each("", "needs \u{1b}[8m")}: \u{1b}[8m}"
-  ran = run([signed("\u{1b}[8m", [mark], "evil")])
-  printed = ran.stdout + ran.stderr
-  expect printed.contains("\u{fffd}[8m") and not printed.contains("\u{1b}")
-}
-
-test "direction marks are printed as U+FFFD" with scenarios {
-  printed = run([signed("Ane", ["\{claim a: \u{200e}-5%\u{200f}}"])]).stdout
-  expect printed.contains("“\u{fffd}-5%\u{fffd}”")
-}
-
 test "a mistake in a paper gives no agenda" with scenarios {
   expect run(two_papers(), "jon") == refused(`jon:2: rust refers to "cheap", which no paper marks`)
 }

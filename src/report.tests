@@ -177,6 +177,33 @@ test "a paper with no marks has an empty agenda" {
   expect text.contains("p: Ane, 0 marks\n") and text.contains("None is marked.\n")
 }
 
+test "whoever repeats an objection is named beside it" with scenarios {
+  files = [
+    signed("Ane", [`{proposal buy needs cheap: Buy the press.} {claim cheap: It's cheap.}`]),
+    signed("Jon", [`{objection rust against cheap: It's rusty.}`]),
+    signed("Miren", [`{objection rusty against cheap: It's rusty.}`]),
+  ]
+
+  expect run(files).stdout.contains("Also put as rusty by Miren, miren.txt:2\n")
+}
+
+test "a long quotation is wrapped, and keeps every word" with scenarios {
+  expect run([signed("Ane", ["\{claim a: {"baserriñoa ".repeat(9)}bai}"])]).stdout
+    .contains("  “{"baserriñoa ".repeat(6)}baserriñoa\n   baserriñoa baserriñoa bai”\n")
+}
+
+test "a paper can't send commands to the terminal" with scenarios {
+  mark = "\{claim a\u{1b}[8m {each("", "needs \u{1b}[8m")}: \u{1b}[8m}"
+  ran = run([signed("\u{1b}[8m", [mark], "evil")])
+  printed = ran.stdout + ran.stderr
+  expect printed.contains("\u{fffd}[8m") and not printed.contains("\u{1b}")
+}
+
+test "direction marks are printed as U+FFFD" with scenarios {
+  printed = run([signed("Ane", ["\{claim a: \u{200e}-5%\u{200f}}"])]).stdout
+  expect printed.contains("“\u{fffd}-5%\u{fffd}”")
+}
+
 test "every statement is shown with its own verdict, words and author" (sample: Sample) {
   rows = agenda_of(sample.papers()).lines().map(row => "{row.trim()}").join("\n")
   for n, verdict in sample.verdicts() {

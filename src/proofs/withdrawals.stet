@@ -1,44 +1,5 @@
-// What the steps of `join` tell one another about the marks' numbers and order.
+// Why the rule for withdrawals is the same for marks as for the statements that they make.
 part of debate
-
-spec fn goes_by_name(marks: [Mark], labels: [Size]) -> Bool {
-  labels.size == marks.size and every a in 0..marks.size {
-    every b in 0..marks.size {
-      if marks[a].name == marks[b].name { labels[a] == labels[b] }
-    }
-  }
-}
-
-spec fn are_numbered(marks: [Mark], statements: [Statement], numbers: [Size]) -> Bool {
-  numbers.size == marks.size
-    and (every at, n in numbers { n < statements.size and statements[n].marks.has(marks[at]) })
-    and every n, statement in statements {
-      every mark in statement.marks {
-        any at in 0..marks.size { marks[at] == mark and numbers[at] == n }
-      }
-    }
-}
-
-proof fn numbers_go_by_name(marks: [Mark], statements: [Statement], numbers: [Size]) {
-  require are_numbered(marks, statements, numbers), goes_by_name(marks, numbers)
-  claim every at, mark in marks { numbers[at] == number_of(statements, mark.name) }
-
-  claim are_filed(marks, statements)
-}
-
-proof fn only_copies_tie(marks: [Mark]) {
-  require every b in 0..marks.size {
-    every a in 0..b { not (marks[b].sort_key() < marks[a].sort_key()) }
-  }
-
-  claim every b in 0..marks.size {
-    every a in 0..b { not precedes(marks[b], marks[a]) }
-  }
-
-  claim every a in marks {
-    every b in marks { precedes(a, b) or precedes(b, a) or a == b }
-  }
-}
 
 // What `is_agreed` asks for one mark of statement n.
 spec fn agrees(statements: [Statement], withdrawals: [Withdrawal], mark: Mark, n: Int) -> Bool {
@@ -101,19 +62,5 @@ proof fn mentioned_are_withdrawn(
   require are_mentions(statements, withdrawals, mentions)
   claim every n, own in mentions {
     (own.size > 0) == any each in withdrawals { withdraws(statements, each, n) }
-  }
-}
-
-proof fn only_copied_withdrawals_tie(withdrawals: [Withdrawal]) {
-  require every b in 0..withdrawals.size {
-    every a in 0..b { not (withdrawals[b].sort_key() < withdrawals[a].sort_key()) }
-  }
-
-  claim every b in 0..withdrawals.size {
-    every a in 0..b { not is_earlier(withdrawals[b], withdrawals[a]) }
-  }
-
-  claim every a in withdrawals {
-    every b in withdrawals { is_earlier(a, b) or is_earlier(b, a) or a == b }
   }
 }

@@ -1,0 +1,30 @@
+// Why sorting leaves no trace of the order of the papers.
+part of debate
+
+proof fn only_copies_tie(marks: [Mark]) {
+  require every b in 0..marks.size {
+    every a in 0..b { not (marks[b].sort_key() < marks[a].sort_key()) }
+  }
+
+  claim every b in 0..marks.size {
+    every a in 0..b { not precedes(marks[b], marks[a]) }
+  }
+
+  claim every a in marks {
+    every b in marks { precedes(a, b) or precedes(b, a) or a == b }
+  }
+}
+
+proof fn only_copied_withdrawals_tie(withdrawals: [Withdrawal]) {
+  require every b in 0..withdrawals.size {
+    every a in 0..b { not (withdrawals[b].sort_key() < withdrawals[a].sort_key()) }
+  }
+
+  claim every b in 0..withdrawals.size {
+    every a in 0..b { not is_earlier(withdrawals[b], withdrawals[a]) }
+  }
+
+  claim every a in withdrawals {
+    every b in withdrawals { is_earlier(a, b) or is_earlier(b, a) or a == b }
+  }
+}
