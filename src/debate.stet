@@ -4,9 +4,9 @@
 part joining, names, statements, near_repeats, proposals, withdrawals, links, quotations
 part proofs/near_repeats, proofs/quotations, proofs/statements, proofs/sorting, proofs/withdrawals
 
-import ./grouping { are_repeats, links_are_known, words_key }
+import ./grouping { are_repeats, links_are_known }
 import ./paper { Mark, Mistake, Name, Paper, Withdrawal }
-import ./spelling
+import ./spelling { key_of, letters_of, unwrapped_key_of }
 import ./verdicts { History, Link, Verdict }
 
 // The first four lists go by the statements' numbers, which are in order of their first names.

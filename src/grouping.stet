@@ -5,7 +5,7 @@ part proofs/grouping
 
 import ./paper { Mark, Name }
 import ./repeats { Entry, Labeling, are_alike, is_complete, is_forced, together }
-import ./spelling
+import ./spelling { key_of }
 
 // A way to sort marks into groups. What follows defines a repeat, and shares nothing with the code.
 pub spec data Grouping { labels: SpecMap<Mark, Size> }
@@ -29,15 +29,10 @@ pub spec fn lists_match(marks: [Mark], grouping: Grouping, xs: [Name], ys: [Name
     })
 }
 
-// This is none only if there's no room for it, and then `label` doesn't return.
-pub spec fn words_key(mark: Mark) -> Text? {
-  if not (spelling.key(mark.words) returns _) { return none }
-  spelling.key(mark.words)
-}
-
 // They have the same words, and the same name unless they're against something.
 pub spec fn words_match(a: Mark, b: Mark) -> Bool {
-  words_key(a) == words_key(b) and (a.name == b.name or (a.targets.size > 0 and b.targets.size > 0))
+  key_of(a.words) == key_of(b.words)
+    and (a.name == b.name or (a.targets.size > 0 and b.targets.size > 0))
 }
 
 pub spec fn marks_match(marks: [Mark], grouping: Grouping, a: Mark, b: Mark) -> Bool {

@@ -5,10 +5,11 @@ import ./changes { Change }
 import ./debate { Debate, are_two_proposals, is_in_papers, number_of, same_author }
 import ./grouping {
   Grouping, are_marked, are_repeats, joins_all_matches, lists_match, marks_match, names_match,
-  words_key, words_match,
+  words_match,
 }
 import ./paper { Mark, Name, Paper, Withdrawal }
 import ./report
+import ./spelling { letters_of, unwrapped_key_of }
 import ./verdicts {
   History, Link, Verdict, counts_as_defeated, defeats, follows_rule, is_closed, is_grounded, judge,
 }
@@ -138,7 +139,7 @@ pub proof fn repeats_change_no_verdict(before: Debate, after: Debate) {
 pub spec fn only_puts_words_again(before: Debate, after: Debate) -> Bool {
   (every mark in before.marks { after.marks.has(mark) }) and every mark in after.marks {
     before.marks.has(mark) or any original in before.marks {
-      debate.letters_key(original) == debate.letters_key(mark)
+      letters_of(original.words) == letters_of(mark.words)
         and debate.share_a_target(after.statements, original, mark)
     }
   }
@@ -373,7 +374,7 @@ pub spec fn quote_copies(joined: Debate, papers: [Paper]) -> Bool {
     (every quoted in each.quoted_marks {
       any mark in joined.marks {
         mark.name == quoted.name
-          and debate.unwrapped(mark.words) == debate.unwrapped(quoted.words)
+          and unwrapped_key_of(mark.words) == unwrapped_key_of(quoted.words)
           and mark.premises == quoted.premises
           and mark.targets == quoted.targets
       }
@@ -381,7 +382,7 @@ pub spec fn quote_copies(joined: Debate, papers: [Paper]) -> Bool {
       and every quoted in each.quoted_withdrawals {
         any withdrawal in joined.withdrawals {
           withdrawal.names == quoted.names
-            and debate.unwrapped(withdrawal.words) == debate.unwrapped(quoted.words)
+            and unwrapped_key_of(withdrawal.words) == unwrapped_key_of(quoted.words)
         }
       }
   }
@@ -406,7 +407,7 @@ pub proof fn no_objection_is_lost_in_a_quotation(papers: [Paper], each: Paper, q
   claim if debate.join(papers) returns joined {
     every target in quoted.targets {
       any objection in joined.marks {
-        debate.unwrapped(objection.words) == debate.unwrapped(quoted.words)
+        unwrapped_key_of(objection.words) == unwrapped_key_of(quoted.words)
           and any name in objection.targets { is_one_statement(joined, name, target) }
       }
     }
@@ -420,7 +421,7 @@ pub proof fn a_reply_answers_what_it_quotes(papers: [Paper], each: Paper, quoted
   claim if debate.join(papers) returns joined {
     (any mark in joined.marks { mark.name == quoted.name }) and any mark in joined.marks {
       is_one_statement(joined, mark.name, quoted.name)
-        and debate.unwrapped(mark.words) == debate.unwrapped(quoted.words)
+        and unwrapped_key_of(mark.words) == unwrapped_key_of(quoted.words)
     }
   }
 }

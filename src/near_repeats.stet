@@ -8,18 +8,10 @@ pub spec fn share_a_target(statements: [Statement], a: Mark, b: Mark) -> Bool {
   }
 }
 
-// Marks with the same words have the same letters. As with `words_key`, this is none only if
-// there's no room for it.
-pub spec fn letters_key(mark: Mark) -> Text? {
-  words = try words_key(mark)
-  if not (spelling.letters(words) returns _) { return none }
-  spelling.letters(words)
-}
-
 pub spec fn faces_words_once(marks: [Mark], statements: [Statement]) -> Bool {
   every a in marks {
     every b in marks {
-      if letters_key(a) == letters_key(b) and share_a_target(statements, a, b) {
+      if letters_of(a.words) == letters_of(b.words) and share_a_target(statements, a, b) {
         number_of(statements, a.name) == number_of(statements, b.name)
       }
     }
@@ -36,7 +28,7 @@ pub spec fn are_against_the_same(marks: [Mark], a: Mark, b: Mark) -> Bool {
 pub spec fn has_no_near_repeats(marks: [Mark]) -> Bool {
   every a in marks {
     every b in marks {
-      if letters_key(a) == letters_key(b) and are_against_the_same(marks, a, b) {
+      if letters_of(a.words) == letters_of(b.words) and are_against_the_same(marks, a, b) {
         are_repeats(marks, a, b)
       }
     }
@@ -97,16 +89,16 @@ fn first_against(
 
 // Marks get the same number if they have the same letters and digits.
 fn number_wordings(marks: [Mark], keys: [Text]) -> List<Size> {
-  proved require keys.size == marks.size, every at, mark in marks { words_key(mark) == keys[at] }
+  proved require keys.size == marks.size, every at, mark in marks { key_of(mark.words) == keys[at] }
   claim are_wordings(marks, result)
 
   var firsts = Map<Text, Size>(), wordings = List<Size>()
   for at in 0..marks.size {
     invariant wordings.size == at and every n in 0..at {
-      letters_key(marks[n]) is some(letters) and firsts.get(letters) == wordings[n]
+      letters_of(marks[n].words) is some(letters) and firsts.get(letters) == wordings[n]
     }
 
-    invariant every letters, n in firsts { n < at and letters_key(marks[n]) == letters }
+    invariant every letters, n in firsts { n < at and letters_of(marks[n].words) == letters }
 
     wordings.push(firsts.get_or_insert(spelling.letters(keys[at]), at))
   }

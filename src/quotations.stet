@@ -2,12 +2,6 @@
 // might be an objection or a withdrawal that nobody would see.
 part of debate
 
-// As with `words_key`, this is none only if there's no room for it.
-pub spec fn unwrapped(words: Text) -> Text? {
-  if not (spelling.unwrapped_key(words) returns _) { return none }
-  spelling.unwrapped_key(words)
-}
-
 pub spec fn are_among(statements: [Statement], xs: [Name], ys: [Name]) -> Bool {
   every x in xs {
     any y in ys { number_of(statements, x) == number_of(statements, y) }
@@ -16,7 +10,7 @@ pub spec fn are_among(statements: [Statement], xs: [Name], ys: [Name]) -> Bool {
 
 // It has the quotation's words and links, and the quotation has one of its statement's names.
 pub spec fn is_original(statements: [Statement], mark: Mark, quoted: Mark) -> Bool {
-  unwrapped(mark.words) == unwrapped(quoted.words)
+  unwrapped_key_of(mark.words) == unwrapped_key_of(quoted.words)
     and number_of(statements, mark.name) == number_of(statements, quoted.name)
     and are_among(statements, mark.premises, quoted.premises)
     and are_among(statements, quoted.premises, mark.premises)
@@ -33,7 +27,7 @@ pub spec fn is_same_withdrawal(
   own: Withdrawal,
   quoted: Withdrawal,
 ) -> Bool {
-  unwrapped(own.words) == unwrapped(quoted.words)
+  unwrapped_key_of(own.words) == unwrapped_key_of(quoted.words)
     and are_among(statements, own.names, quoted.names)
     and are_among(statements, quoted.names, own.names)
 }

@@ -88,3 +88,24 @@ pub fn fits_margin(c: Char) -> Bool {
 pub fn unwrapped_key(words: Str) -> Text {
   key(unicode.split_where(words, c => fits_margin(c)).join(""))
 }
+
+// Claims use the next three in place of `key`, `letters` and `unwrapped_key`. Those build a text,
+// so they could run out of memory, and a proof knows nothing about a call that doesn't return.
+// These always have a value, which is the call's result, or none if it wouldn't return. No agenda
+// rests on a none, since the program makes the same calls, and would have stopped there.
+pub spec fn key_of(words: Text) -> Text? {
+  if not (key(words) returns _) { return none }
+  key(words)
+}
+
+// This starts from the key, so the same words have the same letters.
+pub spec fn letters_of(words: Text) -> Text? {
+  plain = try key_of(words)
+  if not (letters(plain) returns _) { return none }
+  letters(plain)
+}
+
+pub spec fn unwrapped_key_of(words: Text) -> Text? {
+  if not (unwrapped_key(words) returns _) { return none }
+  unwrapped_key(words)
+}

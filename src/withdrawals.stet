@@ -32,14 +32,8 @@ pub spec fn withdraw_known_names(marks: [Mark], withdrawals: [Withdrawal]) -> Bo
   every withdrawal in withdrawals { grouping.are_marked(marks, withdrawal.names) }
 }
 
-// As with `words_key`, this is none only if there's no room for it.
-pub spec fn author_key(author: Text) -> Text? {
-  if not (spelling.key(author) returns _) { return none }
-  spelling.key(author)
-}
-
 pub spec fn same_author(mark: Mark, withdrawal: Withdrawal) -> Bool {
-  author_key(mark.author) == author_key(withdrawal.author)
+  key_of(mark.author) == key_of(withdrawal.author)
 }
 
 // The mark's author has withdrawn statement n.
@@ -221,8 +215,8 @@ fn check_authors(
       }
   }
 
-  authors = statement.marks.map(mark => key_of(mark.author))
-  withdrawers = mentions.map(each => key_of(withdrawals[each.withdrawal].author))
+  authors = statement.marks.map(mark => author_key(mark.author))
+  withdrawers = mentions.map(each => author_key(withdrawals[each.withdrawal].author))
   prove every a, mark in statement.marks {
     every b, each in mentions {
       same_author(mark, withdrawals[each.withdrawal]) == (authors[a] == withdrawers[b])
@@ -249,8 +243,8 @@ fn check_authors(
 }
 
 // Authors' names are compared as words are.
-fn key_of(author: Text) -> Text {
-  claim author_key(author) == result
+fn author_key(author: Text) -> Text {
+  claim key_of(author) == result
 
   spelling.key(author)
 }

@@ -77,8 +77,9 @@ spec fn all_lead_to(marks: [Mark], places: [Size], names: [Name], links: [Size])
 
 spec fn is_wording(mark: Mark, wording: repeats.Wording) -> Bool {
   match wording {
-    :objection(words) => mark.targets.size > 0 and words_key(mark) == words
-    :claim(name, words) => mark.targets.size == 0 and name == mark.name and words_key(mark) == words
+    :objection(words) => mark.targets.size > 0 and key_of(mark.words) == words
+    :claim(name, words) =>
+      mark.targets.size == 0 and name == mark.name and key_of(mark.words) == words
     :name => false
   }
 }

@@ -547,8 +547,7 @@ proof fn repeats_are_never_near(before: Debate, marks: [Mark]) {
 
   prove every a in marks {
     every b in marks {
-      if debate.letters_key(a) == debate.letters_key(b)
-          and debate.are_against_the_same(marks, a, b) {
+      if letters_of(a.words) == letters_of(b.words) and debate.are_against_the_same(marks, a, b) {
         say_the_same(before, a, b)
       }
     }
@@ -560,15 +559,14 @@ proof fn repeats_are_never_near(before: Debate, marks: [Mark]) {
 proof fn same_through_originals(before: Debate, a: Mark, b: Mark) {
   require any original in before.marks { say_the_same(before, original, a) }
   require any original in before.marks { say_the_same(before, original, b) }
-  require debate.letters_key(a) == debate.letters_key(b),
-    debate.share_a_target(before.statements, a, b)
+  require letters_of(a.words) == letters_of(b.words), debate.share_a_target(before.statements, a, b)
   claim say_the_same(before, a, b)
 
   if before.marks.first_where(each => say_the_same(before, each, a)) is some(c)
       and before.marks.first_where(each => say_the_same(before, each, b)) is some(d) {
     prove debate.share_a_target(before.statements, c, d)
     merged_marks_say_the_same(before, c, d)
-    prove debate.letters_key(c) == debate.letters_key(d)
+    prove letters_of(c.words) == letters_of(d.words)
     prove is_one_statement(before, c.name, d.name)
     same_through(before, d, b, c)
     same_through(before, c, a, b)

@@ -6,7 +6,7 @@ import ../repeats
 spec fn are_wordings(marks: [Mark], wordings: [Size]) -> Bool {
   wordings.size == marks.size and every a in 0..marks.size {
     every b in 0..marks.size {
-      (wordings[a] == wordings[b]) == (letters_key(marks[a]) == letters_key(marks[b]))
+      (wordings[a] == wordings[b]) == (letters_of(marks[a].words) == letters_of(marks[b].words))
     }
   }
 }

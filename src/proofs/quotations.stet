@@ -19,7 +19,7 @@ spec fn are_numbers_of(numbers: Map<Name, Size>, names: [Name], found: [Int]) ->
 
 spec fn is_gist(numbers: Map<Name, Size>, mark: Mark, gist: Gist) -> Bool {
   gist.statement == number_in(numbers, mark.name)
-    and unwrapped(mark.words) == gist.words
+    and unwrapped_key_of(mark.words) == gist.words
     and are_numbers_of(numbers, mark.premises, gist.premises)
     and are_numbers_of(numbers, mark.targets, gist.targets)
 }
@@ -29,7 +29,7 @@ spec fn is_withdrawal_gist(
   withdrawal: Withdrawal,
   gist: WithdrawalGist,
 ) -> Bool {
-  unwrapped(withdrawal.words) == gist.words
+  unwrapped_key_of(withdrawal.words) == gist.words
     and are_numbers_of(numbers, withdrawal.names, gist.statements)
 }
 
