@@ -38,7 +38,7 @@ A paper is a UTF-8 text file, in any language. It has one `Author:` line, and ma
     {objection rust against cheap: we'd pay to repair its rust}, but
     {rebuttal paint against rust: that's only old paint}.
 
-- A mark has a kind, a name, any links, a colon, and the words to quote. It may span lines.
+- A mark has a kind, a name, any links, a colon, and the words to print. It may span lines.
 - The kind is `proposal`, `claim`, `objection` or `rebuttal`. All four are judged alike. A fifth mark,
   `withdraw`, is described below.
 - A name is one word, and all the papers share their names. Case doesn't matter. A name that's broken
@@ -105,7 +105,7 @@ anything stay apart, whatever their words.
 This mark, in any paper, names one or more statements by any of their names. It needs words, and has
 no name or links of its own. Withdrawing twice is harmless.
 
-Such a statement is **withdrawn**, and its entry quotes each withdrawal. For all others it counts as
+Such a statement is **withdrawn**, and its entry shows each withdrawal. For all others it counts as
 defeated, so it's no longer a challenge, and whatever needs it is defeated. Nothing is challenged or
 held up through it. If a proposal still needs it, it's an item of the agenda, as a withdrawn premise.
 
@@ -264,7 +264,7 @@ The program checks the one fact that it needs from that search, and would panic 
   that the order of the papers doesn't change them.
 - That a deadlock has no member too many, the order of the agenda's lists, and that none has an entry
   twice.
-- Turning those lists into text, including who is quoted and credited for a repeat or a withdrawal.
+- Turning those lists into text, including whose words are printed, and who is credited, for a repeat or a withdrawal.
   Every word is compared with the models in src/meetings.tests and src/changes.tests.
 - That the program ends and doesn't panic. That's proved only of working out the verdicts.
 

@@ -22,9 +22,9 @@ pub type Debate {
   claim are_filed(@marks, @statements) and Size.of(@marks.size) is not none
   // Two marks share a statement exactly when they're repeats.
   claim joins_just_repeats(@marks, @statements)
-  // No statement faces the same words twice, however they're spelled, so an answer to them can't be
-  // got round.
-  claim faces_words_once(@marks, @statements)
+  // No statement faces the same letters and digits twice, so an answer to some words can't be
+  // got round by spelling them another way.
+  claim faces_letters_once(@marks, @statements)
   // No proposal is hidden behind another.
   claim keeps_proposals_apart(@marks, @statements)
   // No link is lost, made up or turned around.

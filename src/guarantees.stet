@@ -133,10 +133,10 @@ pub proof fn repeats_change_no_verdict(before: Debate, after: Debate) {
   same_verdicts(before, after)
 }
 
-// `after` has the marks of `before`. Any others put some words again, against a statement that
-// already faced them. They may have any spacing, punctuation, case and accents, and any kind, name,
-// premises and other targets.
-pub spec fn only_puts_words_again(before: Debate, after: Debate) -> Bool {
+// `after` has the marks of `before`. Any others put some letters and digits again, against a
+// statement that already faced them. They may have any spacing, punctuation, case and accents, and
+// any kind, name, premises and other targets.
+pub spec fn only_puts_letters_again(before: Debate, after: Debate) -> Bool {
   (every mark in before.marks { after.marks.has(mark) }) and every mark in after.marks {
     before.marks.has(mark) or any original in before.marks {
       letters_of(original.words) == letters_of(mark.words)
@@ -146,8 +146,8 @@ pub spec fn only_puts_words_again(before: Debate, after: Debate) -> Bool {
 }
 
 // If such papers aren't refused, no answered objection has come back.
-pub proof fn the_same_words_change_no_verdict(before: Debate, after: Debate) {
-  require only_puts_words_again(before, after), after.withdrawals == before.withdrawals
+pub proof fn the_same_letters_change_no_verdict(before: Debate, after: Debate) {
+  require only_puts_letters_again(before, after), after.withdrawals == before.withdrawals
   claim every mark in before.marks { after.verdict_on(mark.name) == before.verdict_on(mark.name) }
 
   same_verdicts(before, after)

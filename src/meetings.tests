@@ -151,7 +151,7 @@ fn Meeting.withdrawals(self, n: Number) -> Text {
 fn Meeting.is_withdrawn(self, n: Number) -> Bool { @verdicts[n] == "withdrawn" }
 fn Meeting.has_fallen(self, n: Number) -> Bool { @verdicts[n] == "defeated" or @is_withdrawn(n) }
 
-// The one that's quoted comes first.
+// The one whose words are printed comes first.
 fn Meeting.marks(self, n: Number) -> List<Written> {
   var marks = @written
     .filter(each => each.number == n)
@@ -178,14 +178,14 @@ fn labeled(label: Str, entries: [Text]) -> Text {
   if entries.is_empty() { "" } else { " {label}: {entries.join(", ")}" }
 }
 
-fn Meeting.quotation(self, n: Number) -> Text {
+fn Meeting.in_brief(self, n: Number) -> Text {
   first = @marks(n)[0]
   "{first.name} ({first.kind}): {@verdicts[n]} “{first.words}” — {first.source()}"
 }
 
 fn Meeting.in_full(self, n: Number) -> Text {
   marks = @marks(n)
-  @quotation(n)
+  @in_brief(n)
     + marks[1..].map(each => " Also put as {each.name} by {each.source()}").join("")
     + labeled("Against", marks[0].targets.sorted())
     + labeled("Needs", @with_verdicts(@sample.premises(n)))
@@ -315,7 +315,7 @@ pub fn Meeting.agenda(self) -> List<Text> {
   for at, item in items {
     page.push("{at + 1}. {item.title}" + labeled("Holds up", item.holds_up.map(n => @name(n))))
     page.extend(item.subjects.map(n => @in_full(n)))
-    page.extend(item.objections.map(n => if shown.has(n) { @quotation(n) } else { @in_full(n) }))
+    page.extend(item.objections.map(n => if shown.has(n) { @in_brief(n) } else { @in_full(n) }))
     shown.extend(item.subjects + item.objections)
   }
 

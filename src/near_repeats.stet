@@ -8,7 +8,7 @@ pub spec fn share_a_target(statements: [Statement], a: Mark, b: Mark) -> Bool {
   }
 }
 
-pub spec fn faces_words_once(marks: [Mark], statements: [Statement]) -> Bool {
+pub spec fn faces_letters_once(marks: [Mark], statements: [Statement]) -> Bool {
   every a in marks {
     every b in marks {
       if letters_of(a.words) == letters_of(b.words) and share_a_target(statements, a, b) {
@@ -44,43 +44,45 @@ fn near_repeats(marks: [Mark], positions: Map<Name, Size>, labels: [Size]) -> Li
   claim result.is_empty() == has_no_near_repeats(marks)
 
   keys = marks.map(mark => spelling.key(mark.words))
-  wordings = number_wordings(marks, keys)
-  firsts = first_against(marks, positions, labels, wordings)
+  letter_groups = group_by_letters(marks, keys)
+  firsts = first_against(marks, positions, labels, letter_groups)
   var mistakes = List<Mistake>()
   for at, mark in marks {
-    invariant mistakes.is_empty() == follow_firsts(marks, positions, labels, wordings, firsts, at)
+    invariant mistakes.is_empty()
+      == follow_firsts(marks, positions, labels, letter_groups, firsts, at)
 
-    others = mark.targets.map(name => firsts[(wordings[at], labels[positions[name]])])
+    others = mark.targets.map(name => firsts[(letter_groups[at], labels[positions[name]])])
     if others.find_where(other => labels[other] != labels[at]) is some(link) {
       first = others[link]
       mistakes.push(near_repeat(mark, marks[first], mark.targets[link], keys[at] == keys[first]))
     }
   }
 
-  proof firsts_are_enough(marks, positions, labels, wordings, firsts)
+  proof firsts_are_enough(marks, positions, labels, letter_groups, firsts)
   mistakes
 }
 
-// Goes from a wording and a statement's label to the first mark that put the one against the other.
+// Goes from a letter group and a statement's label to the first mark that put the one against the
+// other.
 fn first_against(
   marks: [Mark],
   positions: Map<Name, Size>,
   labels: [Size],
-  wordings: [Size],
+  letter_groups: [Size],
 ) -> Map<(Size, Size), Size> {
-  proved require wordings.size == marks.size
-  claim are_noted(marks, positions, labels, wordings, result, marks.size)
-  claim are_witnessed(marks, positions, labels, wordings, result)
+  proved require letter_groups.size == marks.size
+  claim are_noted(marks, positions, labels, letter_groups, result, marks.size)
+  claim are_witnessed(marks, positions, labels, letter_groups, result)
 
   var firsts = Map<(Size, Size), Size>()
   for at, mark in marks {
     for link, name in mark.targets {
-      invariant are_noted(marks, positions, labels, wordings, firsts, at)
+      invariant are_noted(marks, positions, labels, letter_groups, firsts, at)
       invariant every earlier in mark.targets[..link] {
-        firsts.has((wordings[at], label_named(positions, labels, earlier)))
+        firsts.has((letter_groups[at], label_named(positions, labels, earlier)))
       }
 
-      _ = firsts.get_or_insert((wordings[at], labels[positions[name]]), at)
+      _ = firsts.get_or_insert((letter_groups[at], labels[positions[name]]), at)
     }
   }
 
@@ -88,22 +90,22 @@ fn first_against(
 }
 
 // Marks get the same number if they have the same letters and digits.
-fn number_wordings(marks: [Mark], keys: [Text]) -> List<Size> {
+fn group_by_letters(marks: [Mark], keys: [Text]) -> List<Size> {
   proved require keys.size == marks.size, every at, mark in marks { key_of(mark.words) == keys[at] }
-  claim are_wordings(marks, result)
+  claim are_letter_groups(marks, result)
 
-  var firsts = Map<Text, Size>(), wordings = List<Size>()
+  var firsts = Map<Text, Size>(), letter_groups = List<Size>()
   for at in 0..marks.size {
-    invariant wordings.size == at and every n in 0..at {
-      letters_of(marks[n].words) is some(letters) and firsts.get(letters) == wordings[n]
+    invariant letter_groups.size == at and every n in 0..at {
+      letters_of(marks[n].words) is some(letters) and firsts.get(letters) == letter_groups[n]
     }
 
     invariant every letters, n in firsts { n < at and letters_of(marks[n].words) == letters }
 
-    wordings.push(firsts.get_or_insert(spelling.letters(keys[at]), at))
+    letter_groups.push(firsts.get_or_insert(spelling.letters(keys[at]), at))
   }
 
-  wordings
+  letter_groups
 }
 
 fn near_repeat(mark: Mark, other: Mark, target: Name, has_same_words: Bool) -> Mistake {

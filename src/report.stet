@@ -10,7 +10,8 @@ import ./verdicts { Role, Verdict }
 
 const page_width = 80
 
-type Page { text: Text = "", is_quoted: List<Bool> = [] }
+// `is_printed` says which statements are already on the page.
+type Page { text: Text = "", is_printed: List<Bool> = [] }
 
 // `changed` is none unless there's an earlier round to compare with.
 pub fn write(papers: [Paper], joined: Debate, changed: List<Change>? = none) -> Text {
@@ -71,7 +72,7 @@ fn changes_section(joined: Debate, changed: List<Change>?) -> Text {
 }
 
 fn body(joined: Debate) -> Text {
-  var page = Page { is_quoted: List.filled(joined.statements.size, false) }
+  var page = Page { is_printed: List.filled(joined.statements.size, false) }
   planned = agenda.plan(joined)
   page.heading("PROPOSALS")
   if planned.outlooks.is_empty() { page.line(0, "None is marked.") }
@@ -86,7 +87,7 @@ fn body(joined: Debate) -> Text {
 }
 
 fn Page.proposal(edit self, joined: Debate, outlook: Outlook) {
-  @statement(0, joined, outlook.proposal)
+  @in_full(0, joined, outlook.proposal)
   if joined.verdicts[outlook.proposal] == :withdrawn { return }
 
   challenges = outlook.challenges.map(challenge => {
@@ -105,16 +106,16 @@ fn Page.item(edit self, joined: Debate, item_number: Int, item: Item) {
   @line(0, "{item_number}. {title(joined, item.topic)}", hang: 3)
   @list(3, "Holds up", names(joined, item.holds_up))
   match item.topic {
-    :deadlock(members) => for member in members { @statement(3, joined, member) }
-    :withdrawn(premise) => @statement(3, joined, premise)
+    :deadlock(members) => for member in members { @in_full(3, joined, member) }
+    :withdrawn(premise) => @in_full(3, joined, premise)
     :unanswered(target, objections) => {
-      @statement(3, joined, target)
+      @in_full(3, joined, target)
       for objection in objections {
         // One objection can be in many items, and its links would swamp them.
-        if @is_quoted[objection] {
-          @quote(3, joined, objection)
+        if @is_printed[objection] {
+          @in_brief(3, joined, objection)
         } else {
-          @statement(3, joined, objection)
+          @in_full(3, joined, objection)
         }
       }
     }
@@ -138,29 +139,30 @@ fn Page.other_statements(edit self, joined: Debate) {
   for verdict in [Verdict.in_dispute, :defeated, :stands, :withdrawn] {
     var has_heading = false
     for number, each in joined.verdicts {
-      if each != verdict or @is_quoted[number] { continue }
+      if each != verdict or @is_printed[number] { continue }
       if not has_heading {
         @heading("OTHER STATEMENTS: {adjective(verdict).upper_ascii()}")
       }
 
       has_heading = true
-      @statement(0, joined, number)
+      @in_full(0, joined, number)
     }
   }
 }
 
-fn Page.quote(edit self, indent: Size, joined: Debate, number: Size) {
+// Prints a statement's verdict, words and author.
+fn Page.in_brief(edit self, indent: Size, joined: Debate, number: Size) {
   lead = joined.statements[number].lead()
   @text.add("\n")
   @line(indent, "{lead.name} ({lead.kind.name}): {adjective(joined.verdicts[number])}")
   @line(indent + 2, "“{lead.words}”", hang: 1)
   @line(indent + 2, "— {source_of(lead)}")
-  @is_quoted[number] = true
+  @is_printed[number] = true
 }
 
-// Quotes a statement, and gives the links or withdrawals that its verdict comes from.
-fn Page.statement(edit self, indent: Size, joined: Debate, number: Size) {
-  @quote(indent, joined, number)
+// Also prints its repeats, and the links or withdrawals that its verdict comes from.
+fn Page.in_full(edit self, indent: Size, joined: Debate, number: Size) {
+  @in_brief(indent, joined, number)
   statement = joined.statements[number]
   for repeat in statement.marks[1..] {
     @line(indent + 2, "Also put as {repeat.name} by {source_of(repeat)}")

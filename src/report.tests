@@ -6,7 +6,7 @@ import ./samples { Number, Sample, as_printed }
 fn agenda_of(papers: [Paper]) -> Text { write(papers, debate.join(papers)) }
 fn agenda_for(marks: Str) -> Text { agenda_of([paper.read("p", "Author: Ane\n{marks}")]) }
 
-test "a deadlock quotes both sides" {
+test "a deadlock shows both sides" {
   text = agenda_for(`{proposal buy against lease: Buy.} {claim lease against buy: Lease.}`)
   expect text.contains("  Unanswered challenges: lease\n  Held up by: item 1\n")
   expect text.ends_with("""
@@ -37,7 +37,7 @@ test "what's been answered is kept off the list of disagreements" {
   expect text.contains("OTHER STATEMENTS: STANDING\n--------------------------\n\nc (rebuttal)")
 }
 
-test "an objection to two proposals is quoted under each" {
+test "an objection to two proposals is printed under each" {
   text = agenda_for(`{proposal a: A.} {proposal b: B.} {objection c against a, b: C.}`)
   expect text.count("“C.”") == 2 and text.count("Against: a, b") == 1
 }
@@ -187,7 +187,7 @@ test "whoever repeats an objection is named beside it" with scenarios {
   expect run(files).stdout.contains("Also put as rusty by Miren, miren.txt:2\n")
 }
 
-test "a long quotation is wrapped, and keeps every word" with scenarios {
+test "a long statement is wrapped, and keeps every word" with scenarios {
   expect run([signed("Ane", ["\{claim a: {"baserriñoa ".repeat(9)}bai}"])]).stdout
     .contains("  “{"baserriñoa ".repeat(6)}baserriñoa\n   baserriñoa baserriñoa bai”\n")
 }
@@ -280,7 +280,7 @@ test "withdrawals are listed by file and line, and a paper that's named twice co
     """)
 }
 
-test "a repeat whose name sorts first is quoted in its own author's spelling" {
+test "a repeat whose name sorts first is printed in its own author's spelling" {
   text = agenda_of([
     paper.read("ane", "Author: Ane\n\{proposal buy: Buy.} \{objection rust against buy: Rusty.}"),
     paper.read("jon", "Author: Jon\n\n\{rebuttal again against buy: RUSTY.}"),
@@ -337,7 +337,7 @@ table Letter | text: Str {
 
 type Length = Int where 1 <= it <= 90
 
-test "wrapping a quotation never drops or cuts a word" (drawn: List<(Letter, Length)>) {
+test "wrapping a statement never drops or cuts a word" (drawn: List<(Letter, Length)>) {
   words = "Bai" + drawn.map(((letter, length)) => " {letter.text.repeat(length)}").join("")
   text = agenda_for("\{claim a: {words}}")
   expect paragraphs(text).last() == "a (claim): standing “{words}” — Ane, p:2"

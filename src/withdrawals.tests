@@ -70,7 +70,7 @@ test "a forbidden withdrawal is reported along with near repeats, which still co
     == "p2:2: rust is also marked at p1:2, with other words or links"
 }
 
-test "a statement is withdrawn by any of its names, and each withdrawal is quoted once"
+test "a statement is withdrawn by any of its names, and each withdrawal is printed once"
     with scenarios {
   files = [
     signed("Ane", [`{proposal buy: Buy the press.}`]),

@@ -3,10 +3,11 @@ part of debate
 
 import ../repeats
 
-spec fn are_wordings(marks: [Mark], wordings: [Size]) -> Bool {
-  wordings.size == marks.size and every a in 0..marks.size {
+spec fn are_letter_groups(marks: [Mark], letter_groups: [Size]) -> Bool {
+  letter_groups.size == marks.size and every a in 0..marks.size {
     every b in 0..marks.size {
-      (wordings[a] == wordings[b]) == (letters_of(marks[a].words) == letters_of(marks[b].words))
+      (letter_groups[a] == letter_groups[b])
+        == (letters_of(marks[a].words) == letters_of(marks[b].words))
     }
   }
 }
@@ -20,30 +21,30 @@ spec fn are_noted(
   marks: [Mark],
   positions: Map<Name, Size>,
   labels: [Size],
-  wordings: [Size],
+  letter_groups: [Size],
   firsts: Map<(Size, Size), Size>,
   done: Int,
 ) -> Bool {
-  0 <= done <= marks.size == wordings.size
+  0 <= done <= marks.size == letter_groups.size
     and (every at in 0..done {
       every name in marks[at].targets {
-        firsts.has((wordings[at], label_named(positions, labels, name)))
+        firsts.has((letter_groups[at], label_named(positions, labels, name)))
       }
     })
 }
 
-// Each entry of `firsts` is a mark that does put that wording against that statement.
+// Each entry of `firsts` is a mark that does put those letters against that statement.
 spec fn are_witnessed(
   marks: [Mark],
   positions: Map<Name, Size>,
   labels: [Size],
-  wordings: [Size],
+  letter_groups: [Size],
   firsts: Map<(Size, Size), Size>,
 ) -> Bool {
-  marks.size == wordings.size and every key: (Size, Size) {
+  marks.size == letter_groups.size and every key: (Size, Size) {
     if firsts.get(key) is some(at) {
       at < marks.size
-        and wordings[at] == key.0
+        and letter_groups[at] == key.0
         and any name in marks[at].targets { label_named(positions, labels, name) == key.1 }
     }
   }
@@ -54,13 +55,13 @@ spec fn follow_firsts(
   marks: [Mark],
   positions: Map<Name, Size>,
   labels: [Size],
-  wordings: [Size],
+  letter_groups: [Size],
   firsts: Map<(Size, Size), Size>,
   done: Int,
 ) -> Bool {
-  0 <= done <= marks.size == wordings.size and every at in 0..done {
+  0 <= done <= marks.size == letter_groups.size and every at in 0..done {
     every name in marks[at].targets {
-      firsts.get((wordings[at], label_named(positions, labels, name))) is some(first)
+      firsts.get((letter_groups[at], label_named(positions, labels, name))) is some(first)
         and repeats.together(labels, at, first)
     }
   }
@@ -70,14 +71,16 @@ proof fn firsts_are_enough(
   marks: [Mark],
   positions: Map<Name, Size>,
   labels: [Size],
-  wordings: [Size],
+  letter_groups: [Size],
   firsts: Map<(Size, Size), Size>,
 ) {
   require grouping.is_index(marks, positions), grouping.is_labeling(marks, labels)
-  require goes_by_name(marks, labels), links_are_known(marks), are_wordings(marks, wordings)
-  require are_noted(marks, positions, labels, wordings, firsts, marks.size)
-  require are_witnessed(marks, positions, labels, wordings, firsts)
-  claim follow_firsts(marks, positions, labels, wordings, firsts, marks.size)
+  require goes_by_name(marks, labels),
+    links_are_known(marks),
+    are_letter_groups(marks, letter_groups)
+  require are_noted(marks, positions, labels, letter_groups, firsts, marks.size)
+  require are_witnessed(marks, positions, labels, letter_groups, firsts)
+  claim follow_firsts(marks, positions, labels, letter_groups, firsts, marks.size)
     == has_no_near_repeats(marks)
 
   prove every a in marks {
