@@ -85,12 +85,16 @@ pub spec fn is_labeling(marks: [Mark], labels: [Size]) -> Bool {
   }
 }
 
-pub fn label(marks: [Mark], positions: Map<Name, Size>) -> List<Size> {
-  proved require is_index(marks, positions)
+pub spec fn are_keys(marks: [Mark], keys: [Text]) -> Bool {
+  keys.size == marks.size and every at, mark in marks { key_of(mark.words) == keys[at] }
+}
+
+pub fn label(marks: [Mark], keys: [Text], positions: Map<Name, Size>) -> List<Size> {
+  proved require are_keys(marks, keys), is_index(marks, positions)
   claim is_labeling(marks, result)
 
   names = find_names(marks, positions)
-  entries = entries_for(marks, positions, names)
+  entries = entries_for(marks, keys, positions, names)
   var labels = repeats.label(entries)
   proof labels_are_exact(marks, entries, places_of(marks, positions, names.entry_at), labels)
   labels.truncate(marks.size)
@@ -124,15 +128,22 @@ fn find_names(marks: [Mark], positions: Map<Name, Size>) -> Names {
   Names { entry_at, shared }
 }
 
-fn entries_for(marks: [Mark], positions: Map<Name, Size>, names: Names) -> List<Entry> {
+fn entries_for(
+  marks: [Mark],
+  keys: [Text],
+  positions: Map<Name, Size>,
+  names: Names,
+) -> List<Entry> {
   spec places = places_of(marks, positions, names.entry_at)
-  proved require is_index(marks, positions), are_places(marks, places, names.shared)
+  proved require are_keys(marks, keys),
+    is_index(marks, positions),
+    are_places(marks, places, names.shared)
   claim describes(marks, result, places)
 
-  var entries = marks.map(mark => Entry {
-    wording: wording_of(mark),
-    premises: look_up(mark.premises, positions, names.entry_at),
-    targets: look_up(mark.targets, positions, names.entry_at),
+  var entries = List.filled_by(marks.size, at => Entry {
+    wording: wording_of(marks[at], keys[at]),
+    premises: look_up(marks[at].premises, positions, names.entry_at),
+    targets: look_up(marks[at].targets, positions, names.entry_at),
   })
 
   entries.append(names.shared.map(premises => Entry { wording: :name, premises, targets: [] }))
@@ -147,9 +158,9 @@ fn look_up(links: [Name], positions: Map<Name, Size>, entry_at: [Size]) -> List<
 
 // Only an objection is recognized under another name. Two claims that both say "it's cheap" may be
 // about different things, so a mark that isn't against anything keeps its name in its wording.
-fn wording_of(mark: Mark) -> repeats.Wording {
+fn wording_of(mark: Mark, key: Text) -> repeats.Wording {
+  proved require key_of(mark.words) == key
   claim is_wording(mark, result)
 
-  words = spelling.key(mark.words)
-  if mark.targets.is_empty() { :claim(mark.name, words) } else { :objection(words) }
+  if mark.targets.is_empty() { :claim(mark.name, key) } else { :objection(key) }
 }

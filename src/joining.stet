@@ -67,7 +67,8 @@ fn join_marks(marks: [Mark], withdrawals: [Withdrawal]) -> Debate {
   positions = first_positions(marks)
   refuse_any(unknown_names(marks, positions) + unknown_withdrawn(withdrawals, positions))
 
-  labels = grouping.label(marks, positions)
+  keys = marks.map(mark => spelling.key(mark.words))
+  labels = grouping.label(marks, keys, positions)
   refuse_any(name_clashes(marks, positions, labels))
 
   (statements, numbers) = make_statements(marks, labels)
@@ -76,7 +77,7 @@ fn join_marks(marks: [Mark], withdrawals: [Withdrawal]) -> Debate {
   proof agreed_is_allowed(marks, statements, withdrawals)
   mentions = find_mentions(withdrawals, positions, statements, numbers)
   refuse_any(
-    near_repeats(marks, positions, labels)
+    near_repeats(marks, keys, positions, labels)
       + merged_proposals(marks, labels)
       + forbidden_withdrawals(statements, withdrawals, mentions)
   )

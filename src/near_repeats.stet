@@ -38,12 +38,16 @@ pub spec fn has_no_near_repeats(marks: [Mark]) -> Bool {
 // Nobody can tell whether an answer to some words also covers them with other links, or in another
 // spelling. Each mark is only compared with the first to put its letters against a statement, so
 // that many don't take long.
-fn near_repeats(marks: [Mark], positions: Map<Name, Size>, labels: [Size]) -> List<Mistake> {
+fn near_repeats(
+  marks: [Mark],
+  keys: [Text],
+  positions: Map<Name, Size>,
+  labels: [Size],
+) -> List<Mistake> {
   proved require grouping.is_index(marks, positions), grouping.is_labeling(marks, labels)
-  proved require goes_by_name(marks, labels), links_are_known(marks)
+  proved require goes_by_name(marks, labels), links_are_known(marks), grouping.are_keys(marks, keys)
   claim result.is_empty() == has_no_near_repeats(marks)
 
-  keys = marks.map(mark => spelling.key(mark.words))
   letter_groups = group_by_letters(marks, keys)
   firsts = first_against(marks, positions, labels, letter_groups)
   var mistakes = List<Mistake>()
@@ -91,7 +95,7 @@ fn first_against(
 
 // Marks get the same number if they have the same letters and digits.
 fn group_by_letters(marks: [Mark], keys: [Text]) -> List<Size> {
-  proved require keys.size == marks.size, every at, mark in marks { key_of(mark.words) == keys[at] }
+  proved require grouping.are_keys(marks, keys)
   claim are_letter_groups(marks, result)
 
   var firsts = Map<Text, Size>(), letter_groups = List<Size>()
