@@ -3,6 +3,7 @@ import server/scenarios { CommandResult }
 import ./commands { refused, run, signed }
 import ./report
 import ./samples { Number, Sample, as_printed }
+import ./paper
 
 fn by_ane(file: Str, marks: Str) -> paper.Paper { paper.read(file, "Author: Ane\n{marks}") }
 

@@ -15,11 +15,14 @@ pub type Debate {
   pub readonly links: List<List<Link>>,
   pub readonly verdicts: List<Verdict>,
   pub readonly mentions: List<List<Mention>>,
+  pub readonly numbers: Numbers,
   pub readonly withdrawals: List<Withdrawal>,  // By file and line.
   pub readonly marks: ProofOnly<List<Mark>>,
 }
   // Each mark is in the statement of its name, and the statements hold nothing else.
   claim are_filed(@marks, @statements) and Size.of(@marks.size) is not none
+  // Each name leads to its statement.
+  claim are_numbers(@statements, @numbers)
   // Two marks share a statement exactly when they're repeats.
   claim joins_just_repeats(@marks, @statements)
   // No statement faces the same letters and digits twice, so an answer to some words can't be

@@ -71,18 +71,17 @@ fn join_marks(marks: [Mark], withdrawals: [Withdrawal]) -> Debate {
   labels = grouping.label(marks, keys, positions)
   refuse_any(name_clashes(marks, positions, labels))
 
-  (statements, numbers) = make_statements(marks, labels)
-  proof numbers_go_by_name(marks, statements, numbers)
+  (statements, numbers) = make_statements(marks, labels, positions)
   proof synonyms_share_a_number(marks, statements)
   proof agreed_is_allowed(marks, statements, withdrawals)
-  mentions = find_mentions(withdrawals, positions, statements, numbers)
+  mentions = find_mentions(withdrawals, statements, numbers)
   refuse_any(
-    near_repeats(marks, keys, positions, labels)
+    near_repeats(marks, keys, labels, numbers)
       + merged_proposals(marks, labels)
       + forbidden_withdrawals(statements, withdrawals, mentions)
   )
 
-  links = make_links(marks, positions, statements, numbers)
+  links = make_links(marks, statements, numbers)
   is_withdrawn = mentions.map(own => own.size > 0)
   proof mentioned_are_withdrawn(statements, withdrawals, mentions)
   Debate {
@@ -90,6 +89,7 @@ fn join_marks(marks: [Mark], withdrawals: [Withdrawal]) -> Debate {
     verdicts: verdicts.judge(links, is_withdrawn),
     links,
     mentions,
+    numbers,
     withdrawals,
     marks: proof_only(marks),
   }

@@ -21,23 +21,17 @@ pub spec fn are_declared(marks: [Mark], statements: [Statement], links: [List<Li
 }
 
 // Turns "against" around into links of the target.
-fn make_links(
-  marks: [Mark],
-  positions: Map<Name, Size>,
-  statements: [Statement],
-  numbers: [Size],
-) -> List<List<Link>> {
-  proved require grouping.is_index(marks, positions), numbers.size == marks.size
-  proved require every at, mark in marks { numbers[at] == number_of(statements, mark.name) }
+fn make_links(marks: [Mark], statements: [Statement], numbers: Numbers) -> List<List<Link>> {
+  proved require are_numbers(statements, numbers)
   claim result.size == statements.size and are_declared(marks, statements, result)
 
   var found = List.filled(statements.size, List<Link>())
   for at, mark in marks {
     invariant found.size == statements.size and are_declared(marks[..at], statements, found)
 
-    premises = mark.premises.map(name => numbers[positions[name]])
-    targets = mark.targets.map(name => numbers[positions[name]])
-    add_links(edit found, numbers[at], premises, targets)
+    premises = mark.premises.map(name => numbers[name])
+    targets = mark.targets.map(name => numbers[name])
+    add_links(edit found, numbers[mark.name], premises, targets)
   }
 
   found.map(own => in_order(own))

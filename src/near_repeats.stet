@@ -38,55 +38,45 @@ pub spec fn has_no_near_repeats(marks: [Mark]) -> Bool {
 // Nobody can tell whether an answer to some words also covers them with other links, or in another
 // spelling. Each mark is only compared with the first to put its letters against a statement, so
 // that many don't take long.
-fn near_repeats(
-  marks: [Mark],
-  keys: [Text],
-  positions: Map<Name, Size>,
-  labels: [Size],
-) -> List<Mistake> {
-  proved require grouping.is_index(marks, positions), grouping.is_labeling(marks, labels)
-  proved require goes_by_name(marks, labels), links_are_known(marks), grouping.are_keys(marks, keys)
+fn near_repeats(marks: [Mark], keys: [Text], labels: [Size], numbers: Numbers) -> List<Mistake> {
+  proved require grouping.is_labeling(marks, labels), number_just_repeats(marks, numbers)
+  proved require links_are_known(marks), grouping.are_keys(marks, keys)
   claim result.is_empty() == has_no_near_repeats(marks)
 
   letter_groups = group_by_letters(marks, keys)
-  firsts = first_against(marks, positions, labels, letter_groups)
+  firsts = first_against(marks, numbers, letter_groups)
   var mistakes = List<Mistake>()
   for at, mark in marks {
     invariant mistakes.is_empty()
-      == follow_firsts(marks, positions, labels, letter_groups, firsts, at)
+      == follow_firsts(marks, labels, numbers, letter_groups, firsts, at)
 
-    others = mark.targets.map(name => firsts[(letter_groups[at], labels[positions[name]])])
+    others = mark.targets.map(name => firsts[(letter_groups[at], numbers[name])])
     if others.find_where(other => labels[other] != labels[at]) is some(link) {
       first = others[link]
       mistakes.push(near_repeat(mark, marks[first], mark.targets[link], keys[at] == keys[first]))
     }
   }
 
-  proof firsts_are_enough(marks, positions, labels, letter_groups, firsts)
+  proof firsts_are_enough(marks, labels, numbers, letter_groups, firsts)
   mistakes
 }
 
-// Goes from a letter group and a statement's label to the first mark that put the one against the
+// Goes from a letter group and a statement's number to the first mark that put the one against the
 // other.
-fn first_against(
-  marks: [Mark],
-  positions: Map<Name, Size>,
-  labels: [Size],
-  letter_groups: [Size],
-) -> Map<(Size, Size), Size> {
+fn first_against(marks: [Mark], numbers: Numbers, letter_groups: [Size]) -> Map<(Size, Int), Size> {
   proved require letter_groups.size == marks.size
-  claim are_noted(marks, positions, labels, letter_groups, result, marks.size)
-  claim are_witnessed(marks, positions, labels, letter_groups, result)
+  claim are_noted(marks, numbers, letter_groups, result, marks.size)
+  claim are_witnessed(marks, numbers, letter_groups, result)
 
-  var firsts = Map<(Size, Size), Size>()
+  var firsts = Map<(Size, Int), Size>()
   for at, mark in marks {
     for link, name in mark.targets {
-      invariant are_noted(marks, positions, labels, letter_groups, firsts, at)
+      invariant are_noted(marks, numbers, letter_groups, firsts, at)
       invariant every earlier in mark.targets[..link] {
-        firsts.has((letter_groups[at], label_named(positions, labels, earlier)))
+        firsts.has((letter_groups[at], number_in(numbers, earlier)))
       }
 
-      _ = firsts.get_or_insert((letter_groups[at], labels[positions[name]]), at)
+      _ = firsts.get_or_insert((letter_groups[at], numbers[name]), at)
     }
   }
 

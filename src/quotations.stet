@@ -54,30 +54,22 @@ fn misquotations(joined: Debate, papers: [Paper]) -> List<Mistake> {
   quoted_withdrawals = papers.flat_map(each => each.quoted_withdrawals)
   if quoted_marks.is_empty() and quoted_withdrawals.is_empty() { return [] }
 
-  numbers = numbers_by_name(joined)
-  without_originals(joined, quoted_marks, numbers)
-    + withdrawals_without_originals(joined, quoted_withdrawals, numbers)
+  without_originals(joined, quoted_marks)
+    + withdrawals_without_originals(joined, quoted_withdrawals)
 }
 
-fn without_originals(
-  joined: Debate,
-  quoted_marks: [Mark],
-  numbers: Map<Name, Size>,
-) -> List<Mistake> {
-  proved require are_numbers(joined.statements, numbers)
+fn without_originals(joined: Debate, quoted_marks: [Mark]) -> List<Mistake> {
   claim result.is_empty() == every quoted in quoted_marks { has_original(joined, quoted) }
 
-  originals = gists_of(joined, numbers)
+  originals = gists_of(joined)
   var mistakes = List<Mistake>()
   for at, quoted in quoted_marks {
     invariant mistakes.is_empty()
       == every earlier in quoted_marks[..at] { has_original(joined, earlier) }
 
-    gist = gist_of(quoted, numbers)
-    proof gist_finds_original(joined, numbers, originals, quoted, gist)
-    if not originals.has(gist) {
-      mistakes.push(misquotation(quoted, joined.statements, numbers))
-    }
+    gist = gist_of(quoted, joined.numbers)
+    proof gist_finds_original(joined, originals, quoted, gist)
+    if not originals.has(gist) { mistakes.push(misquotation(quoted, joined)) }
   }
 
   mistakes
@@ -86,67 +78,46 @@ fn without_originals(
 fn withdrawals_without_originals(
   joined: Debate,
   quoted_withdrawals: [Withdrawal],
-  numbers: Map<Name, Size>,
 ) -> List<Mistake> {
-  proved require are_numbers(joined.statements, numbers)
   claim result.is_empty()
     == every quoted in quoted_withdrawals { has_original_withdrawal(joined, quoted) }
 
-  gists = joined.withdrawals.map(own => withdrawal_gist_of(own, numbers))
+  gists = joined.withdrawals.map(own => withdrawal_gist_of(own, joined.numbers))
   originals = Set.of(gists)
   var mistakes = List<Mistake>()
   for at, quoted in quoted_withdrawals {
     invariant mistakes.is_empty()
       == every earlier in quoted_withdrawals[..at] { has_original_withdrawal(joined, earlier) }
 
-    gist = withdrawal_gist_of(quoted, numbers)
-    proof gist_finds_withdrawal(joined, numbers, gists, quoted, gist)
-    if not originals.has(gist) { mistakes.append(misquoted_withdrawal(quoted, numbers)) }
+    gist = withdrawal_gist_of(quoted, joined.numbers)
+    proof gist_finds_withdrawal(joined, gists, quoted, gist)
+    if not originals.has(gist) { mistakes.append(misquoted_withdrawal(quoted, joined)) }
   }
 
   mistakes
 }
 
-fn numbers_by_name(joined: Debate) -> Map<Name, Size> {
-  claim are_numbers(joined.statements, result)
-
-  var numbers = Map<Name, Size>()
-  for n, statement in joined.statements {
-    for at, mark in statement.marks {
-      invariant every name: Name {
-        if numbers.get(name) is some(own) { own == number_of(joined.statements, name) }
-      }
-
-      invariant every done in joined.statements[..n] {
-        every each in done.marks { numbers.has(each.name) }
-      }
-
-      invariant every each in statement.marks[..at] { numbers.has(each.name) }
-
-      numbers[mark.name] = n
-    }
-  }
-
-  numbers
-}
-
-fn gists_of(joined: Debate, numbers: Map<Name, Size>) -> Set<Gist> {
-  claim are_from(numbers, joined.marks, result) and are_covered(numbers, joined.marks, result)
+fn gists_of(joined: Debate) -> Set<Gist> {
+  claim are_from(joined.numbers, joined.marks, result)
+    and are_covered(joined.numbers, joined.marks, result)
 
   var gists = Set<Gist>()
   for n, statement in joined.statements {
     for at, mark in statement.marks {
-      invariant every done in joined.statements[..n] { are_covered(numbers, done.marks, gists) }
-      invariant are_covered(numbers, statement.marks[..at], gists)
+      invariant every done in joined.statements[..n] {
+        are_covered(joined.numbers, done.marks, gists)
+      }
 
-      _ = gists.add(gist_of(mark, numbers))
+      invariant are_covered(joined.numbers, statement.marks[..at], gists)
+
+      _ = gists.add(gist_of(mark, joined.numbers))
     }
   }
 
   gists
 }
 
-fn gist_of(mark: Mark, numbers: Map<Name, Size>) -> Gist {
+fn gist_of(mark: Mark, numbers: Numbers) -> Gist {
   claim is_gist(numbers, mark, result)
 
   Gist {
@@ -157,7 +128,7 @@ fn gist_of(mark: Mark, numbers: Map<Name, Size>) -> Gist {
   }
 }
 
-fn withdrawal_gist_of(withdrawal: Withdrawal, numbers: Map<Name, Size>) -> WithdrawalGist {
+fn withdrawal_gist_of(withdrawal: Withdrawal, numbers: Numbers) -> WithdrawalGist {
   claim is_withdrawal_gist(numbers, withdrawal, result)
 
   WithdrawalGist {
@@ -167,11 +138,11 @@ fn withdrawal_gist_of(withdrawal: Withdrawal, numbers: Map<Name, Size>) -> Withd
 }
 
 // An unknown name is -1, as in `number_of`. No original has that, or links to it.
-fn number_named(name: Name, numbers: Map<Name, Size>) -> Int {
+fn number_named(name: Name, numbers: Numbers) -> Int {
   if numbers.get(name) is some(n) { Int(n) } else { -1 }
 }
 
-fn numbers_of(names: [Name], numbers: Map<Name, Size>) -> List<Int> {
+fn numbers_of(names: [Name], numbers: Numbers) -> List<Int> {
   claim are_numbers_of(numbers, names, result)
 
   var found = names.map(name => number_named(name, numbers))
@@ -180,14 +151,14 @@ fn numbers_of(names: [Name], numbers: Map<Name, Size>) -> List<Int> {
   found
 }
 
-fn misquotation(quoted: Mark, statements: [Statement], numbers: Map<Name, Size>) -> Mistake {
-  n = numbers.get(quoted.name) else return mistake_in(
+fn misquotation(quoted: Mark, joined: Debate) -> Mistake {
+  n = joined.numbers.get(quoted.name) else return mistake_in(
     quoted,
     "{quoted.name} is quoted, but no paper marks it; "
       + "add its paper, or if it's your own, begin it on a line with no >",
   )
 
-  original = statements[n].lead()
+  original = joined.statements[n].lead()
   mistake_in(
     quoted,
     "{quoted.name} is quoted with other words or links than at {original.place()}; "
@@ -195,11 +166,11 @@ fn misquotation(quoted: Mark, statements: [Statement], numbers: Map<Name, Size>)
   )
 }
 
-fn misquoted_withdrawal(quoted: Withdrawal, numbers: Map<Name, Size>) -> List<Mistake> {
+fn misquoted_withdrawal(quoted: Withdrawal, joined: Debate) -> List<Mistake> {
   claim result.size > 0
 
-  unknown = unknown_withdrawn([quoted], numbers)
-  if unknown.size > 0 { return unknown }
+  unknown = quoted.names.filter(name => not joined.numbers.has(name))
+  if unknown.size > 0 { return unknown.map(name => withdraws_unknown(quoted, name)) }
   [
     mistake_at(
       quoted,

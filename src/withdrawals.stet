@@ -116,36 +116,30 @@ fn unknown_withdrawn(withdrawals: [Withdrawal], positions: Map<Name, Size>) -> L
   var mistakes = List<Mistake>()
   for withdrawal in withdrawals {
     unknown = withdrawal.names.filter(name => not positions.has(name))
-    mistakes.append(
-      unknown.map(name => mistake_at(withdrawal, "this withdrawal {refers_to_unknown(name)}"))
-    )
+    mistakes.append(unknown.map(name => withdraws_unknown(withdrawal, name)))
   }
 
   mistakes
 }
 
+fn withdraws_unknown(withdrawal: Withdrawal, name: Name) -> Mistake {
+  mistake_at(withdrawal, "this withdrawal {refers_to_unknown(name)}")
+}
+
 // Lists, for each statement, the withdrawals that name it.
 fn find_mentions(
   withdrawals: [Withdrawal],
-  positions: Map<Name, Size>,
   statements: [Statement],
-  numbers: [Size],
+  numbers: Numbers,
 ) -> List<List<Mention>> {
-  proved require every withdrawal in withdrawals {
-    every name in withdrawal.names {
-      positions.get(name) is some(at)
-        and at < numbers.size
-        and numbers[at] == number_of(statements, name)
-    }
-  }
-
+  proved require are_numbers(statements, numbers)
   claim are_mentions(statements, withdrawals, result)
 
   var mentions = List.filled(statements.size, List<Mention>())
   for at, withdrawal in withdrawals {
     invariant are_mentions(statements, withdrawals[..at], mentions)
 
-    named = withdrawal.names.map(name => numbers[positions[name]])
+    named = withdrawal.names.map(name => numbers[name])
 
     spec before = mentions
     add_mentions(edit mentions, at, withdrawal.names, named)

@@ -1,15 +1,7 @@
 // Why a quotation has an original exactly when some mark or withdrawal has its gist.
 part of debate
 
-spec fn number_in(numbers: Map<Name, Size>, name: Name) -> Int {
-  if numbers.get(name) is some(n) { Int(n) } else { -1 }
-}
-
-spec fn are_numbers(statements: [Statement], numbers: Map<Name, Size>) -> Bool {
-  every name: Name { number_in(numbers, name) == number_of(statements, name) }
-}
-
-spec fn are_numbers_of(numbers: Map<Name, Size>, names: [Name], found: [Int]) -> Bool {
+spec fn are_numbers_of(numbers: Numbers, names: [Name], found: [Int]) -> Bool {
   found.strictly_sorted((a, b) => a < b)
     and (every name in names { found.has(number_in(numbers, name)) })
     and every n in found {
@@ -17,29 +9,25 @@ spec fn are_numbers_of(numbers: Map<Name, Size>, names: [Name], found: [Int]) ->
     }
 }
 
-spec fn is_gist(numbers: Map<Name, Size>, mark: Mark, gist: Gist) -> Bool {
+spec fn is_gist(numbers: Numbers, mark: Mark, gist: Gist) -> Bool {
   gist.statement == number_in(numbers, mark.name)
     and unwrapped_key_of(mark.words) == gist.words
     and are_numbers_of(numbers, mark.premises, gist.premises)
     and are_numbers_of(numbers, mark.targets, gist.targets)
 }
 
-spec fn is_withdrawal_gist(
-  numbers: Map<Name, Size>,
-  withdrawal: Withdrawal,
-  gist: WithdrawalGist,
-) -> Bool {
+spec fn is_withdrawal_gist(numbers: Numbers, withdrawal: Withdrawal, gist: WithdrawalGist) -> Bool {
   unwrapped_key_of(withdrawal.words) == gist.words
     and are_numbers_of(numbers, withdrawal.names, gist.statements)
 }
 
-spec fn are_covered(numbers: Map<Name, Size>, marks: [Mark], gists: Set<Gist>) -> Bool {
+spec fn are_covered(numbers: Numbers, marks: [Mark], gists: Set<Gist>) -> Bool {
   every mark in marks {
     any gist in gists { is_gist(numbers, mark, gist) }
   }
 }
 
-spec fn are_from(numbers: Map<Name, Size>, marks: [Mark], gists: Set<Gist>) -> Bool {
+spec fn are_from(numbers: Numbers, marks: [Mark], gists: Set<Gist>) -> Bool {
   every gist in gists {
     any mark in marks { is_gist(numbers, mark, gist) }
   }
@@ -47,7 +35,7 @@ spec fn are_from(numbers: Map<Name, Size>, marks: [Mark], gists: Set<Gist>) -> B
 
 proof fn same_numbers(
   statements: [Statement],
-  numbers: Map<Name, Size>,
+  numbers: Numbers,
   xs: [Name],
   ys: [Name],
   a: [Int],
@@ -65,7 +53,7 @@ proof fn same_numbers(
 
 proof fn same_gist(
   statements: [Statement],
-  numbers: Map<Name, Size>,
+  numbers: Numbers,
   mark: Mark,
   quoted: Mark,
   a: Gist,
@@ -78,38 +66,32 @@ proof fn same_gist(
   same_numbers(statements, numbers, mark.targets, quoted.targets, a.targets, b.targets)
 }
 
-proof fn gist_finds_original(
-  joined: Debate,
-  numbers: Map<Name, Size>,
-  originals: Set<Gist>,
-  quoted: Mark,
-  gist: Gist,
-) {
-  require are_numbers(joined.statements, numbers), is_gist(numbers, quoted, gist)
-  require are_from(numbers, joined.marks, originals), are_covered(numbers, joined.marks, originals)
+proof fn gist_finds_original(joined: Debate, originals: Set<Gist>, quoted: Mark, gist: Gist) {
+  require is_gist(joined.numbers, quoted, gist)
+  require are_from(joined.numbers, joined.marks, originals),
+    are_covered(joined.numbers, joined.marks, originals)
   claim originals.has(gist) == has_original(joined, quoted)
 
   prove every mark in joined.marks {
     every own: Gist {
-      if is_gist(numbers, mark, own) {
+      if is_gist(joined.numbers, mark, own) {
         (own == gist) == is_original(joined.statements, mark, quoted)
       }
     }
   } by {
-    same_gist(joined.statements, numbers, mark, quoted, own, gist)
+    same_gist(joined.statements, joined.numbers, mark, quoted, own, gist)
   }
 }
 
 proof fn gist_finds_withdrawal(
   joined: Debate,
-  numbers: Map<Name, Size>,
   gists: [WithdrawalGist],
   quoted: Withdrawal,
   gist: WithdrawalGist,
 ) {
-  require are_numbers(joined.statements, numbers), is_withdrawal_gist(numbers, quoted, gist)
+  require is_withdrawal_gist(joined.numbers, quoted, gist)
   require gists.size == joined.withdrawals.size
-  require every at, own in joined.withdrawals { is_withdrawal_gist(numbers, own, gists[at]) }
+  require every at, own in joined.withdrawals { is_withdrawal_gist(joined.numbers, own, gists[at]) }
   claim gists.has(gist) == has_original_withdrawal(joined, quoted)
 
   prove every at, own in joined.withdrawals {
@@ -117,7 +99,7 @@ proof fn gist_finds_withdrawal(
   } by {
     same_numbers(
       joined.statements,
-      numbers,
+      joined.numbers,
       own.names,
       quoted.names,
       gists[at].statements,

@@ -9,19 +9,19 @@ spec fn goes_by_name(marks: [Mark], labels: [Size]) -> Bool {
   }
 }
 
-spec fn are_numbered(marks: [Mark], statements: [Statement], numbers: [Size]) -> Bool {
-  numbers.size == marks.size
-    and (every at, n in numbers { n < statements.size and statements[n].marks.has(marks[at]) })
+spec fn are_numbered(marks: [Mark], statements: [Statement], by_mark: [Size]) -> Bool {
+  by_mark.size == marks.size
+    and (every at, n in by_mark { n < statements.size and statements[n].marks.has(marks[at]) })
     and every n, statement in statements {
       every mark in statement.marks {
-        any at in 0..marks.size { marks[at] == mark and numbers[at] == n }
+        any at in 0..marks.size { marks[at] == mark and by_mark[at] == n }
       }
     }
 }
 
-proof fn numbers_go_by_name(marks: [Mark], statements: [Statement], numbers: [Size]) {
-  require are_numbered(marks, statements, numbers), goes_by_name(marks, numbers)
-  claim every at, mark in marks { numbers[at] == number_of(statements, mark.name) }
+proof fn numbers_go_by_name(marks: [Mark], statements: [Statement], by_mark: [Size]) {
+  require are_numbered(marks, statements, by_mark), goes_by_name(marks, by_mark)
+  claim every at, mark in marks { by_mark[at] == number_of(statements, mark.name) }
 
   claim are_filed(marks, statements)
 }
