@@ -1,7 +1,7 @@
 // A debate is what all the papers say together. `join` makes one, in joining.stet. Each of the
 // other parts has one step of that, and begins with the spec functions that say what the step is
 // for.
-part joining, names, statements, near_repeats, proposals, withdrawals, links, quotations
+part joining, sorting, names, statements, near_repeats, proposals, withdrawals, links, quotations
 part proofs/near_repeats, proofs/quotations, proofs/statements, proofs/sorting, proofs/withdrawals
 
 import ./grouping { are_repeats, links_are_known }

@@ -2,7 +2,7 @@
 part proofs/aliases, proofs/guarantees
 
 import ./changes { Change }
-import ./debate { Debate, are_two_proposals, is_in_papers, number_of, same_author }
+import ./debate { Debate, are_two_proposals, number_of, same_author }
 import ./grouping {
   Grouping, are_marked, are_repeats, joins_all_matches, lists_match, marks_match, names_match,
   words_match,
@@ -439,15 +439,15 @@ pub proof fn no_withdrawal_is_lost_in_a_quotation(
 }
 
 // More marks, such as repeats or a second round's, never take a quotation's original away.
-pub proof fn originals_are_kept(before: Debate, after: Debate, quoted: Mark) {
+pub proof fn original_marks_are_kept(before: Debate, after: Debate, quoted: Mark) {
   require every mark in before.marks { after.marks.has(mark) }
-  require debate.has_original(before, quoted)
-  claim debate.has_original(after, quoted)
+  require debate.has_original_mark(before, quoted)
+  claim debate.has_original_mark(after, quoted)
 
   same_statements(before, after)
   prove every mark in before.marks {
-    if debate.is_original(before.statements, mark, quoted) {
-      debate.is_original(after.statements, mark, quoted)
+    if debate.is_original_mark(before.statements, mark, quoted) {
+      debate.is_original_mark(after.statements, mark, quoted)
     }
   } by {
     still_the_same(before, after, mark.premises, quoted.premises)
@@ -464,8 +464,8 @@ pub proof fn original_withdrawals_are_kept(before: Debate, after: Debate, quoted
 
   same_statements(before, after)
   prove every own in before.withdrawals {
-    if debate.is_same_withdrawal(before.statements, own, quoted) {
-      debate.is_same_withdrawal(after.statements, own, quoted)
+    if debate.is_original_withdrawal(before.statements, own, quoted) {
+      debate.is_original_withdrawal(after.statements, own, quoted)
     }
   } by {
     still_the_same(before, after, own.names, quoted.names)

@@ -1,5 +1,4 @@
-// Joins the marks of all the papers into one debate, or refuses them. The marks are sorted first,
-// so nothing that comes after can depend on the order of the papers.
+// Joins the marks of all the papers into one debate, or refuses them.
 part of debate
 
 pub spec fn can_be_joined(marks: [Mark]) -> Bool {
@@ -7,10 +6,6 @@ pub spec fn can_be_joined(marks: [Mark]) -> Bool {
     and names_are_clear(marks)
     and has_no_near_repeats(marks)
     and merges_no_proposals(marks)
-}
-
-pub spec fn is_in_papers(mark: Mark, papers: [Paper]) -> Bool {
-  any each in papers { each.marks.has(mark) }
 }
 
 pub data Refused { mistakes: List<Mistake> }
@@ -23,13 +18,11 @@ pub fn join(papers: [Paper]) -> Debate {
 
   // The debate has all the papers' marks, and no others.
   claim if succeeds {
-    every mark: Mark { result.marks.has(mark) == is_in_papers(mark, papers) }
+    every mark: Mark { result.marks.has(mark) == mark.is_in(papers) }
   }
 
   claim if succeeds {
-    every each: Withdrawal {
-      result.withdrawals.has(each) == is_withdrawal_in(each, papers)
-    }
+    every each: Withdrawal { result.withdrawals.has(each) == each.is_in(papers) }
   }
 
   // Papers that can be read are refused just for a name that's unknown or means two things, for a
@@ -65,7 +58,7 @@ fn join_marks(marks: [Mark], withdrawals: [Withdrawal]) -> Debate {
   claim if succeeds { result.marks == marks and result.withdrawals == withdrawals }
 
   positions = first_positions(marks)
-  refuse_any(unknown_names(marks, positions) + unknown_withdrawn(withdrawals, positions))
+  refuse_any(unknown_in_marks(marks, positions) + unknown_in_withdrawals(withdrawals, positions))
 
   keys = marks.map(mark => spelling.key(mark.words))
   labels = grouping.label(marks, keys, positions)
@@ -102,29 +95,4 @@ fn refuse_any(take mistakes: List<Mistake>) {
   mistakes.sort()
   mistakes.dedup()
   fail Refused { mistakes }
-}
-
-fn mistake_in(mark: Mark, message: Str) -> Mistake {
-  Mistake { file: mark.file, line: mark.line, message }
-}
-
-pub fn sorted_marks(papers: [Paper]) -> List<Mark> {
-  claim every mark: Mark { result.has(mark) == is_in_papers(mark, papers) }
-  claim result.strictly_sorted((a, b) => precedes(a, b))
-
-  var marks = papers.flat_map(each => each.marks)
-  marks.sort_by(mark => mark.sort_key())
-  prove every b in 0..marks.size {
-    every a in 0..b { not (marks[b].sort_key() < marks[a].sort_key()) }
-  }
-
-  proof only_copies_tie(marks)
-  marks.dedup()
-  marks
-}
-
-pub spec fn precedes(a: Mark, b: Mark) -> Bool {
-  opaque
-
-  a.sort_key() < b.sort_key()
 }

@@ -24,7 +24,7 @@ fn first_positions(marks: [Mark]) -> Map<Name, Size> {
   positions
 }
 
-fn unknown_names(marks: [Mark], positions: Map<Name, Size>) -> List<Mistake> {
+fn unknown_in_marks(marks: [Mark], positions: Map<Name, Size>) -> List<Mistake> {
   proved require grouping.is_index(marks, positions)
   claim result.is_empty() == links_are_known(marks)
 
@@ -35,10 +35,32 @@ fn unknown_names(marks: [Mark], positions: Map<Name, Size>) -> List<Mistake> {
     }
 
     unknown = (mark.premises + mark.targets).filter(name => not positions.has(name))
-    mistakes.append(unknown.map(name => mistake_in(mark, "{mark.name} {refers_to_unknown(name)}")))
+    mistakes.append(unknown.map(name => mark_refers_to_unknown(mark, name)))
   }
 
   mistakes
+}
+
+fn unknown_in_withdrawals(withdrawals: [Withdrawal], positions: Map<Name, Size>) -> List<Mistake> {
+  claim result.is_empty() == every withdrawal in withdrawals {
+    every name in withdrawal.names { positions.has(name) }
+  }
+
+  var mistakes = List<Mistake>()
+  for withdrawal in withdrawals {
+    unknown = withdrawal.names.filter(name => not positions.has(name))
+    mistakes.append(unknown.map(name => withdrawal_refers_to_unknown(withdrawal, name)))
+  }
+
+  mistakes
+}
+
+fn mark_refers_to_unknown(mark: Mark, name: Name) -> Mistake {
+  mark.mistake("{mark.name} {refers_to_unknown(name)}")
+}
+
+fn withdrawal_refers_to_unknown(withdrawal: Withdrawal, name: Name) -> Mistake {
+  withdrawal.mistake("this withdrawal {refers_to_unknown(name)}")
 }
 
 fn refers_to_unknown(name: Name) -> Text { "refers to \"{name}\", which no paper marks" }
@@ -58,9 +80,7 @@ fn name_clashes(marks: [Mark], positions: Map<Name, Size>, labels: [Size]) -> Li
     if labels[at] == labels[first] { continue }
 
     place = marks[first].place()
-    mistakes.push(
-      mistake_in(mark, "{mark.name} is also marked at {place}, with other words or links")
-    )
+    mistakes.push(mark.mistake("{mark.name} is also marked at {place}, with other words or links"))
   }
 
   mistakes

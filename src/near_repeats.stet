@@ -109,9 +109,8 @@ fn near_repeat(mark: Mark, other: Mark, target: Name, has_same_words: Bool) -> M
     ("letters and digits", "copy the words exactly or reword them")
   }
 
-  mistake_in(
-    mark,
+  mark.mistake(
     "{mark.name} has the same {shared} as {other.name} at {other.place()}, "
-      + "and both are against {target}; {advice}",
+      + "and both are against {target}; {advice}"
   )
 }

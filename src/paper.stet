@@ -30,7 +30,19 @@ pub fn Mark.sort_key(self) -> (Str, Str, Int, Str, Int, Str, [Name], [Name]) {
   (@name, @file, @line, @author, Int(@kind), @words, @premises, @targets)
 }
 
+pub spec fn Mark.precedes(self, other: Mark) -> Bool {
+  opaque
+
+  @sort_key() < other.sort_key()
+}
+
+pub spec fn Mark.is_in(self, papers: [Paper]) -> Bool {
+  any each in papers { each.marks.has(self) }
+}
+
 pub fn Mark.place(self) -> Text { "{@file}:{@line}" }
+
+pub fn Mark.mistake(self, message: Str) -> Mistake { Mistake { file: @file, line: @line, message } }
 
 // A mark that takes statements back. It isn't a statement itself.
 pub data Withdrawal { file: Text, line: Int, author: Text, words: Text, names: List<Name> }
@@ -39,7 +51,21 @@ pub fn Withdrawal.sort_key(self) -> (Str, Int, Str, Str, [Name]) {
   (@file, @line, @author, @words, @names)
 }
 
+pub spec fn Withdrawal.precedes(self, other: Withdrawal) -> Bool {
+  opaque
+
+  @sort_key() < other.sort_key()
+}
+
+pub spec fn Withdrawal.is_in(self, papers: [Paper]) -> Bool {
+  any each in papers { each.withdrawals.has(self) }
+}
+
 pub fn Withdrawal.place(self) -> Text { "{@file}:{@line}" }
+
+pub fn Withdrawal.mistake(self, message: Str) -> Mistake {
+  Mistake { file: @file, line: @line, message }
+}
 
 pub data Mistake { file: Text, line: Int, message: Text }
 

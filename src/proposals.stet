@@ -53,9 +53,8 @@ fn merged_proposals(marks: [Mark], labels: [Size]) -> List<Mistake> {
 }
 
 fn merged_proposal(mark: Mark, other: Mark) -> Mistake {
-  mistake_in(
-    mark,
+  mark.mistake(
     "{mark.name} would become one proposal with {other.name} at {other.place()}; "
-      + "use one name, or reword one",
+      + "use one name, or reword one"
   )
 }

@@ -9,7 +9,7 @@ pub spec fn are_among(statements: [Statement], xs: [Name], ys: [Name]) -> Bool {
 }
 
 // It has the quotation's words and links, and the quotation has one of its statement's names.
-pub spec fn is_original(statements: [Statement], mark: Mark, quoted: Mark) -> Bool {
+pub spec fn is_original_mark(statements: [Statement], mark: Mark, quoted: Mark) -> Bool {
   unwrapped_key_of(mark.words) == unwrapped_key_of(quoted.words)
     and number_of(statements, mark.name) == number_of(statements, quoted.name)
     and are_among(statements, mark.premises, quoted.premises)
@@ -18,11 +18,11 @@ pub spec fn is_original(statements: [Statement], mark: Mark, quoted: Mark) -> Bo
     and are_among(statements, quoted.targets, mark.targets)
 }
 
-pub spec fn has_original(joined: Debate, quoted: Mark) -> Bool {
-  any mark in joined.marks { is_original(joined.statements, mark, quoted) }
+pub spec fn has_original_mark(joined: Debate, quoted: Mark) -> Bool {
+  any mark in joined.marks { is_original_mark(joined.statements, mark, quoted) }
 }
 
-pub spec fn is_same_withdrawal(
+pub spec fn is_original_withdrawal(
   statements: [Statement],
   own: Withdrawal,
   quoted: Withdrawal,
@@ -33,18 +33,18 @@ pub spec fn is_same_withdrawal(
 }
 
 pub spec fn has_original_withdrawal(joined: Debate, quoted: Withdrawal) -> Bool {
-  any own in joined.withdrawals { is_same_withdrawal(joined.statements, own, quoted) }
+  any own in joined.withdrawals { is_original_withdrawal(joined.statements, own, quoted) }
 }
 
 pub spec fn quote_truly(joined: Debate, papers: [Paper]) -> Bool {
   every each in papers {
-    (every quoted in each.quoted_marks { has_original(joined, quoted) })
+    (every quoted in each.quoted_marks { has_original_mark(joined, quoted) })
       and every quoted in each.quoted_withdrawals { has_original_withdrawal(joined, quoted) }
   }
 }
 
 // What a quotation shares with its original. Names are given as their statements' numbers.
-data Gist { statement: Int, words: Text, premises: List<Int>, targets: List<Int> }
+data MarkGist { statement: Int, words: Text, premises: List<Int>, targets: List<Int> }
 data WithdrawalGist { words: Text, statements: List<Int> }
 
 fn misquotations(joined: Debate, papers: [Paper]) -> List<Mistake> {
@@ -54,22 +54,22 @@ fn misquotations(joined: Debate, papers: [Paper]) -> List<Mistake> {
   quoted_withdrawals = papers.flat_map(each => each.quoted_withdrawals)
   if quoted_marks.is_empty() and quoted_withdrawals.is_empty() { return [] }
 
-  without_originals(joined, quoted_marks)
+  marks_without_originals(joined, quoted_marks)
     + withdrawals_without_originals(joined, quoted_withdrawals)
 }
 
-fn without_originals(joined: Debate, quoted_marks: [Mark]) -> List<Mistake> {
-  claim result.is_empty() == every quoted in quoted_marks { has_original(joined, quoted) }
+fn marks_without_originals(joined: Debate, quoted_marks: [Mark]) -> List<Mistake> {
+  claim result.is_empty() == every quoted in quoted_marks { has_original_mark(joined, quoted) }
 
-  originals = gists_of(joined)
+  originals = all_mark_gists(joined)
   var mistakes = List<Mistake>()
   for at, quoted in quoted_marks {
     invariant mistakes.is_empty()
-      == every earlier in quoted_marks[..at] { has_original(joined, earlier) }
+      == every earlier in quoted_marks[..at] { has_original_mark(joined, earlier) }
 
-    gist = gist_of(quoted, joined.numbers)
-    proof gist_finds_original(joined, originals, quoted, gist)
-    if not originals.has(gist) { mistakes.push(misquotation(quoted, joined)) }
+    gist = mark_gist_of(quoted, joined.numbers)
+    proof gist_finds_mark(joined, originals, quoted, gist)
+    if not originals.has(gist) { mistakes.push(misquoted_mark(quoted, joined)) }
   }
 
   mistakes
@@ -97,11 +97,11 @@ fn withdrawals_without_originals(
   mistakes
 }
 
-fn gists_of(joined: Debate) -> Set<Gist> {
+fn all_mark_gists(joined: Debate) -> Set<MarkGist> {
   claim are_from(joined.numbers, joined.marks, result)
     and are_covered(joined.numbers, joined.marks, result)
 
-  var gists = Set<Gist>()
+  var gists = Set<MarkGist>()
   for n, statement in joined.statements {
     for at, mark in statement.marks {
       invariant every done in joined.statements[..n] {
@@ -110,17 +110,17 @@ fn gists_of(joined: Debate) -> Set<Gist> {
 
       invariant are_covered(joined.numbers, statement.marks[..at], gists)
 
-      _ = gists.add(gist_of(mark, joined.numbers))
+      _ = gists.add(mark_gist_of(mark, joined.numbers))
     }
   }
 
   gists
 }
 
-fn gist_of(mark: Mark, numbers: Numbers) -> Gist {
-  claim is_gist(numbers, mark, result)
+fn mark_gist_of(mark: Mark, numbers: Numbers) -> MarkGist {
+  claim is_mark_gist(numbers, mark, result)
 
-  Gist {
+  MarkGist {
     statement: number_named(mark.name, numbers),
     words: spelling.unwrapped_key(mark.words),
     premises: numbers_of(mark.premises, numbers),
@@ -151,18 +151,16 @@ fn numbers_of(names: [Name], numbers: Numbers) -> List<Int> {
   found
 }
 
-fn misquotation(quoted: Mark, joined: Debate) -> Mistake {
-  n = joined.numbers.get(quoted.name) else return mistake_in(
-    quoted,
+fn misquoted_mark(quoted: Mark, joined: Debate) -> Mistake {
+  n = joined.numbers.get(quoted.name) else return quoted.mistake(
     "{quoted.name} is quoted, but no paper marks it; "
-      + "add its paper, or if it's your own, begin it on a line with no >",
+      + "add its paper, or if it's your own, begin it on a line with no >"
   )
 
   original = joined.statements[n].lead()
-  mistake_in(
-    quoted,
+  quoted.mistake(
     "{quoted.name} is quoted with other words or links than at {original.place()}; "
-      + "quote it in full, or delete its braces",
+      + "quote it in full, or delete its braces"
   )
 }
 
@@ -170,12 +168,14 @@ fn misquoted_withdrawal(quoted: Withdrawal, joined: Debate) -> List<Mistake> {
   claim result.size > 0
 
   unknown = quoted.names.filter(name => not joined.numbers.has(name))
-  if unknown.size > 0 { return unknown.map(name => withdraws_unknown(quoted, name)) }
+  if unknown.size > 0 {
+    return unknown.map(name => withdrawal_refers_to_unknown(quoted, name))
+  }
+
   [
-    mistake_at(
-      quoted,
+    quoted.mistake(
       "this withdrawal is quoted, but no paper has it with these names and words; "
-        + "add its paper, quote it in full, or if it's your own, begin it on a line with no >",
+        + "add its paper, quote it in full, or if it's your own, begin it on a line with no >"
     ),
   ]
 }

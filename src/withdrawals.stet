@@ -76,56 +76,6 @@ pub spec fn are_allowed(marks: [Mark], withdrawals: [Withdrawal]) -> Bool {
     and every mark in marks { is_allowed(marks, withdrawals, mark) }
 }
 
-pub spec fn is_withdrawal_in(withdrawal: Withdrawal, papers: [Paper]) -> Bool {
-  any each in papers { each.withdrawals.has(withdrawal) }
-}
-
-pub fn sorted_withdrawals(papers: [Paper]) -> List<Withdrawal> {
-  claim every withdrawal: Withdrawal {
-    result.has(withdrawal) == is_withdrawal_in(withdrawal, papers)
-  }
-
-  claim result.strictly_sorted((a, b) => is_earlier(a, b))
-
-  var withdrawals = papers.flat_map(each => each.withdrawals)
-  withdrawals.sort_by(each => each.sort_key())
-  prove every b in 0..withdrawals.size {
-    every a in 0..b { not (withdrawals[b].sort_key() < withdrawals[a].sort_key()) }
-  }
-
-  proof only_copied_withdrawals_tie(withdrawals)
-  withdrawals.dedup()
-  withdrawals
-}
-
-pub spec fn is_earlier(a: Withdrawal, b: Withdrawal) -> Bool {
-  opaque
-
-  a.sort_key() < b.sort_key()
-}
-
-fn mistake_at(withdrawal: Withdrawal, message: Str) -> Mistake {
-  Mistake { file: withdrawal.file, line: withdrawal.line, message }
-}
-
-fn unknown_withdrawn(withdrawals: [Withdrawal], positions: Map<Name, Size>) -> List<Mistake> {
-  claim result.is_empty() == every withdrawal in withdrawals {
-    every name in withdrawal.names { positions.has(name) }
-  }
-
-  var mistakes = List<Mistake>()
-  for withdrawal in withdrawals {
-    unknown = withdrawal.names.filter(name => not positions.has(name))
-    mistakes.append(unknown.map(name => withdraws_unknown(withdrawal, name)))
-  }
-
-  mistakes
-}
-
-fn withdraws_unknown(withdrawal: Withdrawal, name: Name) -> Mistake {
-  mistake_at(withdrawal, "this withdrawal {refers_to_unknown(name)}")
-}
-
 // Lists, for each statement, the withdrawals that name it.
 fn find_mentions(
   withdrawals: [Withdrawal],
@@ -244,15 +194,13 @@ fn author_key(author: Text) -> Text {
 }
 
 fn not_its_author(withdrawal: Withdrawal, name: Name, lead: Mark) -> Mistake {
-  mistake_at(
-    withdrawal,
-    "{name} was put by {lead.author} at {lead.place()}; only its author can withdraw it",
+  withdrawal.mistake(
+    "{name} was put by {lead.author} at {lead.place()}; only its author can withdraw it"
   )
 }
 
 fn not_all_its_authors(withdrawal: Withdrawal, name: Name, other: Mark) -> Mistake {
-  mistake_at(
-    withdrawal,
-    "{name} was also put by {other.author} at {other.place()}; all who put it must withdraw it",
+  withdrawal.mistake(
+    "{name} was also put by {other.author} at {other.place()}; all who put it must withdraw it"
   )
 }

@@ -638,7 +638,7 @@ proof fn same_marks(a: [Paper], b: [Paper]) {
   }
 
   if debate.sorted_marks(a) returns in_a and debate.sorted_marks(b) returns in_b {
-    same_members_sorted(in_a, in_b, (x, y) => debate.precedes(x, y))
+    same_members_sorted(in_a, in_b, (x, y) => x.precedes(y))
   }
 }
 
@@ -650,7 +650,7 @@ proof fn same_withdrawals(a: [Paper], b: [Paper]) {
   }
 
   if debate.sorted_withdrawals(a) returns in_a and debate.sorted_withdrawals(b) returns in_b {
-    same_members_sorted(in_a, in_b, (x, y) => debate.is_earlier(x, y))
+    same_members_sorted(in_a, in_b, (x, y) => x.precedes(y))
   }
 }
 
@@ -677,11 +677,11 @@ proof fn same_own_marks(a: [Paper], b: [Paper]) {
   }
 
   if debate.sorted_marks(a) returns in_a and debate.sorted_marks(b) returns in_b {
-    same_members_sorted(in_a, in_b, (x, y) => debate.precedes(x, y))
+    same_members_sorted(in_a, in_b, (x, y) => x.precedes(y))
   }
 
   if debate.sorted_withdrawals(a) returns in_a and debate.sorted_withdrawals(b) returns in_b {
-    same_members_sorted(in_a, in_b, (x, y) => debate.is_earlier(x, y))
+    same_members_sorted(in_a, in_b, (x, y) => x.precedes(y))
   }
 }
 

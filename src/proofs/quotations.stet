@@ -9,7 +9,7 @@ spec fn are_numbers_of(numbers: Numbers, names: [Name], found: [Int]) -> Bool {
     }
 }
 
-spec fn is_gist(numbers: Numbers, mark: Mark, gist: Gist) -> Bool {
+spec fn is_mark_gist(numbers: Numbers, mark: Mark, gist: MarkGist) -> Bool {
   gist.statement == number_in(numbers, mark.name)
     and unwrapped_key_of(mark.words) == gist.words
     and are_numbers_of(numbers, mark.premises, gist.premises)
@@ -21,15 +21,15 @@ spec fn is_withdrawal_gist(numbers: Numbers, withdrawal: Withdrawal, gist: Withd
     and are_numbers_of(numbers, withdrawal.names, gist.statements)
 }
 
-spec fn are_covered(numbers: Numbers, marks: [Mark], gists: Set<Gist>) -> Bool {
+spec fn are_covered(numbers: Numbers, marks: [Mark], gists: Set<MarkGist>) -> Bool {
   every mark in marks {
-    any gist in gists { is_gist(numbers, mark, gist) }
+    any gist in gists { is_mark_gist(numbers, mark, gist) }
   }
 }
 
-spec fn are_from(numbers: Numbers, marks: [Mark], gists: Set<Gist>) -> Bool {
+spec fn are_from(numbers: Numbers, marks: [Mark], gists: Set<MarkGist>) -> Bool {
   every gist in gists {
-    any mark in marks { is_gist(numbers, mark, gist) }
+    any mark in marks { is_mark_gist(numbers, mark, gist) }
   }
 }
 
@@ -51,35 +51,37 @@ proof fn same_numbers(
   }
 }
 
-proof fn same_gist(
+proof fn same_mark_gist(
   statements: [Statement],
   numbers: Numbers,
   mark: Mark,
   quoted: Mark,
-  a: Gist,
-  b: Gist,
+  a: MarkGist,
+  b: MarkGist,
 ) {
-  require are_numbers(statements, numbers), is_gist(numbers, mark, a), is_gist(numbers, quoted, b)
-  claim (a == b) == is_original(statements, mark, quoted)
+  require are_numbers(statements, numbers),
+    is_mark_gist(numbers, mark, a),
+    is_mark_gist(numbers, quoted, b)
+  claim (a == b) == is_original_mark(statements, mark, quoted)
 
   same_numbers(statements, numbers, mark.premises, quoted.premises, a.premises, b.premises)
   same_numbers(statements, numbers, mark.targets, quoted.targets, a.targets, b.targets)
 }
 
-proof fn gist_finds_original(joined: Debate, originals: Set<Gist>, quoted: Mark, gist: Gist) {
-  require is_gist(joined.numbers, quoted, gist)
+proof fn gist_finds_mark(joined: Debate, originals: Set<MarkGist>, quoted: Mark, gist: MarkGist) {
+  require is_mark_gist(joined.numbers, quoted, gist)
   require are_from(joined.numbers, joined.marks, originals),
     are_covered(joined.numbers, joined.marks, originals)
-  claim originals.has(gist) == has_original(joined, quoted)
+  claim originals.has(gist) == has_original_mark(joined, quoted)
 
   prove every mark in joined.marks {
-    every own: Gist {
-      if is_gist(joined.numbers, mark, own) {
-        (own == gist) == is_original(joined.statements, mark, quoted)
+    every own: MarkGist {
+      if is_mark_gist(joined.numbers, mark, own) {
+        (own == gist) == is_original_mark(joined.statements, mark, quoted)
       }
     }
   } by {
-    same_gist(joined.statements, joined.numbers, mark, quoted, own, gist)
+    same_mark_gist(joined.statements, joined.numbers, mark, quoted, own, gist)
   }
 }
 
@@ -95,7 +97,7 @@ proof fn gist_finds_withdrawal(
   claim gists.has(gist) == has_original_withdrawal(joined, quoted)
 
   prove every at, own in joined.withdrawals {
-    (gists[at] == gist) == is_same_withdrawal(joined.statements, own, quoted)
+    (gists[at] == gist) == is_original_withdrawal(joined.statements, own, quoted)
   } by {
     same_numbers(
       joined.statements,
