@@ -137,6 +137,23 @@ fn next_run(edit scanner: scan.Scanner) -> Run {
   }
 }
 
+fn Paper.add_mark(edit self, inside: Str, line: Int, is_quoted: Bool) {
+  // A quotation adds nothing to the author's own marks.
+  claim if is_quoted { @marks == old @marks and @withdrawals == old @withdrawals }
+
+  if is_quoted {
+    match read_quotation(inside, @file, line) {
+      :statement(mark) => @quoted_marks.push(mark)
+      :withdrawal(withdrawal) => @quoted_withdrawals.push(withdrawal)
+    }
+  } else {
+    match read_own(inside, @file, line) {
+      :statement(mark) => @marks.push(mark)
+      :withdrawal(withdrawal) => @withdrawals.push(withdrawal)
+    }
+  }
+}
+
 fn Paper.report(edit self, line: Int, message: Str) {
   @mistakes.push(Mistake { file: @file, line, message })
 }
