@@ -1,4 +1,14 @@
-// What members can rely on, proved from the claims of `judge` and of a Debate.
+// What members can rely on, rule by rule. In each `proof fn`, the `require` lines give the cases
+// that it covers, and the `claim` lines are the guarantee. The lines after those are only its
+// proof.
+//
+// These rules are claimed beside their code instead:
+// - When papers are refused: `join` in joining.stet.
+// - What the agenda lists: `plan` in agenda.stet.
+// - Whose a mark is: `read` in paper.stet.
+// - Which files are read, and when an agenda is printed: `main` in main.stet.
+//
+// The claims of a Debate, which most of the proofs here start from, are in debate.stet.
 part proofs/aliases, proofs/guarantees
 
 import ./changes { Change }
@@ -12,6 +22,107 @@ import ./report
 import ./spelling { letters_of, unwrapped_key_of }
 import ./verdicts {
   History, Link, Verdict, counts_as_defeated, defeats, follows_rule, is_closed, is_grounded, judge,
+}
+
+// ---- Terms that several rules use ----
+//
+// A statement may have several names, one for each mark that repeats it.
+
+pub spec fn is_one_statement(joined: Debate, x: Name, y: Name) -> Bool {
+  number_of(joined.statements, x) == number_of(joined.statements, y)
+}
+
+// Both lists name the same statements of the debate, by any of their names.
+pub spec fn name_the_same(joined: Debate, xs: [Name], ys: [Name]) -> Bool {
+  (every x in xs {
+    any y in ys { is_one_statement(joined, x, y) }
+  })
+    and (every y in ys {
+      any x in xs { is_one_statement(joined, x, y) }
+    })
+}
+
+pub spec fn say_the_same(joined: Debate, a: Mark, b: Mark) -> Bool {
+  words_match(a, b)
+    and name_the_same(joined, a.premises, b.premises)
+    and name_the_same(joined, a.targets, b.targets)
+}
+
+// ---- Verdicts ----
+//
+// These rest on the claims of `judge` in verdicts.stet, and on a Debate's claims that no mark or
+// link is lost, and that no verdict rests on itself.
+
+pub spec fn objects_to(joined: Debate, objection: Mark, mark: Mark) -> Bool {
+  any name in objection.targets { is_one_statement(joined, name, mark.name) }
+}
+
+// The spec's rule, on the marks as members wrote them.
+pub proof fn marks_follow_the_rule(joined: Debate, mark: Mark) {
+  require joined.marks.has(mark), joined.verdict_on(mark.name) != :withdrawn
+  claim joined.verdict_on(mark.name) is not none
+  claim (joined.verdict_on(mark.name) == :stands)
+    == ((every name in mark.premises { joined.verdict_on(name) == :stands })
+      and every other in joined.marks {
+        if objects_to(joined, other, mark) { counts_as_defeated(joined.verdict_on(other.name)) }
+      })
+
+  claim (joined.verdict_on(mark.name) == :defeated)
+    == ((any name in mark.premises { counts_as_defeated(joined.verdict_on(name)) })
+      or any other in joined.marks {
+        objects_to(joined, other, mark) and joined.verdict_on(other.name) == :stands
+      })
+
+  has_just_its_links(joined, mark)
+}
+
+// Something other than `rival` defeats the mark.
+pub spec fn is_answered_from_outside(joined: Debate, mark: Mark, rival: Mark) -> Bool {
+  (any name in mark.premises { counts_as_defeated(joined.verdict_on(name)) })
+    or any other in joined.marks {
+      objects_to(joined, other, mark)
+        and joined.verdict_on(other.name) == :stands
+        and not is_one_statement(joined, other.name, rival.name)
+    }
+}
+
+// Two statements that object to each other are both left in dispute, unless one of them is
+// withdrawn, or is defeated by something else.
+pub proof fn neither_side_wins_unaided(joined: Debate, a: Mark, b: Mark) {
+  require joined.marks.has(a),
+    joined.marks.has(b),
+    objects_to(joined, a, b),
+    objects_to(joined, b, a)
+  require joined.verdict_on(a.name) != :withdrawn, joined.verdict_on(b.name) != :withdrawn
+  require not is_answered_from_outside(joined, a, b), not is_answered_from_outside(joined, b, a)
+  claim joined.verdict_on(a.name) == :in_dispute and joined.verdict_on(b.name) == :in_dispute
+
+  only_rival_defeats(joined, a, b)
+  only_rival_defeats(joined, b, a)
+}
+
+// ---- Order ----
+//
+// The order of the papers changes nothing, and nor does that of the statements change a verdict.
+
+// The same papers, in any order and any number of times, give the same text or are refused alike.
+pub proof fn order_of_papers_changes_nothing(a: [Paper], b: [Paper], changed: List<Change>?) {
+  require every each in a { b.has(each) }
+  require every each in b { a.has(each) }
+  claim not (debate.join(a) succeeds and debate.join(b) fails _)
+  claim if debate.join(a) returns of_a and debate.join(b) returns of_b {
+    if report.write(a, of_a, changed) returns text_a
+        and report.write(b, of_b, changed) returns text_b {
+      text_a == text_b
+    }
+  }
+
+  // So each round has the same debate, and the changes are the same too.
+  claim if debate.join(a) returns of_a and debate.join(b) returns of_b { identical(of_a, of_b) }
+
+  same_marks(a, b)
+  same_withdrawals(a, b)
+  same_listing(a, b)
 }
 
 // Statement n of `a` is statement `place[n]` of `b`, and has the same links there, in any order and
@@ -32,7 +143,10 @@ pub spec fn corresponds(link: Link, other: Link, place: [Size]) -> Bool {
   link.role == other.role and link.source < place.size and place[link.source] == other.source
 }
 
-pub proof fn order_and_repeats_change_nothing(
+// Verdicts come from links and withdrawals alone. This says more than the claims about papers and
+// marks, since it also covers statements that are renamed, and so numbered in another order, and
+// further statements that none of these depends on.
+pub proof fn only_links_and_withdrawals_count(
   a: [List<Link>],
   b: [List<Link>],
   place: [Size],
@@ -50,50 +164,10 @@ pub proof fn order_and_repeats_change_nothing(
   }
 }
 
-// Two statements that object to each other are both left in dispute, unless one of them is
-// withdrawn, or defeated by some other link.
-pub proof fn mutual_objections_stay_in_dispute(
-  links: [List<Link>],
-  is_withdrawn: [Bool],
-  a: Size,
-  b: Size,
-) {
-  require is_closed(links), a < links.size, b < links.size
-  require is_withdrawn.size == links.size, not is_withdrawn[a], not is_withdrawn[b]
-  require links[a].has(objection_by(b)), links[b].has(objection_by(a))
-  require every link in links[a] {
-    link == objection_by(b) or not defeats(link, judge(links, is_withdrawn))
-  }
-
-  require every link in links[b] {
-    link == objection_by(a) or not defeats(link, judge(links, is_withdrawn))
-  }
-
-  claim judge(links, is_withdrawn)[a] == :in_dispute
-    and judge(links, is_withdrawn)[b] == :in_dispute
-}
-
-pub spec fn objection_by(source: Size) -> Link { Link { role: :objection, source } }
-
-// Both lists name the same statements of the debate, by any of their names.
-pub spec fn name_the_same(joined: Debate, xs: [Name], ys: [Name]) -> Bool {
-  (every x in xs {
-    any y in ys { is_one_statement(joined, x, y) }
-  })
-    and (every y in ys {
-      any x in xs { is_one_statement(joined, x, y) }
-    })
-}
-
-pub spec fn is_one_statement(joined: Debate, x: Name, y: Name) -> Bool {
-  number_of(joined.statements, x) == number_of(joined.statements, y)
-}
-
-pub spec fn say_the_same(joined: Debate, a: Mark, b: Mark) -> Bool {
-  words_match(a, b)
-    and name_the_same(joined, a.premises, b.premises)
-    and name_the_same(joined, a.targets, b.targets)
-}
+// ---- Repeats ----
+//
+// A Debate also claims that no statement faces the same letters and digits twice, and that two
+// proposals with different names are never one.
 
 // An objection is never hidden behind one that says something else, and a repeat is never missed.
 pub proof fn merged_marks_say_the_same(joined: Debate, a: Mark, b: Mark) {
@@ -163,7 +237,7 @@ pub spec fn is_copy(a: Mark, b: Mark) -> Bool {
   a.name == b.name and words_match(a, b) and a.premises == b.premises and a.targets == b.targets
 }
 
-// Nor can a repeat stop the agenda, if it has a new name or is a copy, unless it gives a proposal a
+// A repeat that has a new name or is a copy can't stop the agenda, unless it gives a proposal a
 // second name. `can_be_joined` is the condition on which `join` succeeds.
 pub proof fn repeats_are_accepted(before: Debate, marks: [Mark]) {
   require only_adds_repeats(before, marks)
@@ -178,7 +252,8 @@ pub proof fn repeats_are_accepted(before: Debate, marks: [Mark]) {
   repeats_are_never_near(before, marks)
 }
 
-// Or unless it puts a withdrawn statement again, and its author hasn't withdrawn that.
+// Such a repeat keeps the withdrawals allowed, unless it puts a withdrawn statement again, and its
+// author hasn't withdrawn that.
 pub proof fn repeats_keep_withdrawals_allowed(before: Debate, marks: [Mark]) {
   require only_adds_repeats(before, marks)
   require every mark in marks { is_plainly_named(mark, before, marks) }
@@ -204,6 +279,10 @@ pub proof fn repeats_keep_withdrawals_allowed(before: Debate, marks: [Mark]) {
     repeat_is_allowed(before, marks, original, mark)
   }
 }
+
+// ---- Withdrawals ----
+//
+// A Debate also claims that nobody withdraws a statement that they didn't put.
 
 pub spec fn is_named_in(joined: Debate, withdrawal: Withdrawal, name: Name) -> Bool {
   any each in withdrawal.names { is_one_statement(joined, each, name) }
@@ -236,111 +315,9 @@ pub proof fn nobody_is_silenced(joined: Debate, mark: Mark) {
   withdrawn_by_all_who_put_it(joined, mark)
 }
 
-pub spec fn objects_to(joined: Debate, objection: Mark, mark: Mark) -> Bool {
-  any name in objection.targets { is_one_statement(joined, name, mark.name) }
-}
-
-// The spec's rule, on the marks as members wrote them.
-pub proof fn marks_follow_the_rule(joined: Debate, mark: Mark) {
-  require joined.marks.has(mark), joined.verdict_on(mark.name) != :withdrawn
-  claim joined.verdict_on(mark.name) is not none
-  claim (joined.verdict_on(mark.name) == :stands)
-    == ((every name in mark.premises { joined.verdict_on(name) == :stands })
-      and every other in joined.marks {
-        if objects_to(joined, other, mark) { counts_as_defeated(joined.verdict_on(other.name)) }
-      })
-
-  claim (joined.verdict_on(mark.name) == :defeated)
-    == ((any name in mark.premises { counts_as_defeated(joined.verdict_on(name)) })
-      or any other in joined.marks {
-        objects_to(joined, other, mark) and joined.verdict_on(other.name) == :stands
-      })
-
-  has_just_its_links(joined, mark)
-}
-
-// Something other than `rival` defeats the mark.
-pub spec fn is_answered_from_outside(joined: Debate, mark: Mark, rival: Mark) -> Bool {
-  (any name in mark.premises { counts_as_defeated(joined.verdict_on(name)) })
-    or any other in joined.marks {
-      objects_to(joined, other, mark)
-        and joined.verdict_on(other.name) == :stands
-        and not is_one_statement(joined, other.name, rival.name)
-    }
-}
-
-pub proof fn neither_side_wins_unaided(joined: Debate, a: Mark, b: Mark) {
-  require joined.marks.has(a),
-    joined.marks.has(b),
-    objects_to(joined, a, b),
-    objects_to(joined, b, a)
-  require joined.verdict_on(a.name) != :withdrawn, joined.verdict_on(b.name) != :withdrawn
-  require not is_answered_from_outside(joined, a, b), not is_answered_from_outside(joined, b, a)
-  claim joined.verdict_on(a.name) == :in_dispute and joined.verdict_on(b.name) == :in_dispute
-
-  only_rival_defeats(joined, a, b)
-  only_rival_defeats(joined, b, a)
-}
-
-// The earlier papers are some of all the papers, so their marks are too.
-pub proof fn earlier_marks_are_kept(papers: [Paper], count: Size) {
-  require count <= papers.size
-  claim if debate.join(papers[..count]) returns earlier and debate.join(papers) returns joined {
-    every mark in earlier.marks { joined.marks.has(mark) }
-  }
-}
-
-// The changes are exactly the differences between the two rounds' verdicts. An earlier mark's
-// statement is listed just if its verdict differs, and never as new, whatever it's now named.
-pub proof fn changes_are_the_differences(
-  earlier: Debate,
-  joined: Debate,
-  mark: Mark,
-  change: Change,
-) {
-  require every each in earlier.marks { joined.marks.has(each) }
-  require earlier.marks.has(mark), change.statement == number_of(joined.statements, mark.name)
-  claim changes.is_change(earlier, joined, change)
-    == (change.was == earlier.verdict_on(mark.name) and change.was != joined.verdict_on(mark.name))
-
-  same_statements(earlier, joined)
-  prove every each in joined.statements[change.statement].marks {
-    earlier.verdict_on(each.name) is none
-      or earlier.verdict_on(each.name) == earlier.verdict_on(mark.name)
-  }
-}
-
-// A statement that has no earlier mark is listed, and only as new.
-pub proof fn new_statements_are_listed(earlier: Debate, joined: Debate, change: Change) {
-  require every each in earlier.marks { joined.marks.has(each) }
-  require change.statement < joined.statements.size
-  require every mark in joined.statements[change.statement].marks { not earlier.marks.has(mark) }
-  claim changes.is_change(earlier, joined, change) == (change.was is none)
-
-  prove every each in joined.statements[change.statement].marks {
-    earlier.verdict_on(each.name) is none
-  }
-}
-
-// The same papers, in any order and any number of times, give the same text or are refused alike.
-pub proof fn order_of_papers_changes_nothing(a: [Paper], b: [Paper], changed: List<Change>?) {
-  require every each in a { b.has(each) }
-  require every each in b { a.has(each) }
-  claim not (debate.join(a) succeeds and debate.join(b) fails _)
-  claim if debate.join(a) returns of_a and debate.join(b) returns of_b {
-    if report.write(a, of_a, changed) returns text_a
-        and report.write(b, of_b, changed) returns text_b {
-      text_a == text_b
-    }
-  }
-
-  // So each round has the same debate, and the changes are the same too.
-  claim if debate.join(a) returns of_a and debate.join(b) returns of_b { identical(of_a, of_b) }
-
-  same_marks(a, b)
-  same_withdrawals(a, b)
-  same_listing(a, b)
-}
+// ---- Quotations ----
+//
+// `Paper.add_mark` in paper.stet claims that a quotation adds nothing to its paper's own marks.
 
 // They're the same papers, apart from what they quote.
 pub spec fn differ_in_quotations(a: [Paper], b: [Paper]) -> Bool {
@@ -388,7 +365,7 @@ pub spec fn quote_copies(joined: Debate, papers: [Paper]) -> Bool {
   }
 }
 
-// Nor can such quotations stop the agenda.
+// Such quotations can't stop the agenda.
 pub proof fn copies_may_be_quoted(a: [Paper], b: [Paper]) {
   require differ_in_quotations(a, b)
   claim if debate.join(a) returns joined and quote_copies(joined, b) {
@@ -455,7 +432,7 @@ pub proof fn original_marks_are_kept(before: Debate, after: Debate, quoted: Mark
   }
 }
 
-// Nor do they take a quoted withdrawal's.
+// The same goes for a quoted withdrawal's original.
 pub proof fn original_withdrawals_are_kept(before: Debate, after: Debate, quoted: Withdrawal) {
   require every mark in before.marks { after.marks.has(mark) }
   require every each in before.withdrawals { after.withdrawals.has(each) }
@@ -469,5 +446,50 @@ pub proof fn original_withdrawals_are_kept(before: Debate, after: Debate, quoted
     }
   } by {
     still_the_same(before, after, own.names, quoted.names)
+  }
+}
+
+// ---- A second round ----
+//
+// `between` in changes.stet claims to list just what `is_change` allows, and `write` in report.stet
+// that the changes alter nothing else in the agenda.
+
+// The earlier papers are some of all the papers, so their marks are too.
+pub proof fn earlier_marks_are_kept(papers: [Paper], count: Size) {
+  require count <= papers.size
+  claim if debate.join(papers[..count]) returns earlier and debate.join(papers) returns joined {
+    every mark in earlier.marks { joined.marks.has(mark) }
+  }
+}
+
+// The changes are exactly the differences between the two rounds' verdicts. An earlier mark's
+// statement is listed just if its verdict differs, and never as new, whatever it's now named.
+pub proof fn changes_are_the_differences(
+  earlier: Debate,
+  joined: Debate,
+  mark: Mark,
+  change: Change,
+) {
+  require every each in earlier.marks { joined.marks.has(each) }
+  require earlier.marks.has(mark), change.statement == number_of(joined.statements, mark.name)
+  claim changes.is_change(earlier, joined, change)
+    == (change.was == earlier.verdict_on(mark.name) and change.was != joined.verdict_on(mark.name))
+
+  same_statements(earlier, joined)
+  prove every each in joined.statements[change.statement].marks {
+    earlier.verdict_on(each.name) is none
+      or earlier.verdict_on(each.name) == earlier.verdict_on(mark.name)
+  }
+}
+
+// A statement that has no earlier mark is listed, and only as new.
+pub proof fn new_statements_are_listed(earlier: Debate, joined: Debate, change: Change) {
+  require every each in earlier.marks { joined.marks.has(each) }
+  require change.statement < joined.statements.size
+  require every mark in joined.statements[change.statement].marks { not earlier.marks.has(mark) }
+  claim changes.is_change(earlier, joined, change) == (change.was is none)
+
+  prove every each in joined.statements[change.statement].marks {
+    earlier.verdict_on(each.name) is none
   }
 }

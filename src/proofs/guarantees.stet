@@ -619,6 +619,8 @@ proof fn has_just_its_links(joined: Debate, mark: Mark) {
   has_its_links(joined, mark)
 }
 
+spec fn objection_by(source: Size) -> Link { Link { role: :objection, source } }
+
 proof fn only_rival_defeats(joined: Debate, mark: Mark, rival: Mark) {
   require joined.marks.has(mark), joined.marks.has(rival), objects_to(joined, rival, mark)
   require not is_answered_from_outside(joined, mark, rival)
