@@ -413,6 +413,9 @@ pub proof fn no_withdrawal_is_lost_in_a_quotation(
   claim if debate.join(papers) returns joined {
     every name in quoted.names { joined.verdict_on(name) == :withdrawn }
   }
+
+  // Without this step, the proof is only found by a long search.
+  if debate.join(papers) returns joined { original_is_withdrawn(joined, quoted) }
 }
 
 // More marks, such as repeats or a second round's, never take a quotation's original away.
