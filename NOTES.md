@@ -43,9 +43,8 @@
 - A file that's named twice counts once, but `a.txt` and `./a.txt` are two papers that repeat each other.
 
 ### Repeats
-- A name may be marked twice only for a repeat. With other words or links, it's a mistake. It's one
-  too if the two marks' links would only be the same once the marks were taken to be repeats. So a
-  name that's reused within a circle, with links to other names than before, may stop the agenda.
+- Two marks aren't repeats if their links would only be the same once they were taken to be repeats. So
+  a name that's reused within a circle, with links to other names than before, may stop the agenda.
 - A statement credits every author who put it. Its name and words are those of its first mark, by name,
   file and line, or of its first proposal if it has one. Its `Against:` line has the names that this
   mark used, which may be those of repeats.
@@ -60,8 +59,8 @@
   may be in the quoter's own paper.
 
 ### The agenda
-- Every deadlock is an item, including a circle of premises. A standing objection is an item only if it
-  holds up a proposal. Otherwise it's listed with the other statements.
+- A standing objection is an item only if it holds up a proposal. Otherwise it's listed with the other
+  statements.
 - A withdrawn statement is an item only if a proposal needs it, at any depth, with nothing else
   withdrawn on the way. The proposal itself mustn't be withdrawn either.
 - Items that hold up the most proposals come first. In a tie, unanswered challenges come first, then

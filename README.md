@@ -1,35 +1,41 @@
 # Objections in the Margin
 
-A command that gathers marked claims, objections and rebuttals from discussion papers, and shows
-which proposals still face an unanswered challenge.
+Before a cooperative's meeting, its members circulate papers about a proposed purchase. In their prose
+they mark their claims, the premises that those need, and their objections to one another. This
+command joins the papers, and works out which proposals still face an unanswered challenge. It prints
+an agenda of the open disagreements, in each author's own words.
 
 ## Running it
+
+Build the program with Stet, and then give it the papers, in any order:
 
     stet build -o tmp/margin
     tmp/margin example/*.txt
 
-It prints an agenda: each proposal with its verdict and its unanswered challenges, then the open
-disagreements, and then every other statement. An item looks like this:
+The agenda lists each proposal, then the open disagreements, and then every other statement. Here is
+the example's first proposal:
 
-    2. Deadlock: demand, glut
-       Holds up: buy-press
+    buy-press (proposal): in dispute
+      “I propose that we buy the Tolosa press for 48,000 euros before the harvest.”
+      — Ane Etxeberria, example/ane.txt:6
+      Needs: demand (in dispute), sound (standing)
+      Unanswered challenges: glut (to its premise demand)
+      Held up by: item 2
 
-       demand (claim): in dispute
-         “Our buyers in Donostia will take another 60,000 litres a year, whatever
-          the others sell.”
-         — Ane Etxeberria, example/ane.txt:11
-         Against: glut
-         Objections: glut (in dispute)
-    …
+A statement **stands** when all its premises stand and all objections to it are defeated. It's
+**defeated** when a premise is defeated or an objection stands. Otherwise it's **in dispute**, as two
+statements are that only object to each other.
 
-It exits with 0 once the agenda is written, whatever the verdicts. It exits with 1 if the papers have
-mistakes, which it lists by file and line, with 2 for a wrong command line or a file that can't be
-read, and with 3 if the agenda couldn't be written. A closed pipe, as with `| head`, ends it quietly
-with 141.
+An **unanswered challenge** is an objection that isn't defeated, to a proposal or to any premise under
+it. "Held up by" points to the numbered disagreements that the meeting has to settle for that proposal.
 
-## Marking a paper
+If the papers have mistakes, they're refused. There's then no agenda, and the mistakes are listed by
+file and line.
 
-A paper is a UTF-8 text file, in any language. It has one `Author:` line, and marks in its prose:
+## Writing your first paper
+
+A paper is a plain text file in UTF-8, in any language. It has one `Author:` line, and marks in braces
+among its prose. This one is example/first/ane.txt:
 
     Author: Ane Etxeberria
 
@@ -38,27 +44,75 @@ A paper is a UTF-8 text file, in any language. It has one `Author:` line, and ma
     {objection rust against cheap: we'd pay to repair its rust}, but
     {rebuttal paint against rust: that's only old paint}.
 
-- A mark has a kind, a name, any links, a colon, and the words to print. It may span lines.
-- The kind is `proposal`, `claim`, `objection` or `rebuttal`. All four are judged alike. A fifth mark,
-  `withdraw`, is described below.
-- A name is one word, and all the papers share their names. Case doesn't matter. A name that's broken
-  after a hyphen at the end of a line is still one name.
-- `needs a, b` names premises, and `against c, d` objects to statements in any paper. Any mark can
-  have both, and an objection or a rebuttal has to have `against`.
-- Links go before the first colon. A statement is refused if its words begin with links and then a
-  colon, as in `{claim dear: against buy: Too dear.}`. A link here is `needs` or `against`, in any
-  case, with one name or several separated by commas. So `Against all advice: …` is plain words, but
-  `Needs repair: …` has to be reworded.
-- Only braces make a mark. For a plain brace, write `\{` or `\}`.
+Run the program on it, and you'll see that `buy` stands, since `paint` answers `rust`:
 
-A statement **stands** when all its premises stand and all objections to it are defeated. It's
-**defeated** when a premise is defeated or an objection stands. Otherwise it's **in dispute**.
+    tmp/margin example/first/ane.txt
 
-## Repeats
+Each mark makes a statement. It may span lines, and has these parts, in this order:
+
+1. Its kind is `proposal`, `claim`, `objection` or `rebuttal`. All four are judged alike.
+2. Its name is one word, in any case. All the papers share their names, so choose one that's free.
+3. Its links, if it has any, name statements in any paper. `needs a, b` gives its premises, and
+   `against c, d` says what it objects to. Any mark can have both, and an objection or a rebuttal has
+   to have `against`.
+4. After a colon come your own words, which the agenda prints.
+
+Only braces make a mark. For a plain brace, write `\{` or `\}`.
+
+To check your paper, run the program on it together with the papers that it links to. The top of the
+agenda says how many marks it found in each.
+
+## Replying in a second round
+
+To answer a passage, paste it with `>` before each line, marks and all, and reply beneath it. The quoted
+marks stay their author's. This is example/round2/ane.txt:
+
+    Author: Ane Etxeberria
+
+    > {objection glut against demand: Three cider houses expanded last year, and the
+    > bars already have more than they can pour.}
+
+    {rebuttal orders against glut: I have the orders in writing.}
+
+To take back a statement of your own, withdraw it and say why, as example/round2/jon.txt does:
+
+    {withdraw rent-press: Miren is right that it's booked.}
+
+To see what the replies changed, put them after `--new`:
+
+    tmp/margin example/*.txt --new example/round2/*.txt
+
+The agenda is that of all the papers, with one more section. That lists each statement that's new, or
+has another verdict than the earlier papers alone give it:
+
+    CHANGES THIS ROUND
+    ------------------
+    buy-press (proposal): was in dispute, now standing
+    rent-press (proposal): was defeated, now withdrawn
+    demand (claim): was in dispute, now standing
+    glut (objection): was in dispute, now defeated
+    orders (rebuttal): new, standing
+
+## The fine points
+
+You won't need these for a first paper. NOTES.md has finer ones still.
+
+### Marks
+
+A name may be marked twice only for a repeat. With other words or links, the papers are refused. A name
+that's broken after a hyphen at the end of a line is still one name.
+
+Links go before the first colon. A statement is refused if its words begin with links and then a colon,
+as in `{claim dear: against buy: Too dear.}`. A link here is `needs` or `against`, in any case, with one
+name or several separated by commas. So `Against all advice: …` is plain words, but `Needs repair: …`
+has to be reworded.
+
+### Repeats
 
 An objection with the same words and the same links as another is a repeat, whatever its name, kind or
 author. The two make one statement, which can be linked to by either name, and an answer to either
-answers both. The same words against wholly different statements are separate objections.
+answers both. The same words against wholly different statements are separate objections, and
+marks that aren't against anything stay apart if their names differ.
 
 Words are the same if they differ only in these ways:
 
@@ -95,15 +149,13 @@ objection to either proposal would defeat both:
     {proposal van against save: Buy it.}
 
 If they're one proposal, give them one name. If not, reword one, as in "Buy the van." A proposal may be
-repeated under its own name, or under any name as another kind of mark. Proposals that aren't against
-anything stay apart, whatever their words.
+repeated under its own name, or under any name as another kind of mark.
 
-## Withdrawing
+### Withdrawing
 
-    {withdraw glut, rent-press: Ane has convinced me.}
-
-This mark, in any paper, names one or more statements by any of their names. It needs words, and has
-no name or links of its own. Withdrawing twice is harmless.
+A withdrawal may be in any paper. It names one or more statements by any of their names, as in
+`{withdraw glut, rent-press: Ane has convinced me.}`. It needs words, and has no name or links of its
+own. Withdrawing twice is harmless.
 
 Such a statement is **withdrawn**, and its entry shows each withdrawal. For all others it counts as
 defeated, so it's no longer a challenge, and whatever needs it is defeated. Nothing is challenged or
@@ -113,14 +165,7 @@ held up through it. If a proposal still needs it, it's an item of the agenda, as
 the papers are refused. So they're also refused if another member repeats a withdrawn objection. To
 take that objection up, put it in other words. Authors' names are compared as a repeat's words are.
 
-## Quoting
-
-To answer a passage, paste it with `>` before each line, marks and all, and reply beneath it:
-
-    > {objection glut against demand: Three cider houses expanded last year, and the
-    > bars already have more than they can pour.}
-
-    {rebuttal orders against glut: I have the orders in writing.}
+### Quoting
 
 A line is quoted if it begins with `>`. It may have several, as in `>>` or `> >`, and any blank or
 invisible characters may come before or between them. It stays quoted to its end, past any page break
@@ -142,21 +187,17 @@ Otherwise the papers are refused, since an objection or a withdrawal could be lo
 answer the wrong one. So quote a mark in full, or delete its braces, and begin your own marks on lines
 that aren't quoted.
 
-## A second round
+### Rounds
 
-    tmp/margin round1/*.txt --new round2/*.txt
+All the papers after `--new` are this round's, unless they also come before it. A repeat isn't new, even
+if it renames its statement. The earlier papers have to have an agenda of their own. If they don't,
+their mistakes are listed, and the papers are refused.
 
-All the papers after `--new` are this round's, unless they also come before it. The agenda is that of
-all the papers, with one more section. That lists each statement that's new, or has another verdict
-than the earlier papers alone give it:
+### Exit codes
 
-    CHANGES THIS ROUND
-    ------------------
-    buy (proposal): was in dispute, now standing
-    orders (rebuttal): new, standing
-
-A repeat isn't new, even if it renames its statement. The earlier papers have to have an agenda of
-their own. If they don't, their mistakes are listed, and it exits with 1.
+The program exits with 0 once the agenda is written, whatever the verdicts. It exits with 1 if the
+papers are refused, with 2 for a wrong command line or a file that can't be read, and with 3 if the
+agenda couldn't be written. A closed pipe, as with `| head`, ends it quietly with 141.
 
 ## Limits
 
@@ -185,88 +226,55 @@ These are known, and will stay as they are.
 
 ## How far to trust it
 
-The proofs start at the marks that were read from the papers, and end at the lists that the agenda
-is printed from. Many of the rules rest on two things that are only tested:
+The proofs start at the marks that were read from the papers, and end at the lists that the agenda is
+printed from. Here a mark is a member's own, and a member is whoever the `Author:` line names.
+src/guarantees.stet has the exact claims, or says where they are.
 
-- What counts as the same words, or the same letters and digits. If the program finds different
-  letters in two spellings, a repeat counts as a new objection.
-- Which marks are quotations. If it doesn't take a line to be quoted, the mark counts as the quoter's.
+**These are proved,** for any papers:
 
-Below, a mark is a member's own, and not a quotation. A member is whoever the `Author:` line names.
+- Every mark that was read counts, with its own paper's file and author, and just the links that it
+  declares. The verdicts follow exactly the rule above, and none rests on itself. Mutual objections
+  stay in dispute, unless one of them is withdrawn or is defeated by something else.
+- The same papers, under the same file names and in the same rounds, give the same agenda in any order,
+  or are refused each time.
+- Papers are refused exactly when reading one found a mistake, a name is unknown or is marked again for
+  something that isn't a repeat, or a rule in bold under "The fine points" is broken. With `--new`, the
+  earlier papers also have to pass alone.
+- Marks are one statement exactly when they're repeats. Putting the same letters and digits again,
+  against a statement that already faces them, changes no verdict unless the papers are refused.
+- A statement is withdrawn exactly when everyone who put it has withdrawn it.
+- Quotations change no verdict, credit or count, but there's no agenda if one has no original. One
+  that's read with the names and words of an original, from its own round or before, is never refused.
+- Every proposal is listed with exactly its unanswered challenges. The disagreements include every
+  circle of dispute, and every standing objection or withdrawn premise that holds up a proposal. Each
+  lists exactly the proposals that wait on it.
+- A round's changes are exactly the new statements and the changed verdicts, and alter nothing else.
+- No file is skipped, and refused papers get no agenda. Apart from `--help`, the program exits with 0
+  only once the agenda is written.
 
-**Proved,** for any papers:
+**One thing is checked on every run.** A library's search finds the circles of dispute, and isn't
+proved. The program checks the one fact that it needs from it, and would panic if that were false.
 
-- Verdicts (src/debate.stet, src/guarantees.stet)
-  - Every mark that was read counts, and statements have exactly the links that their marks declare.
-  - The verdicts follow exactly the rules above, and none rests on itself.
-  - Two statements that object to each other both stay in dispute, unless one of them is withdrawn, or
-    is defeated by another objection or through a premise.
-  - The same papers, under the same file names, in any order and any number of times, give the same
-    agenda to the letter, or are refused each time. With `--new`, each has to stay in its round.
-- Refusals (src/debate.stet)
-  - Papers are refused exactly when reading one found a mistake, a name is unknown, a name is marked
-    again for something that isn't a repeat, or a rule in bold under "Repeats", "Withdrawing" or
-    "Quoting" is broken. With `--new`, the earlier papers also have to pass on their own.
-- Repeats (src/debate.stet, src/guarantees.stet)
-  - Two marks are one statement exactly when they have the same words and link to the same statements.
-    If they aren't against anything, they also need the same name.
-  - Marks with the same letters and digits, against a statement in common, are one statement, or the
-    papers are refused. Two proposals with different names are never one.
-  - Adding repeats changes no verdict, whoever writes them and whatever they're named. Nor can putting
-    the same letters and digits again, in any spelling and with any links, against a statement that
-    already faces them.
-  - A repeat under a new name, or an exact copy, is refused in only two cases: it gives a proposal a
-    second name, or it repeats a withdrawn statement and the repeater hasn't withdrawn that too.
-  - A proposal that's repeated as another kind of mark is still a proposal, and goes by a proposer's
-    mark.
-- Withdrawals (src/guarantees.stet)
-  - A statement is withdrawn exactly when everyone who put it has withdrawn it. So a member who
-    withdraws nothing has nothing withdrawn, whatever the others repeat.
-- Quotations (src/debate.stet, src/guarantees.stet)
-  - Verdicts, credits and counts come only from members' own marks. As long as those stay on the same
-    lines, the agenda is the same to the letter whatever is quoted, unless the papers are refused.
-  - A quotation that's read with the names and words of a mark or a withdrawal in the papers never gets
-    them refused. With `--new`, an earlier paper can only rely on the earlier papers for that. That
-    it's read so once it's wrapped afresh is only tested, and "Limits" has the odd cases where it isn't.
-  - No objection is lost in a quotation. If there's an agenda, some member's own mark puts the quoted
-    words against the same statements.
-  - If there's an agenda, a quotation's name is that of a statement with the quoted words, so a reply
-    reaches what it quotes. And every statement that a quoted withdrawal names is withdrawn.
-- The agenda (src/agenda.stet)
-  - Every proposal is listed with exactly its unanswered challenges. Those are the objections to it, or
-    to a premise under it, that are neither defeated nor withdrawn. None is found through a withdrawn
-    statement.
-  - The open disagreements include every statement in a circle of dispute, every standing objection
-    that holds up a proposal, and every withdrawn premise that a proposal still needs.
-  - Each of those items lists exactly the proposals that wait on it, and they refer back to it. A
-    proposal is held up by some item exactly when it's defeated or in dispute.
-- A second round (src/guarantees.stet, src/report.stet)
-  - The changes list exactly the new statements, and those whose verdict has changed, with the verdict
-    that they had before. They're one more section, and alter nothing else in the agenda.
-- Files (src/paper.stet, src/main.stet)
-  - Every mark that's read, including a withdrawal, carries its own paper's file and author.
-  - No file on the command line is skipped, and no agenda is printed if the papers are refused. Apart
-    from `--help`, it exits with 0 only once the agenda is written.
+**These are only tested,** on examples and against slow models on generated papers. Many of the proved
+rules rest on the first two.
 
-**Checked on every run:** finding the circles of dispute uses a library's search, which isn't proved.
-The program checks the one fact that it needs from that search, and would panic if it were false.
-
-**Only tested,** on examples and against slow models on generated papers:
-
-- Reading the files, and finding the marks, their words, the author and the mistakes in the text.
-  That includes a colon that's too early, joining a name that's broken at a hyphen, which lines are
-  quoted, and taking the leading `>` signs out of a quotation.
-- Which spellings count as the same word, name or author, that spacing, punctuation, case and accents
-  never change the letters and digits, and that wrapping a quotation afresh keeps its words the same.
-  The proofs take that from src/spelling.stet and Stet's Unicode libraries.
+- Reading the files, and finding the marks, their words, the author and the mistakes in the text. That
+  includes early colons, broken names, which lines are quoted, and quotations that are wrapped afresh. If
+  a quoted line were missed, its mark would count as the quoter's.
+- Which spellings count as the same words, letters and digits, name or author. If two spellings gave
+  different letters, a repeat would count as a new objection.
 - Which files on the command line are the earlier ones, and which uses of `--new` are wrong.
-- What the lines about mistakes say, that a mark gets at most one for each rule under "Repeats", and
-  that the order of the papers doesn't change them.
-- That a deadlock has no member too many, the order of the agenda's lists, and that none has an entry
-  twice.
-- Turning those lists into text, including whose words are printed, and who is credited, for a repeat or a withdrawal.
-  Every word is compared with the models in src/meetings.tests and src/changes.tests.
-- That the program ends and doesn't panic. That's proved only of working out the verdicts.
+- What the lines about mistakes say, how many a mark gets, and that the papers' order doesn't change them.
+- That a deadlock has no member too many, and that the agenda's lists are in order with no entry twice.
+- Turning those lists into text, including whose words are printed and who is credited.
+- That the program ends and doesn't panic, which is proved only of working out the verdicts. The scripts
+  in test/ run it on the examples here, and on debates of 100,000 marks.
 
-The scripts in test/ run the built program on the example, and on debates of 100,000 marks, some of
-which are refused, have withdrawals or quotations, or have a second round.
+## For programmers
+
+main.stet reads each file with paper.stet, joins the papers with debate.stet, and prints with
+report.stet, which gets its lists from agenda.stet and changes.stet. These are all in src/, with each
+subject's tests beside its code, and the lemmas in src/proofs/. A change has to pass both of these:
+
+    stet prove --thorough
+    stet test --thorough --scripts

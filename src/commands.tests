@@ -12,6 +12,16 @@ pub fn signed(author: Str, lines: [Str], name: Str? = none) -> File {
   }
 }
 
+const examples = embed "../example/"
+
+// Those that README.md runs as example/*.txt. The folders beside them have a later round, and a
+// paper from another debate.
+pub fn example_papers() -> List<File> {
+  examples
+    .filter(((name, _)) => not name.has('/'))
+    .map(((name, contents)) => File { name, contents: contents.utf8_lossy() })
+}
+
 // For a test that has to do more on the machine than run a command to its end.
 pub fn on_machine(files: [File], scene: fn()) {
   on_disk = files.map(file => (file.name[..], file.contents.bytes))

@@ -1,6 +1,6 @@
 // The command itself: its arguments, its files, its output and its exit codes.
 import server/scenarios { CommandResult, run_command, start_command, write_file }
-import ./commands { File, on_machine, refused, run, signed }
+import ./commands { File, example_papers, on_machine, refused, run, signed }
 
 fn two_papers() -> List<File> {
   ane = `I say {proposal buy needs cheap: we should buy the press}, as {claim cheap: it's cheap}.`
@@ -49,8 +49,6 @@ test "an unanswered challenge is put on the agenda, in its author's words" with 
   }
 }
 
-const examples = embed "../example/"
-
 const unusual = "\u{feff}Ohar \\\{bat\\}\u{2028}AUTHOR : Iñaki\r\n"
   + "\{Objection Rust against sound: There is rust all along the frame…}\r"
   + "\{rebuttal orders needs sound, mend-roof against glut: «Signed» or\u{ad}ders, 9:30.}"
@@ -61,7 +59,7 @@ const unusual = "\u{feff}Ohar \\\{bat\\}\u{2028}AUTHOR : Iñaki\r\n"
 // many copies for each test, and `run` would spread them over more files and commands.
 test "papers that use every part of the format are read" with scenarios {
   on_machine([], () => {
-    for (name, contents) in examples { write_file(name, contents) }
+    for file in example_papers() { write_file(file.name, file.contents) }
     write_file("inaki.txt", unusual)
     ran = run_command("ane.txt jon.txt miren.txt inaki.txt")
     expect ran.exit_code == 0 and ran.stdout.contains("buy-press (proposal): standing\n")

@@ -2,6 +2,7 @@
 import random
 import unicode
 import ./characters { draw_char }
+import ./commands { example_papers }
 import ./debate
 import ./paper { Paper }
 
@@ -36,10 +37,8 @@ fn expect_harmless(papers: [Paper], quotation: Str) {
   expect debate.join(papers + [quoter]).verdicts == debate.join(papers).verdicts
 }
 
-const examples = embed "../example/"
-
 test "each example paper may be quoted at any width" {
-  texts = examples.map(((_, contents)) => contents.utf8_lossy())
+  texts = example_papers().map(file => file.contents)
   papers = List.filled_by(texts.size, at => paper.read("p{at}", texts[at]))
   for text in texts {
     for width in 1..=100 {

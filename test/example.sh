@@ -12,6 +12,17 @@ grep -qx '2. Deadlock: demand, glut' agenda
 
 "$PROGRAM" example/miren.txt example/jon.txt example/ane.txt example/jon.txt | cmp - agenda
 
+# Each of README.md's commands runs, and prints what README.md shows.
+readme="$(dirname "$0")/../README.md"
+mkdir tmp
+ln -s "$PROGRAM" tmp/margin
+grep '^    tmp/margin ' "$readme" > commands
+sh -e commands > printed
+grep -qx 'buy (proposal): standing' printed
+sed -n '/^    buy-press (proposal): in/,/^$/s/^    //p; /^    CHANGES/,/^$/s/^    //p' "$readme" > shown
+[ -s shown ]
+if grep -vxFf printed shown; then exit 1; fi
+
 # An answer from outside breaks the deadlock.
 cat > iker.txt <<'END'
 Author: Iker Olano

@@ -1,0 +1,3 @@
+Author: Jon Agirre
+
+{withdraw rent-press: Miren is right that it's booked.}
