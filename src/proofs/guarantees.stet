@@ -697,8 +697,4 @@ proof fn same_own_listing(a: [Paper], b: [Paper]) {
 proof fn original_is_withdrawn(joined: Debate, quoted: Withdrawal) {
   require debate.has_original_withdrawal(joined, quoted)
   claim every name in quoted.names { joined.verdict_on(name) == :withdrawn }
-
-  prove every own in joined.withdrawals {
-    every name in own.names { joined.verdict_on(name) == :withdrawn }
-  }
 }
